@@ -1,0 +1,47 @@
+// What staff describe: apartments, targets and buildings.
+import time
+import ./geometry { Cuboid, Point, Window, unit }
+
+pub data Apartment { name: Text, windows: List<Window> }
+
+// One box of a building. A podium and its tower are two blocks with the same building.
+pub data Block {
+  building: Text,
+  shape: Cuboid,
+  completion: time.Date?,  // This is none if it has always stood.
+}
+
+pub fn Block.stands_on(self, date: time.Date) -> Bool {
+  if @completion is some(completion) { completion <= date } else { true }
+}
+
+// A landmark can be both a target and a building, and doesn't hide itself.
+pub fn Block.can_hide(self, target: Target) -> Bool { @building != target.name }
+
+// A window has one sight line to each of `points`.
+pub data Target { name: Text, points: List<Point> }
+
+pub type PointCount = Int where 1 <= it <= 1_000_000
+
+// Spreads points evenly through an area, which may be flat in any direction. They take equal steps
+// across its width. Along its depth and height they step by irrational shares and wrap around, so
+// they never fall in rows that one tower's edge could hide all at once.
+pub fn spread_points(area: Cuboid, count: PointCount) -> List<Point> {
+  claim result.size == count
+
+  List.filled_by(count, i => {
+    across = area.width * (2 * i + 1 - count) / (2 * count)
+    along = area.depth * (wrapped_share(i, golden_step) - unit / 2) / unit
+    Point {
+      x: area.x + (across * area.bearing.north + along * area.bearing.east) / unit,
+      y: area.y + (along * area.bearing.north - across * area.bearing.east) / unit,
+      z: area.base + (area.top - area.base) * wrapped_share(i, silver_step) / unit,
+    }
+  })
+}
+
+// The golden ratio and the square root of 2, less 1, as shares of `unit`.
+const golden_step = 618_033
+const silver_step = 414_213
+
+fn wrapped_share(steps: Int, step: Int) -> Int { (unit / 2 + steps * step) % unit }
