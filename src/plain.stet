@@ -21,6 +21,10 @@ fn obstacles(blocks: [Block], target: Target, date: time.Date) -> List<Block> {
   blocks.filter(block => block.stands_on(date) and block.can_hide(target))
 }
 
+pub fn visible_on(windows: [Window], target: Target, blocks: [Block], date: time.Date) -> Int {
+  count_visible(windows, target, obstacles(blocks, target, date))
+}
+
 // Names the buildings that are to blame when the city grows from `before` to `after`: those that
 // cut a line that was clear, to a point that no window sees any more.
 fn obstructions(
@@ -48,6 +52,10 @@ fn obstructions(
 }
 
 fn losses(windows: [Window], target: Target, blocks: [Block], today: time.Date) -> List<Loss> {
+  claim every loss in result {
+    loss.visible == visible_on(windows, target, blocks, loss.date)
+  }
+
   var found = List<Loss>(), before = obstacles(blocks, target, today)
   for date in Set.of(blocks.filter_map(block => block.completion)).keys().sorted() {
     if date <= today { continue }
@@ -65,7 +73,10 @@ fn losses(windows: [Window], target: Target, blocks: [Block], today: time.Date) 
 }
 
 pub fn survey(windows: [Window], target: Target, blocks: [Block], today: time.Date) -> View {
-  claim result.visible == count_visible(windows, target, obstacles(blocks, target, today))
+  claim result.visible == visible_on(windows, target, blocks, today)
+  claim every loss in result.losses {
+    loss.visible == visible_on(windows, target, blocks, loss.date)
+  }
 
   standing = obstacles(blocks, target, today)
   View {
@@ -92,18 +103,17 @@ pub proof fn adding_buildings_never_improves_a_view(
   target: Target,
   fewer: [Block],
   more: [Block],
-  today: time.Date,
+  date: time.Date,
 ) {
   require every block in fewer { more.has(block) }
 
-  claim survey(windows, target, more, today).visible
-    <= survey(windows, target, fewer, today).visible
+  claim visible_on(windows, target, more, date) <= visible_on(windows, target, fewer, date)
 
   more_blocks_hide_more(
     windows,
     target,
-    obstacles(fewer, target, today),
-    obstacles(more, target, today),
+    obstacles(fewer, target, date),
+    obstacles(more, target, date),
   )
 }
 
@@ -111,8 +121,8 @@ pub proof fn nothing_is_seen_behind_the_walls(
   windows: [Window],
   target: Target,
   blocks: [Block],
-  today: time.Date,
+  date: time.Date,
 ) {
-  claim survey(windows, target, blocks, today).visible
+  claim visible_on(windows, target, blocks, date)
     <= target.points.count(point => any window in windows { not window.has_behind_wall(point) })
 }

@@ -1,6 +1,7 @@
 // Short ways to write a site in tests. Lengths are in centimeters.
 import time
 import ./geometry { Cuboid, Direction, Point, Position, Window }
+import ./labels { Label }
 import ./site { Block, Target }
 
 pub fn new_year(year: Int) -> time.Date { time.Date.of(year, 1, 1) else panic("that's a date") }
@@ -12,6 +13,7 @@ pub fn shore() -> Target {
   Target {
     name: "Sea",
     points: List.filled_by(10, i => Point { x: i * 1000 - 4500, y: 20_000, z: 0 }),
+    label: Label { text: "Sea view", threshold: 50 },
   }
 }
 

@@ -1,6 +1,7 @@
 // What staff describe: apartments, targets and buildings.
 import time
 import ./geometry { Cuboid, Point, Window, unit }
+import ./labels { Label }
 
 pub data Apartment { name: Text, windows: List<Window> }
 
@@ -19,7 +20,7 @@ pub fn Block.stands_on(self, date: time.Date) -> Bool {
 pub fn Block.can_hide(self, target: Target) -> Bool { @building != target.name }
 
 // A window has one sight line to each of `points`.
-pub data Target { name: Text, points: List<Point> }
+pub data Target { name: Text, points: List<Point>, label: Label } where points.size > 0
 
 pub type PointCount = Int where 1 <= it <= 1_000_000
 

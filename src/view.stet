@@ -6,11 +6,18 @@ pub data View {
   facing: Int,                      // in front of the wall of at least one window
   visible: Int,                     // at the end of a clear sight line from at least one window
   obstructions: List<Obstruction>,  // the standing buildings that hide the difference
-  losses: List<Loss>,               // in order of date
-} where 0 <= visible <= facing <= points
+  losses: List<Loss>,
+} where points > 0, 0 <= visible <= facing <= points, is_timeline(losses, visible)
 
 // On `date`, construction cuts the view down to `visible`.
 pub data Loss { date: time.Date, visible: Int, obstructions: List<Obstruction> }
+
+// Says whether each loss comes later than the one before, and leaves less.
+fn is_timeline(losses: [Loss], visible: Int) -> Bool {
+  (losses.all(loss => 0 <= loss.visible < visible)) and every i in 1..losses.size {
+    losses[i - 1].date < losses[i].date and losses[i - 1].visible > losses[i].visible
+  }
+}
 
 // A building is in the way of `hidden` of the points that are lost. Others may be in their way too.
 pub data Obstruction { building: Text, hidden: Int }

@@ -1,0 +1,50 @@
+// When an apartment may be advertised with a view, and for how long.
+import time
+import ./view { View }
+
+pub type Percent = Decimal(1)
+pub type Threshold = Percent where 0 < it <= 100, "must be above 0 and at most 100"
+
+pub data Label { text: Text, threshold: Threshold }
+
+// Rounds down, so a printed share reaches a threshold only if the exact one does.
+pub fn share(count: Int, points: Int) -> Percent {
+  require points > 0, 0 <= count <= points
+
+  claim result.units * points <= count * 1000 < (result.units + 1) * points
+
+  Percent.units(count * 1000 / points)
+}
+
+spec fn Label.is_deserved(self, visible: Int, points: Int) -> Bool {
+  visible * 1000 >= @threshold.units * points
+}
+
+pub type Verdict = unearned | until(time.Date) | lasting
+
+pub fn Label.verdict(self, seen: View) -> Verdict {
+  claim (result is not :unearned) == @is_deserved(seen.visible, seen.points)
+  claim if seen.visible == 0 { result is :unearned }
+
+  // No resident is promised a view for longer than it lasts, or told that it ends when it doesn't.
+  claim if result is :lasting {
+    every loss in seen.losses { @is_deserved(loss.visible, seen.points) }
+  }
+
+  claim if result is :until(end) {
+    every loss in seen.losses { loss.date >= end or @is_deserved(loss.visible, seen.points) }
+  }
+
+  claim if result is :until(end) {
+    any loss in seen.losses {
+      loss.date == end and not @is_deserved(loss.visible, seen.points)
+    }
+  }
+
+  if share(seen.visible, seen.points) < @threshold { return :unearned }
+  for loss in seen.losses {
+    if share(loss.visible, seen.points) < @threshold { return :until(loss.date) }
+  }
+
+  :lasting
+}
