@@ -1,0 +1,123 @@
+// Reads the three CSV files. Their lengths are in meters, and are rounded to centimeters here.
+import csv
+import time
+import ./geometry { Cuboid, Direction, Length, Position, Window }
+import ./labels { Label, Threshold }
+import ./site { Apartment, Block, PointCount, Target, spread_points }
+
+type Name = Text where is_name(it), "can't be blank or hold control characters"
+type Place = F64 where -10_000_000.0 <= it <= 10_000_000.0, "must be within 10,000,000 m of 0"
+type Extent = F64 where 0.0 <= it <= 100_000.0, "must be from 0 to 100,000 m"
+type Bearing = F64 where 0.0 <= it <= 360.0, "must be from 0 to 360 degrees"
+
+fn is_name(text: Str) -> Bool {
+  not text.is_blank()
+    and text.chars.all(char => is_direction_mark(char) or not char.is_unsafe_to_print())
+}
+
+// These are invisible, and common in Arabic names.
+fn is_direction_mark(char: Char) -> Bool { Int(char) is 0x200e | 0x200f | 0x61c }
+
+data WindowRow { apartment: Name, x: Place, y: Place, z: Place, facing: Bearing }
+
+data BuildingRow {
+  building: Name,
+  x: Place,
+  y: Place,
+  width: Extent,
+  depth: Extent,
+  bearing: Bearing,
+  base: Place,
+  top: Place,
+  completion: time.Date?,
+} where base <= top, "the top is below the base"
+
+data TargetRow {
+  target: Name,
+  x: Place,
+  y: Place,
+  width: Extent,
+  depth: Extent,
+  bearing: Bearing,
+  base: Place,
+  top: Place,
+  label: Name,
+  threshold: Threshold,
+} where base <= top, "the top is below the base"
+
+WindowRow is csv.Csv
+BuildingRow is csv.Csv
+TargetRow is csv.Csv
+
+pub data RepeatedTarget { name: Text }
+
+RepeatedTarget is Shown {
+  fn text(self) -> LogLine { "the target {@name} is listed twice" }
+}
+
+fn rows<T: csv.Csv + Owned>(text: Str) -> List<T> {
+  csv.decode<T>(text, ',', csv.RecordOptions { trim_cells: true })
+}
+
+fn centimeters(meters: F64) -> Int {
+  (meters * 100.0).round().to_int() else panic("a length was checked as its row was read")
+}
+
+// Apartments come in the order of their first rows.
+pub fn apartments(text: Str) -> List<Apartment> {
+  var windows = Map<Text, List<Window>>()
+  for row in rows<WindowRow>(text) {
+    window = Window {
+      x: centimeters(row.x),
+      y: centimeters(row.y),
+      z: centimeters(row.z),
+      facing: Direction(row.facing),
+    }
+
+    windows.get_or_insert(row.apartment, []).push(window)
+  }
+
+  windows.map((name, own) => Apartment { name, windows: own })
+}
+
+pub fn blocks(text: Str) -> List<Block> {
+  rows<BuildingRow>(text).map(row => Block {
+    building: row.building,
+    shape: cuboid(row.x, row.y, row.width, row.depth, row.bearing, row.base, row.top),
+    completion: row.completion,
+  })
+}
+
+pub fn targets(text: Str, points: PointCount) -> List<Target> {
+  var names = Set<Text>(), found = List<Target>()
+  for row in rows<TargetRow>(text) {
+    if names.has(row.target) { fail RepeatedTarget { name: row.target } }
+    names.add(row.target)
+
+    area = cuboid(row.x, row.y, row.width, row.depth, row.bearing, row.base, row.top)
+    label = Label { text: row.label, threshold: row.threshold }
+    found.push(Target { name: row.target, points: spread_points(area, points), label })
+  }
+
+  found
+}
+
+fn cuboid(
+  x: Place,
+  y: Place,
+  width: Extent,
+  depth: Extent,
+  bearing: Bearing,
+  base: Place,
+  top: Place,
+) -> Cuboid {
+  Cuboid {
+    x: centimeters(x),
+    y: centimeters(y),
+    width: centimeters(width),
+    depth: centimeters(depth),
+    bearing: Direction(bearing),
+    base: centimeters(base),
+    top: centimeters(top),
+  }
+}

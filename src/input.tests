@@ -1,0 +1,77 @@
+import ./geometry { Point }
+import ./samples { new_year }
+
+const window_header = "apartment,x,y,z,facing\n"
+const building_header = "building,x,y,width,depth,bearing,base,top,completion\n"
+const target_header = "target,x,y,width,depth,bearing,base,top,label,threshold\n"
+
+fn problem<E: Shown>(read: fn() fails E) -> Text {
+  read() catch e { return "{e}" }
+  "none"
+}
+
+fn window_problem(row: Str) -> Text {
+  problem(() => { _ = apartments(window_header + row) })
+}
+
+fn building_problem(row: Str) -> Text {
+  problem(() => { _ = blocks(building_header + row) })
+}
+
+fn target_problem(row: Str) -> Text {
+  problem(() => { _ = targets(target_header + row, 1) })
+}
+
+test "an apartment's windows are gathered from anywhere in the file" {
+  found = apartments(window_header + "B,0,0,3,0\nA,1,2,3,0\n B , 480000.126, -2.5,3,360\n")
+  expect found.map(apartment => apartment.name) == ["B", "A"]
+  expect found[0].windows[1] == Window { x: 48_000_013, y: -250, z: 300, facing: Direction(0.0) }
+}
+
+test "a building's completion may be blank" {
+  found = blocks(building_header + "A,1,2,3,4,90,5,6,\nA,1,2,3,4,90,5,6,2030-01-01\n")
+  expect found.map(block => block.completion) == [none, new_year(2030)]
+  expect found[0].shape == Cuboid {
+    x: 100,
+    y: 200,
+    width: 300,
+    depth: 400,
+    bearing: Direction(90.0),
+    base: 500,
+    top: 600,
+  }
+}
+
+test "a target has its points and its label" {
+  [sea] = targets(target_header + "Sea,1,2,4,0,0,5,5,Sea view,12.5\n", 2) else panic("there's one")
+  expect sea.points == [Point { x: 0, y: 200, z: 500 }, Point { x: 200, y: 200, z: 500 }]
+  expect sea.label == Label { text: "Sea view", threshold: 12.5 }
+}
+
+test "a bad window is refused with its place" {
+  expect window_problem("A,0,0,0,361") == "facing: must be from 0 to 360 degrees, on line 2"
+  expect window_problem("A,{each("1e300", "nan")},0,0,0")
+    == "x: must be within 10,000,000 m of 0, on line 2"
+  expect window_problem("A,0,,0,0") == "y: is empty, but must be a number, on line 2"
+  expect window_problem("{each(" ", "\"A\nB\"")},0,0,0,0")
+    == "apartment: can't be blank or hold control characters, on line 2"
+  expect window_problem("شقة\u{200f} ١,0,0,0,0") == "none"
+}
+
+test "a bad building is refused" {
+  expect building_problem("A,0,0,-1,1,0,0,1,") == "width: must be from 0 to 100,000 m, on line 2"
+  expect building_problem("A,0,0,1,1,0,2,1,") == "the top is below the base, on line 2"
+  expect building_problem("A,0,0,1,1,0,0,1,2030-02-30").starts_with("completion: must be a date")
+}
+
+test "a file of buildings that's empty or lacks a column isn't taken for an empty city" {
+  text = each("", window_header, building_header.replace("completion", "completed"))
+  expect problem(() => { _ = blocks(text) }).contains("there's no column with this name")
+}
+
+test "a target needs a threshold and a name of its own" {
+  row = "S,0,0,1,1,0,0,0,L,"
+  expect target_problem(row + "0") == "threshold: must be above 0 and at most 100, on line 2"
+  expect target_problem(row).starts_with("threshold: is empty")
+  expect target_problem("{row}1\n{row}2") == "the target S is listed twice"
+}
