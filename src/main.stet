@@ -55,11 +55,15 @@ fn read_job(options: Options) -> Job {
 
 fn print_report(job: Job, print: fn([u8]) fails io.Error) {
   print(report.heading(job.today))
+  var timeline = report.Timeline()
   for apartment in job.apartments {
     views =
       job.targets.map(target => plain.survey(apartment.windows, target, job.blocks, job.today))
     print(report.apartment_text(apartment.name, job.targets, views))
+    for i, target in job.targets { timeline.add(apartment.name, target, views[i]) }
   }
+
+  timeline.print(print)
 }
 
 fn main() -> u8 {

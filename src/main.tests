@@ -25,6 +25,18 @@ test "the example's report" with scenarios {
   })
 }
 
+test "on its completion date, a building moves from the timeline to the view" with scenarios {
+  with_example(() => {
+    eve = run_command("w t b --points 10 --on 2031-01-30").stdout
+    expect eve.contains("labeled \"Fireworks view\" until 2031-01-31\n")
+    expect eve.contains("\nViews that will be lost\n\n2031-01-31\n")
+
+    day = run_command("w t b --points 10 --on 2031-01-31").stdout
+    expect not day.contains("Fireworks view") and day.contains("\n    hidden by Falcon Gate")
+    expect day.ends_with("\nNo view will be lost.\n")
+  })
+}
+
 test "the date is today's unless it's given" with scenarios {
   with_example(() => {
     expect run_command("w t b --points 1").stdout.starts_with("Views on {time.date(Clock.now())}\n")

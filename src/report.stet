@@ -41,3 +41,30 @@ fn add_obstructions(edit out: Text, obstructions: [Obstruction], points: Int) {
     out.add("{obstruction.building} ({share(obstruction.hidden, points)}%)")
   }
 }
+
+// The lines about what's lost on each date.
+pub type Timeline { lines: Map<time.Date, Text> }
+
+pub fn Timeline.new() -> Timeline { Timeline { lines: Map() } }
+
+pub fn Timeline.add(edit self, apartment: Str, target: Target, seen: View) {
+  verdict = target.label.verdict(seen)
+  var before = seen.visible
+  for loss in seen.losses {
+    edit out = @lines.get_or_insert(loss.date, "")
+    out.add("  {apartment}: {target.name} falls from {share(before, seen.points)}%")
+    out.add(" to {share(loss.visible, seen.points)}%, hidden by ")
+    add_obstructions(edit out, loss.obstructions, seen.points)
+    if verdict == :until(loss.date) { out.add(", and loses \"{target.label.text}\"") }
+    out.add("\n")
+    before = loss.visible
+  }
+}
+
+pub fn Timeline.print<E>(self, print: fn([u8]) fails E) {
+  print(if @lines.is_empty() { "\nNo view will be lost.\n" } else { "\nViews that will be lost\n" })
+  for date in @lines.keys().sorted() {
+    print("\n{date}\n")
+    print(@lines.get(date) else panic("it's one of the keys"))
+  }
+}
