@@ -113,11 +113,12 @@ proof fn all_inside_at_last_entry(a: Track, b: Track, c: Track, at: Fraction) {
   stays_inside(c, c.entry(), last, at)
 }
 
-fn Cuboid.across(self, point: Point) -> Offset {
+// These two say how far a point is from the center along the box's own axes, times `unit`.
+pub fn Cuboid.across(self, point: Point) -> Offset {
   (point.x - @x) * @bearing.north - (point.y - @y) * @bearing.east
 }
 
-fn Cuboid.along(self, point: Point) -> Offset {
+pub fn Cuboid.along(self, point: Point) -> Offset {
   (point.x - @x) * @bearing.east + (point.y - @y) * @bearing.north
 }
 
