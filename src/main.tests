@@ -21,7 +21,8 @@ fn refusal(message: Str) -> CommandResult {
 
 test "the example's report" with scenarios {
   with_example(() => {
-    expect run_command("w t b --on 2027-01-08") == CommandResult { stdout: example_report }
+    expect run_command("w t b --on 2027-01-08 {each("", "--plain")}")
+      == CommandResult { stdout: example_report }
   })
 }
 

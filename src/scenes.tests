@@ -2,6 +2,8 @@
 // is then nudged by a centimeter or not at all.
 import random
 import ./geometry { Cuboid, Direction, Point, Window }
+import ./samples { new_year, shore }
+import ./site { Block, Target, spread_points }
 
 pub type Maker { rng: random.Rng, step: Int, origin: Int }
 
@@ -47,4 +49,33 @@ pub fn Maker.cuboid(edit self) -> Cuboid {
     base: min(a, b),
     top: max(a, b),
   }
+}
+
+// Names and dates are few, so they're often shared, and one name is the target's.
+pub fn Maker.block(edit self) -> Block {
+  Block {
+    building: ["A", "B", "C", "D", "E", "Sea"][@below(6)],
+    shape: @cuboid(),
+    completion: if @below(4) == 0 { none } else { new_year(2026 + @below(6)) },
+  }
+}
+
+pub data Scene { windows: List<Window>, target: Target, blocks: List<Block> }
+
+pub fn Maker.scene(edit self, point_count: Int, block_count: Int) -> Scene {
+  var windows = List<Window>(), points = List<Point>(), blocks = List<Block>()
+  for _ in 0..=@below(3) { windows.push(@window()) }
+  for _ in 0..block_count { blocks.push(@block()) }
+  match @below(3) {
+    0 => points = spread_points(@cuboid(), point_count)
+    1 => points = List.filled(point_count, @point())
+    else => for _ in 0..point_count { points.push(@point()) }
+  }
+
+  Scene { windows, target: Target { ..shore(), points }, blocks }
+}
+
+pub fn Maker.small_scene(edit self) -> Scene {
+  (point_count, block_count) = (@pick([1, 2, 9, 63, 64, 65, 130]), @below(12))
+  @scene(point_count, block_count)
 }

@@ -1,0 +1,59 @@
+import ./samples { new_year }
+import ./scenes { Maker, Scene }
+
+fn fast_view(scene: Scene, date: time.Date = new_year(2027)) -> View {
+  City(scene.blocks, date).survey(scene.windows, Aim(scene.target))
+}
+
+fn expect_plain_answer(scene: Scene) {
+  expect survey(scene.windows, scene.target, scene.blocks, new_year(2027))
+    == plain.survey(scene.windows, scene.target, scene.blocks, new_year(2027))
+}
+
+test "every count, name and date is the plain version's" (seed: u32) {
+  var maker = Maker(seed)
+  expect_plain_answer(maker.small_scene())
+}
+
+test "adding a building never improves a view" (seed: u32, year: u8) {
+  var maker = Maker(seed), scene = maker.small_scene()
+  date = new_year(2026 + year % 7)
+  before = fast_view(scene, date)
+  scene.blocks.insert(maker.below(scene.blocks.size + 1), maker.block())
+  expect fast_view(scene, date).visible <= before.visible
+}
+
+test "nothing is seen behind the walls, even in an empty city" (seed: u32) {
+  var maker = Maker(seed), scene = maker.scene(100, 0)
+  behind = scene.target.points.filter(
+    point => scene.windows.all(
+      window => (point.x - window.x) * window.facing.east
+          + (point.y - window.y) * window.facing.north
+        <= 0
+    )
+  )
+  expect fast_view(scene).visible <= 100 - behind.size
+  if not behind.is_empty() {
+    scene.target.points = behind
+    expect fast_view(scene).visible == 0
+  }
+}
+
+test "the timeline says what a run on a later date will" (seed: u32) {
+  var maker = Maker(seed)
+  scene = maker.small_scene()
+  now = fast_view(scene)
+  for year in 2028..=2032 {
+    date = new_year(year)
+    foretold = now.losses.last_where(loss => loss.date <= date)?.visible else now.visible
+    expect fast_view(scene, date).visible == foretold
+  }
+}
+
+test "a view stays the same without the buildings that aren't named" (seed: u32) {
+  var maker = Maker(seed), scene = maker.small_scene()
+  end = new_year(2040)
+  before = fast_view(scene, end)
+  scene.blocks.retain(block => before.obstructions.any(named => named.building == block.building))
+  expect fast_view(scene, end) == before
+}
