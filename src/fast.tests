@@ -57,3 +57,9 @@ test "a view stays the same without the buildings that aren't named" (seed: u32)
   scene.blocks.retain(block => before.obstructions.any(named => named.building == block.building))
   expect fast_view(scene, end) == before
 }
+
+test "more boxes than one mask holds, and more bundles than one group" {
+  var maker = Maker(each(1, 2, 3))
+  (point_count, block_count) = each((20, 130), (1100, 3))
+  expect_plain_answer(maker.scene(point_count, block_count))
+}
