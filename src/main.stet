@@ -15,9 +15,10 @@ data Options {
   windows: cli.File,
   targets: cli.File,
   buildings: cli.File,
-  on: time.Date?,             // the date to report on, if not today
-  points: PointCount = 1000,  // sight lines from each window to each target
-  plain: Bool,                // use the slow, plain version, to check the fast one
+  on: time.Date?,               // the date to report on, if not today
+  points: PointCount = 1000,    // sight lines from each window to each target
+  names: report.NameCount = 5,  // how many buildings to name on one line, worst first
+  plain: Bool,                  // use the slow, plain version, to check the fast one
 }
 
 Options is cli.Cli {
@@ -55,20 +56,22 @@ fn read_job(options: Options) -> Job {
   }
 }
 
-fn print_report(job: Job, is_plain: Bool, print: fn([u8]) fails io.Error) {
+fn print_report(job: Job, options: Options, print: fn([u8]) fails io.Error) {
   city = fast.City(job.blocks, job.today)
   aims = job.targets.map(target => fast.Aim(target))
   print(report.heading(job.today))
   var timeline = report.Timeline()
   for apartment in job.apartments {
-    views = if is_plain {
+    views = if options.plain {
       job.targets.map(target => plain.survey(apartment.windows, target, job.blocks, job.today))
     } else {
       aims.map(aim => city.survey(apartment.windows, aim))
     }
 
-    print(report.apartment_text(apartment.name, job.targets, views))
-    for i, target in job.targets { timeline.add(apartment.name, target, views[i]) }
+    print(report.apartment_text(apartment.name, job.targets, views, options.names))
+    for i, target in job.targets {
+      timeline.add(apartment.name, target, views[i], options.names)
+    }
   }
 
   timeline.print(print)
@@ -80,7 +83,7 @@ fn main() -> u8 {
     return io.report(2, "viewcheck: {system.unquoted_line(e.message)}")
   }
 
-  io.with_stdout(print => print_report(job, options.plain, print)) catch e {
+  io.with_stdout(print => print_report(job, options, print)) catch e {
     return io.report(3, "viewcheck: the output is incomplete: {e}")
   }
 

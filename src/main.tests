@@ -38,6 +38,14 @@ test "on its completion date, a building moves from the timeline to the view" wi
   })
 }
 
+test "past the limit on names, the rest of the buildings are counted" with scenarios {
+  with_example(() => {
+    command = "w t b --on 2027-01-08 --names"
+    expect run_command("{command} 2").stdout == example_report
+    expect run_command("{command} 1").stdout.contains("hidden by Beach Mall (70.2%) and 1 more\n")
+  })
+}
+
 test "the date is today's unless it's given" with scenarios {
   with_example(() => {
     expect run_command("w t b --points 1").stdout.starts_with("Views on {time.date(Clock.now())}\n")

@@ -4,18 +4,21 @@ import ./labels { share }
 import ./site { Target }
 import ./view { Obstruction, View }
 
+// How many buildings are named on one line. From a low floor, hundreds can be in the way.
+pub type NameCount = Int where it >= 1, "must be at least 1"
+
 pub fn heading(today: time.Date) -> Text { "Views on {today}\n" }
 
 // Describes an apartment's view of each target.
-pub fn apartment_text(apartment: Str, targets: [Target], views: [View]) -> Text {
+pub fn apartment_text(apartment: Str, targets: [Target], views: [View], names: NameCount) -> Text {
   require views.size == targets.size
 
   var out = "\n{apartment}\n"
-  for i, target in targets { add_view(edit out, target, views[i]) }
+  for i, target in targets { add_view(edit out, target, views[i], names) }
   out
 }
 
-fn add_view(edit out: Text, target: Target, seen: View) {
+fn add_view(edit out: Text, target: Target, seen: View, names: NameCount) {
   out.add("  {target.name}: {share(seen.visible, seen.points)}% visible")
   out.add(" ({seen.visible} of {seen.points} sight lines)")
   match target.label.verdict(seen) {
@@ -30,16 +33,18 @@ fn add_view(edit out: Text, target: Target, seen: View) {
 
   if not seen.obstructions.is_empty() {
     out.add("    hidden by ")
-    add_obstructions(edit out, seen.obstructions, seen.points)
+    add_obstructions(edit out, seen.obstructions, seen.points, names)
     out.add("\n")
   }
 }
 
-fn add_obstructions(edit out: Text, obstructions: [Obstruction], points: Int) {
-  for i, obstruction in obstructions {
+fn add_obstructions(edit out: Text, obstructions: [Obstruction], points: Int, names: NameCount) {
+  for i, obstruction in obstructions.first_items(names) {
     if i > 0 { out.add(", ") }
     out.add("{obstruction.building} ({share(obstruction.hidden, points)}%)")
   }
+
+  if obstructions.size > names { out.add(" and {obstructions.size - names} more") }
 }
 
 // The lines about what's lost on each date.
@@ -47,14 +52,14 @@ pub type Timeline { lines: Map<time.Date, Text> }
 
 pub fn Timeline.new() -> Timeline { Timeline { lines: Map() } }
 
-pub fn Timeline.add(edit self, apartment: Str, target: Target, seen: View) {
+pub fn Timeline.add(edit self, apartment: Str, target: Target, seen: View, names: NameCount) {
   verdict = target.label.verdict(seen)
   var before = seen.visible
   for loss in seen.losses {
     edit out = @lines.get_or_insert(loss.date, "")
     out.add("  {apartment}: {target.name} falls from {share(before, seen.points)}%")
     out.add(" to {share(loss.visible, seen.points)}%, hidden by ")
-    add_obstructions(edit out, loss.obstructions, seen.points)
+    add_obstructions(edit out, loss.obstructions, seen.points, names)
     if verdict == :until(loss.date) { out.add(", and loses \"{target.label.text}\"") }
     out.add("\n")
     before = loss.visible
