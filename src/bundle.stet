@@ -34,13 +34,12 @@ pub type Bundle {
   pub readonly north: Row,
   pub readonly up: Row,
   pub readonly length: Row,
-  longest: F32,
 }
 
 pub simd fn Bundle.new(window: Window, patch: Patch) -> Bundle {
   eye = window.eye()
   var east = [F32(0); lanes], north = [F32(0); lanes], up = [F32(0); lanes]
-  var length = [F32(0); lanes], ahead = [0; lanes], longest: u32 = 0
+  var length = [F32(0); lanes], ahead = [0; lanes]
   for k in 0..lanes {
     // These can't wrap, since the difference of two coordinates fits.
     x = patch.x[k] -% i32(eye.x)
@@ -52,11 +51,10 @@ pub simd fn Bundle.new(window: Window, patch: Patch) -> Bundle {
     length[k] = F32(x).abs() + F32(y).abs() + F32(z).abs()
     scale = 1.0 / length[k]
     (east[k], north[k], up[k]) = (F32(x) * scale, F32(y) * scale, F32(z) * scale)
-    longest = max(longest, length[k].bits())  // Floats that aren't negative sort as their bits do.
   }
 
   facing = patch.used & masks.bitmask_x64(k => ahead[k] > 0)
-  Bundle { facing, east, north, up, length, longest: F32.from_bits(longest) }
+  Bundle { facing, east, north, up, length }
 }
 
 // One of a box's axes, pointing from its center toward the eye's side.
@@ -95,16 +93,18 @@ pub inline fn smaller(a: F32, b: F32) -> F32 {
 // This is positive if the whole line is outside the axis's near face.
 inline fn face_gap(axis: Axis, step: F32, length: F32) -> F32 {
   outside = axis.eye - axis.half
-  smaller(outside, outside + length * step)
+  smaller(outside, length.mul_add(step, outside))
 }
 
 // This is positive if the line passes beside the box, when both are seen along the third axis.
 inline fn edge_gap(a: Axis, a_step: F32, b: Axis, b_step: F32) -> F32 {
-  (a.eye * b_step - b.eye * a_step).abs() - (a.half * b_step.abs() + b.half * a_step.abs())
+  beside = a.eye.mul_add(b_step, -b.eye * a_step).abs()
+  beside - a.half.mul_add(b_step.abs(), b.half * a_step.abs())
 }
 
-// No value in a gap is larger than the `size` below, and each goes through fewer than 20 roundings
-// of 2^-24. This is 64 of them.
+// Errors are counted here in units of 2^-24. A step along a box's axis is off by at most 6, and an
+// Axis by 3 times the `size` below. So an edge's gap is off by at most 11 times `size`, and a
+// face's by 20. This allows 64.
 const rounding_allowance: F32 = 1.0 / 262_144.0
 
 // Returns the lines that surely hit the box, and those that surely miss it. By the separating axis
@@ -115,15 +115,17 @@ simd fn Bundle.settle(self, obstacle: Obstacle) -> (u64, u64) {
   cosine = F32(obstacle.shape.bearing.north) / F32(unit)
   (u_east, u_north) = (u.sign * cosine, -u.sign * sine)
   (v_east, v_north) = (v.sign * sine, v.sign * cosine)
-  size = u.eye + v.eye + w.eye + u.half + v.half + w.half + @longest
+  size = u.eye + v.eye + w.eye + u.half + v.half + w.half
   doubt = size * rounding_allowance
 
   var gaps = [F32(0); lanes]
   for k in 0..lanes {
-    du = u_east * @east[k] + u_north * @north[k]
-    dv = v_east * @east[k] + v_north * @north[k]
+    du = u_east.mul_add(@east[k], u_north * @north[k])
+    dv = v_east.mul_add(@east[k], v_north * @north[k])
     dw = w.sign * @up[k]
-    length = @length[k]
+
+    // All of the box is nearer than this, so the rest of a long line would only add rounding.
+    length = smaller(@length[k], 2.0 * size)
     faces =
       larger(larger(face_gap(u, du, length), face_gap(v, dv, length)), face_gap(w, dw, length))
     edges = larger(larger(edge_gap(u, du, v, dv), edge_gap(u, du, w, dw)), edge_gap(v, dv, w, dw))

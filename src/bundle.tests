@@ -39,6 +39,14 @@ test "lines that pass a far corner a centimeter apart are told apart" {
   expect_exact(window, points, shape)
 }
 
+test "a window's own tower doesn't need the exact test, however far the target is" {
+  window = north_window(0)
+  own = Cuboid { ..screen("A", 0, 4).shape, x: 0, y: -2000, depth: 4000 }
+  (_, misses) =
+    Bundle(window, Patch([Point { x: 0, y: 9_000_000, z: 0 }])).settle(Obstacle(own, window.eye()))
+  expect (misses & 1) == 1
+}
+
 test "ordinary lines don't need the exact test" {
   window = north_window(0)
   bundle = Bundle(window, Patch(shore().points))
