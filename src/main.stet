@@ -1,6 +1,7 @@
 // viewcheck WINDOWS TARGETS BUILDINGS
 import cli
 import io
+import parallel
 import system
 import time
 import zone
@@ -56,21 +57,28 @@ fn read_job(options: Options) -> Job {
   }
 }
 
+// Apartments are surveyed this many at a time, so that only their views are held in memory.
+const batch_size = 256
+
 fn print_report(job: Job, options: Options, print: fn([u8]) fails io.Error) {
   city = fast.City(job.blocks, job.today)
   aims = job.targets.map(target => fast.Aim(target))
   print(report.heading(job.today))
   var timeline = report.Timeline()
-  for apartment in job.apartments {
-    views = if options.plain {
-      job.targets.map(target => plain.survey(apartment.windows, target, job.blocks, job.today))
-    } else {
-      aims.map(aim => city.survey(apartment.windows, aim))
-    }
+  for batch in job.apartments.chunks(batch_size) {
+    views = parallel.map(batch, apartment => {
+      if options.plain {
+        job.targets.map(target => plain.survey(apartment.windows, target, job.blocks, job.today))
+      } else {
+        aims.map(aim => city.survey(apartment.windows, aim))
+      }
+    })
 
-    print(report.apartment_text(apartment.name, job.targets, views, options.names))
-    for i, target in job.targets {
-      timeline.add(apartment.name, target, views[i], options.names)
+    for i, apartment in batch {
+      print(report.apartment_text(apartment.name, job.targets, views[i], options.names))
+      for j, target in job.targets {
+        timeline.add(apartment.name, target, views[i][j], options.names)
+      }
     }
   }
 
