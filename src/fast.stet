@@ -177,6 +177,7 @@ pub fn City.survey(self, windows: [Window], aim: Aim) -> View {
     }
   }
 
+  // allow(slow-guard): a view has few losses, and this stops a bug from printing a view that grows.
   View { points: aim.target.points.size, facing, visible, obstructions, losses }
 }
 

@@ -183,12 +183,16 @@ pub fn Window.eye(self) -> Point {
   Point { x: @x + @facing.east * eye_gap / unit, y: @y + @facing.north * eye_gap / unit, z: @z }
 }
 
-pub spec fn Window.has_behind_wall(self, point: Point) -> Bool {
-  (point.x - @x) * @facing.east + (point.y - @y) * @facing.north <= 0
+// How far a point is in front of the wall, times `unit`.
+pub spec fn Window.ahead_of_wall(self, point: Point) -> Int {
+  (point.x - @x) * @facing.east + (point.y - @y) * @facing.north
 }
+
+pub spec fn Window.has_behind_wall(self, point: Point) -> Bool { @ahead_of_wall(point) <= 0 }
 
 pub fn Window.faces(self, point: Point) -> Bool {
   claim if @has_behind_wall(point) { not result }
+  claim if @ahead_of_wall(point) > (eye_gap + 1) * unit { result }
 
   eye = @eye()
   (point.x - eye.x) * @facing.east + (point.y - eye.y) * @facing.north > 0

@@ -79,6 +79,8 @@ pub fn survey(windows: [Window], target: Target, blocks: [Block], today: time.Da
   }
 
   standing = obstacles(blocks, target, today)
+
+  // allow(slow-guard): this costs nothing beside the counting.
   View {
     points: target.points.size,
     facing: count_visible(windows, target, []),
