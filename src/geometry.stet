@@ -106,11 +106,11 @@ proof fn all_inside_at_last_entry(a: Track, b: Track, c: Track, at: Fraction) {
   entry_is_first(a, at)
   entry_is_first(b, at)
   entry_is_first(c, at)
-  order_is_transitive(a.entry(), later(a.entry(), b.entry()), last)
-  order_is_transitive(b.entry(), later(a.entry(), b.entry()), last)
-  stays_inside(a, a.entry(), last, at)
-  stays_inside(b, b.entry(), last, at)
-  stays_inside(c, c.entry(), last, at)
+  order_is_transitive(a.entry(), later(a.entry(), b.entry()), last)  // a enters by `last`.
+  order_is_transitive(b.entry(), later(a.entry(), b.entry()), last)  // So does b.
+  stays_inside(a, a.entry(), last, at)                               // a hasn't left by then.
+  stays_inside(b, b.entry(), last, at)                               // Nor has b.
+  stays_inside(c, c.entry(), last, at)                               // Nor has c.
 }
 
 // These two say how far a point is from the center along the box's own axes, times `unit`.

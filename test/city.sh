@@ -1,5 +1,6 @@
 #!/bin/sh
-# Runs the built program on made-up cities. Only here does it use real vector instructions and cores.
+# Runs the built program on made-up cities. Unlike the other tests, an optimized build uses real
+# vector instructions.
 set -eu
 here=$(dirname "$0")
 
