@@ -3,6 +3,7 @@
 ## Open questions about the spec
 - **What is the firm's threshold?** The spec gives no number, so each target states its own, and there's no default.
 - **When does a tower start to block a view?** It's taken to appear whole on its completion date. A real one rises earlier, so "for how long" is on the hopeful side, unless staff enter the date of topping out.
+- **What about demolition?** The spec has only completion dates, so nothing ever comes down. To see the city without a building, take out its rows.
 - **How do an apartment's windows combine?** A part of a target counts if any window sees it, so two windows that each see a different third give two thirds.
 
 ## Rules that must always hold
@@ -12,3 +13,15 @@
 4. An apartment earns a view label only when it meets the firm's threshold, and never by rounding.
 5. The share that the timeline gives for a date is the share that a run on that date gives.
 6. A building is named only if it hides something that's lost, and every such building is named.
+
+## Other rules
+- A line that only touches a box is blocked, so nothing is seen through the seam between two boxes.
+- A point that's level with a window's wall, or less than 10 cm in front of it, counts as behind it.
+- There is no terrain, haze or curve of the earth. Only boxes and the window's own wall hide anything.
+- An apartment is reported whether or not its own tower is finished.
+- The timeline lists every fall in a count, however small, and whether or not a label is at stake.
+- When two windows lose a point on different dates, the timeline blames only the later building.
+- Apartments come in the order of their first rows, and targets in the order of theirs. Buildings that hide equal shares are in the byte order of their names.
+- Names are compared exactly, after spaces around them are dropped. They can't be blank or hold control characters, and no two targets share one.
+- Columns may come in any order, and extra ones are ignored. Every column that README.md lists has to be there.
+- Coordinates are within 10,000 km of 0, and widths and depths at most 100 km, so that the arithmetic is exact.
