@@ -48,7 +48,7 @@ Proved, for every input:
 
 Only tested:
 - The vector version, which is the one that normally runs, gives the plain one's counts, names and dates. It's compared on random sites full of grazing lines, and on whole cities. The rules about added buildings, walls and the timeline are also tested on it directly.
-- Which buildings are named, and that the timeline misses no date.
+- Which buildings stand on a date, which are named, and that the timeline misses no date.
 - Reading the files, turning degrees into directions, spreading the points and wording the report.
 
 Checked on every run: each view's timeline is in order of date, and its counts only fall.
