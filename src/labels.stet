@@ -1,6 +1,6 @@
 // When an apartment may be advertised with a view, and for how long.
 import time
-import ./view { View }
+import ./findings { Course }
 
 pub type Percent = Decimal(1)
 pub type Threshold = Percent where 0 < it <= 100, "must be above 0 and at most 100"
@@ -22,28 +22,28 @@ spec fn Label.is_deserved(self, visible: Int, points: Int) -> Bool {
 
 pub type Verdict = unearned | until(time.Date) | lasting
 
-pub fn Label.verdict(self, seen: View) -> Verdict {
+pub fn Label.verdict(self, seen: Course) -> Verdict {
   claim (result is not :unearned) == @is_deserved(seen.visible, seen.points)
   claim if seen.visible == 0 { result is :unearned }
 
   // No resident is promised a view for longer than it lasts, or told that it ends when it doesn't.
   claim if result is :lasting {
-    every loss in seen.losses { @is_deserved(loss.visible, seen.points) }
+    every fall in seen.falls { @is_deserved(fall.visible, seen.points) }
   }
 
   claim if result is :until(end) {
-    every loss in seen.losses { loss.date >= end or @is_deserved(loss.visible, seen.points) }
+    every fall in seen.falls { fall.date >= end or @is_deserved(fall.visible, seen.points) }
   }
 
   claim if result is :until(end) {
-    any loss in seen.losses {
-      loss.date == end and not @is_deserved(loss.visible, seen.points)
+    any fall in seen.falls {
+      fall.date == end and not @is_deserved(fall.visible, seen.points)
     }
   }
 
   if share(seen.visible, seen.points) < @threshold { return :unearned }
-  for loss in seen.losses {
-    if share(loss.visible, seen.points) < @threshold { return :until(loss.date) }
+  for fall in seen.falls {
+    if share(fall.visible, seen.points) < @threshold { return :until(fall.date) }
   }
 
   :lasting

@@ -1,15 +1,16 @@
+import ./findings { Blame, Fall }
 import ./samples { new_year }
-import ./view { Loss }
 
 // Judges a view of 3,000 points, which drops to each of `later` in the years from 2030 on.
 fn verdict(threshold: Threshold, visible: Int, later: [Int]) -> Verdict {
-  losses = List.filled_by(later.size, i => Loss {
+  falls = List.filled_by(later.size, i => Fall {
     date: new_year(2030 + i),
+    day: i,
     visible: later[i],
-    obstructions: [],
+    blame: Blame { first: 0, end: 0, count: 0 },
   })
 
-  seen = View { points: 3000, facing: 3000, visible, obstructions: [], losses }
+  seen = Course { points: 3000, visible, falls }
   Label { text: "Sea view", threshold }.verdict(seen)
 }
 

@@ -1,14 +1,15 @@
 // viewcheck WINDOWS TARGETS BUILDINGS
 import cli
+import cores
 import io
-import parallel
 import system
 import time
 import zone
 import ./fast
+import ./findings { Catalog, Findings, NameCount }
 import ./input
 import ./plain
-import ./report
+import ./report { Report }
 import ./site { Apartment, Block, PointCount, Target }
 
 // Shows how much of each target every apartment sees, and what construction will take away.
@@ -16,10 +17,10 @@ data Options {
   windows: cli.File,
   targets: cli.File,
   buildings: cli.File,
-  on: time.Date?,               // the date to report on, if not today
-  points: PointCount = 1000,    // sight lines from each window to each target
-  names: report.NameCount = 5,  // how many buildings to name on one line, worst first
-  plain: Bool,                  // use the slow, plain version, to check the fast one
+  on: time.Date?,             // the date to report on, if not today
+  points: PointCount = 1000,  // sight lines from each window to each target
+  names: NameCount = 5,       // how many buildings to name on one line, worst first
+  plain: Bool,                // use the slow, plain version, to check the fast one
 }
 
 Options is cli.Cli {
@@ -57,33 +58,57 @@ fn read_job(options: Options) -> Job {
   }
 }
 
-// Apartments are surveyed this many at a time, so that only their views are held in memory.
-const batch_size = 256
+// Each core takes this many apartments at a time.
+const section_size = 128
 
-fn print_report(job: Job, options: Options, print: fn([u8]) fails io.Error) {
+fn print_report(job: Job, options: Options) {
+  catalog = Catalog(job.blocks, job.today)
   city = fast.City(job.blocks, job.today)
   aims = job.targets.map(target => fast.Aim(target))
+  wording = Report(job.targets, catalog, options.names)
   print(report.heading(job.today))
-  var timeline = report.Timeline()
-  for batch in job.apartments.chunks(batch_size) {
-    views = parallel.map(batch, apartment => {
-      if options.plain {
-        job.targets.map(target => plain.survey(apartment.windows, target, job.blocks, job.today))
-      } else {
-        aims.map(aim => city.survey(apartment.windows, aim))
-      }
-    })
+  firsts = List.filled_by(job.apartments.size.ceil_div(section_size), i => i * section_size)
+  timeline = cores.fold(
+    firsts,
+    :in_order,
+    wording.timeline(),
+    first => {
+      apartments = job.apartments[first..].first_items(section_size)
+      var found = job.targets.map(target => Findings { points: target.points.size })
+      var section = wording.section()
+      for at, apartment in apartments {
+        for i, target in job.targets {
+          seen = if options.plain {
+            plain.survey(apartment.windows, target, job.blocks, job.today)
+          } else {
+            city.survey(apartment.windows, aims[i])
+          }
 
-    for i, apartment in batch {
-      print(report.apartment_text(apartment.name, job.targets, views[i], options.names))
-      for j, target in job.targets {
-        timeline.add(apartment.name, target, views[i][j], options.names)
-      }
-    }
-  }
+          found[i].add(seen, catalog, options.names)
+        }
 
-  timeline.print(print)
+        wording.describe(edit section, first + at, apartment.name, found, at)
+      }
+
+      section
+    },
+    (edit timeline, take section) => {
+      print(section.text)
+      timeline.add(section)
+    },
+  )
+
+  print(timeline.heading())
+  _ = cores.fold(
+    timeline.into_pages(),
+    :in_order,
+    (),
+    page => wording.page_text(page, (edit out, number) => out.extend(job.apartments[number].name)),
+    (edit _, take text) => print(text),
+  )
 }
+
+fn print(text: [u8]) { io.with_stdout(add => add(text)) }
 
 fn main() -> u8 {
   options = cli.read<Options>("viewcheck") catch e { return cli.report(e) }
@@ -91,7 +116,7 @@ fn main() -> u8 {
     return io.report(2, "viewcheck: {system.unquoted_line(e.message)}")
   }
 
-  io.with_stdout(print => print_report(job, options, print)) catch e {
+  print_report(job, options) catch e {
     return io.report(3, "viewcheck: the output is incomplete: {e}")
   }
 

@@ -1,75 +1,231 @@
-// Words the answers.
+// Words the answers. Each run of apartments is worded by itself, so that all cores can take part.
+import leb128
 import time
-import ./labels { share }
+import ./findings { Catalog, Culprit, Findings, NameCount, Sight }
+import ./labels { Verdict, share }
 import ./site { Target }
-import ./view { Obstruction, View }
-
-// How many buildings are named on one line. From a low floor, hundreds can be in the way.
-pub type NameCount = Int where it >= 1, "must be at least 1"
 
 pub fn heading(today: time.Date) -> Text { "Views on {today}\n" }
 
-// Describes an apartment's view of each target.
-pub fn apartment_text(apartment: Str, targets: [Target], views: [View], names: NameCount) -> Text {
-  require views.size == targets.size
+// What all parts of a report draw on.
+pub type Report {
+  targets: List<Target>,
+  catalog: Catalog,
+  names: NameCount,
+  percents: List<Text>,  // for each share in thousandths
+  dates: List<Text>,     // for each day
+}
 
-  var out = "\n{apartment}\n"
-  for i, target in targets { add_view(edit out, target, views[i], names) }
+pub fn Report.new(take targets: List<Target>, take catalog: Catalog, names: NameCount) -> Report {
+  percents = List.filled_by(1001, thousandths => "{share(thousandths, 1000)}%")
+  dates = catalog.dates.map(date => "{date}")
+  Report { targets, catalog, names, percents, dates }
+}
+
+// The text about a run of apartments, and what they add to the timeline.
+pub type Section { pub readonly text: List<u8>, notes: List<Notes> }
+
+pub fn Report.section(self) -> Section {
+  Section { text: [], notes: List.filled(@dates.size, Notes {}) }
+}
+
+// Describes an apartment, whose sights are at `at` in each target's findings.
+pub fn Report.describe(
+  self,
+  edit section: Section,
+  apartment: Size,
+  name: [u8],
+  found: [Findings],
+  at: Size,
+) {
+  section.text.push('\n')
+  section.text.extend(name)
+  section.text.push('\n')
+  for number, target in @targets {
+    sight = found[number].sights[at]
+    verdict = target.label.verdict(found[number].course(sight))
+    @add_view(edit section.text, target, found[number], sight, verdict)
+    note_falls(edit section.notes, apartment, number, found[number], sight, verdict)
+  }
+}
+
+fn thousandths(count: Int, points: Int) -> Int { share(count, points).units }
+
+fn Report.add_view(
+  self,
+  edit out: List<u8>,
+  target: Target,
+  found: Findings,
+  sight: Sight,
+  verdict: Verdict,
+) {
+  out.extend("  ")
+  out.extend(target.name)
+  out.extend(": ")
+  out.extend(@percents[thousandths(sight.visible, found.points)])
+  out.extend(" visible (")
+  out.extend_number(sight.visible, 10)
+  out.extend(" of ")
+  out.extend_number(found.points, 10)
+  if verdict is :unearned {
+    out.extend(" sight lines), no label\n")
+  } else {
+    out.extend(" sight lines), labeled \"")
+    out.extend(target.label.text)
+    out.push('"')
+    if verdict is :until(date) {
+      out.extend(" until ")
+      out.extend(@dates[@catalog.day(date) else panic("a label ends on a completion date")])
+    }
+
+    out.push('\n')
+  }
+
+  if sight.facing < found.points {
+    out.extend("    behind the wall: ")
+    out.extend(@percents[thousandths(found.points - sight.facing, found.points)])
+    out.push('\n')
+  }
+
+  if sight.blame.count > 0 {
+    out.extend("    hidden by ")
+    for i, culprit in found.named(sight.blame) {
+      @add_culprit(edit out, i, culprit.building, thousandths(culprit.hidden, found.points))
+    }
+
+    @add_unnamed(edit out, sight.blame.count)
+    out.push('\n')
+  }
+}
+
+fn Report.add_culprit(self, edit out: List<u8>, place: Int, building: Int, hidden: Int) {
+  if place > 0 { out.extend(", ") }
+  out.extend(@catalog.buildings[building])
+  out.extend(" (")
+  out.extend(@percents[hidden])
+  out.push(')')
+}
+
+fn Report.add_unnamed(self, edit out: List<u8>, count: Int) {
+  if count <= @names { return }
+  out.extend(" and ")
+  out.extend_number(count - @names, 10)
+  out.extend(" more")
+}
+
+// The timeline has to wait for the last apartment, so until then its lines are kept as numbers, in
+// about a ninth of the room. These are one day's.
+type Notes { bytes: List<u8> = [], last_apartment: Size? = none }
+
+inline fn Notes.put(edit self, number: Int) { leb128.put(edit @bytes, u64(number)) }
+
+inline fn next_number(bytes: [u8], edit at: Int) -> Int {
+  Int(leb128.read(bytes, edit at) else panic("a page has whole notes"))
+}
+
+fn note_falls(
+  edit days: [Notes],
+  apartment: Size,
+  target: Size,
+  found: Findings,
+  sight: Sight,
+  verdict: Verdict,
+) {
+  var before = thousandths(sight.visible, found.points)
+  for fall in found.falls[sight.first_fall..sight.end_fall] {
+    edit notes = days[fall.day]
+    after = thousandths(fall.visible, found.points)
+
+    // An odd number is a step from the last apartment. The first isn't, so notes can be joined.
+    notes.put(notes.last_apartment.map(last => 2 * (apartment - last) + 1) else (2 * apartment))
+    notes.last_apartment = apartment
+    notes.put(2 * target + Int(verdict == :until(fall.date)))
+    notes.put(after)
+    notes.put(before - after)
+    notes.put(fall.blame.count)
+    for culprit in found.named(fall.blame) {
+      notes.put(culprit.building)
+      notes.put(thousandths(culprit.hidden, found.points))
+    }
+
+    before = after
+  }
+}
+
+// Some of a day's notes.
+pub type Page { day: Size, is_first: Bool, bytes: List<u8> }
+
+// A page of this size becomes about 150 KB of text.
+const page_bytes = 16 * 1024
+
+pub type Timeline { days: List<List<Page>> }
+
+pub fn Report.timeline(self) -> Timeline { Timeline { days: @dates.map(_ => List<Page>()) } }
+
+// Sections have to be added in order.
+pub fn Timeline.add(edit self, section: Section) {
+  for day, notes in section.notes {
+    if notes.bytes.is_empty() { continue }
+
+    edit pages = @days[day]
+    if edit pages.last() is some(page) and page.bytes.size + notes.bytes.size <= page_bytes {
+      page.bytes.extend(notes.bytes)
+    } else {
+      var page = Page { day, is_first: pages.is_empty(), bytes: [] }
+      page.bytes.reserve_exact(page_bytes)
+      page.bytes.extend(notes.bytes)
+      pages.push(page)
+    }
+  }
+}
+
+pub fn Timeline.heading(self) -> Str {
+  is_empty = @days.all(pages => pages.is_empty())
+  if is_empty { "\nNo view will be lost.\n" } else { "\nViews that will be lost\n" }
+}
+
+pub fn Timeline.into_pages(take self) -> List<Page> {
+  var all = List<Page>()
+  for pages in take @days { all.append(pages) }
+  all
+}
+
+pub fn Report.page_text(self, page: Page, add_name: fn(edit List<u8>, Size)) -> List<u8> {
+  var out = List<u8>(), at = 0, apartment = 0
+  out.reserve(10 * page.bytes.size)
+  if page.is_first { out.extend("\n{@dates[page.day]}\n") }
+  while at < page.bytes.size {
+    step = next_number(page.bytes, edit at)
+    apartment = (step >> 1) + (step & 1) * apartment
+    subject = next_number(page.bytes, edit at)
+    target = @targets[subject >> 1]
+    after = next_number(page.bytes, edit at)
+    before = after + next_number(page.bytes, edit at)
+    out.extend("  ")
+    add_name(edit out, apartment)
+    out.extend(": ")
+    out.extend(target.name)
+    out.extend(" falls from ")
+    out.extend(@percents[before])
+    out.extend(" to ")
+    out.extend(@percents[after])
+    out.extend(", hidden by ")
+
+    count = next_number(page.bytes, edit at)
+    for i in 0..min(count, @names) {
+      building = next_number(page.bytes, edit at)
+      @add_culprit(edit out, i, building, next_number(page.bytes, edit at))
+    }
+
+    @add_unnamed(edit out, count)
+    if (subject & 1) == 1 {
+      out.extend(", and loses \"")
+      out.extend(target.label.text)
+      out.push('"')
+    }
+
+    out.push('\n')
+  }
+
   out
-}
-
-fn add_view(edit out: Text, target: Target, seen: View, names: NameCount) {
-  out.add("  {target.name}: {share(seen.visible, seen.points)}% visible")
-  out.add(" ({seen.visible} of {seen.points} sight lines)")
-  match target.label.verdict(seen) {
-    :unearned => out.add(", no label\n")
-    :until(date) => out.add(", labeled \"{target.label.text}\" until {date}\n")
-    :lasting => out.add(", labeled \"{target.label.text}\"\n")
-  }
-
-  if seen.facing < seen.points {
-    out.add("    behind the wall: {share(seen.points - seen.facing, seen.points)}%\n")
-  }
-
-  if not seen.obstructions.is_empty() {
-    out.add("    hidden by ")
-    add_obstructions(edit out, seen.obstructions, seen.points, names)
-    out.add("\n")
-  }
-}
-
-fn add_obstructions(edit out: Text, obstructions: [Obstruction], points: Int, names: NameCount) {
-  for i, obstruction in obstructions.first_items(names) {
-    if i > 0 { out.add(", ") }
-    out.add("{obstruction.building} ({share(obstruction.hidden, points)}%)")
-  }
-
-  if obstructions.size > names { out.add(" and {obstructions.size - names} more") }
-}
-
-// The lines about what's lost on each date.
-pub type Timeline { lines: Map<time.Date, Text> }
-
-pub fn Timeline.new() -> Timeline { Timeline { lines: Map() } }
-
-pub fn Timeline.add(edit self, apartment: Str, target: Target, seen: View, names: NameCount) {
-  verdict = target.label.verdict(seen)
-  var before = seen.visible
-  for loss in seen.losses {
-    edit out = @lines.get_or_insert(loss.date, "")
-    out.add("  {apartment}: {target.name} falls from {share(before, seen.points)}%")
-    out.add(" to {share(loss.visible, seen.points)}%, hidden by ")
-    add_obstructions(edit out, loss.obstructions, seen.points, names)
-    if verdict == :until(loss.date) { out.add(", and loses \"{target.label.text}\"") }
-    out.add("\n")
-    before = loss.visible
-  }
-}
-
-pub fn Timeline.print<E>(self, print: fn([u8]) fails E) {
-  print(if @lines.is_empty() { "\nNo view will be lost.\n" } else { "\nViews that will be lost\n" })
-  for date in @lines.keys().sorted() {
-    print("\n{date}\n")
-    print(@lines.get(date) else panic("it's one of the keys"))
-  }
 }

@@ -1,0 +1,125 @@
+// Views in the compact form that the report is written from. Buildings and dates are numbered, and
+// the views of many apartments share three lists.
+import time
+import ./site { Block }
+import ./view { Loss, Obstruction, View }
+
+// How many buildings are named on one line. From a low floor, hundreds can be in the way.
+pub type NameCount = Int where it >= 1, "must be at least 1"
+
+// A building's number is its place in `buildings`, and a day is a place in `dates`. Both are
+// sorted, so numbers compare as the names and dates do.
+pub type Catalog {
+  pub readonly buildings: List<Text>,
+  pub readonly dates: List<time.Date>,  // the completion dates that are still to come
+}
+
+pub fn Catalog.new(blocks: [Block], today: time.Date) -> Catalog {
+  var buildings = blocks.map(block => block.building).sorted()
+  buildings.dedup()
+  dates = Set.of(blocks.filter_map(block => block.completion)).filter(date => date > today)
+  Catalog { buildings, dates: dates.keys().sorted() }
+}
+
+pub fn Catalog.building_number(self, name: Str) -> Size? {
+  at = @buildings.partition_point(building => building < name)
+  if @buildings.get(at) == name { at } else { none }
+}
+
+// Returns none for a date that's past.
+pub fn Catalog.day(self, date: time.Date) -> Size? {
+  at = @dates.partition_point(earlier => earlier < date)
+  if @dates.get(at) == date { at } else { none }
+}
+
+// An Obstruction, by number.
+pub data Culprit { building: Size, hidden: Size }
+
+// `count` buildings are in the way, and the worst of them are `culprits[first..end]`.
+pub data Blame { first: Size, end: Size, count: Size }
+
+// A Loss, by number.
+pub data Fall { date: time.Date, day: Size, visible: Size, blame: Blame }
+
+// A View, whose losses are `falls[first_fall..end_fall]`.
+pub data Sight { facing: Size, visible: Size, blame: Blame, first_fall: Size, end_fall: Size }
+
+// What a run of apartments see of one target, with a sight for each.
+pub data Findings {
+  points: Int,
+  sights: List<Sight> = [],
+  falls: List<Fall> = [],
+  culprits: List<Culprit> = [],
+}
+
+// How the count of visible points changes.
+pub data Course { points: Int, visible: Int, falls: [Fall] }
+  where points > 0, 0 <= visible <= points, is_timeline(falls, visible)
+
+// Says whether each fall comes later than the one before, and leaves less.
+fn is_timeline(falls: [Fall], visible: Int) -> Bool {
+  (falls.all(fall => fall.visible < visible)) and every i in 1..falls.size {
+    falls[i - 1].date < falls[i].date and falls[i - 1].visible > falls[i].visible
+  }
+}
+
+pub fn Findings.course(self, sight: Sight) -> Course {
+  // allow(slow-guard): a view has few falls, and this stops a bug from printing a view that grows.
+  Course {
+    points: @points,
+    visible: sight.visible,
+    falls: @falls[sight.first_fall..sight.end_fall],
+  }
+}
+
+pub fn Findings.named(self, blame: Blame) -> [Culprit] { @culprits[blame.first..blame.end] }
+
+// Adds a view, and keeps only the worst `names` buildings of each list.
+pub fn Findings.add(edit self, seen: View, catalog: Catalog, names: NameCount) {
+  blame = @add_blame(seen.obstructions, catalog, names)
+  first_fall = @falls.size
+  for loss in seen.losses {
+    day = catalog.day(loss.date) else panic("a loss comes on a completion date")
+    culprits = @add_blame(loss.obstructions, catalog, names)
+    @falls.push(Fall { date: loss.date, day, visible: loss.visible, blame: culprits })
+  }
+
+  end_fall = @falls.size
+  @sights.push(Sight { facing: seen.facing, visible: seen.visible, blame, first_fall, end_fall })
+}
+
+fn Findings.add_blame(
+  edit self,
+  obstructions: [Obstruction],
+  catalog: Catalog,
+  names: NameCount,
+) -> Blame {
+  first = @culprits.size
+  for obstruction in obstructions.first_items(names) {
+    building = catalog.building_number(obstruction.building) else panic("it's in the catalog")
+    @culprits.push(Culprit { building, hidden: obstruction.hidden })
+  }
+
+  Blame { first, end: @culprits.size, count: obstructions.size }
+}
+
+// Spells a sight out, with the buildings that were kept.
+pub fn Findings.view(self, sight: Sight, catalog: Catalog) -> View {
+  losses = @course(sight).falls.map(fall => Loss {
+    date: fall.date,
+    visible: fall.visible,
+    obstructions: @obstructions(fall.blame, catalog),
+  })
+
+  obstructions = @obstructions(sight.blame, catalog)
+
+  // allow(slow-guard): only tests spell views out.
+  View { points: @points, facing: sight.facing, visible: sight.visible, obstructions, losses }
+}
+
+fn Findings.obstructions(self, blame: Blame, catalog: Catalog) -> List<Obstruction> {
+  @named(blame).map(culprit => Obstruction {
+    building: catalog.buildings[culprit.building],
+    hidden: culprit.hidden,
+  })
+}

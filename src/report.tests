@@ -1,0 +1,42 @@
+import ./labels { Label }
+import ./plain
+import ./samples { new_year }
+import ./scenes { Maker }
+import ./wording
+
+test "a report in sections reads as the plain wording does" (seed: u32) {
+  var maker = Maker(seed)
+  scene = maker.scene(maker.pick([1, 7]), 10)
+  (today, names) = (new_year(2027), maker.pick([1, 2, 9]))
+  label = Label { text: "A long label that takes more than thirty-two bytes", threshold: 30 }
+  targets: List<Target> = [scene.target, Target { ..scene.target, name: "A", label }]
+  catalog = Catalog(scene.blocks, today)
+  report = Report(targets, catalog, names)
+  var text = List<u8>(), timeline = report.timeline()
+  var expected = List<u8>(), plain_timeline = wording.Timeline()
+  for first in [0, 100_000] {
+    var section = report.section(), found = targets.map(t => Findings { points: t.points.size })
+    for at in 0..3 {
+      (window, apartment) = (maker.window(), first + 70 * at)
+      views = targets.map(target => plain.survey([window], target, scene.blocks, today))
+      expected.extend(wording.apartment_text("Flat {apartment}", targets, views, names))
+      for i, target in targets {
+        found[i].add(views[i], catalog, names)
+        plain_timeline.add("Flat {apartment}", target, views[i], names)
+      }
+
+      report.describe(edit section, apartment, "Flat {apartment}", found, at)
+    }
+
+    text.extend(section.text)
+    timeline.add(section)
+  }
+
+  plain_timeline.print(piece => expected.extend(piece))
+  text.extend(timeline.heading())
+  for page in timeline.into_pages() {
+    text.extend(report.page_text(page, (edit out, number) => out.extend("Flat {number}")))
+  }
+
+  expect text.utf8() == expected.utf8()
+}
