@@ -1,0 +1,84 @@
+import ./geometry { Direction, Point }
+import ./patches { Spot }
+import ./samples { north_window, screen, shore }
+import ./scenes { Maker }
+
+// Checks every line against the exact test, and says whether any needed it.
+fn expect_exact(windows: [Window], points: [Point], shape: Cuboid, is_ahead: Bool) -> Bool {
+  stand = Stand(windows.map(window => Spot(window.eye())), i32(points[0].z))
+  var bank = Bank {}, shadow = Shadow(), cuts = [u16(0); bank_size]
+  for number, window in windows { bank.add(number, window, stand) }
+  patch = Patch(points)
+  is_unsure = shadow.cast(Solid(shape), patch, bank, stand, bank.used(), is_ahead, (w, hits) => {
+    cuts[w] = hits & patch.used
+  })
+
+  for w, window in windows {
+    var blocked: u16 = 0
+    for k, point in points { blocked |= u16(Int(shape.blocks(window.eye(), point)) << k) }
+    settled = if is_unsure { shadow.settle(shape, patch, w, window, patch.used) } else { 0 }
+    expect (cuts[w] | settled) == blocked
+  }
+
+  is_unsure
+}
+
+test "each lane gives the exact test's answer" (seed: u32) {
+  var maker = Maker(seed), points = List<Point>(), windows = List<Window>()
+  for _ in 0..=maker.below(lanes) { points.push(maker.point()) }
+  for _ in 0..maker.pick([1, 3, 17]) { windows.push(maker.window()) }
+  for _ in 0..6 { _ = expect_exact(windows, points, maker.cuboid(), false) }
+}
+
+// The lines go through a corner of the box's top, give or take a centimeter or two.
+test "an outline gives the exact test's answer for lines that graze it" (seed: u32) {
+  var maker = Maker(seed)
+  scale = maker.pick([100, 7001, 1_000_003, 90_000_007])
+  side = min(scale, 1_000_000)
+  shape = Cuboid {
+    x: maker.below(scale),
+    y: 3 * scale,
+    width: maker.below(side),
+    depth: maker.below(side),
+    bearing: Direction(F64(maker.below(360))),
+    base: -1_000_000_000,
+    top: maker.below(2 * scale) - scale,
+  }
+
+  windows = List.filled_by(3, i => Window { x: i, y: -10, z: 0, facing: Direction(0.0) })
+  for (across, along) in [(1, 1), (1, -1), (-1, 1), (-1, -1)] {
+    (u, v, turn) = (across * shape.width, along * shape.depth, shape.bearing)
+    var points = List<Point>()
+    for _ in 0..lanes {
+      points.push(Point {
+        x: 2 * shape.x + (u * turn.north + v * turn.east) / unit + maker.below(5) - 2,
+        y: 2 * shape.y + (v * turn.north - u * turn.east) / unit,
+        z: 2 * shape.top + maker.pick([-2, -1, 0, 0, 1, 2, -scale]),
+      })
+    }
+
+    _ = expect_exact(windows, points, shape, true)
+  }
+}
+
+test "lines that pass a far corner a centimeter apart are told apart" {
+  window = Window { x: 0, y: -10, z: 0, facing: Direction(0.0) }
+  shape = Cuboid {
+    x: 299_999_001,
+    y: 400_001_003,
+    width: 2000,
+    depth: 2000,
+    bearing: Direction(0.0),
+    base: -50,
+    top: 50,
+  }
+
+  points = List.filled_by(lanes, k => Point { x: 600_000_002 + k - 8, y: 800_000_006, z: 0 })
+  expect points.count(point => shape.blocks(window.eye(), point)) == 9
+  expect expect_exact([window], points, shape, each(false, true))
+}
+
+test "ordinary lines don't need the exact test" {
+  shape = Cuboid { ..screen("A", 2, 3).shape, y: 15_000, bearing: Direction(each(0.0, 40.0)) }
+  expect not expect_exact([north_window(0)], shore().points, shape, each(false, true))
+}
