@@ -11,6 +11,7 @@ pub data Stand {
   radius: F32,  // more than any eye is from the origin, on the map
   low: F32,     // the lowest eye, above the origin
   height: F32,  // the most that any eye is above or below the origin
+  floor: i32,   // the height of the lowest eye, or of the origin if that's lower
 }
 
 // The origin is in the middle of the eyes, at the height `level`.
@@ -31,7 +32,8 @@ pub fn Stand.new(eyes: [Spot], level: i32) -> Stand {
   }
 
   (low, high) = (offset(first.z, level), offset(last.z, level))
-  Stand { origin, radius: square.sqrt() * 1.0001 + 1.0, low, height: larger(-low, high) }
+  radius = square.sqrt() * 1.0001 + 1.0
+  Stand { origin, radius, low, height: larger(-low, high), floor: min(first.z, level) }
 }
 
 pub const bank_size = 64

@@ -75,6 +75,30 @@ pub fn Maker.scene(edit self, point_count: Int, block_count: Int) -> Scene {
   Scene { windows, target: Target { ..shore(), points }, blocks }
 }
 
+// A tower's windows, a target well away from them, and boxes in between. That's the usual shape of
+// a site, which has shortcuts of its own.
+pub fn Maker.street(edit self, window_count: Int, point_count: Int, block_count: Int) -> Scene {
+  step = min(@step, 1_000_000)
+  var street = Maker { rng: random.new(@below(1 << 30)), step, origin: 0 }
+  (east, north, ground) = (@pick([0, 4, -3]), @pick([4, -4, 1]), @pick([-5, -5, 0]) * step)
+  var windows = List<Window>(), blocks = List<Block>()
+  for _ in 0..window_count { windows.push(street.window()) }
+  for _ in 0..block_count {
+    var block = street.block()
+    away = @below(14) * step
+    block.shape.x += east * away
+    block.shape.y += north * away
+    if @below(4) > 0 { block.shape.base = min(block.shape.base, ground) }
+    blocks.push(block)
+  }
+
+  area = street.cuboid()
+  (x, y, top) = (east * 12 * step, north * 12 * step, @pick([area.base, area.top]))
+  points =
+    spread_points(Cuboid { ..area, x, y, width: area.width * @pick([1, 1, 0]), top }, point_count)
+  Scene { windows, target: Target { ..shore(), points }, blocks }
+}
+
 pub fn Maker.small_scene(edit self) -> Scene {
   (point_count, block_count) = (@pick([1, 2, 9, 63, 64, 65, 130]), @below(12))
   @scene(point_count, block_count)

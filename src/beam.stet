@@ -1,0 +1,345 @@
+// Bounds the lines from a crowd to some points, so that most boxes are settled without testing a
+// line. A beam may meet a box that no line touches, but never the other way round.
+//
+// Places are measured from the crowd's origin, which no point is below: ahead along the beam, to
+// its right, and up. A place on a line is a mix of its eye and its point. If the point's part of
+// the mix is `run` ahead, and the eye's share is `weight`, then the place is
+//
+//     run * (the point's turn) + weight * (how far right the eye is)   to the right, and
+//     run * (the point's slope) + weight * (how far up the eye is)     up.
+//
+// Where a line is beside a box, `run` and `weight` are in narrow ranges.
+import masks
+import ./crowd { Bank, Stand, bank_size }
+import ./patches { Patch }
+import ./rows { Row, lanes, larger, least, most, offset, smaller }
+import ./shadow { Solid }
+
+data Range { low: F32, high: F32 }
+
+inline fn Range.of(a: F32, b: F32) -> Range { Range { low: smaller(a, b), high: larger(a, b) } }
+
+// `other` isn't negative.
+inline fn Range.times(self, other: Range) -> Range {
+  Range {
+    low: smaller(@low * other.low, @low * other.high),
+    high: larger(@high * other.low, @high * other.high),
+  }
+}
+
+pub type Beam {
+  sine: F32,
+  cosine: F32,
+  ahead: Range,
+  turn: Range,   // how far right a point is, for how far ahead
+  slope: Range,  // and how far up
+
+  // If some points aren't well ahead of the eyes, the beam is a plain corridor of this width. Then
+  // its turns, slopes and `per_ahead` are 0, and it never claims that a box hides anything.
+  corridor: Range,
+  is_corridor: Bool,
+  per_ahead: Range,  // the reciprocals of `ahead`
+}
+
+// Every bound is widened by this share of the lengths that went into it. All of the rounding here,
+// and in a Direction's length, comes to less than a third of that.
+const rounding_allowance: F32 = 0.00001
+
+// Past this turn, rounding could move a point far along the beam.
+const widest_turn: F32 = 1000.0
+
+pub simd fn Beam.new(patches: [Patch], stand: Stand) -> Beam {
+  require patches.size > 0
+
+  (origin, middle) = (stand.origin, patches[patches.size / 2])
+  k_middle = if patches.size == 1 { lanes / 2 } else { 0 }
+  to_east = offset(middle.x[k_middle], origin.x) + 0.5  // The half keeps the length above 0.
+  to_north = offset(middle.y[k_middle], origin.y)
+  per_length = 1.0 / (to_east * to_east + to_north * to_north).sqrt()
+  (sine, cosine) = (to_east * per_length, to_north * per_length)
+
+  var aheads = Bounds(), turns = Bounds(), slopes = Bounds(), rights = Bounds()
+  for patch in patches {
+    for k in 0..lanes {
+      (east, north) = (offset(patch.x[k], origin.x), offset(patch.y[k], origin.y))
+      (ahead, right) = (east * sine + north * cosine, east * cosine - north * sine)
+      scale = 1.0 / larger(ahead, 1.0)
+      aheads.add(k, ahead)
+      rights.add(k, right)
+      turns.add(k, right * scale)
+      slopes.add(k, offset(patch.z[k], origin.z) * scale)
+    }
+  }
+
+  (ahead, turn, zero) = (aheads.range(), turns.range(), Range { low: 0.0, high: 0.0 })
+  if ahead.low > 1.01 * stand.radius and larger(-turn.low, turn.high) < widest_turn {
+    slope = slopes.range()
+    per_ahead = Range { low: 1.0 / ahead.high, high: 1.0 / ahead.low }
+    return Beam { sine, cosine, ahead, turn, slope, corridor: zero, is_corridor: false, per_ahead }
+  }
+
+  right = rights.range()
+  corridor = Range { low: smaller(right.low, 0.0), high: larger(right.high, 0.0) }
+  Beam {
+    sine,
+    cosine,
+    ahead,
+    turn: zero,
+    slope: zero,
+    corridor,
+    is_corridor: true,
+    per_ahead: zero,
+  }
+}
+
+data Bounds { low: Row, high: Row }
+
+inline fn Bounds.new() -> Bounds { Bounds { low: [1e30; lanes], high: [-1e30; lanes] } }
+
+inline fn Bounds.add(edit self, k: masks.Lane16, value: F32) {
+  (@low[k], @high[k]) = (smaller(@low[k], value), larger(@high[k], value))
+}
+
+inline fn Bounds.range(self) -> Range { Range { low: least(@low), high: most(@high) } }
+
+// Returns masks of the windows that may face some of the points, and that surely face them all.
+pub simd fn Beam.facing(self, bank: Bank, stand: Stand) -> (u64, u64) {
+  size = larger(-@ahead.low, @ahead.high) * (1.0 + larger(-@turn.low, @turn.high))
+    + (@corridor.high - @corridor.low + stand.radius)
+  doubt = size * rounding_allowance
+  var some_of: u64 = 0, all_of: u64 = 0
+  bank.each_row(first => {
+    var low = [F32(0); lanes], high = [F32(0); lanes]
+    for k in 0..lanes {
+      (sine, cosine) = (bank.sine[first + k], bank.cosine[first + k])
+      (forward, right) = (sine * @sine + cosine * @cosine, sine * @cosine - cosine * @sine)
+      wall = sine * bank.east[first + k] + cosine * bank.north[first + k]
+      turned = Range.of(forward + right * @turn.low, forward + right * @turn.high)
+      beside = Range.of(right * @corridor.low, right * @corridor.high)
+      front = turned.times(@ahead)  // In a corridor, `turned` is one number, so any sign will do.
+      (low[k], high[k]) = (front.low + beside.low - wall, front.high + beside.high - wall)
+    }
+
+    some_of |= u64(masks.bitmask_x16(k => high[k] >= -doubt)) << first
+    all_of |= u64(masks.bitmask_x16(k => low[k] > doubt)) << first
+  })
+
+  (some_of & bank.used(), all_of & bank.used())
+}
+
+// What the lines do while they're beside a box or a disc.
+data Passage {
+  is_reached: Bool,
+  is_ahead: Bool,   // The box and the points are ahead of every eye.
+  is_passed: Bool,  // Every line goes all the way past the box.
+  weight: Range,
+  side: Range,   // A line can only touch if its eye's part is this far right,
+  top: F32,      // and at most this far up.
+  cover: Range,  // These two are the same, for a line that surely touches.
+  cover_top: F32,
+  lowest: F32,  // No line is below this.
+}
+
+// The box's center is at `east` and `north`, and it reaches `length` ahead and `width` to the
+// right.
+inline fn Beam.pass(
+  self,
+  stand: Stand,
+  east: F32,
+  north: F32,
+  length: F32,
+  width: F32,
+  top: F32,
+) -> Passage {
+  (ahead, right) = (east * @sine + north * @cosine, east * @cosine - north * @sine)
+  doubt = (ahead.abs() + right.abs() + length + width + stand.radius) * rounding_allowance
+  reach = length + doubt + stand.radius
+  run = Range {
+    low: larger(ahead - reach, smaller(@ahead.low, 0.0)),
+    high: smaller(ahead + reach, larger(@ahead.high, 0.0)),
+  }
+
+  // A weight is never quite 0, so that it can be divided by. The doubts cover the difference.
+  least_weight = if @is_corridor { 0.0 } else { 1.0 - run.high * @per_ahead.high }
+  weight = Range {
+    low: larger(least_weight, 1e-9),
+    high: larger(1.0 - run.low * @per_ahead.low, 1e-9),
+  }
+
+  wedge = @turn.times(run)
+  (rise, most_rise) = (@slope.low * run.low, @slope.high * run.high)
+  height_doubt = (top.abs() + stand.height + most_rise) * rounding_allowance
+  (left_side, right_side) = (right - width, right + width)
+  Passage {
+    is_reached: run.low <= run.high,
+    is_ahead: (run.low > 0.0) & (not @is_corridor),
+    is_passed: run.high < @ahead.low,
+    weight,
+    side: Range {
+      low: left_side - doubt - (wedge.high + @corridor.high),
+      high: right_side + doubt - (wedge.low + @corridor.low),
+    },
+    top: top + height_doubt - rise,
+    cover: Range { low: left_side + doubt - wedge.low, high: right_side - doubt - wedge.high },
+    cover_top: top - height_doubt - most_rise,
+    lowest: rise - height_doubt + smaller(weight.low * stand.low, weight.high * stand.low),
+  }
+}
+
+inline fn Passage.may_touch(self, stand: Stand) -> Bool {
+  spread = @weight.high * stand.radius
+  lowest_eye = smaller(@weight.low * stand.low, @weight.high * stand.low)
+  @is_reached & (@side.low <= spread) & (@side.high >= -spread) & (lowest_eye <= @top)
+}
+
+// Upright cylinders with no bottoms, each around a box or around other discs.
+pub data Discs { x: [i32; lanes], y: [i32; lanes], top: [i32; lanes], radius: Row, used: u16 }
+
+pub inline fn Beam.discs_near(self, discs: Discs, stand: Stand) -> u16 {
+  discs.used & masks.bitmask_x16(k => {
+    (east, north) = (offset(discs.x[k], stand.origin.x), offset(discs.y[k], stand.origin.y))
+    (radius, top) = (discs.radius[k], offset(discs.top[k], stand.origin.z))
+    @pass(stand, east, north, radius, radius, top).may_touch(stand)
+  })
+}
+
+// Up to 16 boxes, from a crowd's origin.
+pub data Boxes {
+  east: Row = [0.0; lanes],
+  north: Row = [0.0; lanes],
+  base: Row = [0.0; lanes],
+  top: Row = [0.0; lanes],
+  sine: Row = [0.0; lanes],
+  cosine: Row = [0.0; lanes],
+  half_width: Row = [0.0; lanes],
+  half_depth: Row = [0.0; lanes],
+}
+
+pub inline fn Boxes.put(edit self, k: masks.Lane16, box: Solid, stand: Stand) {
+  (@east[k], @north[k]) = (offset(box.x, stand.origin.x), offset(box.y, stand.origin.y))
+  @top[k] = offset(box.top, stand.origin.z)
+  @base[k] = if box.base <= stand.floor { -1e30 } else { offset(box.base, stand.origin.z) }
+  (@sine[k], @cosine[k]) = (box.sine, box.cosine)
+  (@half_width[k], @half_depth[k]) = (box.half_width, box.half_depth)
+}
+
+// For each of 16 boxes, where an eye has to be for the box to cut any of its lines in a beam, and
+// where it cuts them all.
+pub type Gates {
+  left: Row = [0.0; lanes],
+  right: Row = [0.0; lanes],
+  top: Row = [0.0; lanes],
+  cover_left: Row = [0.0; lanes],
+  cover_right: Row = [0.0; lanes],
+  cover_top: Row = [0.0; lanes],
+  ahead: u16 = 0,
+  covering: u16 = 0,
+}
+
+pub fn Gates.new() -> Gates { Gates {} }
+
+// Returns a mask of the boxes that a line may touch, and sets their gates.
+pub inline fn Beam.boxes_near(
+  self,
+  boxes: Boxes,
+  used: u16,
+  stand: Stand,
+  edit gates: Gates,
+) -> u16 {
+  near = used & masks.bitmask_x16(k => @pass_box(boxes, k, stand).may_touch(stand))
+  if near == 0 { return 0 }
+
+  var found = Gates {}
+  for k in 0..lanes {
+    passage = @pass_box(boxes, k, stand)
+    scale = Range { low: 1.0 / passage.weight.high, high: 1.0 / passage.weight.low }
+    side = passage.side.times(scale)
+    (found.left[k], found.right[k]) = (side.low, side.high)
+    found.top[k] = larger(passage.top * scale.low, passage.top * scale.high)
+    found.cover_left[k] = larger(passage.cover.low * scale.low, passage.cover.low * scale.high)
+    found.cover_right[k] = smaller(passage.cover.high * scale.low, passage.cover.high * scale.high)
+    found.cover_top[k] = smaller(passage.cover_top * scale.low, passage.cover_top * scale.high)
+  }
+
+  found.ahead = masks.bitmask_x16(k => {
+    passage = @pass_box(boxes, k, stand)
+    passage.is_ahead & (passage.lowest >= boxes.base[k])
+  })
+
+  found.covering = found.ahead & masks.bitmask_x16(k => {
+    @pass_box(boxes, k, stand).is_passed
+      & (found.cover_left[k] <= found.cover_right[k])
+      & (found.cover_top[k] >= stand.low)
+  })
+
+  gates = found
+  near
+}
+
+inline fn Beam.pass_box(self, boxes: Boxes, k: masks.Lane16, stand: Stand) -> Passage {
+  straight = (boxes.sine[k] * @sine + boxes.cosine[k] * @cosine).abs()
+  askew = (boxes.sine[k] * @cosine - boxes.cosine[k] * @sine).abs()
+  length = boxes.half_depth[k] * straight + boxes.half_width[k] * askew
+  width = boxes.half_width[k] * straight + boxes.half_depth[k] * askew
+  @pass(stand, boxes.east[k], boxes.north[k], length, width, boxes.top[k])
+}
+
+// Sets how far right of the beam each eye is.
+pub inline fn Beam.place_eyes(self, bank: Bank, edit rights: [F32; bank_size]) {
+  bank.each_row(first => {
+    var row = [F32(0); lanes]
+    for k in 0..lanes {
+      row[k] = bank.east[first + k] * @cosine - bank.north[first + k] * @sine
+    }
+
+    for k in 0..lanes { rights[first + k] = row[k] }
+  })
+}
+
+// This is the promise that `Shadow.cast` asks for.
+pub inline fn Gates.is_ahead(self, box: masks.Lane16) -> Bool { ((@ahead >> box) & 1) != 0 }
+
+// Returns a mask of the windows that may have a line through the box.
+pub inline fn Gates.touched(self, box: masks.Lane16, bank: Bank, rights: [F32; bank_size]) -> u64 {
+  eyes_within(bank, rights, @left[box], @right[box], @top[box])
+}
+
+// Returns a mask of windows whose lines all go through the box.
+pub inline fn Gates.covered(self, box: masks.Lane16, bank: Bank, rights: [F32; bank_size]) -> u64 {
+  if ((@covering >> box) & 1) == 0 { return 0 }
+  eyes_within(bank, rights, @cover_left[box], @cover_right[box], @cover_top[box])
+}
+
+inline fn eyes_within(
+  bank: Bank,
+  rights: [F32; bank_size],
+  left: F32,
+  right: F32,
+  top: F32,
+) -> u64 {
+  var within: u64 = 0
+  bank.each_row(first => {
+    row = masks.bitmask_x16(k => {
+      (rights[first + k] >= left) & (rights[first + k] <= right) & (bank.up[first + k] <= top)
+    })
+
+    within |= u64(row) << first
+  })
+
+  within
+}
+
+// Says whether a box is surely behind the wall of each of a bank's windows, as their own tower is.
+pub simd fn is_behind_walls(box: Solid, bank: Bank, stand: Stand) -> Bool {
+  (east, north) = (offset(box.x, stand.origin.x), offset(box.y, stand.origin.y))
+  size = east.abs() + north.abs() + box.half_width + box.half_depth + stand.radius
+  behind = masks.bitmask_x64(k => {
+    (sine, cosine) = (bank.sine[k], bank.cosine[k])
+    center = sine * (east - bank.east[k]) + cosine * (north - bank.north[k])
+    reach = box.half_depth * (sine * box.sine + cosine * box.cosine).abs()
+      + box.half_width * (sine * box.cosine - cosine * box.sine).abs()
+    center + reach < -size * rounding_allowance
+  })
+
+  (behind & bank.used()) == bank.used()
+}
