@@ -1,0 +1,184 @@
+// The boxes, arranged so that those near a beam are quick to find.
+import ./beam { Beam, Discs }
+import ./crowd { Stand }
+import ./findings { Catalog }
+import ./geometry { Cuboid, Point, unit }
+import ./rows { each_bit, lanes }
+import ./shadow { Solid }
+import ./site { Block }
+
+// Points are counted by account. A building's standing boxes share the account that has its number.
+// After those, each day has an account for all that it takes away, and then one for each building
+// that goes up on it.
+pub data Account { building: u32, day: u32, day_account: u32 }
+
+pub data Part { box: Solid, account: u32, building: u32 }
+
+pub type City {
+  pub readonly catalog: Catalog,
+  pub readonly parts: List<Part>,     // Those with one account are together.
+  pub readonly shapes: List<Cuboid>,  // for each part
+  future: List<Account>,
+  // The first has a disc for each part, and the rest for each row below.
+  levels: List<List<Discs>>,
+}
+
+pub fn City.new(blocks: [Block], take catalog: Catalog) -> City {
+  var entries = blocks.map(block => Entry(block, catalog))
+  entries.sort_by_int(entry => (entry.due << 32) + entry.building)
+  var future = List<Account>(), day_account: u32 = 0
+  var placed = List<(Int, Part, Cuboid)>()
+  map = Map2d(blocks)
+  for lot in entries.chunks_by(entry => (entry.due, entry.building)) {
+    (building, due) = (u32(lot[0].building), lot[0].due)
+    var account = building
+    if due > 0 {
+      day = u32(due - 1)
+      if future.last()?.day != day {
+        day_account = u32(catalog.buildings.size + future.size)
+        future.push(Account { building, day, day_account })
+      }
+
+      account = u32(catalog.buildings.size + future.size)
+      future.push(Account { building, day, day_account })
+    }
+
+    place = map.place(lot[0].shape)
+    for shape in grounded(lot.map(entry => entry.shape)) {
+      placed.push((place, Part { box: Solid(shape), account, building }, shape))
+    }
+  }
+
+  placed.sort_by_int(item => item.0)
+  shapes = placed.map(item => item.2)
+  City { catalog, parts: placed.map(item => item.1), shapes, future, levels: levels_over(shapes) }
+}
+
+// `due` is 0 for a box that stands already, and otherwise one more than its day.
+data Entry { building: Size, due: Size, shape: Cuboid }
+
+fn Entry.new(block: Block, catalog: Catalog) -> Entry {
+  building = catalog.building_number(block.building) else panic("the catalog has every building")
+  day = if block.completion is some(date) { catalog.day(date) } else { none }
+  Entry { building, due: day.map(number => number + 1) else 0, shape: block.shape }
+}
+
+pub fn City.account_count(self) -> Size { @catalog.buildings.size + @future.size }
+
+pub inline fn City.is_standing(self, account: u32) -> Bool { account < @catalog.buildings.size }
+
+pub inline fn City.future_account(self, account: u32) -> Account {
+  @future[account - @catalog.buildings.size]
+}
+
+// Extends each box down through the one that it stands on, as a tower does on its podium. Together
+// they fill the same space, and a box that no line can pass under is quicker to test.
+fn grounded(take shapes: List<Cuboid>) -> List<Cuboid> {
+  shapes.sort_by(shape => shape.base)
+  for i in 1..shapes.size {
+    below = shapes[i - 1]
+    if shapes[i].base <= below.top and stands_within(shapes[i], below) {
+      shapes[i].base = below.base
+    }
+  }
+
+  shapes
+}
+
+// Says whether one box is surely inside the other on the map.
+fn stands_within(inner: Cuboid, outer: Cuboid) -> Bool {
+  (a, b) = (inner.bearing, outer.bearing)
+  straight = F64((a.east * b.east + a.north * b.north).abs()) / F64(unit)
+  askew = F64((a.east * b.north - a.north * b.east).abs()) / F64(unit)
+
+  // A Direction's length can be off by a millionth.
+  stretch = if a == b { 1.0 } else { 1.00001 }
+  (straight_part, askew_part) = if a == b { (F64(unit), 0.0) } else { (straight, askew) }
+  width = (F64(inner.width) * straight_part + F64(inner.depth) * askew_part) * stretch
+  depth = (F64(inner.depth) * straight_part + F64(inner.width) * askew_part) * stretch
+  center = Point { x: inner.x, y: inner.y, z: 0 }
+  F64(2 * outer.across(center).abs()) + width <= F64(outer.width * unit)
+    and F64(2 * outer.along(center).abs()) + depth <= F64(outer.depth * unit)
+}
+
+// A square around the boxes' centers.
+data Map2d { x: Int, y: Int, side: Int }
+
+fn Map2d.new(blocks: [Block]) -> Map2d {
+  (xs, ys) = (blocks.map(block => Int(block.shape.x)), blocks.map(block => Int(block.shape.y)))
+  (x, y) = (xs.min() else 0, ys.min() else 0)
+  Map2d { x, y, side: max((xs.max() else 0) - x, (ys.max() else 0) - y) + 1 }
+}
+
+// How far along a Hilbert curve a box is. Boxes that are close on the curve are close on the map.
+fn Map2d.place(self, shape: Cuboid) -> Int {
+  var x = ((shape.x - @x) << 16) / @side, y = ((shape.y - @y) << 16) / @side, place = 0
+  for bit in reverse 0..16 {
+    (right, upper) = ((x >> bit) & 1, (y >> bit) & 1)
+    place = 4 * place + ((3 * right) ^ upper)
+    flip = right * 0xffff
+    (x, y) = if upper == 0 { (y ^ flip, x ^ flip) } else { (x, y) }
+  }
+
+  place
+}
+
+data Disc { x: Int, y: Int, top: Int, radius: F64 }
+
+fn Disc.around(discs: [Disc]) -> Disc {
+  var x = 0, y = 0, top = discs[0].top, radius = 0.0
+  for disc in discs { (x, y, top) = (x + disc.x, y + disc.y, max(top, disc.top)) }
+  (x, y) = (x / discs.size, y / discs.size)
+  for disc in discs {
+    radius = max(radius, length(disc.x - x, disc.y - y) + disc.radius)
+  }
+
+  Disc { x, y, top, radius }
+}
+
+fn length(x: Int, y: Int) -> F64 { (F64(x) * F64(x) + F64(y) * F64(y)).sqrt() }
+
+fn levels_over(shapes: [Cuboid]) -> List<List<Discs>> {
+  var levels = List<List<Discs>>()
+  var discs = shapes.map(shape => {
+    Disc { x: shape.x, y: shape.y, top: shape.top, radius: length(shape.width, shape.depth) / 2.0 }
+  })
+
+  loop {
+    levels.push(discs.chunks(lanes).map(few => row_of(few)))
+    if discs.size <= lanes { return levels }
+    discs = discs.chunks(lanes).map(few => Disc.around(few))
+  }
+}
+
+fn row_of(discs: [Disc]) -> Discs {
+  var row = Discs { x: [0; lanes], y: [0; lanes], top: [0; lanes], radius: [0.0; lanes], used: 0 }
+  for k, disc in discs {
+    (row.x[k], row.y[k], row.top[k]) = (i32(disc.x), i32(disc.y), i32(disc.top))
+    row.radius[k] = F32(disc.radius)
+    row.used |= u16(1) << k
+  }
+
+  row
+}
+
+// Sets `near` to the parts that the beam may meet, in order. `spare` is scratch space.
+pub simd fn City.find_near(
+  self,
+  beam: Beam,
+  stand: Stand,
+  edit near: List<u32>,
+  edit spare: List<u32>,
+) {
+  near.clear()
+  if @parts.is_empty() { return }
+
+  near.push(0)
+  for level in reverse @levels {
+    swap(edit near, edit spare)
+    near.clear()
+    for row in spare {
+      each_bit(beam.discs_near(level[row], stand), k => near.push(u32(row * lanes + k)))
+    }
+  }
+}
