@@ -1,189 +1,344 @@
-// The fast survey. It puts up the city's blocks in order of date, and keeps a mask of the sight
+// The fast survey. It takes a group of neighboring apartments together, and a target a patch at a
+// time. For each patch it puts up the boxes in order of date, and keeps a mask of each window's
 // lines that are still clear.
+import hint
 import masks
 import time
-import ./bundle { Bundle, Obstacle, Patch, lanes }
-import ./fan { ColumnGroup, Fans }
-import ./geometry { Point, Window }
+import ./beam { Beam, Boxes, Gates, is_behind_walls }
+import ./city { City }
+import ./crowd { Bank, Stand, bank_size }
+import ./findings { Catalog, Findings, NameCount }
+import ./geometry { Cuboid, Window }
+import ./patches { Arrangement, Cloud, Patch, Spot }
 import ./plain
+import ./rows { each_bit, lanes, offset }
+import ./shadow { Shadow }
 import ./site { Block, Target }
-import ./view { Loss, Obstruction, View, ranked }
+import ./tally { Marks, Tally, group_size }
+import ./view { View }
 
-// The blocks in order of `due`, with each building's together.
-pub type City { blocks: List<Block>, columns: List<ColumnGroup>, today: time.Date }
+// A target. `own` is the building that has its name, and so doesn't hide it.
+pub type Aim { cloud: Cloud, points: Int, own: Size? }
 
-pub fn City.new(blocks: [Block], today: time.Date) -> City {
-  in_order = blocks.sorted_by(block => (due(block, today), block.building[..]))
-  columns = in_order.chunks(lanes).map(group => ColumnGroup(group.map(block => block.shape)))
-  City { blocks: in_order, columns, today }
+pub fn Aim.new(target: Target, catalog: Catalog) -> Aim {
+  own = catalog.building_number(target.name)
+  Aim { cloud: Cloud(target.points), points: target.points.size, own }
 }
 
-// Everything that stands already goes up together, today.
-fn due(block: Block, today: time.Date) -> time.Date {
-  if block.completion is some(date) and date > today { date } else { today }
+type Lane = u8 where it < group_size
+
+// Up to 32 apartments. They may be anywhere, but the survey is quickest if they're in one tower.
+pub type Group {
+  pub readonly size: Int where 0 <= it <= group_size = 0,
+  windows: List<Window> = [],
+  eyes: List<Spot> = [],
+  owners: List<Lane> = [],
 }
 
-// A target, with its points in patches.
-pub type Aim { target: Target, patches: List<Patch> }
+pub fn Group.new() -> Group { Group {} }
 
-pub fn Aim.new(target: Target) -> Aim {
-  var points = copy target.points
-  gather_neighbors(edit points)
-  Aim { target, patches: points.chunks(lanes).map(neighbors => Patch(neighbors)) }
-}
+pub fn Group.add(edit self, windows: [Window]) {
+  require @size < group_size
 
-// Orders the points so that each patch is compact, and has a narrow fan, by halving them along
-// their longest side.
-fn gather_neighbors(edit points: [Point]) {
-  if points.size <= lanes { return }
-
-  longest = [0, 1, 2].max_by(axis => extent(points, axis)) else panic("there are three axes")
-  points.sort_by_int(point => coordinate(point, longest))
-  middle = (points.size / 2).round_up(lanes)
-  gather_neighbors(edit points[..middle])
-  gather_neighbors(edit points[middle..])
-}
-
-fn coordinate(point: Point, axis: Int) -> Int { [point.x, point.y, point.z][axis] }
-
-fn extent(points: [Point], axis: Int) -> Int {
-  places = points.map(point => coordinate(point, axis))
-  (places.max() else 0) - (places.min() else 0)
-}
-
-// One window's sight lines, with a bundle and two masks for each patch.
-type Outlook {
-  eye: Point,
-  bundles: List<Bundle>,
-  fans: Fans,
-  near: List<u64>,       // a bit for each block of the city, which is set if it may be in the way
-  was_clear: List<u64>,  // before the date that's going up
-  clear: List<u64>,
-}
-
-fn Outlook.new(window: Window, aim: Aim, city: City) -> Outlook {
-  bundles = aim.patches.map(patch => Bundle(window, patch))
-  facing = bundles.map(bundle => bundle.facing)
-  fans = Fans(window.eye(), window.facing, bundles)
-  near = if facing.any(mask => mask != 0) {
-    fans.boxes_near(city.columns)
-  } else {
-    List.filled(city.columns.size, u64(0))
+  for window in windows {
+    @windows.push(window)
+    @eyes.push(Spot(window.eye()))
+    @owners.push(u8(@size))
   }
 
-  Outlook { eye: window.eye(), bundles, fans, near, was_clear: facing, clear: facing }
+  @size += 1
 }
 
-// Calls `on_cut` with each patch in which the box cuts lines that were clear, and their mask.
-fn Outlook.put_up(edit self, city: City, index: Size, aim: Aim, on_cut: fn(Int, u64)) {
-  (group, lane) = (index / lanes, index % lanes)
-  if ((@near[group] >> lane) & 1) == 0 { return }
+// Boxes and windows are picked out for this many patches at a time, which make a sector.
+const sector_size = 8
 
-  obstacle = Obstacle(city.blocks[index].shape, @eye)
-  @fans.each_bundle_near(city.columns[group].column(lane, @eye), at => {
-    if @was_clear[at] == 0 { return }
-    cut = @bundles[at].blocked(obstacle, aim.patches[at], @was_clear[at])
-    @clear[at] &= ~cut
-    if cut != 0 { on_cut(at, cut) }
-  })
+// This stands for today where a day's account is expected.
+const standing_day: u32 = 0xffff_ffff
+
+// A box that's near the sector.
+data Candidate { part: u32, account: u32, day_account: u32 }
+
+// A bank of the windows that face the sector, and masks of their lines to the patch.
+data Outlook {
+  bank: Bank = Bank {},
+  owners: [Lane; bank_size] = [0; bank_size],
+  rights: [F32; bank_size] = [0.0; bank_size],
+  was_clear: [u16; bank_size] = [0; bank_size],  // before the date that's going up
+  clear: [u16; bank_size] = [0; bank_size],
+  open: u64 = 0,  // the windows that had a clear line
 }
 
-// An apartment's view of a target while the city goes up.
-type Progress {
-  outlooks: List<Outlook>,
-  seen: List<u64>,  // for each patch, the points that were visible before the date that's going up
-  suspects: List<Text>,  // the buildings of that date that have cut a line
-  cuts: List<u64>,  // for each suspect and then each patch, the points whose lines it cut
+// The points whose lines one account's boxes have cut.
+data Cut { account: u32, marks: Marks }
+
+// Keeps its scratch space from one survey to the next.
+pub type Surveyor {
+  tally: Tally,
+  arrangement: Arrangement = Arrangement(),
+  crowd: List<Bank> = [],
+  sector: Sector = Sector {},
 }
 
-fn Progress.new(windows: [Window], aim: Aim, city: City) -> Progress {
-  outlooks = windows.map(window => Outlook(window, aim, city))
-  seen = List.filled_by(aim.patches.size, at => seen_in(outlooks, at))
-  Progress { outlooks, seen, suspects: [], cuts: [] }
-}
+pub fn Surveyor.new(city: City) -> Surveyor { Surveyor { tally: Tally(city) } }
 
-fn seen_in(outlooks: [Outlook], patch: Int) -> u64 {
-  var seen: u64 = 0
-  for outlook in outlooks { seen |= outlook.clear[patch] }
-  seen
-}
+pub fn Surveyor.survey(
+  edit self,
+  city: City,
+  group: Group,
+  aim: Aim,
+  names: NameCount,
+) -> Findings {
+  if not group.windows.is_empty() {
+    stand = Stand(group.eyes, aim.cloud.lowest)
+    @crowd.clear()
+    for number, window in group.windows {
+      if number % bank_size == 0 { @crowd.push(Bank {}) }
+      @crowd[number / bank_size].add(number, window, stand)
+    }
 
-fn Progress.visible(self) -> Int { @seen.sum(mask => mask.count_ones()) }
+    @arrangement.arrange(aim.cloud, Spot { ..stand.origin, z: group.eyes[group.eyes.size / 2].z })
+    for patches in @arrangement.patches.chunks(sector_size) {
+      beam = Beam(patches, stand)
+      @sector.pick_windows(beam, stand, @crowd, group)
+      if @sector.outlooks.is_empty() { continue }
 
-// Returns the places in the city of the blocks that may be in any window's way, in order.
-fn Progress.blocks_near(self, city: City) -> List<Size> {
-  var found = List<Size>()
-  for group in 0..city.columns.size {
-    var near: u64 = 0
-    for outlook in @outlooks { near |= outlook.near[group] }
-    while near != 0 {
-      found.push(group * lanes + masks.first_set_bit(near))
-      near = masks.clear_first_set_bit(near)
+      @sector.pick_boxes(beam, stand, city, aim)
+      for at in 0..patches.size {
+        @sector.survey(
+          Beam(patches[at..at + 1], stand),
+          stand,
+          patches[at],
+          city,
+          group,
+          edit @tally,
+        )
+      }
     }
   }
 
-  found
+  @tally.finish(city, group.size, aim.points, names)
 }
 
-fn Progress.put_up(edit self, city: City, index: Size, aim: Aim) {
-  block = city.blocks[index]
-  if not block.can_hide(aim.target) { return }
+type Sector {
+  outlooks: List<Outlook> = [],
+  is_faced_by_all: Bool = false,
+  candidates: List<Candidate> = [],  // in order of date, with each account's together
+  boxes: List<Boxes> = [],           // The first rows have the candidates' boxes.
+  cuts: List<Cut> = [],              // on the date that's going up
+  near: List<u32> = [],
+  spare: List<u32> = [],
+}
 
-  patches = aim.patches.size
-  for edit outlook in @outlooks {
-    outlook.put_up(city, index, aim, (at, cut) => {
-      if @suspects.last() != block.building {
-        @suspects.push(block.building)
-        @cuts.grow_by(patches, 0)
-      }
-
-      @cuts[@cuts.size - patches + at] |= cut
+fn Sector.pick_windows(edit self, beam: Beam, stand: Stand, crowd: [Bank], group: Group) {
+  @outlooks.clear()
+  @is_faced_by_all = true
+  var count = 0
+  for bank in crowd {
+    (some_of, all_of) = beam.facing(bank, stand)
+    if some_of != all_of { @is_faced_by_all = false }
+    each_bit(some_of, w => {
+      if count % bank_size == 0 { @outlooks.push(Outlook {}) }
+      edit outlook = @outlooks[count / bank_size]
+      outlook.owners[count % bank_size] = group.owners[bank.window[w]]
+      outlook.bank.add_from(bank, w)
+      count += 1
     })
   }
 }
 
-// Ends a date, and returns the buildings that are to blame for the points that it lost.
-fn Progress.end_date(edit self) -> List<Obstruction> {
-  var obstructions = List<Obstruction>()
-  if @suspects.is_empty() { return obstructions }
+fn Sector.pick_boxes(edit self, beam: Beam, stand: Stand, city: City, aim: Aim) {
+  city.find_near(beam, stand, edit @near, edit @spare)
+  @candidates.clear()
+  for number in @near {
+    part = city.parts[number]
+    if aim.own == Int(part.building) { continue }
 
-  for edit outlook in @outlooks { outlook.was_clear.copy_from(outlook.clear) }
-  for at, edit seen in @seen { seen = seen_in(@outlooks, at) }
-  for i, building in take replace(edit @suspects, []) {
-    var hidden = 0
-    for at, seen in @seen { hidden += (@cuts[i * @seen.size + at] & ~seen).count_ones() }
-    obstructions.push(Obstruction { building, hidden })
+    // Only a box that's this close can be the windows' own tower.
+    distance = offset(part.box.x, stand.origin.x).abs() + offset(part.box.y, stand.origin.y).abs()
+    if distance < 2.0 * (part.box.half_width + part.box.half_depth)
+        and @outlooks.all(outlook => is_behind_walls(part.box, outlook.bank, stand)) {
+      continue
+    }
+
+    @candidates.push(Candidate { part: number, account: part.account, day_account: standing_day })
   }
 
-  @cuts.clear()
-  ranked(obstructions)
+  @put_future_last(city)
+  @boxes.grow_to(@candidates.size.ceil_div(lanes), Boxes {})
+  for at, candidate in @candidates {
+    @boxes[at / lanes].put(at % lanes, city.parts[candidate.part].box, stand)
+  }
 }
 
-pub fn City.survey(self, windows: [Window], aim: Aim) -> View {
-  var progress = Progress(windows, aim, self)
-  facing = progress.visible()
-  var visible = facing, obstructions = List<Obstruction>(), losses = List<Loss>()
-  near = progress.blocks_near(self)
-  for same_date in near.chunks_by(index => due(@blocks[index], @today)) {
-    for index in same_date { progress.put_up(self, index, aim) }
-    culprits = progress.end_date()
-    if culprits.is_empty() { continue }
-
-    date = due(@blocks[same_date[0]], @today)
-    if date == @today {
-      (visible, obstructions) = (progress.visible(), culprits)
+fn Sector.put_future_last(edit self, city: City) {
+  var standing = 0
+  @spare.clear()
+  for at in 0..@candidates.size {
+    candidate = @candidates[at]
+    if city.is_standing(candidate.account) {
+      @candidates[standing] = candidate
+      standing += 1
     } else {
-      losses.push(Loss { date, visible: progress.visible(), obstructions: culprits })
+      @spare.push(candidate.part)
     }
   }
 
-  // allow(slow-guard): a view has few losses, and this stops a bug from printing a view that grows.
-  View { points: aim.target.points.size, facing, visible, obstructions, losses }
+  @candidates.truncate(standing)
+  for part in @spare {
+    account = city.parts[part].account
+    @candidates.push(Candidate {
+      part,
+      account,
+      day_account: city.future_account(account).day_account,
+    })
+  }
+
+  @candidates[standing..].sort_by(candidate => candidate.account)
+}
+
+simd fn Sector.survey(
+  edit self,
+  beam: Beam,
+  stand: Stand,
+  patch: Patch,
+  city: City,
+  group: Group,
+  edit tally: Tally,
+) {
+  for edit outlook in @outlooks { outlook.face(beam, stand, patch, group, @is_faced_by_all) }
+  var seen = seen_in(@outlooks), day = standing_day, gates = Gates(), shadow = Shadow()
+  for row in 0..@candidates.size.ceil_div(lanes) {
+    used = u16((1 << min(@candidates.size - row * lanes, lanes)) - 1)
+    var near = u64(beam.boxes_near(@boxes[row], used, stand, edit gates))
+    while near != 0 {
+      box = masks.first_set_bit(near) & (lanes - 1)
+      near = masks.clear_first_set_bit(near)
+      candidate = @candidates[row * lanes + box]
+      if candidate.day_account != day {
+        if day == standing_day or not @cuts.is_empty() {
+          @end_date(day, edit seen, city, edit tally)
+          if seen == [0; group_size] { return }
+        }
+
+        day = candidate.day_account
+      }
+
+      for edit outlook in @outlooks {
+        touched = outlook.open & gates.touched(box, outlook.bank, outlook.rights)
+        if touched == 0 { continue }
+
+        if @cuts.is_empty() or @cuts[@cuts.size - 1].account != candidate.account {
+          @cuts.push(Cut { account: candidate.account, marks: [0; group_size] })
+        }
+
+        edit marks = @cuts[@cuts.size - 1].marks
+        covered = touched & gates.covered(box, outlook.bank, outlook.rights)
+        each_bit(covered, w => {
+          outlook.clear[w] = 0
+          marks[outlook.owners[w]] |= outlook.was_clear[w]
+        })
+
+        among = touched & ~covered
+        if among == 0 { continue }
+
+        solid = city.parts[candidate.part].box
+        is_unsure = shadow.cast(
+          solid,
+          patch,
+          outlook.bank,
+          stand,
+          among,
+          gates.is_ahead(box),
+          (w, hits) => {
+            outlook.clear[w] &= ~hits
+            marks[outlook.owners[w]] |= hits & outlook.was_clear[w]
+          },
+        )
+
+        if is_unsure {
+          outlook.settle(shadow, city.shapes[candidate.part], patch, among, group, edit marks)
+        }
+      }
+    }
+  }
+
+  if day == standing_day or not @cuts.is_empty() { @end_date(day, edit seen, city, edit tally) }
+}
+
+// Starts a patch, with all the lines that are in front of their walls clear.
+inline fn Outlook.face(
+  edit self,
+  beam: Beam,
+  stand: Stand,
+  patch: Patch,
+  group: Group,
+  is_faced_by_all: Bool,
+) {
+  beam.place_eyes(@bank, edit @rights)
+  used = @bank.used()
+  (some_of, all_of) = if is_faced_by_all { (used, used) } else { beam.facing(@bank, stand) }
+  @clear = [patch.used; bank_size]
+  each_bit(used & ~some_of, w => { @clear[w] = 0 })
+  each_bit(some_of & ~all_of, w => { @clear[w] = patch.faced_by(group.windows[@bank.window[w]]) })
+  @was_clear = @clear
+  @open = some_of
+}
+
+fn Outlook.settle(
+  edit self,
+  shadow: Shadow,
+  shape: Cuboid,
+  patch: Patch,
+  among: u64,
+  group: Group,
+  edit marks: Marks,
+) {
+  hint.no_inline()
+  each_bit(among, w => {
+    if shadow.is_unsure(w, @was_clear[w]) {
+      hits = shadow.settle(shape, patch, w, group.windows[@bank.window[w]], @was_clear[w])
+      @clear[w] &= ~hits
+      marks[@owners[w]] |= hits
+    }
+  })
+}
+
+inline fn seen_in(outlooks: [Outlook]) -> Marks {
+  var seen = [u16(0); group_size]
+  for outlook in outlooks {
+    each_bit(outlook.open, w => { seen[outlook.owners[w]] |= outlook.clear[w] })
+  }
+
+  seen
+}
+
+// Charges the points that were lost on a date to the buildings that cut their lines. `seen` goes
+// from what was visible before the date to what's visible after it.
+simd fn Sector.end_date(edit self, day: u32, edit seen: Marks, city: City, edit tally: Tally) {
+  for edit outlook in @outlooks {
+    outlook.was_clear = outlook.clear
+    outlook.open &= masks.bitmask_x64(w => outlook.clear[w] != 0)
+  }
+
+  after = seen_in(@outlooks)
+  if day == standing_day {
+    tally.add_patch(seen, after)
+  } else {
+    tally.charge(city, day, seen, after)
+  }
+
+  for cut in @cuts { tally.charge(city, cut.account, cut.marks, after) }
+  @cuts.clear()
+  seen = after
 }
 
 // This is one view from start to finish. A run makes each City and Aim once, and shares them.
 pub fn survey(windows: [Window], target: Target, blocks: [Block], today: time.Date) -> View {
   tested claim same as plain.survey
 
-  City(blocks, today).survey(windows, Aim(target))
+  city = City(blocks, Catalog(blocks, today))
+  var group = Group(), surveyor = Surveyor(city)
+  group.add(windows)
+  found = surveyor.survey(city, group, Aim(target, city.catalog), blocks.size + 1)
+  found.view(found.sights[0], city.catalog)
 }

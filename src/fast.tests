@@ -2,7 +2,7 @@ import ./samples { new_year }
 import ./scenes { Maker, Scene }
 
 fn fast_view(scene: Scene, date: time.Date = new_year(2027)) -> View {
-  City(scene.blocks, date).survey(scene.windows, Aim(scene.target))
+  survey(scene.windows, scene.target, scene.blocks, date)
 }
 
 fn expect_plain_answer(scene: Scene) {
@@ -13,6 +13,29 @@ fn expect_plain_answer(scene: Scene) {
 test "every count, name and date is the plain version's" (seed: u32) {
   var maker = Maker(seed)
   expect_plain_answer(maker.small_scene())
+}
+
+test "so are those of each apartment in a group" (seed: u32) {
+  var maker = Maker(seed), group = Group(), apartments = List<List<Window>>()
+  (size, windows, points) =
+    [(1, 70, 3), (group_size, 3, 2), (3, 2, 140), (4, 3, 20)][maker.below(4)]
+  scene = maker.street(size * windows, points, 8)
+  for own in scene.windows.chunks(windows) {
+    apartments.push(own.first_items(windows - maker.below(2)))
+    group.add(apartments[group.size])
+  }
+
+  city = City(scene.blocks, Catalog(scene.blocks, new_year(2027)))
+  var surveyor = Surveyor(city)
+  names = maker.pick([1, 2, 50])
+  var expected = Findings { points }
+  for own in apartments {
+    expected.add(plain.survey(own, scene.target, scene.blocks, new_year(2027)), city.catalog, names)
+  }
+
+  for _ in 0..2 {
+    expect surveyor.survey(city, group, Aim(scene.target, city.catalog), names) == expected
+  }
 }
 
 test "adding a building never improves a view" (seed: u32, year: u8) {
@@ -58,7 +81,7 @@ test "a view stays the same without the buildings that aren't named" (seed: u32)
   expect fast_view(scene, end) == before
 }
 
-test "more boxes than one mask holds, and more bundles than one group" {
+test "more boxes than one row holds, and more patches than one sector" {
   var maker = Maker(each(1, 2, 3))
   (point_count, block_count) = each((20, 130), (1100, 3))
   expect_plain_answer(maker.scene(point_count, block_count))

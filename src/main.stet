@@ -5,12 +5,14 @@ import io
 import system
 import time
 import zone
-import ./fast
+import ./city { City }
+import ./fast { Aim, Group, Surveyor }
 import ./findings { Catalog, Findings, NameCount }
 import ./input
 import ./plain
 import ./report { Report }
 import ./site { Apartment, Block, PointCount, Target }
+import ./tally { group_size }
 
 // Shows how much of each target every apartment sees, and what construction will take away.
 data Options {
@@ -58,36 +60,78 @@ fn read_job(options: Options) -> Job {
   }
 }
 
-// Each core takes this many apartments at a time.
-const section_size = 128
+fn plain_findings(
+  apartments: [Apartment],
+  target: Target,
+  job: Job,
+  catalog: Catalog,
+  names: NameCount,
+) -> Findings {
+  var found = Findings { points: target.points.size }
+  for apartment in apartments {
+    found.add(plain.survey(apartment.windows, target, job.blocks, job.today), catalog, names)
+  }
+
+  found
+}
+
+// Apartments that are surveyed together.
+data Run { first: Size, end: Size }
+
+// A run ends before its windows spread further than this, in centimeters, which is a large tower.
+const widest_run = 7000
+
+// Each core takes at least this many apartments at a time.
+const batch_size = 128
+
+fn batches(apartments: [Apartment]) -> List<List<Run>> {
+  var all = List<List<Run>>(), batch = List<Run>(), first = 0
+  while first < apartments.size {
+    anchor = apartments[first].windows[0]
+    var end = first + 1
+    while end < min(first + group_size, apartments.size)
+        and apartments[end].windows.all(
+          window => max((window.x - anchor.x).abs(), (window.y - anchor.y).abs()) <= widest_run
+        ) {
+      end += 1
+    }
+
+    batch.push(Run { first, end })
+    if end - batch[0].first >= batch_size or end == apartments.size { all.push(batch.take()) }
+    first = end
+  }
+
+  all
+}
 
 fn print_report(job: Job, options: Options) {
-  catalog = Catalog(job.blocks, job.today)
-  city = fast.City(job.blocks, job.today)
-  aims = job.targets.map(target => fast.Aim(target))
-  wording = Report(job.targets, catalog, options.names)
+  city = City(job.blocks, Catalog(job.blocks, job.today))
+  aims = job.targets.map(target => Aim(target, city.catalog))
+  wording = Report(job.targets, city.catalog, options.names)
   print(report.heading(job.today))
-  firsts = List.filled_by(job.apartments.size.ceil_div(section_size), i => i * section_size)
   timeline = cores.fold(
-    firsts,
+    batches(job.apartments),
     :in_order,
     wording.timeline(),
-    first => {
-      apartments = job.apartments[first..].first_items(section_size)
-      var found = job.targets.map(target => Findings { points: target.points.size })
-      var section = wording.section()
-      for at, apartment in apartments {
+    batch => {
+      var section = wording.section(), surveyor = Surveyor(city)
+      for run in batch {
+        apartments = job.apartments[run.first..run.end]
+        var group = Group(), found = List<Findings>()
+        for apartment in apartments { group.add(apartment.windows) }
         for i, target in job.targets {
-          seen = if options.plain {
-            plain.survey(apartment.windows, target, job.blocks, job.today)
-          } else {
-            city.survey(apartment.windows, aims[i])
-          }
-
-          found[i].add(seen, catalog, options.names)
+          found.push(
+            if options.plain {
+              plain_findings(apartments, target, job, city.catalog, options.names)
+            } else {
+              surveyor.survey(city, group, aims[i], options.names)
+            }
+          )
         }
 
-        wording.describe(edit section, first + at, apartment.name, found, at)
+        for at, apartment in apartments {
+          wording.describe(edit section, run.first + at, apartment.name, found, at)
+        }
       }
 
       section
