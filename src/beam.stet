@@ -13,7 +13,7 @@ import masks
 import ./crowd { Bank, Stand, bank_size }
 import ./patches { Patch }
 import ./rows { Row, lanes, larger, least, most, offset, smaller }
-import ./shadow { Solid }
+import ./shadow { Boxes, Solid }
 
 data Range { low: F32, high: F32 }
 
@@ -48,7 +48,7 @@ const rounding_allowance: F32 = 0.00001
 // Past this turn, rounding could move a point far along the beam.
 const widest_turn: F32 = 1000.0
 
-pub simd fn Beam.new(patches: [Patch], stand: Stand) -> Beam {
+pub inline fn Beam.new(patches: [Patch], stand: Stand) -> Beam {
   require patches.size > 0
 
   (origin, middle) = (stand.origin, patches[patches.size / 2])
@@ -129,9 +129,7 @@ pub simd fn Beam.facing(self, bank: Bank, stand: Stand) -> (u64, u64) {
 
 // What the lines do while they're beside a box or a disc.
 data Passage {
-  is_reached: Bool,
-  is_ahead: Bool,   // The box and the points are ahead of every eye.
-  is_passed: Bool,  // Every line goes all the way past the box.
+  run: Range,
   weight: Range,
   side: Range,   // A line can only touch if its eye's part is this far right,
   top: F32,      // and at most this far up.
@@ -151,7 +149,8 @@ inline fn Beam.pass(
   width: F32,
   top: F32,
 ) -> Passage {
-  (ahead, right) = (east * @sine + north * @cosine, east * @cosine - north * @sine)
+  ahead = east.mul_add(@sine, north * @cosine)
+  right = east.mul_add(@cosine, -north * @sine)
   doubt = (ahead.abs() + right.abs() + length + width + stand.radius) * rounding_allowance
   reach = length + doubt + stand.radius
   run = Range {
@@ -160,10 +159,10 @@ inline fn Beam.pass(
   }
 
   // A weight is never quite 0, so that it can be divided by. The doubts cover the difference.
-  least_weight = if @is_corridor { 0.0 } else { 1.0 - run.high * @per_ahead.high }
+  whole = if @is_corridor { F32(0) } else { 1.0 }
   weight = Range {
-    low: larger(least_weight, 1e-9),
-    high: larger(1.0 - run.low * @per_ahead.low, 1e-9),
+    low: larger((-run.high).mul_add(@per_ahead.high, whole), 1e-9),
+    high: larger((-run.low).mul_add(@per_ahead.low, 1.0), 1e-9),
   }
 
   wedge = @turn.times(run)
@@ -171,9 +170,7 @@ inline fn Beam.pass(
   height_doubt = (top.abs() + stand.height + most_rise) * rounding_allowance
   (left_side, right_side) = (right - width, right + width)
   Passage {
-    is_reached: run.low <= run.high,
-    is_ahead: (run.low > 0.0) & (not @is_corridor),
-    is_passed: run.high < @ahead.low,
+    run,
     weight,
     side: Range {
       low: left_side - doubt - (wedge.high + @corridor.high),
@@ -186,41 +183,25 @@ inline fn Beam.pass(
   }
 }
 
-inline fn Passage.may_touch(self, stand: Stand) -> Bool {
-  spread = @weight.high * stand.radius
-  lowest_eye = smaller(@weight.low * stand.low, @weight.high * stand.low)
-  @is_reached & (@side.low <= spread) & (@side.high >= -spread) & (lowest_eye <= @top)
+// This is negative if no eye of the crowd has a line that touches.
+inline fn Passage.overlap(self, stand: Stand) -> F32 {
+  beside = @weight.high.mul_add(stand.radius, smaller(-@side.low, @side.high))
+  below = @top - smaller(@weight.low * stand.low, @weight.high * stand.low)
+  smaller(smaller(beside, below), @run.high - @run.low)
 }
 
 // Upright cylinders with no bottoms, each around a box or around other discs.
 pub data Discs { x: [i32; lanes], y: [i32; lanes], top: [i32; lanes], radius: Row, used: u16 }
 
 pub inline fn Beam.discs_near(self, discs: Discs, stand: Stand) -> u16 {
-  discs.used & masks.bitmask_x16(k => {
+  var room = [F32(0); lanes]
+  for k in 0..lanes {
     (east, north) = (offset(discs.x[k], stand.origin.x), offset(discs.y[k], stand.origin.y))
     (radius, top) = (discs.radius[k], offset(discs.top[k], stand.origin.z))
-    @pass(stand, east, north, radius, radius, top).may_touch(stand)
-  })
-}
+    room[k] = @pass(stand, east, north, radius, radius, top).overlap(stand)
+  }
 
-// Up to 16 boxes, from a crowd's origin.
-pub data Boxes {
-  east: Row = [0.0; lanes],
-  north: Row = [0.0; lanes],
-  base: Row = [0.0; lanes],
-  top: Row = [0.0; lanes],
-  sine: Row = [0.0; lanes],
-  cosine: Row = [0.0; lanes],
-  half_width: Row = [0.0; lanes],
-  half_depth: Row = [0.0; lanes],
-}
-
-pub inline fn Boxes.put(edit self, k: masks.Lane16, box: Solid, stand: Stand) {
-  (@east[k], @north[k]) = (offset(box.x, stand.origin.x), offset(box.y, stand.origin.y))
-  @top[k] = offset(box.top, stand.origin.z)
-  @base[k] = if box.base <= stand.floor { -1e30 } else { offset(box.base, stand.origin.z) }
-  (@sine[k], @cosine[k]) = (box.sine, box.cosine)
-  (@half_width[k], @half_depth[k]) = (box.half_width, box.half_depth)
+  discs.used & masks.bitmask_x16(k => room[k] >= 0.0)
 }
 
 // For each of 16 boxes, where an eye has to be for the box to cut any of its lines in a beam, and
@@ -238,50 +219,49 @@ pub type Gates {
 
 pub fn Gates.new() -> Gates { Gates {} }
 
-// Returns a mask of the boxes that a line may touch, and sets their gates.
-pub inline fn Beam.boxes_near(
-  self,
-  boxes: Boxes,
-  used: u16,
-  stand: Stand,
-  edit gates: Gates,
-) -> u16 {
-  near = used & masks.bitmask_x16(k => @pass_box(boxes, k, stand).may_touch(stand))
-  if near == 0 { return 0 }
-
-  var found = Gates {}
+// Sets the boxes' gates, and returns a mask of those that a line may touch.
+pub inline fn Beam.boxes_near(self, boxes: Boxes, stand: Stand, edit gates: Gates) -> u16 {
+  var left = [F32(0); lanes], right = [F32(0); lanes], top = [F32(0); lanes]
+  var cover_left = [F32(0); lanes], cover_right = [F32(0); lanes], cover_top = [F32(0); lanes]
+  var overlap = [F32(0); lanes], lowest = [F32(0); lanes]
+  var first_run = [F32(0); lanes], last_run = [F32(0); lanes]
   for k in 0..lanes {
-    passage = @pass_box(boxes, k, stand)
-    scale = Range { low: 1.0 / passage.weight.high, high: 1.0 / passage.weight.low }
-    side = passage.side.times(scale)
-    (found.left[k], found.right[k]) = (side.low, side.high)
-    found.top[k] = larger(passage.top * scale.low, passage.top * scale.high)
-    found.cover_left[k] = larger(passage.cover.low * scale.low, passage.cover.low * scale.high)
-    found.cover_right[k] = smaller(passage.cover.high * scale.low, passage.cover.high * scale.high)
-    found.cover_top[k] = smaller(passage.cover_top * scale.low, passage.cover_top * scale.high)
+    straight = boxes.sine[k].mul_add(@sine, boxes.cosine[k] * @cosine).abs()
+    askew = boxes.sine[k].mul_add(@cosine, -boxes.cosine[k] * @sine).abs()
+    passage = @pass(
+      stand,
+      offset(boxes.x[k], stand.origin.x),
+      offset(boxes.y[k], stand.origin.y),
+      boxes.half_depth[k].mul_add(straight, boxes.half_width[k] * askew),
+      boxes.half_width[k].mul_add(straight, boxes.half_depth[k] * askew),
+      offset(boxes.top[k], stand.origin.z),
+    )
+
+    (overlap[k], lowest[k]) = (passage.overlap(stand), passage.lowest)
+    (first_run[k], last_run[k]) = (passage.run.low, passage.run.high)
+
+    // A passage bounds an eye's part of the mix, and a gate bounds the eye.
+    per_both = 1.0 / (passage.weight.low * passage.weight.high)
+    (less, more) = (passage.weight.low * per_both, passage.weight.high * per_both)
+    left[k] = smaller(passage.side.low * less, passage.side.low * more)
+    right[k] = larger(passage.side.high * less, passage.side.high * more)
+    top[k] = larger(passage.top * less, passage.top * more)
+    cover_left[k] = larger(passage.cover.low * less, passage.cover.low * more)
+    cover_right[k] = smaller(passage.cover.high * less, passage.cover.high * more)
+    cover_top[k] = smaller(passage.cover_top * less, passage.cover_top * more)
   }
 
-  found.ahead = masks.bitmask_x16(k => {
-    passage = @pass_box(boxes, k, stand)
-    passage.is_ahead & (passage.lowest >= boxes.base[k])
+  grounded = masks.bitmask_x16(k => boxes.base[k] <= stand.floor)
+    | masks.bitmask_x16(k => offset(boxes.base[k], stand.origin.z) <= lowest[k])
+  ahead = if @is_corridor { 0 } else { grounded & masks.bitmask_x16(k => first_run[k] > 0.0) }
+
+  // A box only covers lines that all go past it.
+  covering = ahead & masks.bitmask_x16(k => {
+    (last_run[k] < @ahead.low) & (cover_left[k] <= cover_right[k]) & (cover_top[k] >= stand.low)
   })
 
-  found.covering = found.ahead & masks.bitmask_x16(k => {
-    @pass_box(boxes, k, stand).is_passed
-      & (found.cover_left[k] <= found.cover_right[k])
-      & (found.cover_top[k] >= stand.low)
-  })
-
-  gates = found
-  near
-}
-
-inline fn Beam.pass_box(self, boxes: Boxes, k: masks.Lane16, stand: Stand) -> Passage {
-  straight = (boxes.sine[k] * @sine + boxes.cosine[k] * @cosine).abs()
-  askew = (boxes.sine[k] * @cosine - boxes.cosine[k] * @sine).abs()
-  length = boxes.half_depth[k] * straight + boxes.half_width[k] * askew
-  width = boxes.half_width[k] * straight + boxes.half_depth[k] * askew
-  @pass(stand, boxes.east[k], boxes.north[k], length, width, boxes.top[k])
+  gates = Gates { left, right, top, cover_left, cover_right, cover_top, ahead, covering }
+  masks.bitmask_x16(k => overlap[k] >= 0.0)
 }
 
 // Sets how far right of the beam each eye is.

@@ -16,8 +16,8 @@ fn Setting.new(windows: [Window], points: [Point]) -> Setting {
 // Returns masks of the windows that the box may touch, and that it covers.
 fn Setting.meet(self, shape: Cuboid) -> (u64, u64) {
   var boxes = Boxes {}, gates = Gates(), rights = [F32(0); bank_size]
-  boxes.put(0, Solid(shape), @stand)
-  if @beam.boxes_near(boxes, 1, @stand, edit gates) == 0 { return (0, 0) }
+  boxes.put(0, Solid(shape))
+  if (@beam.boxes_near(boxes, @stand, edit gates) & 1) == 0 { return (0, 0) }
   @beam.place_eyes(@bank, edit rights)
   (gates.touched(0, @bank, rights) & @bank.used(), gates.covered(0, @bank, rights) & @bank.used())
 }

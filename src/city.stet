@@ -162,23 +162,24 @@ fn row_of(discs: [Disc]) -> Discs {
   row
 }
 
-// Sets `near` to the parts that the beam may meet, in order. `spare` is scratch space.
-pub simd fn City.find_near(
-  self,
-  beam: Beam,
-  stand: Stand,
-  edit near: List<u32>,
-  edit spare: List<u32>,
-) {
-  near.clear()
-  if @parts.is_empty() { return }
+// Finds the parts that a beam may meet. It keeps its lists from one search to the next.
+pub type Finder { pub readonly near: List<u32> = [], rows: List<u32> = [], hits: List<u16> = [] }
 
-  near.push(0)
-  for level in reverse @levels {
-    swap(edit near, edit spare)
-    near.clear()
-    for row in spare {
-      each_bit(beam.discs_near(level[row], stand), k => near.push(u32(row * lanes + k)))
-    }
+pub fn Finder.new() -> Finder { Finder {} }
+
+// Sets `near`, in the parts' order.
+pub simd fn Finder.search(edit self, city: City, beam: Beam, stand: Stand) {
+  @near.clear()
+  if city.parts.is_empty() { return }
+
+  @near.push(0)
+  for level in reverse city.levels {
+    swap(edit @near, edit @rows)
+    @near.clear()
+
+    // The first loop has no branch to guess, so the processor can overlap its passes.
+    @hits.grow_to(@rows.size, 0)
+    for at, row in @rows { @hits[at] = beam.discs_near(level[row], stand) }
+    for at, row in @rows { each_bit(@hits[at], k => @near.push(u32(row * lanes + k))) }
   }
 }

@@ -6,14 +6,14 @@ import ./scenes { Maker }
 fn city_of(blocks: [Block]) -> City { City(blocks, Catalog(blocks, new_year(2027))) }
 
 test "a box that blocks a line is found, however many levels there are" (seed: u32) {
-  var maker = Maker(seed), near = List<u32>(), spare = List<u32>()
+  var maker = Maker(seed), finder = Finder()
   scene = maker.street(1, 3, maker.pick([0, 1, 16, 17, 17, 40, 270]))
   (city, eye, points) = (city_of(scene.blocks), scene.windows[0].eye(), scene.target.points)
   stand = Stand([Spot(eye)], i32(points.map(point => point.z).min() else 0))
-  city.find_near(Beam([Patch(points)], stand), stand, edit near, edit spare)
-  expect near.is_sorted()
+  finder.search(city, Beam([Patch(points)], stand), stand)
+  expect finder.near.is_sorted()
   for number, shape in city.shapes {
-    if points.any(point => shape.blocks(eye, point)) { expect near.has(u32(number)) }
+    if points.any(point => shape.blocks(eye, point)) { expect finder.near.has(u32(number)) }
   }
 }
 

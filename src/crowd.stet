@@ -38,6 +38,13 @@ pub fn Stand.new(eyes: [Spot], level: i32) -> Stand {
 
 pub const bank_size = 64
 
+// For each window of a bank, a mask of its lines to a patch.
+pub type Lines = [u16; bank_size]
+
+pub inline fn windows_where(test: fn(masks.Lane64) -> Bool) -> u64 {
+  u64(masks.bitmask_x32(w => test(w))) | (u64(masks.bitmask_x32(w => test(w + 32))) << 32)
+}
+
 type Count = Int where 0 <= it <= bank_size
 
 // Up to 64 windows. A mask of windows has a bit for each.

@@ -2,19 +2,19 @@
 // time. For each patch it puts up the boxes in order of date, and keeps a mask of each window's
 // lines that are still clear.
 import hint
-import masks
 import time
-import ./beam { Beam, Boxes, Gates, is_behind_walls }
-import ./city { City }
-import ./crowd { Bank, Stand, bank_size }
+import ./beam { Beam, Gates, is_behind_walls }
+import ./city { City, Finder }
+import ./crowd { Bank, Lines, Stand, bank_size }
 import ./findings { Catalog, Findings, NameCount }
-import ./geometry { Cuboid, Window }
+import ./geometry { Window }
+import ./outlook { Outlook, Owner, seen_from }
 import ./patches { Arrangement, Cloud, Patch, Spot }
 import ./plain
 import ./rows { each_bit, lanes, offset }
-import ./shadow { Shadow }
+import ./shadow { Boxes, Frames, Shadow, Solid }
 import ./site { Block, Target }
-import ./tally { Marks, Tally, group_size }
+import ./tally { Cut, Marks, Tally, group_size }
 import ./view { View }
 
 // A target. `own` is the building that has its name, and so doesn't hide it.
@@ -25,14 +25,12 @@ pub fn Aim.new(target: Target, catalog: Catalog) -> Aim {
   Aim { cloud: Cloud(target.points), points: target.points.size, own }
 }
 
-type Lane = u8 where it < group_size
-
 // Up to 32 apartments. They may be anywhere, but the survey is quickest if they're in one tower.
 pub type Group {
   pub readonly size: Int where 0 <= it <= group_size = 0,
   windows: List<Window> = [],
   eyes: List<Spot> = [],
-  owners: List<Lane> = [],
+  owners: List<Owner> = [],
 }
 
 pub fn Group.new() -> Group { Group {} }
@@ -52,24 +50,10 @@ pub fn Group.add(edit self, windows: [Window]) {
 // Boxes and windows are picked out for this many patches at a time, which make a sector.
 const sector_size = 8
 
-// This stands for today where a day's account is expected.
-const standing_day: u32 = 0xffff_ffff
+const no_account: u32 = 0xffff_ffff
 
 // A box that's near the sector.
 data Candidate { part: u32, account: u32, day_account: u32 }
-
-// A bank of the windows that face the sector, and masks of their lines to the patch.
-data Outlook {
-  bank: Bank = Bank {},
-  owners: [Lane; bank_size] = [0; bank_size],
-  rights: [F32; bank_size] = [0.0; bank_size],
-  was_clear: [u16; bank_size] = [0; bank_size],  // before the date that's going up
-  clear: [u16; bank_size] = [0; bank_size],
-  open: u64 = 0,  // the windows that had a clear line
-}
-
-// The points whose lines one account's boxes have cut.
-data Cut { account: u32, marks: Marks }
 
 // Keeps its scratch space from one survey to the next.
 pub type Surveyor {
@@ -98,35 +82,61 @@ pub fn Surveyor.survey(
 
     @arrangement.arrange(aim.cloud, Spot { ..stand.origin, z: group.eyes[group.eyes.size / 2].z })
     for patches in @arrangement.patches.chunks(sector_size) {
-      beam = Beam(patches, stand)
-      @sector.pick_windows(beam, stand, @crowd, group)
-      if @sector.outlooks.is_empty() { continue }
-
-      @sector.pick_boxes(beam, stand, city, aim)
-      for at in 0..patches.size {
-        @sector.survey(
-          Beam(patches[at..at + 1], stand),
-          stand,
-          patches[at],
-          city,
-          group,
-          edit @tally,
-        )
-      }
+      @sector.survey(patches, stand, @crowd, city, group, aim, edit @tally)
     }
   }
 
   @tally.finish(city, group.size, aim.points, names)
 }
 
+// A row of 16 candidates, and how they meet the patch that's being surveyed.
+data Lineup {
+  boxes: Boxes = Boxes {},
+  gates: Gates = Gates(),
+  frames: Frames = Frames(),
+  near: u16 = 0,
+}
+
+// A candidate that may cut the lines of some of an outlook's windows.
+data Meeting { candidate: u32, outlook: u32, tested: u64, covered: u64 }
+
 type Sector {
   outlooks: List<Outlook> = [],
   is_faced_by_all: Bool = false,
   candidates: List<Candidate> = [],  // in order of date, with each account's together
-  boxes: List<Boxes> = [],           // The first rows have the candidates' boxes.
-  cuts: List<Cut> = [],              // on the date that's going up
-  near: List<u32> = [],
-  spare: List<u32> = [],
+  lineups: List<Lineup> = [],        // Those past the last candidate aren't in use.
+  standing: Size = 0,                // how many of the candidates stand today
+  meetings: List<Meeting> = [],
+  hits: List<Lines> = [],  // for each meeting
+  cuts: List<Cut> = [],
+  shadow: Shadow = Shadow(),
+  finder: Finder = Finder(),
+  future: List<u64> = [],  // accounts in the upper half, and parts in the lower
+  beams: List<Beam> = [],
+}
+
+simd fn Sector.survey(
+  edit self,
+  patches: [Patch],
+  stand: Stand,
+  crowd: [Bank],
+  city: City,
+  group: Group,
+  aim: Aim,
+  edit tally: Tally,
+) {
+  beam = Beam(patches, stand)
+  @pick_windows(beam, stand, crowd, group)
+  if @outlooks.is_empty() { return }
+
+  @pick_boxes(beam, stand, city, aim)
+  @beams.clear()
+  for at in 0..patches.size { @beams.push(Beam(patches[at..at + 1], stand)) }
+  for at, patch in patches {
+    narrow = @beams[at]
+    @line_up(narrow, stand, patch)
+    @put_up(narrow, stand, patch, city, group, edit tally)
+  }
 }
 
 fn Sector.pick_windows(edit self, beam: Beam, stand: Stand, crowd: [Bank], group: Group) {
@@ -137,55 +147,32 @@ fn Sector.pick_windows(edit self, beam: Beam, stand: Stand, crowd: [Bank], group
     (some_of, all_of) = beam.facing(bank, stand)
     if some_of != all_of { @is_faced_by_all = false }
     each_bit(some_of, w => {
-      if count % bank_size == 0 { @outlooks.push(Outlook {}) }
-      edit outlook = @outlooks[count / bank_size]
-      outlook.owners[count % bank_size] = group.owners[bank.window[w]]
-      outlook.bank.add_from(bank, w)
+      if count % bank_size == 0 { @outlooks.push(Outlook()) }
+      @outlooks[count / bank_size].add(bank, w, group.owners[bank.window[w]])
       count += 1
     })
   }
 }
 
 fn Sector.pick_boxes(edit self, beam: Beam, stand: Stand, city: City, aim: Aim) {
-  city.find_near(beam, stand, edit @near, edit @spare)
+  @finder.search(city, beam, stand)
   @candidates.clear()
-  for number in @near {
+  @future.clear()
+  for number in @finder.near {
     part = city.parts[number]
-    if aim.own == Int(part.building) { continue }
+    if aim.own == Int(part.building) or is_own_tower(part.box, @outlooks, stand) { continue }
 
-    // Only a box that's this close can be the windows' own tower.
-    distance = offset(part.box.x, stand.origin.x).abs() + offset(part.box.y, stand.origin.y).abs()
-    if distance < 2.0 * (part.box.half_width + part.box.half_depth)
-        and @outlooks.all(outlook => is_behind_walls(part.box, outlook.bank, stand)) {
-      continue
-    }
-
-    @candidates.push(Candidate { part: number, account: part.account, day_account: standing_day })
-  }
-
-  @put_future_last(city)
-  @boxes.grow_to(@candidates.size.ceil_div(lanes), Boxes {})
-  for at, candidate in @candidates {
-    @boxes[at / lanes].put(at % lanes, city.parts[candidate.part].box, stand)
-  }
-}
-
-fn Sector.put_future_last(edit self, city: City) {
-  var standing = 0
-  @spare.clear()
-  for at in 0..@candidates.size {
-    candidate = @candidates[at]
-    if city.is_standing(candidate.account) {
-      @candidates[standing] = candidate
-      standing += 1
+    if city.is_standing(part.account) {
+      @candidates.push(Candidate { part: number, account: part.account, day_account: no_account })
     } else {
-      @spare.push(candidate.part)
+      @future.push((u64(part.account) << 32) | number)
     }
   }
 
-  @candidates.truncate(standing)
-  for part in @spare {
-    account = city.parts[part].account
+  @standing = @candidates.size
+  @future.sort()
+  for both in @future {
+    (account, part) = (u32(both >> 32), u32.wrap(both))
     @candidates.push(Candidate {
       part,
       account,
@@ -193,10 +180,32 @@ fn Sector.put_future_last(edit self, city: City) {
     })
   }
 
-  @candidates[standing..].sort_by(candidate => candidate.account)
+  @lineups.grow_to(@candidates.size.ceil_div(lanes), Lineup {})
+  for at, candidate in @candidates {
+    @lineups[at / lanes].boxes.put(at % lanes, city.parts[candidate.part].box)
+  }
 }
 
-simd fn Sector.survey(
+// Says whether a box is close by, and behind the walls of all the windows.
+inline fn is_own_tower(box: Solid, outlooks: [Outlook], stand: Stand) -> Bool {
+  distance = offset(box.x, stand.origin.x).abs() + offset(box.y, stand.origin.y).abs()
+  distance < 2.0 * (box.half_width + box.half_depth)
+    and outlooks.all(outlook => is_behind_walls(box, outlook.bank, stand))
+}
+
+// Finds how each candidate meets a patch. There's no branch to guess here, so the processor can
+// overlap the rows.
+simd fn Sector.line_up(edit self, beam: Beam, stand: Stand, patch: Patch) {
+  hint.no_inline()
+  count = @candidates.size
+  for row, edit lineup in @lineups[..count.ceil_div(lanes)] {
+    used = u16((1 << min(count - row * lanes, lanes)) - 1)
+    lineup.near = used & beam.boxes_near(lineup.boxes, stand, edit lineup.gates)
+    lineup.frames.set(lineup.boxes, patch, stand)
+  }
+}
+
+simd fn Sector.put_up(
   edit self,
   beam: Beam,
   stand: Stand,
@@ -205,131 +214,124 @@ simd fn Sector.survey(
   group: Group,
   edit tally: Tally,
 ) {
-  for edit outlook in @outlooks { outlook.face(beam, stand, patch, group, @is_faced_by_all) }
-  var seen = seen_in(@outlooks), day = standing_day, gates = Gates(), shadow = Shadow()
-  for row in 0..@candidates.size.ceil_div(lanes) {
-    used = u16((1 << min(@candidates.size - row * lanes, lanes)) - 1)
-    var near = u64(beam.boxes_near(@boxes[row], used, stand, edit gates))
-    while near != 0 {
-      box = masks.first_set_bit(near) & (lanes - 1)
-      near = masks.clear_first_set_bit(near)
-      candidate = @candidates[row * lanes + box]
-      if candidate.day_account != day {
-        if day == standing_day or not @cuts.is_empty() {
-          @end_date(day, edit seen, city, edit tally)
-          if seen == [0; group_size] { return }
-        }
-
-        day = candidate.day_account
-      }
-
-      for edit outlook in @outlooks {
-        touched = outlook.open & gates.touched(box, outlook.bank, outlook.rights)
-        if touched == 0 { continue }
-
-        if @cuts.is_empty() or @cuts[@cuts.size - 1].account != candidate.account {
-          @cuts.push(Cut { account: candidate.account, marks: [0; group_size] })
-        }
-
-        edit marks = @cuts[@cuts.size - 1].marks
-        covered = touched & gates.covered(box, outlook.bank, outlook.rights)
-        each_bit(covered, w => {
-          outlook.clear[w] = 0
-          marks[outlook.owners[w]] |= outlook.was_clear[w]
-        })
-
-        among = touched & ~covered
-        if among == 0 { continue }
-
-        solid = city.parts[candidate.part].box
-        is_unsure = shadow.cast(
-          solid,
-          patch,
-          outlook.bank,
-          stand,
-          among,
-          gates.is_ahead(box),
-          (w, hits) => {
-            outlook.clear[w] &= ~hits
-            marks[outlook.owners[w]] |= hits & outlook.was_clear[w]
-          },
-        )
-
-        if is_unsure {
-          outlook.settle(shadow, city.shapes[candidate.part], patch, among, group, edit marks)
-        }
-      }
-    }
-  }
-
-  if day == standing_day or not @cuts.is_empty() { @end_date(day, edit seen, city, edit tally) }
-}
-
-// Starts a patch, with all the lines that are in front of their walls clear.
-inline fn Outlook.face(
-  edit self,
-  beam: Beam,
-  stand: Stand,
-  patch: Patch,
-  group: Group,
-  is_faced_by_all: Bool,
-) {
-  beam.place_eyes(@bank, edit @rights)
-  used = @bank.used()
-  (some_of, all_of) = if is_faced_by_all { (used, used) } else { beam.facing(@bank, stand) }
-  @clear = [patch.used; bank_size]
-  each_bit(used & ~some_of, w => { @clear[w] = 0 })
-  each_bit(some_of & ~all_of, w => { @clear[w] = patch.faced_by(group.windows[@bank.window[w]]) })
-  @was_clear = @clear
-  @open = some_of
-}
-
-fn Outlook.settle(
-  edit self,
-  shadow: Shadow,
-  shape: Cuboid,
-  patch: Patch,
-  among: u64,
-  group: Group,
-  edit marks: Marks,
-) {
   hint.no_inline()
-  each_bit(among, w => {
-    if shadow.is_unsure(w, @was_clear[w]) {
-      hits = shadow.settle(shape, patch, w, group.windows[@bank.window[w]], @was_clear[w])
-      @clear[w] &= ~hits
-      marks[@owners[w]] |= hits
-    }
-  })
-}
-
-inline fn seen_in(outlooks: [Outlook]) -> Marks {
-  var seen = [u16(0); group_size]
-  for outlook in outlooks {
-    each_bit(outlook.open, w => { seen[outlook.owners[w]] |= outlook.clear[w] })
-  }
-
-  seen
-}
-
-// Charges the points that were lost on a date to the buildings that cut their lines. `seen` goes
-// from what was visible before the date to what's visible after it.
-simd fn Sector.end_date(edit self, day: u32, edit seen: Marks, city: City, edit tally: Tally) {
   for edit outlook in @outlooks {
-    outlook.was_clear = outlook.clear
-    outlook.open &= masks.bitmask_x64(w => outlook.clear[w] != 0)
+    outlook.face(beam, stand, patch, group.windows, @is_faced_by_all)
   }
 
-  after = seen_in(@outlooks)
-  if day == standing_day {
-    tally.add_patch(seen, after)
-  } else {
-    tally.charge(city, day, seen, after)
+  facing = seen_from(@outlooks)
+  standing = @meet(0, @standing)
+  @cast(standing, patch, city, group)
+  var seen = @end_date(0, standing, edit tally)
+  tally.add_patch(facing, seen)
+  if @standing == @candidates.size or seen == [0; group_size] { return }
+
+  future = @meet(@standing, @candidates.size)
+  @cast(future, patch, city, group)
+  var first = 0
+  while first < future {
+    day = @candidates[@meetings[first].candidate].day_account
+    var end = first + 1
+    while end < future and @candidates[@meetings[end].candidate].day_account == day { end += 1 }
+    before = seen
+    seen = @end_date(first, end, edit tally)
+    tally.charge([Cut { marks: before, account: day }], seen)
+    first = end
+  }
+}
+
+// Lists the meetings of the candidates `first..end`, and returns how many there are.
+simd fn Sector.meet(edit self, first: Size, end: Size) -> Size {
+  hint.no_inline()
+  @meetings.grow_to((end - first) * @outlooks.size, Meeting {
+    candidate: 0,
+    outlook: 0,
+    tested: 0,
+    covered: 0,
+  })
+
+  var count = 0
+  for row in first / lanes..end.ceil_div(lanes) {
+    (lineup, start) = (@lineups[row], row * lanes)
+    wanted: Int = ((1 << min(end - start, lanes)) - 1) & ~((1 << max(first - start, 0)) - 1)
+    each_bit(u64(wanted) & lineup.near, lane => {
+      box = lane & (lanes - 1)
+      for number, outlook in @outlooks {
+        touched = outlook.open & lineup.gates.touched(box, outlook.bank, outlook.rights)
+        covered = touched & lineup.gates.covered(box, outlook.bank, outlook.rights)
+        @meetings[count] = Meeting {
+          candidate: u32(start + box),
+          outlook: u32(number),
+          tested: touched & ~covered,
+          covered,
+        }
+
+        count += Int(touched != 0)
+      }
+    })
   }
 
-  for cut in @cuts { tally.charge(city, cut.account, cut.marks, after) }
-  @cuts.clear()
-  seen = after
+  count
+}
+
+// Finds the hits of the first `count` meetings.
+simd fn Sector.cast(edit self, count: Size, patch: Patch, city: City, group: Group) {
+  hint.no_inline()
+  @hits.grow_to(count, [0; bank_size])
+  for at, meeting in @meetings[..count] {
+    if meeting.tested == 0 { continue }
+
+    (lineup, box) = (@lineups[meeting.candidate / lanes], Int(meeting.candidate % lanes))
+    outlook = @outlooks[meeting.outlook]
+    edit hits = @hits[at]
+    is_ahead = lineup.gates.is_ahead(box)
+    if @shadow.cast(
+      lineup.boxes,
+      lineup.frames,
+      box,
+      patch,
+      outlook.bank,
+      meeting.tested,
+      is_ahead,
+      edit hits,
+    ) {
+      shape = city.shapes[@candidates[meeting.candidate].part]
+      @shadow.settle(
+        shape,
+        patch,
+        outlook.bank,
+        group.eyes,
+        meeting.tested,
+        outlook.was_clear,
+        edit hits,
+      )
+    }
+  }
+}
+
+// Cuts the lines of the meetings `first..end`, which are all of one date's. Charges the points that
+// are lost to the buildings that cut their lines, and returns those that are still seen.
+simd fn Sector.end_date(edit self, first: Size, end: Size, edit tally: Tally) -> Marks {
+  hint.no_inline()
+  @cuts.grow_to(end - first, Cut { marks: [0; group_size], account: 0 })
+  var count = 0, account = no_account, marks = [u16(0); group_size]
+  for at in first..end {
+    meeting = @meetings[at]
+    cut = @outlooks[meeting.outlook].cut(meeting.tested, @hits[at], meeting.covered)
+
+    // An account's meetings are together, and make one cut.
+    is_new = @candidates[meeting.candidate].account != account
+    kept = u16(0xffff * Int(not is_new))
+    for a in 0..group_size { marks[a] = (marks[a] & kept) | cut[a] }
+    account = @candidates[meeting.candidate].account
+    count += Int(is_new)
+    @cuts[count - 1] = Cut { marks, account }
+  }
+
+  for edit outlook in @outlooks { outlook.end_date() }
+  seen = seen_from(@outlooks)
+  tally.charge(@cuts[..count], seen)
+  seen
 }
 
 // This is one view from start to finish. A run makes each City and Aim once, and shares them.

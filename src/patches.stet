@@ -9,6 +9,8 @@ pub data Spot { x: i32, y: i32, z: i32 }
 
 pub fn Spot.new(point: Point) -> Spot { Spot { x: i32(point.x), y: i32(point.y), z: i32(point.z) } }
 
+pub fn Spot.point(self) -> Point { Point { x: @x, y: @y, z: @z } }
+
 // The lanes that aren't `used` repeat another, so that bounds on all of them are still tight.
 pub data Patch { x: [i32; lanes], y: [i32; lanes], z: [i32; lanes], used: u16 }
 

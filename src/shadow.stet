@@ -4,12 +4,13 @@
 // rounding can explain, and pass the rest to the exact test.
 //
 // Errors are counted here in units of 2^-24. Measured from the box, along its axes, a point is off
-// by at most 5 times the sum of its distances and the box's sizes, which is `point_size`, and an
-// eye by 6 times `eye_size`. Each test adds up products of one with the other.
+// by at most 5 times its `size`, which adds up its distances and the box's own. An eye is off by 6
+// times its size. Each test adds up products of a point's distance and an eye's.
+import hint
 import masks
-import ./crowd { Bank, Stand, bank_size }
-import ./geometry { Cuboid, Window, unit }
-import ./patches { Patch }
+import ./crowd { Bank, Lines, Stand, bank_size, windows_where }
+import ./geometry { Cuboid, unit }
+import ./patches { Patch, Spot }
 import ./rows { Row, each_bit, lanes, larger, offset, smaller }
 
 // A Cuboid, in the widths that vectors use.
@@ -37,106 +38,148 @@ pub fn Solid.new(shape: Cuboid) -> Solid {
   }
 }
 
+// Up to 16 Solids, with one in each lane.
+pub data Boxes {
+  x: [i32; lanes] = [0; lanes],
+  y: [i32; lanes] = [0; lanes],
+  base: [i32; lanes] = [0; lanes],
+  top: [i32; lanes] = [0; lanes],
+  sine: Row = [0.0; lanes],
+  cosine: Row = [0.0; lanes],
+  half_width: Row = [0.0; lanes],
+  half_depth: Row = [0.0; lanes],
+}
+
+pub inline fn Boxes.put(edit self, k: masks.Lane16, box: Solid) {
+  (@x[k], @y[k], @base[k], @top[k]) = (box.x, box.y, box.base, box.top)
+  (@sine[k], @cosine[k]) = (box.sine, box.cosine)
+  (@half_width[k], @half_depth[k]) = (box.half_width, box.half_depth)
+}
+
+// One axis of each of 16 boxes, and where the crowd's origin is on it.
+data Axes { east: Row = [0.0; lanes], north: Row = [0.0; lanes], origin: Row = [0.0; lanes] }
+
+// How 16 boxes are placed, for testing lines to one patch.
+pub type Frames {
+  across: Axes = Axes {},
+  along: Axes = Axes {},
+  top: Row = [0.0; lanes],
+  eye_size: Row = [0.0; lanes],
+}
+
+pub fn Frames.new() -> Frames { Frames {} }
+
 // Scratch space, with an item for each window of a bank.
 pub type Shadow {
-  across: [F32; bank_size] = [0.0; bank_size],  // where the eye is, on the box's axes
-  along: [F32; bank_size] = [0.0; bank_size],
-  unsure: [u16; bank_size] = [0; bank_size],  // the lines that are too close to call
+  eye_across: [F32; bank_size] = [0.0; bank_size],
+  eye_along: [F32; bank_size] = [0.0; bank_size],
+  unsure: Lines = [0; bank_size],  // the lines that are too close to call
 }
 
 pub fn Shadow.new() -> Shadow { Shadow {} }
 
-// The box's axes, on the map. Either may be turned around, since the box is the same both ways.
-data Axes { across_east: F32, across_north: F32, along_east: F32, along_north: F32 }
+// A box is the same both ways, so its axes are turned to point toward the patch.
+pub inline fn Frames.set(edit self, boxes: Boxes, patch: Patch, stand: Stand) {
+  var across = Axes {}, along = Axes {}, top = [F32(0); lanes], eye_size = [F32(0); lanes]
+  (x, y, spread) = (patch.x[0], patch.y[0], 1.5 * stand.radius + stand.height)
+  for k in 0..lanes {
+    (sine, cosine) = (boxes.sine[k], boxes.cosine[k])
+    (to_east, to_north) = (offset(x, boxes.x[k]), offset(y, boxes.y[k]))
+    (is_right, is_forward) =
+      (to_east * cosine > to_north * sine, to_east * sine > -to_north * cosine)
+    across.east[k] = if is_right { cosine } else { -cosine }
+    across.north[k] = if is_right { -sine } else { sine }
+    along.east[k] = if is_forward { sine } else { -sine }
+    along.north[k] = if is_forward { cosine } else { -cosine }
 
-inline fn Axes.across(self, east: F32, north: F32) -> F32 {
-  east.mul_add(@across_east, north * @across_north)
-}
-
-inline fn Axes.along(self, east: F32, north: F32) -> F32 {
-  east.mul_add(@along_east, north * @along_north)
-}
-
-// Points both axes toward the patch's first point.
-inline fn Axes.new(box: Solid, patch: Patch) -> Axes {
-  (east, north) = (offset(patch.x[0], box.x), offset(patch.y[0], box.y))
-  across = F32(1).copysign(east * box.cosine - north * box.sine)
-  along = F32(1).copysign(east * box.sine + north * box.cosine)
-  Axes {
-    across_east: across * box.cosine,
-    across_north: -across * box.sine,
-    along_east: along * box.sine,
-    along_north: along * box.cosine,
+    (east, north) = (offset(stand.origin.x, boxes.x[k]), offset(stand.origin.y, boxes.y[k]))
+    across.origin[k] = east.mul_add(across.east[k], north * across.north[k])
+    along.origin[k] = east.mul_add(along.east[k], north * along.north[k])
+    top[k] = offset(boxes.top[k], stand.origin.z)
+    eye_size[k] = (across.origin[k].abs() + along.origin[k].abs())
+      + (boxes.half_width[k] + boxes.half_depth[k])
+      + (top[k].abs() + spread)
   }
+
+  (@across, @along, @top, @eye_size) = (across, along, top, eye_size)
 }
 
 // A patch's points, from the middle of the box's top.
 data Ends { across: Row, along: Row, up: Row, size: Row }
 
-inline fn Ends.new(box: Solid, axes: Axes, patch: Patch) -> Ends {
+inline fn Frames.ends(self, boxes: Boxes, box: masks.Lane16, patch: Patch) -> Ends {
   var across = [F32(0); lanes], along = [F32(0); lanes]
   var up = [F32(0); lanes], size = [F32(0); lanes]
-  halves = box.half_width + box.half_depth + 1.0
   for k in 0..lanes {
-    (east, north) = (offset(patch.x[k], box.x), offset(patch.y[k], box.y))
-    (across[k], along[k]) = (axes.across(east, north), axes.along(east, north))
-    up[k] = offset(patch.z[k], box.top)
-    size[k] = (east.abs() + north.abs()) + (up[k].abs() + halves)
+    (east, north) = (offset(patch.x[k], boxes.x[box]), offset(patch.y[k], boxes.y[box]))
+    across[k] = east.mul_add(@across.east[box], north * @across.north[box])
+    along[k] = east.mul_add(@along.east[box], north * @along.north[box])
+    up[k] = offset(patch.z[k], boxes.top[box])
+    halves = boxes.half_width[box] + boxes.half_depth[box] + 1.0
+    size[k] = (across[k].abs() + along[k].abs()) + (up[k].abs() + halves)
   }
 
   Ends { across, along, up, size }
 }
 
-// Returns `eye_size`.
-inline fn Shadow.place_eyes(edit self, box: Solid, axes: Axes, bank: Bank, stand: Stand) -> F32 {
-  (east, north) = (offset(stand.origin.x, box.x), offset(stand.origin.y, box.y))
-  (across, along) = (axes.across(east, north), axes.along(east, north))
+inline fn Shadow.place_eyes(edit self, frames: Frames, box: masks.Lane16, bank: Bank) {
+  (u_east, u_north, u_origin) =
+    (frames.across.east[box], frames.across.north[box], frames.across.origin[box])
+  (v_east, v_north, v_origin) =
+    (frames.along.east[box], frames.along.north[box], frames.along.origin[box])
   bank.each_row(first => {
     var u = [F32(0); lanes], v = [F32(0); lanes]
     for k in 0..lanes {
       (x, y) = (bank.east[first + k], bank.north[first + k])
-      u[k] = x.mul_add(axes.across_east, y.mul_add(axes.across_north, across))
-      v[k] = x.mul_add(axes.along_east, y.mul_add(axes.along_north, along))
+      u[k] = x.mul_add(u_east, y.mul_add(u_north, u_origin))
+      v[k] = x.mul_add(v_east, y.mul_add(v_north, v_origin))
     }
 
-    for k in 0..lanes { @across[first + k] = u[k] }
-    for k in 0..lanes { @along[first + k] = v[k] }
+    for k in 0..lanes { @eye_across[first + k] = u[k] }
+    for k in 0..lanes { @eye_along[first + k] = v[k] }
   })
-
-  (east.abs() + north.abs())
-    + (box.half_width + box.half_depth)
-    + (offset(box.top, stand.origin.z).abs() + (1.5 * stand.radius + stand.height))
 }
 
-// Calls `on_cut` with each of the windows `among`, and lines from it that surely hit the box.
-// Returns true if there are others that `settle` has to decide. `is_ahead` promises that the box
-// and the points are all on one side of the eyes, and that no line passes under the box.
+// The box that's being tested. `top` is above the crowd's origin.
+data Obstacle { half_width: F32, half_depth: F32, top: F32, eye_size: F32 }
+
+// For each of the windows `among`, sets `hits` to the lines that surely hit one of the boxes.
+// Returns true if there are others that `settle` has to decide.
+// `is_ahead` promises that the box and the points are all on one side of the eyes, and that no line
+// passes under the box.
 pub inline fn Shadow.cast(
   edit self,
-  box: Solid,
+  boxes: Boxes,
+  frames: Frames,
+  box: masks.Lane16,
   patch: Patch,
   bank: Bank,
-  stand: Stand,
   among: u64,
   is_ahead: Bool,
-  on_cut: fn(masks.Lane64, u16),
+  edit hits: Lines,
 ) -> Bool {
-  axes = Axes(box, patch)
-  ends = Ends(box, axes, patch)
-  eye_size = @place_eyes(box, axes, bank, stand)
-  top = offset(box.top, stand.origin.z)
-  if is_ahead and ends.face_a_corner(box) {
-    @cast_outline(box, ends, top, eye_size, bank, among, on_cut)
+  ends = frames.ends(boxes, box, patch)
+  @place_eyes(frames, box, bank)
+  obstacle = Obstacle {
+    half_width: boxes.half_width[box],
+    half_depth: boxes.half_depth[box],
+    top: frames.top[box],
+    eye_size: frames.eye_size[box],
+  }
+
+  if is_ahead & ends.face_a_corner(obstacle) {
+    @cast_outline(obstacle, ends, bank, among, edit hits)
   } else {
-    @cast_any(box, ends, top, eye_size, bank, among, on_cut)
+    @cast_any(obstacle, offset(boxes.top[box], boxes.base[box]) / 2.0, ends, bank, among, edit hits)
   }
 }
 
-// This is 32 units. A test in `cast_outline` is off by at most 28 times the product of the sizes.
-const rounding_allowance: F32 = 1.0 / 524_288.0
+// This is 16 units. A test in `cast_outline` is off by at most 15 times the product of the sizes: 5
+// from the point, 6 from the eye and 4 from its own steps.
+const rounding_allowance: F32 = 1.0 / 1_048_576.0
 
 // Says whether every point is surely beyond both of the sides that the axes point to.
-inline fn Ends.face_a_corner(self, box: Solid) -> Bool {
+inline fn Ends.face_a_corner(self, box: Obstacle) -> Bool {
   beyond = masks.bitmask_x16(k => {
     gap = smaller(@across[k] - box.half_width, @along[k] - box.half_depth)
     gap > @size[k] * rounding_allowance
@@ -150,13 +193,11 @@ inline fn Ends.face_a_corner(self, box: Solid) -> Bool {
 // the planes through the point and those edges.
 inline fn Shadow.cast_outline(
   edit self,
-  box: Solid,
+  box: Obstacle,
   ends: Ends,
-  top: F32,
-  eye_size: F32,
   bank: Bank,
   among: u64,
-  on_cut: fn(masks.Lane64, u16),
+  edit hits: Lines,
 ) -> Bool {
   (width, depth) = (box.half_width, box.half_depth)
   var near_u = [F32(0); lanes], far_u = [F32(0); lanes]
@@ -171,14 +212,14 @@ inline fn Shadow.cast_outline(
     right[k] = far_v[k].mul_add(width, near_u[k] * depth)
     roof_u[k] = if ends.up[k] > 0.0 { far_u[k] } else { near_u[k] }
     roof_v[k] = if ends.up[k] > 0.0 { far_v[k] } else { near_v[k] }
-    over_u[k] = roof_u[k].mul_add(top, ends.up[k].abs() * width)
-    over_v[k] = roof_v[k].mul_add(top, ends.up[k].abs() * depth)
-    doubt[k] = ends.size[k] * (eye_size * rounding_allowance)
+    over_u[k] = roof_u[k].mul_add(box.top, ends.up[k].abs() * width)
+    over_v[k] = roof_v[k].mul_add(box.top, ends.up[k].abs() * depth)
+    doubt[k] = ends.size[k] * (box.eye_size * rounding_allowance)
   }
 
   var any_unsure: u16 = 0
   each_bit(among, w => {
-    (u, v, z) = (@across[w], @along[w], bank.up[w])
+    (u, v, z) = (@eye_across[w], @eye_along[w], bank.up[w])
     var inside = [F32(0); lanes]
     for k in 0..lanes {
       sides = smaller(
@@ -194,7 +235,7 @@ inline fn Shadow.cast_outline(
       inside[k] = smaller(sides, roof)
     }
 
-    any_unsure |= @judge(w, inside, doubt, on_cut)
+    any_unsure |= @judge(w, inside, doubt, edit hits)
   })
 
   any_unsure != 0
@@ -206,12 +247,11 @@ inline fn Shadow.judge(
   w: masks.Lane64,
   inside: Row,
   doubt: Row,
-  on_cut: fn(masks.Lane64, u16),
+  edit hits: Lines,
 ) -> u16 {
-  hits = masks.bitmask_x16(k => inside[k] > doubt[k])
-  unsure = masks.bitmask_x16(k => inside[k] >= -doubt[k]) ^ hits
-  @unsure[w] = unsure
-  on_cut(w, hits)
+  sure = masks.bitmask_x16(k => inside[k] > doubt[k])
+  unsure = masks.bitmask_x16(k => inside[k] >= -doubt[k]) ^ sure
+  (hits[w], @unsure[w]) = (sure, unsure)
   unsure
 }
 
@@ -219,29 +259,28 @@ inline fn Shadow.judge(
 // passes beside the box when both are seen along one axis.
 inline fn Shadow.cast_any(
   edit self,
-  box: Solid,
+  box: Obstacle,
+  half_height: F32,
   ends: Ends,
-  top: F32,
-  eye_size: F32,
   bank: Bank,
   among: u64,
-  on_cut: fn(masks.Lane64, u16),
+  edit hits: Lines,
 ) -> Bool {
-  (width, depth, height) = (box.half_width, box.half_depth, offset(box.top, box.base) / 2.0)
+  (width, depth, height) = (box.half_width, box.half_depth, half_height)
   var up = [F32(0); lanes], scale = [F32(0); lanes], doubt = [F32(0); lanes]
   for k in 0..lanes {
-    (point_size, size) = (ends.size[k] + 2.0 * height, eye_size + 2.0 * height)
+    (point_size, size) = (ends.size[k] + 2.0 * height, box.eye_size + 2.0 * height)
     up[k] = ends.up[k] + height
 
     // A face's test has no product, so this gives it the same range of error. These tests have more
     // terms than an outline's, and are off by at most 50 units.
     scale[k] = smaller(point_size, size)
-    doubt[k] = point_size * size * (2.0 * rounding_allowance)
+    doubt[k] = point_size * size * (4.0 * rounding_allowance)
   }
 
   var any_unsure: u16 = 0
   each_bit(among, w => {
-    (u, v, z) = (@across[w], @along[w], bank.up[w] - top + height)
+    (u, v, z) = (@eye_across[w], @eye_along[w], bank.up[w] - box.top + height)
     var inside = [F32(0); lanes]
     for k in 0..lanes {
       a = Track { eye: u, point: ends.across[k], half: width }
@@ -252,7 +291,7 @@ inline fn Shadow.cast_any(
       inside[k] = smaller(faces * scale[k], edges)
     }
 
-    any_unsure |= @judge(w, inside, doubt, on_cut)
+    any_unsure |= @judge(w, inside, doubt, edit hits)
   })
 
   any_unsure != 0
@@ -270,23 +309,22 @@ inline fn Track.within_edges(self, other: Track) -> F32 {
   room - @point.mul_add(other.eye, -other.point * @eye).abs()
 }
 
-// Returns which of the lines `among` from a window, that `cast` left open, the box blocks.
-pub fn Shadow.settle(
+// Adds the hits that the last `cast` left open, if they're among the `wanted` lines.
+pub simd fn Shadow.settle(
   self,
   shape: Cuboid,
   patch: Patch,
-  w: masks.Lane64,
-  window: Window,
-  among: u16,
-) -> u16 {
-  var hits: u16 = 0
-  each_bit(@unsure[w] & among, k => {
-    if shape.blocks(window.eye(), patch.point(k)) { hits |= u16(1 << k) }
+  bank: Bank,
+  eyes: [Spot],
+  among: u64,
+  wanted: Lines,
+  edit hits: Lines,
+) {
+  hint.no_inline()
+  each_bit(among & windows_where(w => (@unsure[w] & wanted[w]) != 0), w => {
+    eye = eyes[bank.window[w]].point()
+    each_bit(@unsure[w] & wanted[w], k => {
+      if shape.blocks(eye, patch.point(k)) { hits[w] |= u16(1 << k) }
+    })
   })
-
-  hits
-}
-
-pub inline fn Shadow.is_unsure(self, w: masks.Lane64, among: u16) -> Bool {
-  (@unsure[w] & among) != 0
 }

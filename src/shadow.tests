@@ -1,5 +1,4 @@
-import ./geometry { Direction, Point }
-import ./patches { Spot }
+import ./geometry { Direction, Point, Window }
 import ./samples { north_window, screen, shore }
 import ./scenes { Maker }
 
@@ -9,15 +8,19 @@ fn expect_exact(windows: [Window], points: [Point], shape: Cuboid, is_ahead: Boo
   var bank = Bank {}, shadow = Shadow(), cuts = [u16(0); bank_size]
   for number, window in windows { bank.add(number, window, stand) }
   patch = Patch(points)
-  is_unsure = shadow.cast(Solid(shape), patch, bank, stand, bank.used(), is_ahead, (w, hits) => {
-    cuts[w] = hits & patch.used
-  })
+  var boxes = Boxes {}, frames = Frames()
+  boxes.put(5, Solid(shape))
+  frames.set(boxes, patch, stand)
+  is_unsure = shadow.cast(boxes, frames, 5, patch, bank, bank.used(), is_ahead, edit cuts)
+  if is_unsure {
+    eyes = windows.map(window => Spot(window.eye()))
+    shadow.settle(shape, patch, bank, eyes, bank.used(), [patch.used; bank_size], edit cuts)
+  }
 
   for w, window in windows {
     var blocked: u16 = 0
     for k, point in points { blocked |= u16(Int(shape.blocks(window.eye(), point)) << k) }
-    settled = if is_unsure { shadow.settle(shape, patch, w, window, patch.used) } else { 0 }
-    expect (cuts[w] | settled) == blocked
+    expect (cuts[w] & patch.used) == blocked
   }
 
   is_unsure

@@ -16,12 +16,19 @@ const zeros: Counts = [0; group_size]
 pub type Tally {
   facing: Counts = zeros,
   visible: Counts = zeros,
-  slots: List<u32>,  // for each account, where its counts are, or 0 if it has none yet
-  counts: List<Counts> = [zeros],
-  standing: List<u32> = [],  // the accounts that have counts
-  future: List<u32> = [],
-  ranking: List<List<u64>>,  // scratch space for each apartment
+  slots: List<u32>,  // for each account, its place in `accounts` and `counts`, or 0 if it has none
+  used: Size = 1,    // how many places are taken. The rest of `counts` is zeros.
+  accounts: List<u32> = [],
+  counts: List<Counts> = [],
+
+  // These are scratch space.
+  standing: List<u32> = [],  // slots
+  future: List<u32> = [],    // accounts
+  ranking: List<List<u64>>,  // for each apartment
 }
+
+// Points whose lines an account's boxes have cut.
+pub data Cut { marks: Marks, account: u32 }
 
 pub fn Tally.new(city: City) -> Tally {
   Tally { slots: List.filled(city.account_count(), 0), ranking: List.filled(group_size, []) }
@@ -42,15 +49,24 @@ pub inline fn Tally.add_patch(edit self, facing: Marks, visible: Marks) {
   add_marks(edit @visible, visible, [0; group_size])
 }
 
-// Charges an account with the points of `marks` that aren't `seen`.
-pub inline fn Tally.charge(edit self, city: City, account: u32, marks: Marks, seen: Marks) {
-  if @slots[account] == 0 {
-    @slots[account] = u32(@counts.size)
-    @counts.push(zeros)
-    if city.is_standing(account) { @standing.push(account) } else { @future.push(account) }
+// Charges each cut's account with those of its points that aren't `seen`.
+pub inline fn Tally.charge(edit self, cuts: [Cut], seen: Marks) {
+  if @counts.size < @used + cuts.size {
+    @counts.grow_to(@used + cuts.size, zeros)
+    @accounts.grow_to(@used + cuts.size, 0)
   }
 
-  add_marks(edit @counts[@slots[account]], marks, seen)
+  // Whether an account is new is hard to guess, so this doesn't branch on it.
+  var used = @used
+  for cut in cuts {
+    is_new = Int(@slots[cut.account] == 0)
+    slot = @slots[cut.account] + is_new * used
+    (@slots[cut.account], @accounts[used]) = (u32(slot), cut.account)
+    used += is_new
+    add_marks(edit @counts[slot], cut.marks, seen)
+  }
+
+  @used = used
 }
 
 // Returns the first `apartments` lanes' views, and starts again from zero.
@@ -64,6 +80,11 @@ pub fn Tally.finish(
   require 0 <= apartments <= group_size
 
   var found = Findings { points }
+  for slot in 1..@used {
+    account = @accounts[slot]
+    if city.is_standing(account) { @standing.push(u32(slot)) } else { @future.push(account) }
+  }
+
   in_the_way = @shortlist(names)
   @future.sort()
   days = @future.chunks_by(account => city.future_account(account).day)
@@ -98,10 +119,8 @@ pub fn Tally.finish(
     })
   }
 
-  for account in @standing { @slots[account] = 0 }
-  for account in @future { @slots[account] = 0 }
-  (@facing, @visible) = (zeros, zeros)
-  @counts.truncate(1)
+  for slot in 1..@used { (@slots[@accounts[slot]], @counts[slot]) = (0, zeros) }
+  (@facing, @visible, @used) = (zeros, zeros, 1)
   @standing.clear()
   @future.clear()
   found
@@ -133,8 +152,8 @@ simd fn Tally.shortlist(edit self, names: NameCount) -> Counts {
 
   // These are each lane's highest counts so far, in order.
   var highest = List.filled(if names <= most_shortlisted { names } else { 0 }, bar)
-  for account in @standing {
-    var row = copy @counts[@slots[account]]
+  for slot in @standing {
+    var row = copy @counts[slot]
     for a in 0..group_size { in_the_way[a] +%= min(row[a], 1) }
     if masks.bitmask_x32(a => row[a] > bar[a]) == 0 { continue }
 
@@ -147,8 +166,8 @@ simd fn Tally.shortlist(edit self, names: NameCount) -> Counts {
     }
   }
 
-  for account in @standing {
-    row = @counts[@slots[account]]
+  for slot in @standing {
+    (account, row) = (@accounts[slot], @counts[slot])
     each_bit(masks.bitmask_x32(a => row[a] >= bar[a]), a => @ranking[a].push(rank(account, row[a])))
   }
 

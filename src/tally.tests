@@ -18,10 +18,13 @@ test "a tally names the worst buildings, with ties in order of name, and can be 
     seen = lane(1, 0xff00)
     tally.add_patch(lane(1, 0xff7f), seen)
     for (account, cut) in [(u32(2), u16(0x0f03)), (1, 0x007f), (0, 0x0030)] {
-      tally.charge(city, account, lane(1, cut), seen)
+      tally.charge([Cut { account, marks: lane(1, cut) }], seen)
     }
 
-    for account in [u32(4), 3] { tally.charge(city, account, seen, lane(1, 0xf800)) }
+    for account in [u32(4), 3] {
+      tally.charge([Cut { account, marks: seen }], lane(1, 0xf800))
+    }
+
     found = tally.finish(city, 2, 16, names)
     expect found.sights.map(sight => sight.blame.count) == [0, 3]
     expect found.view(found.sights[1], city.catalog) == View {
