@@ -26,6 +26,9 @@ pub fn Direction.new(bearing: F64) -> Direction {
   Direction { east: component(angle.sin()), north: component(angle.cos()) }
 }
 
+// Puts a direction back together.
+pub fn Direction.of_parts(east: Int, north: Int) -> Direction { Direction { east, north } }
+
 fn component(fraction: F64) -> Component {
   (fraction * F64(unit)).round().to_int(-unit, unit) else panic("a sine is from -1 to 1")
 }

@@ -1,9 +1,10 @@
 // Reads the three CSV files. Their lengths are in meters, and are rounded to centimeters here.
 import csv
 import time
+import ./apartments { Apartments, Gatherer, Pane }
 import ./geometry { Cuboid, Direction, Length, Position, Window }
 import ./labels { Label, Threshold }
-import ./site { Apartment, Block, PointCount, Target, spread_points }
+import ./site { Block, PointCount, Target, spread_points }
 
 type Name = Text where is_name(it), "can't be blank or hold control characters"
 type Place = F64 where -10_000_000.0 <= it <= 10_000_000.0, "must be within 10,000,000 m of 0"
@@ -63,9 +64,8 @@ fn centimeters(meters: F64) -> Int {
   (meters * 100.0).round().to_int() else panic("a length was checked as its row was read")
 }
 
-// Apartments come in the order of their first rows.
-pub fn apartments(text: Str) -> List<Apartment> {
-  var windows = Map<Text, List<Window>>()
+pub fn windows(text: Str) -> Apartments {
+  var gatherer = Gatherer()
   for row in rows<WindowRow>(text) {
     window = Window {
       x: centimeters(row.x),
@@ -74,10 +74,10 @@ pub fn apartments(text: Str) -> List<Apartment> {
       facing: Direction(row.facing),
     }
 
-    windows.get_or_insert(row.apartment, []).push(window)
+    gatherer.add(row.apartment, [Pane(window)])
   }
 
-  windows.map((name, own) => Apartment { name, windows: own })
+  gatherer.finish()
 }
 
 pub fn blocks(text: Str) -> List<Block> {

@@ -11,7 +11,7 @@ fn problem<E: Shown>(read: fn() fails E) -> Text {
 }
 
 fn window_problem(row: Str) -> Text {
-  problem(() => { _ = apartments(window_header + row) })
+  problem(() => { _ = windows(window_header + row) })
 }
 
 fn building_problem(row: Str) -> Text {
@@ -23,9 +23,11 @@ fn target_problem(row: Str) -> Text {
 }
 
 test "an apartment's windows are gathered from anywhere in the file" {
-  found = apartments(window_header + "B,0,0,3,0\nA,1,2,3,0\n B , 480000.126, -2.5,3,360\n")
-  expect found.map(apartment => apartment.name) == ["B", "A"]
-  expect found[0].windows[1] == Window { x: 48_000_013, y: -250, z: 300, facing: Direction(0.0) }
+  found = windows(window_header + "B,0,0,3,0\nA,1,2,3,0\n B , 480000.126, -2.5,3,360\n")
+  expect [0, 1].map(at => found.names.get(at).utf8_lossy()) == ["B", "A"]
+  expect found.batches.map(batch => batch.size()) == [2]
+  expect found.batches[0].windows(0)[1]
+    == Window { x: 48_000_013, y: -250, z: 300, facing: Direction(0.0) }
 }
 
 test "a building's completion may be blank" {

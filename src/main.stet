@@ -5,13 +5,15 @@ import io
 import system
 import time
 import zone
+import ./apartments { Apartments, Batch, Names }
 import ./city { City }
 import ./fast { Aim, Group, Surveyor }
 import ./findings { Catalog, Findings, NameCount }
+import ./geometry { Window }
 import ./input
 import ./plain
-import ./report { Report }
-import ./site { Apartment, Block, PointCount, Target }
+import ./report { Report, Section }
+import ./site { Block, PointCount, Target }
 import ./tally { group_size }
 
 // Shows how much of each target every apartment sees, and what construction will take away.
@@ -29,12 +31,7 @@ Options is cli.Cli {
   windows as "WINDOWS", targets as "TARGETS", buildings as "BUILDINGS", on as "--on DATE"
 }
 
-data Job {
-  apartments: List<Apartment>,
-  targets: List<Target>,
-  blocks: List<Block>,
-  today: time.Date,
-}
+data Job { apartments: Apartments, targets: List<Target>, blocks: List<Block>, today: time.Date }
 
 data BadInput { message: Text }
 
@@ -53,89 +50,78 @@ fn local_date() -> time.Date {
 
 fn read_job(options: Options) -> Job {
   Job {
-    apartments: read_file(options.windows, text => input.apartments(text)),
+    apartments: read_file(options.windows, text => input.windows(text)),
     targets: read_file(options.targets, text => input.targets(text, options.points)),
     blocks: read_file(options.buildings, text => input.blocks(text)),
     today: options.on else local_date(),
   }
 }
 
-fn plain_findings(
-  apartments: [Apartment],
+// What every batch of apartments is surveyed against.
+data Site {
+  city: City,
+  aims: List<Aim>,
+  targets: List<Target>,
+  blocks: List<Block>,
+  today: time.Date,
+}
+
+fn Site.plain_findings(
+  self,
+  apartments: [List<Window>],
   target: Target,
-  job: Job,
-  catalog: Catalog,
   names: NameCount,
 ) -> Findings {
   var found = Findings { points: target.points.size }
-  for apartment in apartments {
-    found.add(plain.survey(apartment.windows, target, job.blocks, job.today), catalog, names)
+  for windows in apartments {
+    found.add(plain.survey(windows, target, @blocks, @today), @city.catalog, names)
   }
 
   found
 }
 
-// Apartments that are surveyed together.
-data Run { first: Size, end: Size }
-
-// A run ends before its windows spread further than this, in centimeters, which is a large tower.
-const widest_run = 7000
-
-// Each core takes at least this many apartments at a time.
-const batch_size = 128
-
-fn batches(apartments: [Apartment]) -> List<List<Run>> {
-  var all = List<List<Run>>(), batch = List<Run>(), first = 0
-  while first < apartments.size {
-    anchor = apartments[first].windows[0]
-    var end = first + 1
-    while end < min(first + group_size, apartments.size)
-        and apartments[end].windows.all(
-          window => max((window.x - anchor.x).abs(), (window.y - anchor.y).abs()) <= widest_run
-        ) {
-      end += 1
+fn Site.section(self, batch: Batch, names: Names, wording: Report, options: Options) -> Section {
+  var section = wording.section(), surveyor = Surveyor(@city), first = 0
+  while first < batch.size() {
+    end = batch.end_of_neighbors(first, group_size)
+    apartments = List.filled_by(end - first, at => batch.windows(first + at))
+    var group = Group()
+    for windows in apartments { group.add(windows) }
+    found = if options.plain {
+      @targets.map(target => @plain_findings(apartments, target, options.names))
+    } else {
+      @aims.map(aim => surveyor.survey(@city, group, aim, options.names))
     }
 
-    batch.push(Run { first, end })
-    if end - batch[0].first >= batch_size or end == apartments.size { all.push(batch.take()) }
+    for at in 0..apartments.size {
+      apartment = batch.first + first + at
+      wording.describe(edit section, apartment, names.get(apartment), found, at)
+    }
+
     first = end
   }
 
-  all
+  section
 }
 
-fn print_report(job: Job, options: Options) {
-  city = City(job.blocks, Catalog(job.blocks, job.today))
-  aims = job.targets.map(target => Aim(target, city.catalog))
-  wording = Report(job.targets, city.catalog, options.names)
-  print(report.heading(job.today))
-  timeline = cores.fold(
-    batches(job.apartments),
+fn print_report(take job: Job, options: Options) {
+  Job { apartments, targets, blocks, today } = take job
+  Apartments { names, batches } = take apartments
+  city = City(blocks, Catalog(blocks, today))
+  wording = Report(targets, city.catalog, options.names)
+  aims = targets.map(target => Aim(target, city.catalog))
+  site = Site { city, aims, targets, blocks, today }
+  print(report.heading(today))
+
+  // Each batch is dropped once it's surveyed, which makes room for the timeline.
+  var waiting = batches
+  waiting.reverse()
+  (timeline, _) = cores.fold_stream(
+    waiting,
+    (edit rest) => rest.pop(),
     :in_order,
     wording.timeline(),
-    batch => {
-      var section = wording.section(), surveyor = Surveyor(city)
-      for run in batch {
-        apartments = job.apartments[run.first..run.end]
-        var group = Group(), found = List<Findings>()
-        for apartment in apartments { group.add(apartment.windows) }
-        for i, target in job.targets {
-          found.push(
-            if options.plain {
-              plain_findings(apartments, target, job, city.catalog, options.names)
-            } else {
-              surveyor.survey(city, group, aims[i], options.names)
-            }
-          )
-        }
-
-        for at, apartment in apartments {
-          wording.describe(edit section, run.first + at, apartment.name, found, at)
-        }
-      }
-
-      section
-    },
+    (take batch) => site.section(batch, names, wording, options),
     (edit timeline, take section) => {
       print(section.text)
       timeline.add(section)
@@ -147,7 +133,7 @@ fn print_report(job: Job, options: Options) {
     timeline.into_pages(),
     :in_order,
     (),
-    page => wording.page_text(page, (edit out, number) => out.extend(job.apartments[number].name)),
+    page => wording.page_text(page, (edit out, number) => out.extend(names.get(number))),
     (edit _, take text) => print(text),
   )
 }

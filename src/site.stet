@@ -1,9 +1,7 @@
-// What staff describe: apartments, targets and buildings.
+// What staff describe: targets and buildings.
 import time
-import ./geometry { Cuboid, Point, Window, unit }
+import ./geometry { Cuboid, Point, unit }
 import ./labels { Label }
-
-pub data Apartment { name: Text, windows: List<Window> }
 
 // One box of a building. A podium and its tower are two blocks with the same building.
 pub data Block {
