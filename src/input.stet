@@ -6,12 +6,14 @@ import ./geometry { Cuboid, Direction, Length, Position, Window }
 import ./labels { Label, Threshold }
 import ./site { Block, PointCount, Target, spread_points }
 
+pub const farthest_place = 10_000_000.0
+
 type Name = Text where is_name(it), "can't be blank or hold control characters"
-type Place = F64 where -10_000_000.0 <= it <= 10_000_000.0, "must be within 10,000,000 m of 0"
+type Place = F64 where -farthest_place <= it <= farthest_place, "must be within 10,000,000 m of 0"
 type Extent = F64 where 0.0 <= it <= 100_000.0, "must be from 0 to 100,000 m"
 type Bearing = F64 where 0.0 <= it <= 360.0, "must be from 0 to 360 degrees"
 
-fn is_name(text: Str) -> Bool {
+pub fn is_name(text: Str) -> Bool {
   not text.is_blank()
     and text.chars.all(char => is_direction_mark(char) or not char.is_unsafe_to_print())
 }
@@ -60,7 +62,7 @@ fn rows<T: csv.Csv + Owned>(text: Str) -> List<T> {
   csv.decode<T>(text, ',', csv.RecordOptions { trim_cells: true })
 }
 
-fn centimeters(meters: F64) -> Int {
+pub fn centimeters(meters: F64) -> Int {
   (meters * 100.0).round().to_int() else panic("a length was checked as its row was read")
 }
 

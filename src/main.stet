@@ -14,6 +14,7 @@ import ./input
 import ./plain
 import ./report { Report, Section }
 import ./site { Block, PointCount, Target }
+import ./skim
 import ./tally { group_size }
 
 // Shows how much of each target every apartment sees, and what construction will take away.
@@ -50,7 +51,8 @@ fn local_date() -> time.Date {
 
 fn read_job(options: Options) -> Job {
   Job {
-    apartments: read_file(options.windows, text => input.windows(text)),
+    apartments: skim.windows(options.windows.path())
+      else read_file(options.windows, text => input.windows(text)),
     targets: read_file(options.targets, text => input.targets(text, options.points)),
     blocks: read_file(options.buildings, text => input.blocks(text)),
     today: options.on else local_date(),
