@@ -19,6 +19,10 @@ data Range { low: F32, high: F32 }
 
 inline fn Range.of(a: F32, b: F32) -> Range { Range { low: smaller(a, b), high: larger(a, b) } }
 
+inline fn Range.over(lows: Row, highs: Row) -> Range {
+  Range { low: least(lows), high: most(highs) }
+}
+
 // `other` isn't negative.
 inline fn Range.times(self, other: Range) -> Range {
   Range {
@@ -58,27 +62,34 @@ pub inline fn Beam.new(patches: [Patch], stand: Stand) -> Beam {
   per_length = 1.0 / (to_east * to_east + to_north * to_north).sqrt()
   (sine, cosine) = (to_east * per_length, to_north * per_length)
 
-  var aheads = Bounds(), turns = Bounds(), slopes = Bounds(), rights = Bounds()
+  // These have a row each for how far ahead and right the points are, their turns and their slopes.
+  var lows = [[F32(1e30); lanes]; 4], highs = [[F32(-1e30); lanes]; 4]
   for patch in patches {
+    var measures = [[F32(0); lanes]; 4]
     for k in 0..lanes {
       (east, north) = (offset(patch.x[k], origin.x), offset(patch.y[k], origin.y))
-      (ahead, right) = (east * sine + north * cosine, east * cosine - north * sine)
-      scale = 1.0 / larger(ahead, 1.0)
-      aheads.add(k, ahead)
-      rights.add(k, right)
-      turns.add(k, right * scale)
-      slopes.add(k, offset(patch.z[k], origin.z) * scale)
+      measures[0][k] = east.mul_add(sine, north * cosine)
+      measures[1][k] = east.mul_add(cosine, -north * sine)
+      scale = 1.0 / larger(measures[0][k], 1.0)
+      measures[2][k] = measures[1][k] * scale
+      measures[3][k] = offset(patch.z[k], origin.z) * scale
+    }
+
+    for row in 0..4 {
+      for k in 0..lanes { lows[row][k] = smaller(lows[row][k], measures[row][k]) }
+      for k in 0..lanes { highs[row][k] = larger(highs[row][k], measures[row][k]) }
     }
   }
 
-  (ahead, turn, zero) = (aheads.range(), turns.range(), Range { low: 0.0, high: 0.0 })
+  (ahead, turn) = (Range.over(lows[0], highs[0]), Range.over(lows[2], highs[2]))
+  zero = Range { low: 0.0, high: 0.0 }
   if ahead.low > 1.01 * stand.radius and larger(-turn.low, turn.high) < widest_turn {
-    slope = slopes.range()
+    slope = Range.over(lows[3], highs[3])
     per_ahead = Range { low: 1.0 / ahead.high, high: 1.0 / ahead.low }
     return Beam { sine, cosine, ahead, turn, slope, corridor: zero, is_corridor: false, per_ahead }
   }
 
-  right = rights.range()
+  right = Range.over(lows[1], highs[1])
   corridor = Range { low: smaller(right.low, 0.0), high: larger(right.high, 0.0) }
   Beam {
     sine,
@@ -92,15 +103,8 @@ pub inline fn Beam.new(patches: [Patch], stand: Stand) -> Beam {
   }
 }
 
-data Bounds { low: Row, high: Row }
-
-inline fn Bounds.new() -> Bounds { Bounds { low: [1e30; lanes], high: [-1e30; lanes] } }
-
-inline fn Bounds.add(edit self, k: masks.Lane16, value: F32) {
-  (@low[k], @high[k]) = (smaller(@low[k], value), larger(@high[k], value))
-}
-
-inline fn Bounds.range(self) -> Range { Range { low: least(@low), high: most(@high) } }
+// Says whether the beam is narrow enough that few of a city's boxes are near it.
+pub fn Beam.is_narrow(self) -> Bool { not @is_corridor and @turn.high - @turn.low < 0.6 }
 
 // Returns masks of the windows that may face some of the points, and that surely face them all.
 pub simd fn Beam.facing(self, bank: Bank, stand: Stand) -> (u64, u64) {
@@ -191,7 +195,13 @@ inline fn Passage.overlap(self, stand: Stand) -> F32 {
 }
 
 // Upright cylinders with no bottoms, each around a box or around other discs.
-pub data Discs { x: [i32; lanes], y: [i32; lanes], top: [i32; lanes], radius: Row, used: u16 }
+pub data Discs {
+  x: [i32; lanes] = [0; lanes],
+  y: [i32; lanes] = [0; lanes],
+  top: [i32; lanes] = [0; lanes],
+  radius: Row = [0.0; lanes],
+  used: u16 = 0,
+}
 
 pub inline fn Beam.discs_near(self, discs: Discs, stand: Stand) -> u16 {
   var room = [F32(0); lanes]

@@ -152,7 +152,7 @@ fn levels_over(shapes: [Cuboid]) -> List<List<Discs>> {
 }
 
 fn row_of(discs: [Disc]) -> Discs {
-  var row = Discs { x: [0; lanes], y: [0; lanes], top: [0; lanes], radius: [0.0; lanes], used: 0 }
+  var row = Discs {}
   for k, disc in discs {
     (row.x[k], row.y[k], row.top[k]) = (i32(disc.x), i32(disc.y), i32(disc.top))
     row.radius[k] = F32(disc.radius)
@@ -163,23 +163,76 @@ fn row_of(discs: [Disc]) -> Discs {
 }
 
 // Finds the parts that a beam may meet. It keeps its lists from one search to the next.
-pub type Finder { pub readonly near: List<u32> = [], rows: List<u32> = [], hits: List<u16> = [] }
+pub type Finder {
+  pub readonly near: List<u32> = [],  // in the parts' order
+  rows: List<u32> = [],
+  hits: List<u16> = [],
+
+  // These are the parts that `narrow_to` found, and their discs.
+  is_narrowed: Bool = false,
+  few: List<u32> = [],
+  few_discs: List<Discs> = [],
+}
 
 pub fn Finder.new() -> Finder { Finder {} }
 
-// Sets `near`, in the parts' order.
-pub simd fn Finder.search(edit self, city: City, beam: Beam, stand: Stand) {
-  @near.clear()
-  if city.parts.is_empty() { return }
+// Says that the searches that follow are for lines within this beam, which can make them quicker.
+pub fn Finder.narrow_to(edit self, city: City, beam: Beam, stand: Stand) {
+  @is_narrowed = false
+  if not beam.is_narrow() { return }
 
-  @near.push(0)
-  for level in reverse city.levels {
-    swap(edit @near, edit @rows)
-    @near.clear()
-
-    // The first loop has no branch to guess, so the processor can overlap its passes.
-    @hits.grow_to(@rows.size, 0)
-    for at, row in @rows { @hits[at] = beam.discs_near(level[row], stand) }
-    for at, row in @rows { each_bit(@hits[at], k => @near.push(u32(row * lanes + k))) }
+  @search(city, beam, stand)
+  swap(edit @few, edit @near)
+  @few_discs.clear()
+  @few_discs.grow_to(@few.size.ceil_div(lanes), Discs {})
+  for at, part in @few {
+    (from, j) = (city.levels[0][part / lanes], part % lanes)
+    edit to = @few_discs[at / lanes]
+    k = at % lanes
+    (to.x[k], to.y[k], to.top[k], to.radius[k]) =
+      (from.x[j], from.y[j], from.top[j], from.radius[j])
+    to.used |= u16(1) << k
   }
+
+  @is_narrowed = true
+}
+
+pub fn Finder.search(edit self, city: City, beam: Beam, stand: Stand) {
+  @near.clear()
+  if @is_narrowed {
+    for row in 0..@few_discs.size { @near.push(u32(row)) }
+    descend(@few_discs, beam, stand, edit @near, edit @rows, edit @hits)
+    for edit part in @near { part = @few[part] }
+  } else if not city.parts.is_empty() {
+    @near.push(0)
+    for level in reverse city.levels {
+      descend(level, beam, stand, edit @near, edit @rows, edit @hits)
+    }
+  }
+}
+
+// Replaces the rows in `near` with those of their discs that the beam may meet.
+simd fn descend(
+  level: [Discs],
+  beam: Beam,
+  stand: Stand,
+  edit near: List<u32>,
+  edit rows: List<u32>,
+  edit hits: List<u16>,
+) {
+  swap(edit near, edit rows)
+  near.clear()
+
+  // The first loop has no branch to guess, so the processor can overlap its passes.
+  hits.grow_to(rows.size, 0)
+  for at, row in rows { hits[at] = beam.discs_near(level[row], stand) }
+
+  // Most rows have no hits, and are dropped without a branch too.
+  var kept = 0
+  for at in 0..rows.size {
+    (rows[kept], hits[kept]) = (rows[at], hits[at])
+    kept += Int(hits[at] != 0)
+  }
+
+  for at, row in rows[..kept] { each_bit(hits[at], k => near.push(u32(row * lanes + k))) }
 }

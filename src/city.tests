@@ -10,6 +10,7 @@ test "a box that blocks a line is found, however many levels there are" (seed: u
   scene = maker.street(1, 3, maker.pick([0, 1, 16, 17, 17, 40, 270]))
   (city, eye, points) = (city_of(scene.blocks), scene.windows[0].eye(), scene.target.points)
   stand = Stand([Spot(eye)], i32(points.map(point => point.z).min() else 0))
+  if maker.below(2) == 0 { finder.narrow_to(city, Beam([Patch(points)], stand), stand) }
   finder.search(city, Beam([Patch(points)], stand), stand)
   expect finder.near.is_sorted()
   for number, shape in city.shapes {

@@ -5,14 +5,14 @@ import hint
 import time
 import ./beam { Beam, Gates, is_behind_walls }
 import ./city { City, Finder }
-import ./crowd { Bank, Lines, Stand, bank_size }
+import ./crowd { Bank, Stand, bank_size }
 import ./findings { Catalog, Findings, NameCount }
 import ./geometry { Window }
 import ./outlook { Outlook, Owner, seen_from }
 import ./patches { Arrangement, Cloud, Patch, Spot }
 import ./plain
 import ./rows { each_bit, lanes, offset }
-import ./shadow { Boxes, Frames, Shadow, Solid }
+import ./shadow { Boxes, Frames, Hits, Shadow, Solid }
 import ./site { Block, Target }
 import ./tally { Cut, Marks, Tally, group_size }
 import ./view { View }
@@ -81,6 +81,7 @@ pub fn Surveyor.survey(
     }
 
     @arrangement.arrange(aim.cloud, Spot { ..stand.origin, z: group.eyes[group.eyes.size / 2].z })
+    @sector.finder.narrow_to(city, beam_to(@arrangement.patches, stand), stand)
     for patches in @arrangement.patches.chunks(sector_size) {
       @sector.survey(patches, stand, @crowd, city, group, aim, edit @tally)
     }
@@ -107,7 +108,7 @@ type Sector {
   lineups: List<Lineup> = [],        // Those past the last candidate aren't in use.
   standing: Size = 0,                // how many of the candidates stand today
   meetings: List<Meeting> = [],
-  hits: List<Lines> = [],  // for each meeting
+  hits: List<Hits> = [],  // for each meeting
   cuts: List<Cut> = [],
   shadow: Shadow = Shadow(),
   finder: Finder = Finder(),
@@ -115,7 +116,7 @@ type Sector {
   beams: List<Beam> = [],
 }
 
-simd fn Sector.survey(
+fn Sector.survey(
   edit self,
   patches: [Patch],
   stand: Stand,
@@ -125,18 +126,24 @@ simd fn Sector.survey(
   aim: Aim,
   edit tally: Tally,
 ) {
-  beam = Beam(patches, stand)
+  beam = beam_to(patches, stand)
   @pick_windows(beam, stand, crowd, group)
   if @outlooks.is_empty() { return }
 
   @pick_boxes(beam, stand, city, aim)
-  @beams.clear()
-  for at in 0..patches.size { @beams.push(Beam(patches[at..at + 1], stand)) }
+  beams_to(patches, stand, edit @beams)
   for at, patch in patches {
     narrow = @beams[at]
     @line_up(narrow, stand, patch)
     @put_up(narrow, stand, patch, city, group, edit tally)
   }
+}
+
+simd fn beam_to(patches: [Patch], stand: Stand) -> Beam { Beam(patches, stand) }
+
+simd fn beams_to(patches: [Patch], stand: Stand, edit beams: List<Beam>) {
+  beams.clear()
+  for at in 0..patches.size { beams.push(Beam(patches[at..at + 1], stand)) }
 }
 
 fn Sector.pick_windows(edit self, beam: Beam, stand: Stand, crowd: [Bank], group: Group) {
@@ -221,20 +228,20 @@ simd fn Sector.put_up(
 
   facing = seen_from(@outlooks)
   standing = @meet(0, @standing)
-  @cast(standing, patch, city, group)
-  var seen = @end_date(0, standing, edit tally)
+  @cast(standing, patch)
+  var seen = @end_date(0, standing, patch, city, group, edit tally)
   tally.add_patch(facing, seen)
   if @standing == @candidates.size or seen == [0; group_size] { return }
 
   future = @meet(@standing, @candidates.size)
-  @cast(future, patch, city, group)
+  @cast(future, patch)
   var first = 0
   while first < future {
     day = @candidates[@meetings[first].candidate].day_account
     var end = first + 1
     while end < future and @candidates[@meetings[end].candidate].day_account == day { end += 1 }
     before = seen
-    seen = @end_date(first, end, edit tally)
+    seen = @end_date(first, end, patch, city, group, edit tally)
     tally.charge([Cut { marks: before, account: day }], seen)
     first = end
   }
@@ -275,17 +282,16 @@ simd fn Sector.meet(edit self, first: Size, end: Size) -> Size {
 }
 
 // Finds the hits of the first `count` meetings.
-simd fn Sector.cast(edit self, count: Size, patch: Patch, city: City, group: Group) {
+simd fn Sector.cast(edit self, count: Size, patch: Patch) {
   hint.no_inline()
-  @hits.grow_to(count, [0; bank_size])
+  @hits.grow_to(count, Hits {})
   for at, meeting in @meetings[..count] {
     if meeting.tested == 0 { continue }
 
     (lineup, box) = (@lineups[meeting.candidate / lanes], Int(meeting.candidate % lanes))
     outlook = @outlooks[meeting.outlook]
-    edit hits = @hits[at]
     is_ahead = lineup.gates.is_ahead(box)
-    if @shadow.cast(
+    @shadow.cast(
       lineup.boxes,
       lineup.frames,
       box,
@@ -293,31 +299,36 @@ simd fn Sector.cast(edit self, count: Size, patch: Patch, city: City, group: Gro
       outlook.bank,
       meeting.tested,
       is_ahead,
-      edit hits,
-    ) {
-      shape = city.shapes[@candidates[meeting.candidate].part]
-      @shadow.settle(
-        shape,
-        patch,
-        outlook.bank,
-        group.eyes,
-        meeting.tested,
-        outlook.was_clear,
-        edit hits,
-      )
-    }
+      edit @hits[at],
+    )
   }
 }
 
 // Cuts the lines of the meetings `first..end`, which are all of one date's. Charges the points that
 // are lost to the buildings that cut their lines, and returns those that are still seen.
-simd fn Sector.end_date(edit self, first: Size, end: Size, edit tally: Tally) -> Marks {
+simd fn Sector.end_date(
+  edit self,
+  first: Size,
+  end: Size,
+  patch: Patch,
+  city: City,
+  group: Group,
+  edit tally: Tally,
+) -> Marks {
   hint.no_inline()
   @cuts.grow_to(end - first, Cut { marks: [0; group_size], account: 0 })
   var count = 0, account = no_account, marks = [u16(0); group_size]
   for at in first..end {
     meeting = @meetings[at]
-    cut = @outlooks[meeting.outlook].cut(meeting.tested, @hits[at], meeting.covered)
+    edit outlook = @outlooks[meeting.outlook]
+    in_doubt = meeting.tested & @hits[at].in_doubt(outlook.was_clear)
+    if in_doubt != 0 {
+      hint.cold_path()
+      shape = city.shapes[@candidates[meeting.candidate].part]
+      @hits[at].settle(shape, patch, outlook.bank, group.eyes, in_doubt, outlook.was_clear)
+    }
+
+    cut = outlook.cut(meeting.tested, @hits[at].sure, meeting.covered)
 
     // An account's meetings are together, and make one cut.
     is_new = @candidates[meeting.candidate].account != account

@@ -69,14 +69,16 @@ pub type Frames {
 
 pub fn Frames.new() -> Frames { Frames {} }
 
-// Scratch space, with an item for each window of a bank.
+// Scratch space for where each of a bank's eyes is, on a box's axes.
 pub type Shadow {
   eye_across: [F32; bank_size] = [0.0; bank_size],
   eye_along: [F32; bank_size] = [0.0; bank_size],
-  unsure: Lines = [0; bank_size],  // the lines that are too close to call
 }
 
 pub fn Shadow.new() -> Shadow { Shadow {} }
+
+// The lines that surely hit a box, and those that may, which include them.
+pub data Hits { sure: Lines = [0; bank_size], maybe: Lines = [0; bank_size] }
 
 // A box is the same both ways, so its axes are turned to point toward the patch.
 pub inline fn Frames.set(edit self, boxes: Boxes, patch: Patch, stand: Stand) {
@@ -143,10 +145,8 @@ inline fn Shadow.place_eyes(edit self, frames: Frames, box: masks.Lane16, bank: 
 // The box that's being tested. `top` is above the crowd's origin.
 data Obstacle { half_width: F32, half_depth: F32, top: F32, eye_size: F32 }
 
-// For each of the windows `among`, sets `hits` to the lines that surely hit one of the boxes.
-// Returns true if there are others that `settle` has to decide.
-// `is_ahead` promises that the box and the points are all on one side of the eyes, and that no line
-// passes under the box.
+// Sets the hits on one of the boxes, for each of the windows `among`. `is_ahead` promises that the
+// box and the points are all on one side of the eyes, and that no line passes under the box.
 pub inline fn Shadow.cast(
   edit self,
   boxes: Boxes,
@@ -156,8 +156,8 @@ pub inline fn Shadow.cast(
   bank: Bank,
   among: u64,
   is_ahead: Bool,
-  edit hits: Lines,
-) -> Bool {
+  edit hits: Hits,
+) {
   ends = frames.ends(boxes, box, patch)
   @place_eyes(frames, box, bank)
   obstacle = Obstacle {
@@ -167,8 +167,11 @@ pub inline fn Shadow.cast(
     eye_size: frames.eye_size[box],
   }
 
-  if is_ahead & ends.face_a_corner(obstacle) {
-    @cast_outline(obstacle, ends, bank, among, edit hits)
+  var outline = [[F32(0); lanes]; 12]
+  if is_ahead
+      and (outline_at_corner(edit outline, obstacle, ends)
+        or outline_from_below(edit outline, obstacle, ends)) {
+    @cast_outline(outline, obstacle, ends, bank, among, edit hits)
   } else {
     @cast_any(obstacle, offset(boxes.top[box], boxes.base[box]) / 2.0, ends, bank, among, edit hits)
   }
@@ -178,94 +181,150 @@ pub inline fn Shadow.cast(
 // from the point, 6 from the eye and 4 from its own steps.
 const rounding_allowance: F32 = 1.0 / 1_048_576.0
 
-// Says whether every point is surely beyond both of the sides that the axes point to.
-inline fn Ends.face_a_corner(self, box: Obstacle) -> Bool {
-  beyond = masks.bitmask_x16(k => {
-    gap = smaller(@across[k] - box.half_width, @along[k] - box.half_depth)
-    gap > @size[k] * rounding_allowance
-  })
+// The planes through each point and the edges of a box, as that point sees it. An eye is hidden if
+// it's inside all four. Each has three rows, a, b and c, and an eye is inside if
+// `a * x + b * y + c` is positive, where x and y are two of its coordinates.
+type Outline = [Row; 12]
 
-  beyond == 0xffff
+// Each plane's first row. The first two go through upright edges, and take an eye's across and
+// along.
+const left = 0
+const right = 3
+const side = 6   // This goes through the top of a side, and takes across and up.
+const front = 9  // This goes through the top of the front or back, and takes along and up.
+
+type Plane = Int where 0 <= it <= front
+
+inline fn put(edit outline: Outline, plane: Plane, k: masks.Lane16, a: F32, b: F32, c: F32) {
+  outline[plane][k] = a
+  outline[plane + 1][k] = b
+  outline[plane + 2][k] = c
 }
 
-// From a point that faces its corner, a box's outline is two upright edges and two of its top: the
-// near ones from below, and the far ones from above. An eye is hidden if it's inside all four of
-// the planes through the point and those edges.
+inline fn inside_of(outline: Outline, plane: Plane, k: masks.Lane16, x: F32, y: F32) -> F32 {
+  outline[plane][k].mul_add(x, outline[plane + 1][k].mul_add(y, outline[plane + 2][k]))
+}
+
+// Sets the outline and returns true, if every point is surely beyond both of the faces that the
+// axes point to. Its top edges are the near ones from below, and the far ones from above.
+inline fn outline_at_corner(edit outline: Outline, box: Obstacle, ends: Ends) -> Bool {
+  (width, depth) = (box.half_width, box.half_depth)
+  beyond = masks.bitmask_x16(k => {
+    smaller(ends.across[k] - width, ends.along[k] - depth) > ends.size[k] * rounding_allowance
+  })
+
+  if beyond != 0xffff { return false }
+
+  for k in 0..lanes {
+    (near_u, far_u) = (ends.across[k] - width, ends.across[k] + width)
+    (near_v, far_v) = (ends.along[k] - depth, ends.along[k] + depth)
+    put(edit outline, left, k, near_v, -far_u, far_u.mul_add(depth, near_v * width))
+    put(edit outline, right, k, -far_v, near_u, far_v.mul_add(width, near_u * depth))
+
+    up = ends.up[k]
+    roof_u = if up > 0.0 { far_u } else { near_u }
+    roof_v = if up > 0.0 { far_v } else { near_v }
+    put(edit outline, side, k, up, -roof_u, roof_u.mul_add(box.top, up.abs() * width))
+    put(edit outline, front, k, up, -roof_v, roof_v.mul_add(box.top, up.abs() * depth))
+  }
+
+  true
+}
+
+// The same, for points on any side of the box, if none is above it or in doubt about which faces it
+// sees. This is for a box that's square to the lines.
+inline fn outline_from_below(edit outline: Outline, box: Obstacle, ends: Ends) -> Bool {
+  (width, depth) = (box.half_width, box.half_depth)
+  is_plain = masks.bitmask_x16(k => {
+    (gap_u, gap_v) = (ends.across[k].abs() - width, ends.along[k].abs() - depth)
+    margin = smaller(smaller(gap_u.abs(), gap_v.abs()), larger(gap_u, gap_v))
+    (margin > ends.size[k] * rounding_allowance) & (ends.up[k] <= 0.0)
+  })
+
+  if is_plain != 0xffff { return false }
+
+  for k in 0..lanes {
+    (u, v, up) = (ends.across[k], ends.along[k], ends.up[k])
+    (gap_u, gap_v) = (u.abs() - width, v.abs() - depth)
+    sign_u = if u > 0.0 { F32(1) } else { -1.0 }
+    sign_v = if v > 0.0 { F32(1) } else { -1.0 }
+
+    // These are the corners at the two ends of the faces that the point sees.
+    left_u = width * (if gap_v > 0.0 { -sign_v } else { sign_u })
+    left_v = depth * (if gap_u > 0.0 { sign_u } else { sign_v })
+    right_u = width * (if gap_v > 0.0 { sign_v } else { sign_u })
+    right_v = depth * (if gap_u > 0.0 { -sign_u } else { sign_v })
+    put(
+      edit outline,
+      left,
+      k,
+      v - left_v,
+      left_u - u,
+      (u - left_u).mul_add(left_v, (left_v - v) * left_u),
+    )
+    put(
+      edit outline,
+      right,
+      k,
+      right_v - v,
+      u - right_u,
+      (right_u - u).mul_add(right_v, (v - right_v) * right_u),
+    )
+
+    // A face that it doesn't see gets a plane that every eye is far inside.
+    over_u = if gap_u > 0.0 { gap_u.mul_add(box.top, -up * width) } else { 1e30 }
+    over_v = if gap_v > 0.0 { gap_v.mul_add(box.top, -up * depth) } else { 1e30 }
+    put(edit outline, side, k, up * sign_u, -gap_u, over_u)
+    put(edit outline, front, k, up * sign_v, -gap_v, over_v)
+  }
+
+  true
+}
+
 inline fn Shadow.cast_outline(
-  edit self,
+  self,
+  outline: Outline,
   box: Obstacle,
   ends: Ends,
   bank: Bank,
   among: u64,
-  edit hits: Lines,
-) -> Bool {
-  (width, depth) = (box.half_width, box.half_depth)
-  var near_u = [F32(0); lanes], far_u = [F32(0); lanes]
-  var near_v = [F32(0); lanes], far_v = [F32(0); lanes]
-  var roof_u = [F32(0); lanes], roof_v = [F32(0); lanes]
-  var left = [F32(0); lanes], right = [F32(0); lanes]
-  var over_u = [F32(0); lanes], over_v = [F32(0); lanes], doubt = [F32(0); lanes]
+  edit hits: Hits,
+) {
+  var doubt = [F32(0); lanes]
   for k in 0..lanes {
-    (near_u[k], far_u[k]) = (ends.across[k] - width, ends.across[k] + width)
-    (near_v[k], far_v[k]) = (ends.along[k] - depth, ends.along[k] + depth)
-    left[k] = far_u[k].mul_add(depth, near_v[k] * width)
-    right[k] = far_v[k].mul_add(width, near_u[k] * depth)
-    roof_u[k] = if ends.up[k] > 0.0 { far_u[k] } else { near_u[k] }
-    roof_v[k] = if ends.up[k] > 0.0 { far_v[k] } else { near_v[k] }
-    over_u[k] = roof_u[k].mul_add(box.top, ends.up[k].abs() * width)
-    over_v[k] = roof_v[k].mul_add(box.top, ends.up[k].abs() * depth)
     doubt[k] = ends.size[k] * (box.eye_size * rounding_allowance)
   }
 
-  var any_unsure: u16 = 0
   each_bit(among, w => {
     (u, v, z) = (@eye_across[w], @eye_along[w], bank.up[w])
     var inside = [F32(0); lanes]
     for k in 0..lanes {
-      sides = smaller(
-        near_v[k].mul_add(u, (-far_u[k]).mul_add(v, left[k])),
-        near_u[k].mul_add(v, (-far_v[k]).mul_add(u, right[k])),
+      inside[k] = smaller(
+        smaller(inside_of(outline, left, k, u, v), inside_of(outline, right, k, u, v)),
+        smaller(inside_of(outline, side, k, u, z), inside_of(outline, front, k, v, z)),
       )
-
-      roof = smaller(
-        ends.up[k].mul_add(u, (-roof_u[k]).mul_add(z, over_u[k])),
-        ends.up[k].mul_add(v, (-roof_v[k]).mul_add(z, over_v[k])),
-      )
-
-      inside[k] = smaller(sides, roof)
     }
 
-    any_unsure |= @judge(w, inside, doubt, edit hits)
+    hits.judge(w, inside, doubt)
   })
-
-  any_unsure != 0
 }
 
-// Returns the lines that are too close to call.
-inline fn Shadow.judge(
-  edit self,
-  w: masks.Lane64,
-  inside: Row,
-  doubt: Row,
-  edit hits: Lines,
-) -> u16 {
-  sure = masks.bitmask_x16(k => inside[k] > doubt[k])
-  unsure = masks.bitmask_x16(k => inside[k] >= -doubt[k]) ^ sure
-  (hits[w], @unsure[w]) = (sure, unsure)
-  unsure
+inline fn Hits.judge(edit self, w: masks.Lane64, inside: Row, doubt: Row) {
+  @sure[w] = masks.bitmask_x16(k => inside[k] > doubt[k])
+  @maybe[w] = masks.bitmask_x16(k => inside[k] >= -doubt[k])
 }
 
 // By the separating axis theorem, a line misses a box exactly if it's wholly outside one face, or
 // passes beside the box when both are seen along one axis.
 inline fn Shadow.cast_any(
-  edit self,
+  self,
   box: Obstacle,
   half_height: F32,
   ends: Ends,
   bank: Bank,
   among: u64,
-  edit hits: Lines,
-) -> Bool {
+  edit hits: Hits,
+) {
   (width, depth, height) = (box.half_width, box.half_depth, half_height)
   var up = [F32(0); lanes], scale = [F32(0); lanes], doubt = [F32(0); lanes]
   for k in 0..lanes {
@@ -278,7 +337,6 @@ inline fn Shadow.cast_any(
     doubt[k] = point_size * size * (4.0 * rounding_allowance)
   }
 
-  var any_unsure: u16 = 0
   each_bit(among, w => {
     (u, v, z) = (@eye_across[w], @eye_along[w], bank.up[w] - box.top + height)
     var inside = [F32(0); lanes]
@@ -291,10 +349,8 @@ inline fn Shadow.cast_any(
       inside[k] = smaller(faces * scale[k], edges)
     }
 
-    any_unsure |= @judge(w, inside, doubt, edit hits)
+    hits.judge(w, inside, doubt)
   })
-
-  any_unsure != 0
 }
 
 // A line on one of a box's axes, from its center.
@@ -309,22 +365,26 @@ inline fn Track.within_edges(self, other: Track) -> F32 {
   room - @point.mul_add(other.eye, -other.point * @eye).abs()
 }
 
-// Adds the hits that the last `cast` left open, if they're among the `wanted` lines.
-pub simd fn Shadow.settle(
-  self,
+// Returns a mask of the windows that have a line in doubt, among the `wanted` ones.
+pub inline fn Hits.in_doubt(self, wanted: Lines) -> u64 {
+  windows_where(w => ((@maybe[w] ^ @sure[w]) & wanted[w]) != 0)
+}
+
+// Makes `sure` exact for the `wanted` lines of the windows `among`.
+pub fn Hits.settle(
+  edit self,
   shape: Cuboid,
   patch: Patch,
   bank: Bank,
   eyes: [Spot],
   among: u64,
   wanted: Lines,
-  edit hits: Lines,
 ) {
   hint.no_inline()
-  each_bit(among & windows_where(w => (@unsure[w] & wanted[w]) != 0), w => {
+  each_bit(among, w => {
     eye = eyes[bank.window[w]].point()
-    each_bit(@unsure[w] & wanted[w], k => {
-      if shape.blocks(eye, patch.point(k)) { hits[w] |= u16(1 << k) }
+    each_bit((@maybe[w] ^ @sure[w]) & wanted[w], k => {
+      if shape.blocks(eye, patch.point(k)) { @sure[w] |= u16(1 << k) }
     })
   })
 }

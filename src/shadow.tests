@@ -5,25 +5,23 @@ import ./scenes { Maker }
 // Checks every line against the exact test, and says whether any needed it.
 fn expect_exact(windows: [Window], points: [Point], shape: Cuboid, is_ahead: Bool) -> Bool {
   stand = Stand(windows.map(window => Spot(window.eye())), i32(points[0].z))
-  var bank = Bank {}, shadow = Shadow(), cuts = [u16(0); bank_size]
+  var bank = Bank {}, shadow = Shadow(), hits = Hits {}
   for number, window in windows { bank.add(number, window, stand) }
   patch = Patch(points)
   var boxes = Boxes {}, frames = Frames()
   boxes.put(5, Solid(shape))
   frames.set(boxes, patch, stand)
-  is_unsure = shadow.cast(boxes, frames, 5, patch, bank, bank.used(), is_ahead, edit cuts)
-  if is_unsure {
-    eyes = windows.map(window => Spot(window.eye()))
-    shadow.settle(shape, patch, bank, eyes, bank.used(), [patch.used; bank_size], edit cuts)
-  }
-
+  shadow.cast(boxes, frames, 5, patch, bank, bank.used(), is_ahead, edit hits)
+  (eyes, wanted) = (windows.map(window => Spot(window.eye())), [patch.used; bank_size])
+  in_doubt = bank.used() & hits.in_doubt(wanted)
+  hits.settle(shape, patch, bank, eyes, in_doubt, wanted)
   for w, window in windows {
     var blocked: u16 = 0
     for k, point in points { blocked |= u16(Int(shape.blocks(window.eye(), point)) << k) }
-    expect (cuts[w] & patch.used) == blocked
+    expect (hits.sure[w] & patch.used) == blocked
   }
 
-  is_unsure
+  in_doubt != 0
 }
 
 test "each lane gives the exact test's answer" (seed: u32) {
@@ -37,13 +35,13 @@ test "each lane gives the exact test's answer" (seed: u32) {
 test "an outline gives the exact test's answer for lines that graze it" (seed: u32) {
   var maker = Maker(seed)
   scale = maker.pick([100, 7001, 1_000_003, 90_000_007])
-  side = min(scale, 1_000_000)
+  (longest, any_bearing) = (min(scale, 1_000_000), maker.below(360))
   shape = Cuboid {
-    x: maker.below(scale),
+    x: maker.below(maker.pick([scale, longest / 4])),
     y: 3 * scale,
-    width: maker.below(side),
-    depth: maker.below(side),
-    bearing: Direction(F64(maker.below(360))),
+    width: maker.below(longest),
+    depth: maker.below(longest),
+    bearing: Direction(F64(maker.pick([0, 90, 180, 270, any_bearing, any_bearing, any_bearing]))),
     base: -1_000_000_000,
     top: maker.below(2 * scale) - scale,
   }
