@@ -1,4 +1,5 @@
 // All the apartments, packed small. They come in the order of their first rows.
+import leb128
 import ./geometry { Direction, Window }
 
 // A Window, in the least room.
@@ -9,59 +10,81 @@ pub fn Pane.new(window: Window) -> Pane {
   Pane { x: i32(window.x), y: i32(window.y), z: i32(window.z), east, north }
 }
 
-fn Pane.window(self) -> Window {
-  Window { x: @x, y: @y, z: @z, facing: Direction.of_parts(@east, @north) }
-}
-
 // Windows that are within this many centimeters each way are taken to be on one tower.
 const tower_size = 7000
 
-fn Pane.is_near(self, other: Pane) -> Bool {
-  max((Int(@x) - other.x).abs(), (Int(@y) - other.y).abs()) <= tower_size
-}
+fn are_near(east: Int, north: Int) -> Bool { max(east.abs(), north.abs()) <= tower_size }
 
-// Apartments that one core takes at a time, and their windows.
-pub type Batch {
-  pub readonly first: Size,
-  ends: List<Size> = [],  // for each apartment, in `panes`
-  panes: List<Pane> = [],
-  strays: List<(Size, Pane)> = [],  // windows that came after another apartment's, and their owners
-}
-
-pub fn Batch.size(self) -> Size { @ends.size }
-
-fn Batch.own(self, at: Size) -> [Pane] {
-  @panes[(if at == 0 { 0 } else { @ends[at - 1] })..@ends[at]]
-}
-
-pub fn Batch.windows(self, at: Size) -> List<Window> {
-  var windows = @own(at).map(pane => pane.window())
-  for (owner, pane) in @strays[@strays.partition_point(stray => stray.0 < at)..] {
-    if owner != at { break }
-    windows.push(pane.window())
-  }
-
-  windows
-}
-
-// Returns the end of the run of neighbors that starts at `first`, and has at most `most` of them.
-pub fn Batch.end_of_neighbors(self, first: Size, most: Size) -> Size {
-  (anchor, limit) = (@own(first)[0], min(first + most, @size()))
-  for at in first + 1..limit {
-    if not @own(at).all(pane => pane.is_near(anchor)) { return at }
+// Says how many of the first apartments are on one tower, up to `most`.
+pub fn count_neighbors(apartments: [List<Window>], most: Size) -> Size {
+  (anchor, limit) = (apartments[0][0], min(most, apartments.size))
+  for at in 1..limit {
+    if not apartments[at].all(w => are_near(w.x - anchor.x, w.y - anchor.y)) { return at }
   }
 
   limit
 }
 
-// A batch has this many apartments, and up to twice as many if that keeps a tower together.
-const batch_size = 128
+// Apartments that one core takes at a time.
+pub type Batch {
+  pub readonly first: Size,
 
-// The apartments' names, one after another.
-pub type Names { bytes: List<u8> = [], ends: List<Size> = [0] }
+  // For each apartment, how many windows it has, and then how each differs from the one before.
+  packed: List<u8>,
+  strays: List<(Size, Pane)> = [],  // windows that came after another apartment's, and their owners
+}
+
+// Returns each apartment's windows.
+pub fn Batch.unpack(self) -> List<List<Window>> {
+  var apartments = List<List<Window>>(), at = 0, parts = [0; 5]
+  while at < @packed.size {
+    apartments.push(List.filled_by(next_number(@packed, edit at), _ => {
+      for edit part in parts { part += next_number(@packed, edit at) }
+      window_of(parts)
+    }))
+  }
+
+  for (owner, pane) in @strays { apartments[owner].push(window_of(pane.parts())) }
+  apartments
+}
+
+inline fn next_number(bytes: [u8], edit at: Int) -> Int {
+  leb128.from_zigzag(leb128.read(bytes, edit at) else panic("a batch has whole numbers"))
+}
+
+inline fn Pane.parts(self) -> [Int; 5] { [@x, @y, @z, @east, @north] }
+
+inline fn window_of(parts: [Int; 5]) -> Window {
+  Window { x: parts[0], y: parts[1], z: parts[2], facing: Direction.of_parts(parts[3], parts[4]) }
+}
+
+// A batch has this many apartments, and up to twice as many if that keeps a tower together.
+const batch_size = 96
+
+// The apartments' names. They're on small pages, since one list would leave a trail as it grew.
+pub type Names { pages: List<Page> = [], size: Size = 0 }
+
+const page_size = 256
+
+data Page { bytes: List<u8>, ends: [u32; page_size + 1] }
 
 pub inline fn Names.get(self, apartment: Size) -> [u8] {
-  @bytes[@ends[apartment]..@ends[apartment + 1]]
+  (page, at) = (@pages[apartment / page_size], apartment % page_size)
+  page.bytes[page.ends[at]..page.ends[at + 1]]
+}
+
+fn Names.push(edit self, name: [u8]) {
+  if @size % page_size == 0 {
+    var page = Page { bytes: [], ends: [0; page_size + 1] }
+    page.bytes.reserve_exact(@pages.last()?.bytes.size else 0)
+    @pages.push(page)
+  }
+
+  edit page = @pages[@size / page_size]
+  page.bytes.extend(name)
+  page.ends[@size % page_size + 1] = u32(page.bytes.size)
+  @size += 1
+  if @size % page_size == 0 { page.bytes.shrink_to_fit() }
 }
 
 pub data Apartments { names: Names, batches: List<Batch> }
@@ -71,47 +94,48 @@ pub type Gatherer {
   names: Names = Names {},
   batches: List<Batch> = [],
 
+  // These are for the batch that's being filled.
+  first: Size = 0,
+  packed: List<u8> = [],
+  last: Pane = no_pane,
+
   // A hash table of apartments, which is at most half full. It has their numbers plus one, and is
   // much smaller than a Map, which would need its own copy of each name.
-  table: List<Size> = List.filled(64, 0),
+  table: List<u32> = List.filled(64, 0),
+  strays: List<(Size, Pane)> = [],  // with their apartments
 }
+
+const no_pane = Pane { x: 0, y: 0, z: 0, east: 0, north: 0 }
 
 pub fn Gatherer.new() -> Gatherer { Gatherer {} }
 
 pub fn Gatherer.add(edit self, name: [u8], panes: [Pane]) {
   require panes.size > 0
 
-  count = @names.ends.size - 1
   slot = @slot_for(name)
   if @table[slot] != 0 {
-    @add_strays(@table[slot] - 1, panes)
+    for pane in panes { @strays.push((@table[slot] - 1, pane)) }
     return
   }
 
-  @table[slot] = count + 1
-  @names.bytes.extend(name)
-  @names.ends.push(@names.bytes.size)
-  if 2 * (count + 1) >= @table.size { @grow_table() }
-  if @needs_new_batch(panes[0]) {
-    if edit @batches.last() is some(full) { full.panes.shrink_to_fit() }
-    @batches.push(Batch { first: count })
+  is_near = are_near(Int(panes[0].x) - @last.x, Int(panes[0].y) - @last.y)
+  if @names.size - @first >= (if is_near { 2 * batch_size } else { batch_size }) { @end_batch() }
+  leb128.put_zigzag(edit @packed, panes.size)
+  for pane in panes {
+    (parts, before) = (pane.parts(), @last.parts())
+    for i in 0..5 { leb128.put_zigzag(edit @packed, parts[i] - before[i]) }
+    @last = pane
   }
 
-  edit batch = @batches[@batches.size - 1]
-  batch.panes.extend(panes)
-  batch.ends.push(batch.panes.size)
+  @names.push(name)
+  @table[slot] = u32(@names.size)
+  if 2 * @names.size >= @table.size { @grow_table() }
 }
 
-fn Gatherer.needs_new_batch(self, next: Pane) -> Bool {
-  last = @batches.last() else return true
-  last.size()
-    >= (if next.is_near(last.panes[last.panes.size - 1]) { 2 * batch_size } else { batch_size })
-}
-
-fn Gatherer.add_strays(edit self, apartment: Size, panes: [Pane]) {
-  at = @batches.partition_point(batch => batch.first <= apartment) - 1
-  edit batch = @batches[at]
-  for pane in panes { batch.strays.push((apartment - batch.first, pane)) }
+fn Gatherer.end_batch(edit self) {
+  @batches.push(Batch { first: @first, packed: copy @packed[..] })
+  (@first, @last) = (@names.size, no_pane)
+  @packed.clear()
 }
 
 // Returns where the name is in the table, or else where it belongs.
@@ -126,8 +150,8 @@ fn Gatherer.slot_for(self, name: [u8]) -> Size {
 
 fn Gatherer.grow_table(edit self) {
   @table = List.filled(2 * @table.size, 0)
-  for apartment in 0..@names.ends.size - 1 {
-    @table[@slot_for(@names.get(apartment))] = apartment + 1
+  for apartment in 0..@names.size {
+    @table[@slot_for(@names.get(apartment))] = u32(apartment + 1)
   }
 }
 
@@ -142,6 +166,11 @@ fn hash(name: [u8]) -> u64 {
 }
 
 pub fn Gatherer.finish(take self) -> Apartments {
-  for edit batch in @batches { batch.strays.sort_by_int(stray => stray.0) }
+  if @names.size > @first { @end_batch() }
+  for (apartment, pane) in @strays {
+    at = @batches.partition_point(batch => batch.first <= apartment) - 1
+    @batches[at].strays.push((apartment - @batches[at].first, pane))
+  }
+
   Apartments { names: @names, batches: @batches }
 }

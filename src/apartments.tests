@@ -1,3 +1,4 @@
+import ./samples { north_window }
 import ./scenes { Maker }
 
 test "apartments are gathered as a Map would gather them" (seed: u32) {
@@ -14,9 +15,9 @@ test "apartments are gathered as a Map would gather them" (seed: u32) {
   apartments = gatherer.finish()
   var found = List<(Text, List<Window>)>()
   for batch in apartments.batches {
-    expect batch.first == found.size and 0 < batch.size() <= 2 * batch_size
-    for at in 0..batch.size() {
-      found.push((apartments.names.get(batch.first + at).utf8_lossy(), batch.windows(at)))
+    expect batch.first == found.size and 0 < batch.unpack().size <= 2 * batch_size
+    for windows in batch.unpack() {
+      found.push((apartments.names.get(found.size).utf8_lossy(), windows))
     }
   }
 
@@ -24,12 +25,7 @@ test "apartments are gathered as a Map would gather them" (seed: u32) {
 }
 
 test "a run of neighbors ends at the next tower, or at its limit" {
-  var gatherer = Gatherer()
-  for i, x in [0, 100, -7000, 7001, 7001] {
-    gatherer.add("{i}", [Pane(Window { x, y: 0, z: 0, facing: Direction(0.0) })])
-  }
-
-  batch = gatherer.finish().batches[0]
-  expect (batch.end_of_neighbors(0, 9), batch.end_of_neighbors(0, 2)) == (3, 2)
-  expect batch.end_of_neighbors(3, 9) == 5
+  apartments = [0, 100, -7000, 7001, 7001].map(x => List.filled(1, north_window(x)))
+  expect (count_neighbors(apartments, 9), count_neighbors(apartments, 2)) == (3, 2)
+  expect count_neighbors(apartments[3..], 9) == 2
 }

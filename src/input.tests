@@ -25,8 +25,8 @@ fn target_problem(row: Str) -> Text {
 test "an apartment's windows are gathered from anywhere in the file" {
   found = windows(window_header + "B,0,0,3,0\nA,1,2,3,0\n B , 480000.126, -2.5,3,360\n")
   expect [0, 1].map(at => found.names.get(at).utf8_lossy()) == ["B", "A"]
-  expect found.batches.map(batch => batch.size()) == [2]
-  expect found.batches[0].windows(0)[1]
+  expect found.batches.map(batch => batch.unpack().size) == [2]
+  expect found.batches[0].unpack()[0][1]
     == Window { x: 48_000_013, y: -250, z: 300, facing: Direction(0.0) }
 }
 

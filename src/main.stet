@@ -5,7 +5,7 @@ import io
 import system
 import time
 import zone
-import ./apartments { Apartments, Batch, Names }
+import ./apartments { Apartments, Batch, Names, count_neighbors }
 import ./city { City }
 import ./fast { Aim, Group, Surveyor }
 import ./findings { Catalog, Findings, NameCount }
@@ -84,9 +84,9 @@ fn Site.plain_findings(
 
 fn Site.section(self, batch: Batch, names: Names, wording: Report, options: Options) -> Section {
   var section = wording.section(), surveyor = Surveyor(@city), first = 0
-  while first < batch.size() {
-    end = batch.end_of_neighbors(first, group_size)
-    apartments = List.filled_by(end - first, at => batch.windows(first + at))
+  all = batch.unpack()
+  while first < all.size {
+    apartments = all[first..first + count_neighbors(all[first..], group_size)]
     var group = Group()
     for windows in apartments { group.add(windows) }
     found = if options.plain {
@@ -100,7 +100,7 @@ fn Site.section(self, batch: Batch, names: Names, wording: Report, options: Opti
       wording.describe(edit section, apartment, names.get(apartment), found, at)
     }
 
-    first = end
+    first += apartments.size
   }
 
   section

@@ -155,8 +155,8 @@ fn note_falls(
 // Some of a day's notes.
 pub type Page { day: Size, is_first: Bool, bytes: List<u8> }
 
-// A page of this size becomes about 150 KB of text.
-const page_bytes = 16 * 1024
+// A page of this size becomes about 75 KB of text.
+const page_bytes = 8 * 1024
 
 pub type Timeline { days: List<List<Page>> }
 

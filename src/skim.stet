@@ -214,7 +214,7 @@ fn Source.next(edit self) -> List<u8>? {
 }
 
 // Returns none if it gives up, for whatever reason.
-pub fn windows(path: Path, piece_size: Size = 128 * 1024) -> Apartments? {
+pub fn windows(path: Path, piece_size: Size = 64 * 1024) -> Apartments? {
   skim(path, piece_size) catch _ { none }
 }
 

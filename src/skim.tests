@@ -5,9 +5,8 @@ import ./geometry { Window }
 with Fs, Disk, FileInfo, FileControl = FakeDisk.new()
 
 fn listed(apartments: Apartments) -> List<(Text, List<Window>)> {
-  apartments.batches.flat_map(batch => List.filled_by(batch.size(), at => {
-    (apartments.names.get(batch.first + at).utf8_lossy(), batch.windows(at))
-  }))
+  all = apartments.batches.flat_map(batch => batch.unpack())
+  List.filled_by(all.size, at => (apartments.names.get(at).utf8_lossy(), all[at]))
 }
 
 // Says whether the bytes were skimmed. If so, they have to read as they do the plain way.
