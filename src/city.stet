@@ -16,24 +16,24 @@ pub data Part { box: Solid, account: u32, building: u32 }
 
 pub type City {
   pub readonly catalog: Catalog,
-  pub readonly parts: List<Part>,     // Those with one account are together.
-  pub readonly shapes: List<Cuboid>,  // for each part
+  pub readonly parts: List<Part>,  // Those with one account are together.
   future: List<Account>,
   // The first has a disc for each part, and the rest for each row below.
   levels: List<List<Discs>>,
 }
 
 pub fn City.new(blocks: [Block], take catalog: Catalog) -> City {
-  var entries = blocks.map(block => Entry(block, catalog))
-  entries.sort_by_int(entry => (entry.due << 32) + entry.building)
+  var entries = List.filled_by(blocks.size, at => Entry(blocks, at, catalog))
+  entries.sort_by_int(entry => (Int(entry.due) << 32) + entry.building)
   var future = List<Account>(), day_account: u32 = 0
-  var placed = List<(Int, Part, Cuboid)>()
+  var placed = List<(Int, Part)>()
+  placed.reserve_exact(blocks.size)
   map = Map2d(blocks)
   for lot in entries.chunks_by(entry => (entry.due, entry.building)) {
-    (building, due) = (u32(lot[0].building), lot[0].due)
+    (building, due) = (lot[0].building, lot[0].due)
     var account = building
     if due > 0 {
-      day = u32(due - 1)
+      day = due - 1
       if future.last()?.day != day {
         day_account = u32(catalog.buildings.size + future.size)
         future.push(Account { building, day, day_account })
@@ -43,24 +43,25 @@ pub fn City.new(blocks: [Block], take catalog: Catalog) -> City {
       future.push(Account { building, day, day_account })
     }
 
-    place = map.place(lot[0].shape)
-    for shape in grounded(lot.map(entry => entry.shape)) {
-      placed.push((place, Part { box: Solid(shape), account, building }, shape))
+    place = map.place(blocks[lot[0].block].shape)
+    for shape in grounded(lot.map(entry => blocks[entry.block].shape)) {
+      placed.push((place, Part { box: Solid(shape), account, building }))
     }
   }
 
   placed.sort_by_int(item => item.0)
-  shapes = placed.map(item => item.2)
-  City { catalog, parts: placed.map(item => item.1), shapes, future, levels: levels_over(shapes) }
+  parts = placed.map(item => item.1)
+  City { catalog, levels: levels_over(parts), parts, future }
 }
 
 // `due` is 0 for a box that stands already, and otherwise one more than its day.
-data Entry { building: Size, due: Size, shape: Cuboid }
+data Entry { block: u32, building: u32, due: u32 }
 
-fn Entry.new(block: Block, catalog: Catalog) -> Entry {
+fn Entry.new(blocks: [Block], at: Size, catalog: Catalog) -> Entry {
+  block = blocks[at]
   building = catalog.building_number(block.building) else panic("the catalog has every building")
   day = if block.completion is some(date) { catalog.day(date) } else { none }
-  Entry { building, due: day.map(number => number + 1) else 0, shape: block.shape }
+  Entry { block: u32(at), building: u32(building), due: u32(day.map(number => number + 1) else 0) }
 }
 
 pub fn City.account_count(self) -> Size { @catalog.buildings.size + @future.size }
@@ -138,13 +139,16 @@ fn Disc.around(discs: [Disc]) -> Disc {
 
 fn length(x: Int, y: Int) -> F64 { (F64(x) * F64(x) + F64(y) * F64(y)).sqrt() }
 
-fn levels_over(shapes: [Cuboid]) -> List<List<Discs>> {
-  var levels = List<List<Discs>>()
-  var discs = shapes.map(shape => {
-    Disc { x: shape.x, y: shape.y, top: shape.top, radius: length(shape.width, shape.depth) / 2.0 }
-  })
+fn Disc.new(box: Solid) -> Disc {
+  radius = (F64(box.half_width).powi(2) + F64(box.half_depth).powi(2)).sqrt()
+  Disc { x: box.x, y: box.y, top: box.top, radius }
+}
 
+fn levels_over(parts: [Part]) -> List<List<Discs>> {
+  var levels = List<List<Discs>>(), discs = parts.map(part => Disc(part.box))
   loop {
+    decreases discs.size
+
     levels.push(discs.chunks(lanes).map(few => row_of(few)))
     if discs.size <= lanes { return levels }
     discs = discs.chunks(lanes).map(few => Disc.around(few))

@@ -13,8 +13,10 @@ test "a box that blocks a line is found, however many levels there are" (seed: u
   if maker.below(2) == 0 { finder.narrow_to(city, Beam([Patch(points)], stand), stand) }
   finder.search(city, Beam([Patch(points)], stand), stand)
   expect finder.near.is_sorted()
-  for number, shape in city.shapes {
-    if points.any(point => shape.blocks(eye, point)) { expect finder.near.has(u32(number)) }
+  for number, part in city.parts {
+    if points.any(point => part.box.shape().blocks(eye, point)) {
+      expect finder.near.has(u32(number))
+    }
   }
 }
 

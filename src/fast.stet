@@ -324,7 +324,7 @@ simd fn Sector.end_date(
     in_doubt = meeting.tested & @hits[at].in_doubt(outlook.was_clear)
     if in_doubt != 0 {
       hint.cold_path()
-      shape = city.shapes[@candidates[meeting.candidate].part]
+      shape = city.parts[@candidates[meeting.candidate].part].box.shape()
       @hits[at].settle(shape, patch, outlook.bank, group.eyes, in_doubt, outlook.was_clear)
     }
 

@@ -15,8 +15,11 @@ pub type Catalog {
 }
 
 pub fn Catalog.new(blocks: [Block], today: time.Date) -> Catalog {
-  var buildings = blocks.map(block => block.building).sorted()
-  buildings.dedup()
+  var names = blocks.map(block => block.building[..])
+  names.dedup()
+  names.sort()
+  names.dedup()
+  buildings: List<Text> = names.map(name => copy name)
   dates = Set.of(blocks.filter_map(block => block.completion)).filter(date => date > today)
   Catalog { buildings, dates: dates.keys().sorted() }
 }

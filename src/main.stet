@@ -68,6 +68,18 @@ data Site {
   today: time.Date,
 }
 
+// Only the plain version needs the blocks as they were read.
+fn Site.new(
+  take targets: List<Target>,
+  take blocks: List<Block>,
+  today: time.Date,
+  is_plain: Bool,
+) -> Site {
+  city = City(blocks, Catalog(blocks, today))
+  aims = targets.map(target => Aim(target, city.catalog))
+  Site { city, aims, targets, blocks: if is_plain { blocks } else { [] }, today }
+}
+
 fn Site.plain_findings(
   self,
   apartments: [List<Window>],
@@ -83,8 +95,8 @@ fn Site.plain_findings(
 }
 
 fn Site.section(self, batch: Batch, names: Names, wording: Report, options: Options) -> Section {
-  var section = wording.section(), surveyor = Surveyor(@city), first = 0
   all = batch.unpack()
+  var section = wording.section(all.size), surveyor = Surveyor(@city), first = 0
   while first < all.size {
     apartments = all[first..first + count_neighbors(all[first..], group_size)]
     var group = Group()
@@ -109,10 +121,8 @@ fn Site.section(self, batch: Batch, names: Names, wording: Report, options: Opti
 fn print_report(take job: Job, options: Options) {
   Job { apartments, targets, blocks, today } = take job
   Apartments { names, batches } = take apartments
-  city = City(blocks, Catalog(blocks, today))
-  wording = Report(targets, city.catalog, options.names)
-  aims = targets.map(target => Aim(target, city.catalog))
-  site = Site { city, aims, targets, blocks, today }
+  site = Site(targets, blocks, today, options.plain)
+  wording = Report(site.targets, site.city.catalog, options.names)
   print(report.heading(today))
 
   // Each batch is dropped once it's surveyed, which makes room for the timeline.

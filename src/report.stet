@@ -9,14 +9,14 @@ pub fn heading(today: time.Date) -> Text { "Views on {today}\n" }
 
 // What all parts of a report draw on.
 pub type Report {
-  targets: List<Target>,
-  catalog: Catalog,
+  targets: [Target],
+  catalog: read Catalog,
   names: NameCount,
   percents: List<Text>,  // for each share in thousandths
   dates: List<Text>,     // for each day
 }
 
-pub fn Report.new(take targets: List<Target>, take catalog: Catalog, names: NameCount) -> Report {
+pub fn Report.new(targets: [Target], catalog: read Catalog, names: NameCount) -> Report {
   percents = List.filled_by(1001, thousandths => "{share(thousandths, 1000)}%")
   dates = catalog.dates.map(date => "{date}")
   Report { targets, catalog, names, percents, dates }
@@ -25,8 +25,12 @@ pub fn Report.new(take targets: List<Target>, take catalog: Catalog, names: Name
 // The text about a run of apartments, and what they add to the timeline.
 pub type Section { pub readonly text: List<u8>, notes: List<Notes> }
 
-pub fn Report.section(self) -> Section {
-  Section { text: [], notes: List.filled(@dates.size, Notes {}) }
+const usual_view_bytes = 200
+
+pub fn Report.section(self, apartments: Size) -> Section {
+  var section = Section { text: [], notes: List.filled(@dates.size, Notes {}) }
+  section.text.reserve_exact(apartments * @targets.size * usual_view_bytes)
+  section
 }
 
 // Describes an apartment, whose sights are at `at` in each target's findings.
@@ -114,7 +118,7 @@ fn Report.add_unnamed(self, edit out: List<u8>, count: Int) {
 }
 
 // The timeline has to wait for the last apartment, so until then its lines are kept as numbers, in
-// about a ninth of the room. These are one day's.
+// about a twelfth of the room. These are one day's.
 type Notes { bytes: List<u8> = [], last_apartment: Size? = none }
 
 inline fn Notes.put(edit self, number: Int) { leb128.put(edit @bytes, u64(number)) }
@@ -139,13 +143,18 @@ fn note_falls(
     // An odd number is a step from the last apartment. The first isn't, so notes can be joined.
     notes.put(notes.last_apartment.map(last => 2 * (apartment - last) + 1) else (2 * apartment))
     notes.last_apartment = apartment
-    notes.put(2 * target + Int(verdict == :until(fall.date)))
+
+    // Usually one building hides all that's lost, and only its number has to be kept.
+    culprits = found.named(fall.blame)
+    is_simple =
+      fall.blame.count == 1 and thousandths(culprits[0].hidden, found.points) == before - after
+    notes.put(4 * target + 2 * Int(is_simple) + Int(verdict == :until(fall.date)))
     notes.put(after)
     notes.put(before - after)
-    notes.put(fall.blame.count)
-    for culprit in found.named(fall.blame) {
+    if not is_simple { notes.put(fall.blame.count) }
+    for culprit in culprits {
       notes.put(culprit.building)
-      notes.put(thousandths(culprit.hidden, found.points))
+      if not is_simple { notes.put(thousandths(culprit.hidden, found.points)) }
     }
 
     before = after
@@ -155,8 +164,8 @@ fn note_falls(
 // Some of a day's notes.
 pub type Page { day: Size, is_first: Bool, bytes: List<u8> }
 
-// A page of this size becomes about 75 KB of text.
-const page_bytes = 8 * 1024
+// A page of this size becomes about 50 KB of text.
+const page_bytes = 4 * 1024
 
 pub type Timeline { days: List<List<Page>> }
 
@@ -192,13 +201,14 @@ pub fn Timeline.into_pages(take self) -> List<Page> {
 
 pub fn Report.page_text(self, page: Page, add_name: fn(edit List<u8>, Size)) -> List<u8> {
   var out = List<u8>(), at = 0, apartment = 0
-  out.reserve(10 * page.bytes.size)
+  out.reserve(14 * page.bytes.size)
   if page.is_first { out.extend("\n{@dates[page.day]}\n") }
   while at < page.bytes.size {
     step = next_number(page.bytes, edit at)
     apartment = (step >> 1) + (step & 1) * apartment
     subject = next_number(page.bytes, edit at)
-    target = @targets[subject >> 1]
+    (target, is_simple, ends_label) =
+      (@targets[subject >> 2], (subject & 2) != 0, (subject & 1) != 0)
     after = next_number(page.bytes, edit at)
     before = after + next_number(page.bytes, edit at)
     out.extend("  ")
@@ -211,14 +221,15 @@ pub fn Report.page_text(self, page: Page, add_name: fn(edit List<u8>, Size)) -> 
     out.extend(@percents[after])
     out.extend(", hidden by ")
 
-    count = next_number(page.bytes, edit at)
+    count = if is_simple { 1 } else { next_number(page.bytes, edit at) }
     for i in 0..min(count, @names) {
       building = next_number(page.bytes, edit at)
-      @add_culprit(edit out, i, building, next_number(page.bytes, edit at))
+      hidden = if is_simple { before - after } else { next_number(page.bytes, edit at) }
+      @add_culprit(edit out, i, building, hidden)
     }
 
     @add_unnamed(edit out, count)
-    if (subject & 1) == 1 {
+    if ends_label {
       out.extend(", and loses \"")
       out.extend(target.label.text)
       out.push('"')

@@ -15,7 +15,7 @@ test "a report in sections reads as the plain wording does" (seed: u32) {
   var text = List<u8>(), timeline = report.timeline()
   var expected = List<u8>(), plain_timeline = wording.Timeline()
   for first in [0, 100_000] {
-    var section = report.section(), found = targets.map(t => Findings { points: t.points.size })
+    var section = report.section(3), found = targets.map(t => Findings { points: t.points.size })
     for at in 0..3 {
       (window, apartment) = (maker.window(), first + 70 * at)
       views = targets.map(target => plain.survey([window], target, scene.blocks, today))

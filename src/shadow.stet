@@ -9,7 +9,7 @@
 import hint
 import masks
 import ./crowd { Bank, Lines, Stand, bank_size, windows_where }
-import ./geometry { Cuboid, unit }
+import ./geometry { Cuboid, Direction, unit }
 import ./patches { Patch, Spot }
 import ./rows { Row, each_bit, lanes, larger, offset, smaller }
 
@@ -36,6 +36,17 @@ pub fn Solid.new(shape: Cuboid) -> Solid {
     half_width: F32(shape.width) / 2.0,
     half_depth: F32(shape.depth) / 2.0,
   }
+}
+
+// Nothing was lost: an F32 holds half of any Length, and a sine to a tenth of a Direction's unit.
+pub fn Solid.shape(self) -> Cuboid {
+  bearing = Direction.of_parts(nearest(F64(@sine) * F64(unit)), nearest(F64(@cosine) * F64(unit)))
+  (width, depth) = (nearest(2.0 * F64(@half_width)), nearest(2.0 * F64(@half_depth)))
+  Cuboid { x: @x, y: @y, width, depth, bearing, base: @base, top: @top }
+}
+
+inline fn nearest(number: F64) -> Int {
+  number.round_half_even().to_int() else panic("it was made from an Int")
 }
 
 // Up to 16 Solids, with one in each lane.

@@ -1,4 +1,4 @@
-import ./geometry { Direction, Point, Window }
+import ./geometry { Point, Window }
 import ./samples { north_window, screen, shore }
 import ./scenes { Maker }
 
@@ -22,6 +22,13 @@ fn expect_exact(windows: [Window], points: [Point], shape: Cuboid, is_ahead: Boo
   }
 
   in_doubt != 0
+}
+
+test "a solid gives its cuboid back" (seed: u32, hundredths: u16, width: u32) {
+  var maker = Maker(seed)
+  bearing = Direction(F64(hundredths % 36_001) / 100.0)
+  shape = Cuboid { ..maker.cuboid(), width: 10_000_000 - width % 10_000_001, bearing }
+  expect Solid(shape).shape() == shape
 }
 
 test "each lane gives the exact test's answer" (seed: u32) {

@@ -146,6 +146,7 @@ fn rows_in(bytes: [u8], columns: [Column]) -> Rows {
   if bytes.utf8() is none { fail Unusual {} }
 
   var rows = Rows {}, compass = Compass {}, at = 0, name = bytes[..0]
+  rows.panes.reserve_exact(bytes.count(byte => byte == '\n'))
   while at < bytes.size {
     if skip_line_end(bytes, edit at) { continue }
 
@@ -214,7 +215,7 @@ fn Source.next(edit self) -> List<u8>? {
 }
 
 // Returns none if it gives up, for whatever reason.
-pub fn windows(path: Path, piece_size: Size = 64 * 1024) -> Apartments? {
+pub fn windows(path: Path, piece_size: Size = 32 * 1024) -> Apartments? {
   skim(path, piece_size) catch _ { none }
 }
 
