@@ -5,17 +5,13 @@ import io
 import system
 import time
 import zone
-import ./apartments { Apartments, Batch, Names, count_neighbors }
-import ./city { City }
-import ./fast { Aim, Group, Surveyor }
-import ./findings { Catalog, Findings, NameCount }
-import ./geometry { Window }
+import ./apartments { Apartments }
+import ./findings { NameCount }
 import ./input
-import ./plain
-import ./report { Report, Section }
+import ./report { Report }
+import ./sections { Site }
 import ./site { Block, PointCount, Target }
 import ./skim
-import ./tally { group_size }
 
 // Shows how much of each target every apartment sees, and what construction will take away.
 data Options {
@@ -59,65 +55,6 @@ fn read_job(options: Options) -> Job {
   }
 }
 
-// What every batch of apartments is surveyed against.
-data Site {
-  city: City,
-  aims: List<Aim>,
-  targets: List<Target>,
-  blocks: List<Block>,
-  today: time.Date,
-}
-
-// Only the plain version needs the blocks as they were read.
-fn Site.new(
-  take targets: List<Target>,
-  take blocks: List<Block>,
-  today: time.Date,
-  is_plain: Bool,
-) -> Site {
-  city = City(blocks, Catalog(blocks, today))
-  aims = targets.map(target => Aim(target, city.catalog))
-  Site { city, aims, targets, blocks: if is_plain { blocks } else { [] }, today }
-}
-
-fn Site.plain_findings(
-  self,
-  apartments: [List<Window>],
-  target: Target,
-  names: NameCount,
-) -> Findings {
-  var found = Findings { points: target.points.size }
-  for windows in apartments {
-    found.add(plain.survey(windows, target, @blocks, @today), @city.catalog, names)
-  }
-
-  found
-}
-
-fn Site.section(self, batch: Batch, names: Names, wording: Report, options: Options) -> Section {
-  all = batch.unpack()
-  var section = wording.section(all.size), surveyor = Surveyor(@city), first = 0
-  while first < all.size {
-    apartments = all[first..first + count_neighbors(all[first..], group_size)]
-    var group = Group()
-    for windows in apartments { group.add(windows) }
-    found = if options.plain {
-      @targets.map(target => @plain_findings(apartments, target, options.names))
-    } else {
-      @aims.map(aim => surveyor.survey(@city, group, aim, options.names))
-    }
-
-    for at in 0..apartments.size {
-      apartment = batch.first + first + at
-      wording.describe(edit section, apartment, names.get(apartment), found, at)
-    }
-
-    first += apartments.size
-  }
-
-  section
-}
-
 fn print_report(take job: Job, options: Options) {
   Job { apartments, targets, blocks, today } = take job
   Apartments { names, batches } = take apartments
@@ -133,7 +70,7 @@ fn print_report(take job: Job, options: Options) {
     (edit rest) => rest.pop(),
     :in_order,
     wording.timeline(),
-    (take batch) => site.section(batch, names, wording, options),
+    (take batch) => site.section(batch, names, wording, options.names),
     (edit timeline, take section) => {
       print(section.text)
       timeline.add(section)
