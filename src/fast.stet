@@ -2,15 +2,15 @@
 // of sorting a target's points and finding the boxes in the way.
 import time
 import ./city { City }
-import ./crowd { Bank, Stand, bank_size }
+import ./crowd { Stand }
 import ./findings { Catalog, Findings, NameCount }
 import ./geometry { Window }
 import ./group { Group }
-import ./patches { Arrangement, Cloud, Spot }
+import ./patches { Arrangement, Cloud, Patch, Spot }
 import ./plain
-import ./sector { Sector }
+import ./sector { Cuts, Sector, standing_day }
 import ./site { Block, Target }
-import ./tally { Tally }
+import ./tally { Cut, Marks, Tally, group_size }
 import ./view { View }
 
 // A target. `own` is the building that has its name, and so doesn't hide it.
@@ -28,8 +28,8 @@ const sector_size = 8
 pub type Surveyor {
   tally: Tally,
   arrangement: Arrangement = Arrangement(),
-  crowd: List<Bank> = [],
-  sector: Sector = Sector(),
+  sectors: List<Sector> = [],  // The first are for the group's crowds.
+  cuts: Cuts = Cuts {},
 }
 
 pub fn Surveyor.new(city: City) -> Surveyor { Surveyor { tally: Tally(city) } }
@@ -41,22 +41,92 @@ pub fn Surveyor.survey(
   aim: Aim,
   names: NameCount,
 ) -> Findings {
-  if not group.windows.is_empty() {
-    stand = Stand(group.eyes, aim.cloud.lowest)
-    @crowd.clear()
-    for number, window in group.windows {
-      if number % bank_size == 0 { @crowd.push(Bank {}) }
-      @crowd[number / bank_size].add(number, window, stand)
+  stands = group.crowds.map(crowd => Stand(crowd.map(at => group.eyes[at]), aim.cloud.lowest))
+  while @sectors.size < stands.size { @sectors.push(Sector(stands[@sectors.size])) }
+  edit sectors = @sectors[..stands.size]
+
+  // An order that suits one crowd would be bad for the others.
+  if stands is [stand] {
+    @arrangement.arrange(aim.cloud, Spot { ..stand.origin, z: group.eyes[group.eyes.size / 2].z })
+  }
+
+  patches = if stands.size == 1 { @arrangement.patches[..] } else { aim.cloud.patches[..] }
+  for i, edit sector in sectors {
+    sector.start(stands[i], group.crowds[i], patches, city, group)
+  }
+
+  for few in patches.chunks(sector_size) {
+    var is_faced = false
+    for edit sector in sectors {
+      is_faced = sector.pick(few, city, group, aim.own) or is_faced
     }
 
-    @arrangement.arrange(aim.cloud, Spot { ..stand.origin, z: group.eyes[group.eyes.size / 2].z })
-    @sector.start(@arrangement.patches, stand, city)
-    for patches in @arrangement.patches.chunks(sector_size) {
-      @sector.survey(patches, stand, @crowd, city, group, aim.own, edit @tally)
+    if not is_faced { continue }
+
+    for at, patch in few {
+      for edit sector in sectors { sector.face(at, patch, group) }
+      count_patch(edit sectors, patch, city, group, edit @cuts, edit @tally)
     }
   }
 
   @tally.finish(city, group.size, aim.points, names)
+}
+
+// Puts up the boxes in order of date, and counts what a patch loses on each.
+simd fn count_patch(
+  edit sectors: [Sector],
+  patch: Patch,
+  city: City,
+  group: Group,
+  edit cuts: Cuts,
+  edit tally: Tally,
+) {
+  facing = seen_from(sectors)
+  for edit sector in sectors { sector.test_lines(patch, true) }
+  var seen = put_up(edit sectors, standing_day, patch, city, group, edit cuts, edit tally)
+  tally.add_patch(facing, seen)
+  if seen == [0; group_size] { return }
+
+  for edit sector in sectors { sector.test_lines(patch, false) }
+  while next_day(sectors) is some(day) {
+    before = seen
+    seen = put_up(edit sectors, day, patch, city, group, edit cuts, edit tally)
+    tally.charge([Cut { marks: before, account: day }], seen)
+  }
+}
+
+inline fn seen_from(sectors: [Sector]) -> Marks {
+  var seen = [u16(0); group_size]
+  for sector in sectors { sector.add_seen(edit seen) }
+  seen
+}
+
+inline fn next_day(sectors: [Sector]) -> u32? {
+  var first: u32? = none
+  for sector in sectors {
+    if sector.next_day() is some(day) { first = min(first else day, day) }
+  }
+
+  first
+}
+
+// Charges the points that are lost on a day to the buildings that cut their lines, and returns
+// those that are still seen.
+inline fn put_up(
+  edit sectors: [Sector],
+  day: u32,
+  patch: Patch,
+  city: City,
+  group: Group,
+  edit cuts: Cuts,
+  edit tally: Tally,
+) -> Marks {
+  cuts.count = 0
+  for edit sector in sectors { sector.put_up(day, patch, city, group, edit cuts) }
+  if sectors.size > 1 { cuts.join() }
+  seen = seen_from(sectors)
+  tally.charge(cuts.items[..cuts.count], seen)
+  seen
 }
 
 // This is one view from start to finish. A run makes each City and Aim once, and shares them.

@@ -1,6 +1,5 @@
 import ./samples { new_year }
 import ./scenes { Maker, Scene }
-import ./tally { group_size }
 
 fn fast_view(scene: Scene, date: time.Date = new_year(2027)) -> View {
   survey(scene.windows, scene.target, scene.blocks, date)

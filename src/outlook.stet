@@ -102,13 +102,8 @@ pub inline fn Outlook.end_date(edit self) {
   @open = windows_where(w => @clear[w] != 0)
 }
 
-// Returns the points that each apartment sees.
-pub inline fn seen_from(outlooks: [Outlook]) -> Marks {
-  var seen = [u16(0); group_size]
-  for outlook in outlooks {
-    marks = outlook.ends(outlook.clear)
-    for a in 0..group_size { seen[a] |= marks[a] }
-  }
-
-  seen
+// Adds the points that each apartment has a clear line to.
+pub inline fn Outlook.add_seen(self, edit seen: Marks) {
+  marks = @ends(@clear)
+  for a in 0..group_size { seen[a] |= marks[a] }
 }

@@ -43,8 +43,13 @@ pub simd fn Patch.faced_by(self, window: Window) -> u16 {
   @used & masks.bitmask_x16(k => ahead[k] > 0)
 }
 
-// A target's points, in their own order.
-pub type Cloud { patches: List<Patch>, size: Size, middle: Spot, pub readonly lowest: i32 }
+// A target's points, in patches that are fairly tight from anywhere.
+pub type Cloud {
+  pub readonly patches: List<Patch>,
+  size: Size,
+  middle: Spot,
+  pub readonly lowest: i32,
+}
 
 pub fn Cloud.new(points: [Point]) -> Cloud {
   require points.size > 0
@@ -55,12 +60,36 @@ pub fn Cloud.new(points: [Point]) -> Cloud {
     z: 0,
   }
 
+  var gathered = copy points
+  gather_neighbors(edit gathered)
   Cloud {
-    patches: points.chunks(lanes).map(few => Patch(few)),
+    patches: gathered.chunks(lanes).map(few => Patch(few)),
     size: points.size,
     middle: Spot(middle),
     lowest: i32(points.map(point => point.z).min() else panic("there's a point")),
   }
+}
+
+// Orders the points by halving them along their longest side.
+fn gather_neighbors(edit points: [Point]) {
+  if points.size <= lanes { return }
+
+  longest = [0, 1, 2].max_by(axis => extent(points, axis)) else panic("there are three axes")
+  points.sort_by_int(point => coordinate(point, longest))
+  middle = (points.size / 2).round_up(lanes)
+  gather_neighbors(edit points[..middle])
+  gather_neighbors(edit points[middle..])
+}
+
+fn coordinate(point: Point, axis: Int) -> Int { [point.x, point.y, point.z][axis] }
+
+fn extent(points: [Point], axis: Int) -> Int {
+  var low = coordinate(points[0], axis), high = low
+  for point in points {
+    (low, high) = (min(low, coordinate(point, axis)), max(high, coordinate(point, axis)))
+  }
+
+  high - low
 }
 
 // A cloud's points in order of bearing. If the cloud looks tall, they're in columns, and go up one

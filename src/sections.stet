@@ -30,7 +30,7 @@ pub fn Site.new(
   is_plain: Bool,
 ) -> Site {
   city = City(blocks, Catalog(blocks, today))
-  aims = targets.map(target => Aim(target, city.catalog))
+  aims = parallel.map(targets, target => Aim(target, city.catalog))
   Site { city, aims, targets, blocks: if is_plain { blocks } else { [] }, today, is_plain }
 }
 

@@ -1,5 +1,6 @@
-// Surveys a few neighboring patches, which make a sector. It picks out the windows that face them
-// and the boxes near their lines. Then for each patch it puts up those boxes in order of date.
+// One crowd's lines to a few neighboring patches, which make a sector. It picks out the windows
+// that face them and the boxes near their lines. Then for each patch it puts up those boxes in
+// order of date.
 //
 // The work on a patch is split into short loops that seldom branch. They're kept out of line, or
 // the compiler would run out of registers.
@@ -8,15 +9,16 @@ import ./beam { Beam, Gates, is_behind_walls }
 import ./city { City, Finder }
 import ./crowd { Bank, Stand, bank_size }
 import ./group { Group }
-import ./outlook { Outlook, seen_from }
+import ./outlook { Outlook }
 import ./patches { Patch }
 import ./rows { each_bit, lanes, offset }
 import ./shadow { Boxes, Frames, Hits, Shadow, Solid }
-import ./tally { Cut, Marks, Tally, group_size }
+import ./tally { Cut, Marks, group_size }
 
-const no_account: u32 = 0xffff_ffff
+// This is the `day_account` of a box that stands today.
+pub const standing_day: u32 = 0xffff_ffff
 
-// A box that's near the sector. Its `day_account` is `no_account` if it stands today.
+// A box that's near the sector.
 data Candidate { part: u32, account: u32, day_account: u32 }
 
 // A row of 16 candidates, and how they meet the patch that's being surveyed.
@@ -32,49 +34,58 @@ data Meeting { candidate: u32, outlook: u32, tested: u64, covered: u64 }
 
 // Keeps its lists from one sector to the next.
 pub type Sector {
+  stand: Stand,
+  crowd: List<Bank> = [],
+  finder: Finder = Finder(),
+
+  // These are for the sector.
   outlooks: List<Outlook> = [],
   is_faced_by_all: Bool = false,
   candidates: List<Candidate> = [],  // in order of date, with each account's together
+  standing: Size = 0,                // how many of them stand today
   lineups: List<Lineup> = [],        // Those past the last candidate aren't in use.
-  standing: Size = 0,                // how many of the candidates stand today
+  future: List<u64> = [],            // accounts in the upper half, and parts in the lower
+  beams: List<Beam> = [],            // for each patch
+
+  // These are for the patch. The meetings `next..end` have been tested, and are still to go up.
   meetings: List<Meeting> = [],
   hits: List<Hits> = [],  // for each meeting
-  cuts: List<Cut> = [],
+  next: Size = 0,
+  end: Size = 0,
   shadow: Shadow = Shadow(),
-  finder: Finder = Finder(),
-  future: List<u64> = [],  // accounts in the upper half, and parts in the lower
-  beams: List<Beam> = [],
 }
 
-pub fn Sector.new() -> Sector { Sector {} }
+pub fn Sector.new(stand: Stand) -> Sector { Sector { stand } }
 
-// Starts on a target, which has these patches.
-pub fn Sector.start(edit self, patches: [Patch], stand: Stand, city: City) {
+// Starts on a target that has these patches, for the group's windows that are in `crowd`.
+pub fn Sector.start(
+  edit self,
+  stand: Stand,
+  crowd: [u32],
+  patches: [Patch],
+  city: City,
+  group: Group,
+) {
+  @stand = stand
+  @crowd.clear()
+  for at, number in crowd {
+    if at % bank_size == 0 { @crowd.push(Bank {}) }
+    @crowd[at / bank_size].add(number, group.windows[number], stand)
+  }
+
   @finder.narrow_to(city, beam_to(patches, stand), stand)
 }
 
-// Counts the points of some of the target's patches. The building `own` doesn't hide them.
-pub fn Sector.survey(
-  edit self,
-  patches: [Patch],
-  stand: Stand,
-  crowd: [Bank],
-  city: City,
-  group: Group,
-  own: Size?,
-  edit tally: Tally,
-) {
-  beam = beam_to(patches, stand)
-  @pick_windows(beam, stand, crowd, group)
-  if @outlooks.is_empty() { return }
+// Moves on to some of the target's patches, which the building `own` doesn't hide. Returns false if
+// no window faces them.
+pub fn Sector.pick(edit self, patches: [Patch], city: City, group: Group, own: Size?) -> Bool {
+  beam = beam_to(patches, @stand)
+  @pick_windows(beam, group)
+  if @outlooks.is_empty() { return false }
 
-  @pick_boxes(beam, stand, city, own)
-  beams_to(patches, stand, edit @beams)
-  for at, patch in patches {
-    narrow = @beams[at]
-    @line_up(narrow, stand, patch)
-    @put_up(narrow, stand, patch, city, group, edit tally)
-  }
+  @pick_boxes(beam, city, own)
+  beams_to(patches, @stand, edit @beams)
+  true
 }
 
 simd fn beam_to(patches: [Patch], stand: Stand) -> Beam { Beam(patches, stand) }
@@ -84,12 +95,12 @@ simd fn beams_to(patches: [Patch], stand: Stand, edit beams: List<Beam>) {
   for at in 0..patches.size { beams.push(Beam(patches[at..at + 1], stand)) }
 }
 
-fn Sector.pick_windows(edit self, beam: Beam, stand: Stand, crowd: [Bank], group: Group) {
+fn Sector.pick_windows(edit self, beam: Beam, group: Group) {
   @outlooks.clear()
   @is_faced_by_all = true
   var count = 0
-  for bank in crowd {
-    (some_of, all_of) = beam.facing(bank, stand)
+  for bank in @crowd {
+    (some_of, all_of) = beam.facing(bank, @stand)
     if some_of != all_of { @is_faced_by_all = false }
     each_bit(some_of, w => {
       if count % bank_size == 0 { @outlooks.push(Outlook()) }
@@ -99,7 +110,8 @@ fn Sector.pick_windows(edit self, beam: Beam, stand: Stand, crowd: [Bank], group
   }
 }
 
-fn Sector.pick_boxes(edit self, beam: Beam, stand: Stand, city: City, own: Size?) {
+fn Sector.pick_boxes(edit self, beam: Beam, city: City, own: Size?) {
+  stand = @stand
   @finder.search(city, beam, stand)
   @candidates.clear()
   @future.clear()
@@ -108,7 +120,7 @@ fn Sector.pick_boxes(edit self, beam: Beam, stand: Stand, city: City, own: Size?
     if own == Int(part.building) or is_own_tower(part.box, @outlooks, stand) { continue }
 
     if city.is_standing(part.account) {
-      @candidates.push(Candidate { part: number, account: part.account, day_account: no_account })
+      @candidates.push(Candidate { part: number, account: part.account, day_account: standing_day })
     } else {
       @future.push((u64(part.account) << 32) | number)
     }
@@ -138,11 +150,16 @@ inline fn is_own_tower(box: Solid, outlooks: [Outlook], stand: Stand) -> Bool {
     and outlooks.all(outlook => is_behind_walls(box, outlook.bank, stand))
 }
 
-// Finds how each candidate meets a patch. There's no branch to guess here, so the processor can
-// overlap the rows.
-simd fn Sector.line_up(edit self, beam: Beam, stand: Stand, patch: Patch) {
+// Moves on to the sector's patch `at`, with all the lines that are in front of their walls clear.
+pub simd fn Sector.face(edit self, at: Size, patch: Patch, group: Group) {
   hint.no_inline()
-  count = @candidates.size
+  if @outlooks.is_empty() { return }
+
+  (beam, stand, count) = (@beams[at], @stand, @candidates.size)
+  for edit outlook in @outlooks {
+    outlook.face(beam, stand, patch, group.windows, @is_faced_by_all)
+  }
+
   for row, edit lineup in @lineups[..count.ceil_div(lanes)] {
     used = u16((1 << min(count - row * lanes, lanes)) - 1)
     lineup.near = used & beam.boxes_near(lineup.boxes, stand, edit lineup.gates)
@@ -150,40 +167,21 @@ simd fn Sector.line_up(edit self, beam: Beam, stand: Stand, patch: Patch) {
   }
 }
 
-// Puts up the candidates in order of date, and counts what the patch loses to each.
-simd fn Sector.put_up(
-  edit self,
-  beam: Beam,
-  stand: Stand,
-  patch: Patch,
-  city: City,
-  group: Group,
-  edit tally: Tally,
-) {
-  hint.no_inline()
-  for edit outlook in @outlooks {
-    outlook.face(beam, stand, patch, group.windows, @is_faced_by_all)
-  }
+// Adds the points that each apartment has a clear line to.
+pub inline fn Sector.add_seen(self, edit seen: Marks) {
+  for outlook in @outlooks { outlook.add_seen(edit seen) }
+}
 
-  facing = seen_from(@outlooks)
-  standing = @meet(0, @standing)
-  @cast(standing, patch)
-  var seen = @end_date(0, standing, patch, city, group, edit tally)
-  tally.add_patch(facing, seen)
-  if @standing == @candidates.size or seen == [0; group_size] { return }
+// Tests the clear lines against the standing boxes, or else against those to come.
+pub inline fn Sector.test_lines(edit self, patch: Patch, is_today: Bool) {
+  (first, end) = if is_today { (0, @standing) } else { (@standing, @candidates.size) }
+  (@next, @end) = (0, if @outlooks.is_empty() or first == end { 0 } else { @meet(first, end) })
+  if @end > 0 { @cast(@end, patch) }
+}
 
-  future = @meet(@standing, @candidates.size)
-  @cast(future, patch)
-  var first = 0
-  while first < future {
-    day = @candidates[@meetings[first].candidate].day_account
-    var end = first + 1
-    while end < future and @candidates[@meetings[end].candidate].day_account == day { end += 1 }
-    before = seen
-    seen = @end_date(first, end, patch, city, group, edit tally)
-    tally.charge([Cut { marks: before, account: day }], seen)
-    first = end
-  }
+// Returns the `day_account` of the next box to go up.
+pub inline fn Sector.next_day(self) -> u32? {
+  if @next < @end { @candidates[@meetings[@next].candidate].day_account } else { none }
 }
 
 // Lists the meetings of the candidates `first..end`, and returns how many there are.
@@ -243,21 +241,23 @@ simd fn Sector.cast(edit self, count: Size, patch: Patch) {
   }
 }
 
-// Cuts the lines of the meetings `first..end`, which are all of one date's. Charges the points that
-// are lost to the buildings that cut their lines, and returns those that are still seen.
-simd fn Sector.end_date(
+// Puts up a day's boxes, and adds the points whose lines they cut.
+pub simd fn Sector.put_up(
   edit self,
-  first: Size,
-  end: Size,
+  day: u32,
   patch: Patch,
   city: City,
   group: Group,
-  edit tally: Tally,
-) -> Marks {
+  edit cuts: Cuts,
+) {
   hint.no_inline()
-  @cuts.grow_to(end - first, Cut { marks: [0; group_size], account: 0 })
-  var count = 0, account = no_account, marks = [u16(0); group_size]
-  for at in first..end {
+  var end = if day == standing_day { @end } else { @next }
+  while end < @end and @candidates[@meetings[end].candidate].day_account == day { end += 1 }
+  if end == @next { return }
+
+  cuts.items.grow_to(cuts.count + end - @next, Cut { marks: [0; group_size], account: 0 })
+  var count = cuts.count, account = -1, marks = [u16(0); group_size]
+  for at in @next..end {
     meeting = @meetings[at]
     edit outlook = @outlooks[meeting.outlook]
     in_doubt = meeting.tested & @hits[at].in_doubt(outlook.was_clear)
@@ -270,16 +270,35 @@ simd fn Sector.end_date(
     cut = outlook.cut(meeting.tested, @hits[at].sure, meeting.covered)
 
     // An account's meetings are together, and make one cut.
-    is_new = @candidates[meeting.candidate].account != account
+    candidate = @candidates[meeting.candidate]
+    is_new = candidate.account != account
     kept = u16(0xffff * Int(not is_new))
     for a in 0..group_size { marks[a] = (marks[a] & kept) | cut[a] }
-    account = @candidates[meeting.candidate].account
+    account = candidate.account
     count += Int(is_new)
-    @cuts[count - 1] = Cut { marks, account }
+    cuts.items[count - 1] = Cut { marks, account: candidate.account }
   }
 
+  (cuts.count, @next) = (count, end)
   for edit outlook in @outlooks { outlook.end_date() }
-  seen = seen_from(@outlooks)
-  tally.charge(@cuts[..count], seen)
-  seen
+}
+
+// The first `count` items are in use.
+pub data Cuts { items: List<Cut> = [], count: Size = 0 }
+
+// Joins the cuts that several crowds have added for one account.
+pub fn Cuts.join(edit self) {
+  @items[..@count].sort_by_int(cut => cut.account)
+  var kept = 0
+  for at in 0..@count {
+    cut = @items[at]
+    if kept > 0 and @items[kept - 1].account == cut.account {
+      for a in 0..group_size { @items[kept - 1].marks[a] |= cut.marks[a] }
+    } else {
+      @items[kept] = cut
+      kept += 1
+    }
+  }
+
+  @count = kept
 }
