@@ -198,8 +198,7 @@ simd fn Sector.meet(edit self, first: Size, end: Size) -> Size {
   for row in first / lanes..end.ceil_div(lanes) {
     (lineup, start) = (@lineups[row], row * lanes)
     wanted: Int = ((1 << min(end - start, lanes)) - 1) & ~((1 << max(first - start, 0)) - 1)
-    each_bit(u64(wanted) & lineup.near, lane => {
-      box = lane & (lanes - 1)
+    each_bit(u64(wanted) & lineup.near, box => {
       for number, outlook in @outlooks {
         touched = outlook.open & lineup.gates.touched(box, outlook.bank, outlook.rights)
         covered = touched & lineup.gates.covered(box, outlook.bank, outlook.rights)

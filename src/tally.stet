@@ -34,11 +34,10 @@ pub fn Tally.new(city: City) -> Tally {
   Tally { slots: List.filled(city.account_count(), 0), ranking: List.filled(group_size, []) }
 }
 
-// A count is at most the number of points, so it can't wrap.
 inline fn add_marks(edit counts: Counts, marks: Marks, except: Marks) {
   var sums = zeros
   for a in 0..group_size {
-    sums[a] = counts[a] +% u32((marks[a] & ~except[a]).count_ones())
+    sums[a] = counts[a] + u32((marks[a] & ~except[a]).count_ones())
   }
 
   counts = sums
@@ -154,7 +153,7 @@ simd fn Tally.shortlist(edit self, names: NameCount) -> Counts {
   var highest = List.filled(if names <= most_shortlisted { names } else { 0 }, bar)
   for slot in @standing {
     var row = copy @counts[slot]
-    for a in 0..group_size { in_the_way[a] +%= min(row[a], 1) }
+    for a in 0..group_size { in_the_way[a] += min(row[a], 1) }
     if masks.bitmask_x32(a => row[a] > bar[a]) == 0 { continue }
 
     for edit high in highest {
