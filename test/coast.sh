@@ -1,0 +1,30 @@
+#!/bin/sh
+# Runs the built program on coastal cities, whose apartments are surveyed a tower at a time.
+set -eu
+here=$(dirname "$0")
+
+survey() { "$PROGRAM" "$@" targets.csv buildings.csv --on 2027-01-08; }
+
+# The two versions print the same, on full towers that take more than one batch.
+awk -v towers=30 -v apartments=250 -v full=4 -f "$here/coast.awk"
+survey windows.csv --points 150 > fast
+survey windows.csv --points 150 --plain | cmp - fast
+grep -q 'falls from' fast
+
+# And when towers share their apartments' names, so that an apartment's windows are far apart.
+sed 's/^Tower [0-9]* //' windows.csv | head -300 > shared.csv
+survey shared.csv --points 40 > fast
+survey shared.csv --points 40 --plain | cmp - fast
+
+# A large report is the same on one core, and from a pipe, which is read the plain way.
+awk -v towers=5000 -v apartments=3000 -v full=6 -f "$here/coast.awk"
+survey windows.csv > large
+cat windows.csv | (STET_CORES=1; export STET_CORES; survey /dev/stdin) | cmp - large
+
+# A full disk is reported.
+if [ -w /dev/full ]; then
+  status=0
+  survey shared.csv > /dev/full 2> error || status=$?
+  test "$status" = 3
+  grep -q 'the output is incomplete' error
+fi
