@@ -82,15 +82,15 @@ simd fn count_patch(
   edit tally: Tally,
 ) {
   facing = seen_from(sectors)
-  for edit sector in sectors { sector.test_lines(patch, true) }
-  var seen = put_up(edit sectors, standing_day, patch, city, group, edit cuts, edit tally)
+  for edit sector in sectors { sector.test_lines(patch, true, city, group) }
+  var seen = put_up(edit sectors, standing_day, edit cuts, edit tally)
   tally.add_patch(facing, seen)
   if seen == [0; group_size] { return }
 
-  for edit sector in sectors { sector.test_lines(patch, false) }
+  for edit sector in sectors { sector.test_lines(patch, false, city, group) }
   while next_day(sectors) is some(day) {
     before = seen
-    seen = put_up(edit sectors, day, patch, city, group, edit cuts, edit tally)
+    seen = put_up(edit sectors, day, edit cuts, edit tally)
     tally.charge([Cut { marks: before, account: day }], seen)
   }
 }
@@ -112,17 +112,9 @@ inline fn next_day(sectors: [Sector]) -> u32? {
 
 // Charges the points that are lost on a day to the buildings that cut their lines, and returns
 // those that are still seen.
-inline fn put_up(
-  edit sectors: [Sector],
-  day: u32,
-  patch: Patch,
-  city: City,
-  group: Group,
-  edit cuts: Cuts,
-  edit tally: Tally,
-) -> Marks {
+inline fn put_up(edit sectors: [Sector], day: u32, edit cuts: Cuts, edit tally: Tally) -> Marks {
   cuts.count = 0
-  for edit sector in sectors { sector.put_up(day, patch, city, group, edit cuts) }
+  for edit sector in sectors { sector.put_up(day, edit cuts) }
   if sectors.size > 1 { cuts.join() }
   seen = seen_from(sectors)
   tally.charge(cuts.items[..cuts.count], seen)

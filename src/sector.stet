@@ -2,9 +2,8 @@
 // that face them and the boxes near their lines. Then for each patch it puts up those boxes in
 // order of date.
 //
-// The work on a patch is split into short loops that seldom branch. They're kept out of line, or
-// the compiler would run out of registers.
-import hint
+// The work on a patch is split into short loops that seldom branch. The exact test has a loop of
+// its own, since a function that mixed it in got no version for AVX-512.
 import ./beam { Beam, Gates, is_behind_walls }
 import ./city { City, Finder }
 import ./crowd { Bank, Stand, bank_size }
@@ -32,6 +31,9 @@ data Lineup {
 // A candidate that may cut the lines of some of an outlook's windows.
 data Meeting { candidate: u32, outlook: u32, tested: u64, covered: u64 }
 
+// The windows of a meeting that have a line that's too close to call.
+data Doubt { meeting: Size, windows: u64 }
+
 // Keeps its lists from one sector to the next.
 pub type Sector {
   stand: Stand,
@@ -50,6 +52,7 @@ pub type Sector {
   // These are for the patch. The meetings `next..end` have been tested, and are still to go up.
   meetings: List<Meeting> = [],
   hits: List<Hits> = [],  // for each meeting
+  doubts: List<Doubt> = [],
   next: Size = 0,
   end: Size = 0,
   shadow: Shadow = Shadow(),
@@ -152,7 +155,6 @@ inline fn is_own_tower(box: Solid, outlooks: [Outlook], stand: Stand) -> Bool {
 
 // Moves on to the sector's patch `at`, with all the lines that are in front of their walls clear.
 pub simd fn Sector.face(edit self, at: Size, patch: Patch, group: Group) {
-  hint.no_inline()
   if @outlooks.is_empty() { return }
 
   (beam, stand, count) = (@beams[at], @stand, @candidates.size)
@@ -173,10 +175,21 @@ pub inline fn Sector.add_seen(self, edit seen: Marks) {
 }
 
 // Tests the clear lines against the standing boxes, or else against those to come.
-pub inline fn Sector.test_lines(edit self, patch: Patch, is_today: Bool) {
+pub inline fn Sector.test_lines(edit self, patch: Patch, is_today: Bool, city: City, group: Group) {
   (first, end) = if is_today { (0, @standing) } else { (@standing, @candidates.size) }
   (@next, @end) = (0, if @outlooks.is_empty() or first == end { 0 } else { @meet(first, end) })
-  if @end > 0 { @cast(@end, patch) }
+  if @end == 0 { return }
+
+  @cast(@end, patch)
+  count = @find_doubts()
+  for doubt in @doubts[..count] {
+    meeting = @meetings[doubt.meeting]
+    (outlook, box) =
+      (@outlooks[meeting.outlook], city.parts[@candidates[meeting.candidate].part].box)
+    @hits[doubt.meeting].settle(
+      box, patch, outlook.bank, group.eyes, doubt.windows, outlook.was_clear,
+    )
+  }
 }
 
 // Returns the `day_account` of the next box to go up.
@@ -186,7 +199,6 @@ pub inline fn Sector.next_day(self) -> u32? {
 
 // Lists the meetings of the candidates `first..end`, and returns how many there are.
 simd fn Sector.meet(edit self, first: Size, end: Size) -> Size {
-  hint.no_inline()
   @meetings.grow_to((end - first) * @outlooks.size, Meeting {
     candidate: 0,
     outlook: 0,
@@ -219,7 +231,6 @@ simd fn Sector.meet(edit self, first: Size, end: Size) -> Size {
 
 // Finds the hits of the first `count` meetings.
 simd fn Sector.cast(edit self, count: Size, patch: Patch) {
-  hint.no_inline()
   @hits.grow_to(count, Hits {})
   for at, meeting in @meetings[..count] {
     if meeting.tested == 0 { continue }
@@ -240,16 +251,21 @@ simd fn Sector.cast(edit self, count: Size, patch: Patch) {
   }
 }
 
+// Lists the doubts about lines that are still clear, and returns how many there are.
+simd fn Sector.find_doubts(edit self) -> Size {
+  @doubts.grow_to(@end, Doubt { meeting: 0, windows: 0 })
+  var count = 0
+  for at, meeting in @meetings[..@end] {
+    windows = meeting.tested & @hits[at].in_doubt(@outlooks[meeting.outlook].was_clear)
+    @doubts[count] = Doubt { meeting: at, windows }
+    count += Int(windows != 0)
+  }
+
+  count
+}
+
 // Puts up a day's boxes, and adds the points whose lines they cut.
-pub simd fn Sector.put_up(
-  edit self,
-  day: u32,
-  patch: Patch,
-  city: City,
-  group: Group,
-  edit cuts: Cuts,
-) {
-  hint.no_inline()
+pub simd fn Sector.put_up(edit self, day: u32, edit cuts: Cuts) {
   var end = if day == standing_day { @end } else { @next }
   while end < @end and @candidates[@meetings[end].candidate].day_account == day { end += 1 }
   if end == @next { return }
@@ -258,15 +274,7 @@ pub simd fn Sector.put_up(
   var count = cuts.count, account = -1, marks = [u16(0); group_size]
   for at in @next..end {
     meeting = @meetings[at]
-    edit outlook = @outlooks[meeting.outlook]
-    in_doubt = meeting.tested & @hits[at].in_doubt(outlook.was_clear)
-    if in_doubt != 0 {
-      hint.cold_path()
-      shape = city.parts[@candidates[meeting.candidate].part].box.shape()
-      @hits[at].settle(shape, patch, outlook.bank, group.eyes, in_doubt, outlook.was_clear)
-    }
-
-    cut = outlook.cut(meeting.tested, @hits[at].sure, meeting.covered)
+    cut = @outlooks[meeting.outlook].cut(meeting.tested, @hits[at].sure, meeting.covered)
 
     // An account's meetings are together, and make one cut.
     candidate = @candidates[meeting.candidate]

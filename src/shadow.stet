@@ -6,7 +6,6 @@
 // Errors are counted here in units of 2^-24. Measured from the box, along its axes, a point is off
 // by at most 5 times its `size`, which adds up its distances and the box's own. An eye is off by 6
 // times its size. Each test adds up products of a point's distance and an eye's.
-import hint
 import masks
 import ./crowd { Bank, Lines, Stand, bank_size, windows_where }
 import ./geometry { Cuboid, Direction, unit }
@@ -384,14 +383,14 @@ pub inline fn Hits.in_doubt(self, wanted: Lines) -> u64 {
 // Makes `sure` exact for the `wanted` lines of the windows `among`.
 pub fn Hits.settle(
   edit self,
-  shape: Cuboid,
+  box: Solid,
   patch: Patch,
   bank: Bank,
   eyes: [Spot],
   among: u64,
   wanted: Lines,
 ) {
-  hint.no_inline()
+  shape = box.shape()
   each_bit(among, w => {
     eye = eyes[bank.window[w]].point()
     each_bit((@maybe[w] ^ @sure[w]) & wanted[w], k => {

@@ -14,7 +14,7 @@ fn expect_exact(windows: [Window], points: [Point], shape: Cuboid, is_ahead: Boo
   shadow.cast(boxes, frames, 5, patch, bank, bank.used(), is_ahead, edit hits)
   (eyes, wanted) = (windows.map(window => Spot(window.eye())), [patch.used; bank_size])
   in_doubt = bank.used() & hits.in_doubt(wanted)
-  hits.settle(shape, patch, bank, eyes, in_doubt, wanted)
+  hits.settle(Solid(shape), patch, bank, eyes, in_doubt, wanted)
   for w, window in windows {
     var blocked: u16 = 0
     for k, point in points { blocked |= u16(Int(shape.blocks(window.eye(), point)) << k) }
