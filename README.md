@@ -36,9 +36,17 @@ They're CSV in UTF-8, with a header. Lengths are in meters, and are rounded to c
 - **Targets** have `target,x,y,width,depth,bearing,base,top,label,threshold`. The area is a box too, and may be flat, like the sea. An apartment gets `label` if it sees at least `threshold` percent. If a landmark is also among the buildings, give it the same name in both files, and it won't hide itself.
 
 ## Speed
-Vector code rules out the boxes that are nowhere near a window's lines (src/fan.stet), and tests the rest against 64 lines at a time (src/bundle.stet). It leaves a line that's too close to call to exact integer arithmetic (src/geometry.stet).
+On four cores with AVX-512, a city of 100,000 apartments with one to six windows each, 5 targets and 10,000 boxes takes about 1 second and 31 MB, for a report of 140 MB. With only AVX2 it takes about 2.5 seconds. `slow/coast.sh tmp/main` makes that city and times it.
 
-On four cores with AVX-512, 100,000 apartments with two windows each, 5 targets and 10,000 boxes take 23 seconds and 100 MB. test/city.awk makes that city.
+**List the windows tower by tower.** Apartments that follow each other in one tower share most of their work, and a city in random order takes about eight times as long.
+
+Up to 32 neighboring apartments are surveyed together (src/fast.stet):
+1. A target's points are sorted into patches of 16, by how they look from the tower (src/patches.stet).
+2. A bound on all the lines to a patch finds the boxes near them (src/city.stet), and settles most windows untested (src/beam.stet).
+3. Each other window's 16 lines are tested against a box at once (src/shadow.stet). A line that's too close to call goes to exact integer arithmetic (src/geometry.stet).
+4. The boxes go up in order of date (src/sector.stet), and the points that they hide are counted for all the apartments at once (src/tally.stet).
+
+An ordinary file of windows is read in pieces, on all cores (src/skim.stet). A pipe, or a file with anything odd in it, such as a quote inside a name, is read whole, which takes more time and memory.
 
 ## What's proved, and what's tested
 Proved, for every input:
@@ -47,8 +55,8 @@ Proved, for every input:
 - Given the counts, an apartment gets a label if and only if it meets the threshold, and "until" is the first date in its timeline on which it doesn't.
 
 Only tested:
-- The vector version, which is the one that normally runs, gives the plain one's counts, names and dates. It's compared on random sites full of grazing lines, and on whole cities. The rules about added buildings, walls and the timeline are also tested on it directly.
+- The vector version, which is the one that normally runs, gives the plain one's counts, names and dates. It's compared on random sites full of grazing lines, for single apartments and for groups, and on whole cities. The rules about added buildings, walls and the timeline are also tested on it directly.
 - Which buildings stand on a date, which are named, and that the timeline misses no date.
-- Reading the files, turning degrees into directions, spreading the points and wording the report.
+- Reading the files, turning degrees into directions, spreading the points and wording the report. The quick reader is compared with the CSV library, and the wording with a plain version in the tests.
 
 Checked on every run: each view's timeline is in order of date, and its counts only fall.
