@@ -59,4 +59,4 @@ Only tested:
 - Which buildings stand on a date, which are named, and that the timeline misses no date.
 - Reading the files, turning degrees into directions, spreading the points and wording the report. The quick reader is compared with the CSV library, and the wording with a plain version in the tests.
 
-Checked on every run: each view's timeline is in order of date, and its counts only fall.
+Checked on every run, before a view is worded: its visible points are no more than those in front of the walls, which are no more than the target's. Its timeline is in order of date, and its counts only fall. Some building is blamed exactly when something is hidden.

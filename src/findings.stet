@@ -42,10 +42,12 @@ pub data Culprit { building: Size, hidden: Size }
 pub data Blame { first: Size, end: Size, count: Size }
 
 // A Loss, by number.
-pub data Fall { date: time.Date, day: Size, visible: Size, blame: Blame }
+pub data Fall { date: time.Date, day: Size, visible: Size, blame: Blame } where blame.count > 0
 
-// A View, whose losses are `falls[first_fall..end_fall]`.
+// A View, whose losses are `falls[first_fall..end_fall]`. Some building is to blame exactly if a
+// point in front of the walls is hidden.
 pub data Sight { facing: Size, visible: Size, blame: Blame, first_fall: Size, end_fall: Size }
+  where (blame.count > 0) == (visible < facing)
 
 // What a run of apartments see of one target, with a sight for each.
 pub data Findings {
@@ -55,9 +57,9 @@ pub data Findings {
   culprits: List<Culprit> = [],
 }
 
-// How the count of visible points changes.
-pub data Course { points: Int, visible: Int, falls: [Fall] }
-  where points > 0, 0 <= visible <= points, is_timeline(falls, visible)
+// How the count of visible points changes. No view is worded until it has been made into one.
+pub data Course { points: Int, facing: Int, visible: Int, falls: [Fall] }
+  where points > 0, 0 <= visible <= facing <= points, is_timeline(falls, visible)
 
 // Says whether each fall comes later than the one before, and leaves less.
 fn is_timeline(falls: [Fall], visible: Int) -> Bool {
@@ -70,6 +72,7 @@ pub fn Findings.course(self, sight: Sight) -> Course {
   // allow(slow-guard): a view has few falls, and this stops a bug from printing a view that grows.
   Course {
     points: @points,
+    facing: sight.facing,
     visible: sight.visible,
     falls: @falls[sight.first_fall..sight.end_fall],
   }

@@ -7,10 +7,10 @@ fn verdict(threshold: Threshold, visible: Int, later: [Int]) -> Verdict {
     date: new_year(2030 + i),
     day: i,
     visible: later[i],
-    blame: Blame { first: 0, end: 0, count: 0 },
+    blame: Blame { first: i, end: i + 1, count: 1 },
   })
 
-  seen = Course { points: 3000, visible, falls }
+  seen = Course { points: 3000, facing: 3000, visible, falls }
   Label { text: "Sea view", threshold }.verdict(seen)
 }
 

@@ -1,6 +1,9 @@
+import sim
+import tasks
+import ./findings { Blame }
 import ./labels { Label }
 import ./plain
-import ./samples { new_year }
+import ./samples { new_year, shore }
 import ./scenes { Maker }
 import ./wording
 
@@ -39,4 +42,20 @@ test "a report in sections reads as the plain wording does" (seed: u32) {
   }
 
   expect text.utf8() == expected.utf8()
+}
+
+fn describe_counts(facing: Size, visible: Size) {
+  (targets, catalog) = ([shore()], Catalog([], new_year(2027)))
+  blame = Blame { first: 0, end: 0, count: 0 }
+  sight = Sight { facing, visible, blame, first_fall: 0, end_fall: 0 }
+  report = Report(targets, catalog, 5)
+  var section = report.section(1)
+  report.describe(edit section, 0, "Flat", [Findings { points: 10, sights: [sight] }], 0)
+}
+
+test "counts that can't be true stop the run before they're worded" {
+  describe_counts(7, 7)
+  (facing, visible) = each((7, 8), (11, 11), (8, 7))
+  sim.allow_panics(1)
+  expect tasks.isolated(() => describe_counts(facing, visible)) fails tasks.StopReport { .. }
 }
