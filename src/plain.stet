@@ -2,6 +2,7 @@
 // a time.
 import time
 import ./geometry { Point, Window }
+import ./rules { Setting, foretold, is_obstacle }
 import ./site { Block, Target }
 import ./view { Loss, Obstruction, View, ranked }
 
@@ -17,7 +18,31 @@ fn count_visible(windows: [Window], target: Target, blocks: [Block]) -> Int {
   target.points.count(point => is_visible(windows, point, blocks))
 }
 
+spec fn are_obstacles(found: [Block], blocks: [Block], target: Target, date: time.Date) -> Bool {
+  (every block in found { blocks.has(block) and is_obstacle(block, target, date) })
+    and every block in blocks {
+      if is_obstacle(block, target, date) { found.has(block) }
+    }
+}
+
+proof fn counts_agree(setting: Setting, standing: [Block], date: time.Date) {
+  require setting.windows.size <= 1 << 48
+  require are_obstacles(standing, setting.blocks, setting.target, date)
+
+  claim count_visible(setting.windows, setting.target, standing) == setting.visible(date)
+
+  prove every point in setting.target.points {
+    is_visible(setting.windows, point, standing) == setting.sees(point, date)
+  } by {
+    prove every window in setting.windows {
+      is_clear(window, point, standing) == setting.is_clear(window, point, date)
+    }
+  }
+}
+
 fn obstacles(blocks: [Block], target: Target, date: time.Date) -> List<Block> {
+  claim are_obstacles(result, blocks, target, date)
+
   blocks.filter(block => block.stands_on(date) and block.can_hide(target))
 }
 
@@ -51,34 +76,100 @@ fn obstructions(
   ranked(hidden.map((building, count) => Obstruction { building, hidden: count }))
 }
 
-fn losses(windows: [Window], target: Target, blocks: [Block], today: time.Date) -> List<Loss> {
-  claim every loss in result {
-    loss.visible == visible_on(windows, target, blocks, loss.date)
+// The completion dates that are still to come.
+fn coming_dates(blocks: [Block], today: time.Date) -> List<time.Date> {
+  claim every date in result { date > today }
+  claim every block in blocks {
+    if block.completion is some(due) and due > today { result.has(due) }
   }
 
+  claim every j in 0..result.size {
+    every i in 0..j { result[i] <= result[j] }
+  }
+
+  var dates = List<time.Date>()
+  for at, block in blocks {
+    invariant every date in dates { date > today }
+    invariant every i in 0..at {
+      if blocks[i].completion is some(due) and due > today { dates.has(due) }
+    }
+
+    if block.completion is some(due) and due > today { dates.push_unique(due) }
+  }
+
+  dates.sorted()
+}
+
+fn losses(windows: [Window], target: Target, blocks: [Block], today: time.Date) -> List<Loss> {
+  spec setting = Setting { windows, target, blocks }
+  claim every loss in result {
+    loss.date > today and loss.visible == setting.visible(loss.date)
+  }
+
+  claim every day: time.Date {
+    if day >= today {
+      foretold(setting.visible(today), result, day) == setting.visible(day)
+    }
+  }
+
+  dates = coming_dates(blocks, today)
   var found = List<Loss>(), before = obstacles(blocks, target, today)
-  for date in Set.of(blocks.filter_map(block => block.completion)).keys().sorted() {
-    if date <= today { continue }
+  spec var since = today
+  for at, date in dates {
+    invariant since == if at == 0 { today } else { dates[at - 1] }
+    invariant are_obstacles(before, blocks, target, since)
+    invariant every loss in found {
+      loss.date > today and loss.visible == setting.visible(loss.date)
+    }
+
+    invariant every day: time.Date {
+      if day >= today {
+        foretold(setting.visible(today), found, day)
+          == setting.visible(if day < since { day } else { since })
+      }
+    }
 
     after = obstacles(blocks, target, date)
+    proof counts_agree(setting, before, since)
+    proof counts_agree(setting, after, date)
+    prove every block in blocks {
+      if block.completion is some(due) { due <= since or due >= date }
+    }
+
+    prove every day: time.Date {
+      if since <= day and day < date { setting.visible(day) == setting.visible(since) }
+    } by {
+      rules.nothing_changes_between_completions(setting, since, day)
+    }
+
     visible = count_visible(windows, target, after)
     if visible != count_visible(windows, target, before) {
       found.push(Loss { date, visible, obstructions: obstructions(windows, target, before, after) })
     }
 
     before = after
+    spec since = date
+  }
+
+  prove every block in blocks {
+    if block.completion is some(due) { due <= since }
+  }
+
+  prove every day: time.Date {
+    if since <= day { setting.visible(day) == setting.visible(since) }
+  } by {
+    rules.nothing_changes_between_completions(setting, since, day)
   }
 
   found
 }
 
 pub fn survey(windows: [Window], target: Target, blocks: [Block], today: time.Date) -> View {
-  claim result.visible == visible_on(windows, target, blocks, today)
-  claim every loss in result.losses {
-    loss.visible == visible_on(windows, target, blocks, loss.date)
-  }
+  spec setting = Setting { windows, target, blocks }
+  claim setting.has_counts(result, today)
 
   standing = obstacles(blocks, target, today)
+  proof counts_agree(setting, standing, today)
 
   // allow(slow-guard): this costs nothing beside the counting.
   View {
