@@ -2,7 +2,7 @@
 // a time.
 import time
 import ./geometry { Point, Window }
-import ./rules { Setting, foretold, is_obstacle }
+import ./rules { Period, Setting, foretold, is_obstacle }
 import ./site { Block, Target }
 import ./view { Loss, Obstruction, View, ranked }
 
@@ -50,6 +50,111 @@ pub fn visible_on(windows: [Window], target: Target, blocks: [Block], date: time
   count_visible(windows, target, obstacles(blocks, target, date))
 }
 
+spec fn stood_before(found: [Block], setting: Setting, period: Period) -> Bool {
+  (every block in found {
+    setting.blocks.has(block)
+      and period.starts_after(block)
+      and block.building != setting.target.name
+  })
+    and every block in setting.blocks {
+      if period.starts_after(block) and block.building != setting.target.name { found.has(block) }
+    }
+}
+
+spec fn is_culprit(
+  building: Str,
+  windows: [Window],
+  point: Point,
+  before: [Block],
+  after: [Block],
+) -> Bool {
+  require before.size <= 1 << 48
+
+  any window in windows {
+    is_clear(window, point, before) and any block in after {
+      block.building == building and block.shape.blocks(window.eye(), point)
+    }
+  }
+}
+
+// Returns the buildings that cut a line to the point that was clear.
+fn culprits(windows: [Window], point: Point, before: [Block], after: [Block]) -> Set<Text> {
+  claim every building: Text {
+    result.has(building) == is_culprit(building, windows, point, before, after)
+  }
+
+  var found = Set<Text>()
+  for w, window in windows {
+    invariant every building: Text {
+      found.has(building) == is_culprit(building, windows[..w], point, before, after)
+    }
+
+    if not is_clear(window, point, before) { continue }
+    spec earlier = found
+    for at, block in after {
+      invariant every building: Text {
+        found.has(building)
+          == (earlier.has(building) or any i in 0..at {
+            after[i].building == building and after[i].shape.blocks(window.eye(), point)
+          })
+      }
+
+      if block.shape.blocks(window.eye(), point) { found.add(block.building) }
+    }
+  }
+
+  found
+}
+
+proof fn culprits_agree(
+  setting: Setting,
+  before: [Block],
+  after: [Block],
+  period: Period,
+  building: Text,
+  point: Point,
+) {
+  require setting.windows.size <= 1 << 48
+  require stood_before(before, setting, period),
+    are_obstacles(after, setting.blocks, setting.target, period.end())
+
+  claim setting.hides(building, point, period)
+    == (not is_visible(setting.windows, point, after)
+      and is_culprit(building, setting.windows, point, before, after))
+
+  prove every window in setting.windows {
+    is_clear(window, point, after) == setting.is_clear(window, point, period.end())
+  }
+
+  prove every window in setting.windows {
+    is_clear(window, point, before) == setting.was_clear(window, point, period)
+  }
+
+  prove every window in setting.windows {
+    setting.cuts(building, window, point, period.end()) == any block in after {
+      block.building == building and block.shape.blocks(window.eye(), point)
+    }
+  }
+}
+
+fn count_each(edit hidden: Map<Text, Int>, buildings: Set<Text>) {
+  proved require every _, count in hidden { count > 0 }
+  claim every _, count in hidden { count > 0 }
+  claim every name: Text {
+    (hidden.get(name) else 0) == ((old hidden).get(name) else 0) + Int(buildings.has(name))
+  }
+
+  for building in buildings {
+    invariant every _, count in hidden { count > 0 }
+    invariant every name: Text {
+      (hidden.get(name) else 0)
+        == ((old hidden).get(name) else 0) + Int(buildings.has(name) and not _rest.has(name))
+    }
+
+    hidden.get_or_insert(building, 0) += 1
+  }
+}
+
 // Names the buildings that are to blame when the city grows from `before` to `after`: those that
 // cut a line that was clear, to a point that no window sees any more.
 fn obstructions(
@@ -57,23 +162,39 @@ fn obstructions(
   target: Target,
   before: [Block],
   after: [Block],
+  setting: ProofOnly<Setting>,
+  period: ProofOnly<Period>,
 ) -> List<Obstruction> {
-  var hidden = Map<Text, Int>()
-  for point in target.points {
-    if is_visible(windows, point, after) { continue }
+  proved require setting.windows == windows and setting.target == target
+  proved require stood_before(before, setting, period)
+  proved require are_obstacles(after, setting.blocks, target, period.end())
+  claim setting.blames(result, period)
 
-    var culprits = Set<Text>()
-    for window in windows {
-      if not is_clear(window, point, before) { continue }
-      for block in after {
-        if block.shape.blocks(window.eye(), point) { culprits.add(block.building) }
-      }
+  var hidden = Map<Text, Int>()
+  for at, point in target.points {
+    invariant every _, count in hidden { count > 0 }
+    invariant every building: Text {
+      (hidden.get(building) else 0)
+        == target.points[..at].count(done => setting.hides(building, done, period))
     }
 
-    for building in culprits { hidden.increment(building) }
+    prove every building: Text {
+      setting.hides(building, point, period)
+        == (not is_visible(windows, point, after)
+          and is_culprit(building, windows, point, before, after))
+    } by {
+      culprits_agree(setting, before, after, period, building, point)
+    }
+
+    if is_visible(windows, point, after) { continue }
+    count_each(edit hidden, culprits(windows, point, before, after))
   }
 
-  ranked(hidden.map((building, count) => Obstruction { building, hidden: count }))
+  prove every building: Text {
+    (hidden.get(building) else 0) == setting.hidden(building, period)
+  }
+
+  ranked(hidden)
 }
 
 // The completion dates that are still to come.
@@ -106,6 +227,7 @@ fn losses(windows: [Window], target: Target, blocks: [Block], today: time.Date) 
     loss.date > today and loss.visible == setting.visible(loss.date)
   }
 
+  claim every loss in result { setting.blames(loss.obstructions, :on(loss.date)) }
   claim every day: time.Date {
     if day >= today {
       foretold(setting.visible(today), result, day) == setting.visible(day)
@@ -122,6 +244,7 @@ fn losses(windows: [Window], target: Target, blocks: [Block], today: time.Date) 
       loss.date > today and loss.visible == setting.visible(loss.date)
     }
 
+    invariant every loss in found { setting.blames(loss.obstructions, :on(loss.date)) }
     invariant every day: time.Date {
       if day >= today {
         foretold(setting.visible(today), found, day)
@@ -144,7 +267,18 @@ fn losses(windows: [Window], target: Target, blocks: [Block], today: time.Date) 
 
     visible = count_visible(windows, target, after)
     if visible != count_visible(windows, target, before) {
-      found.push(Loss { date, visible, obstructions: obstructions(windows, target, before, after) })
+      found.push(Loss {
+        date,
+        visible,
+        obstructions: obstructions(
+          windows,
+          target,
+          before,
+          after,
+          proof_only(setting),
+          proof_only(Period.on(date)),
+        ),
+      })
     }
 
     before = after
@@ -167,6 +301,7 @@ fn losses(windows: [Window], target: Target, blocks: [Block], today: time.Date) 
 pub fn survey(windows: [Window], target: Target, blocks: [Block], today: time.Date) -> View {
   spec setting = Setting { windows, target, blocks }
   claim setting.has_counts(result, today)
+  claim setting.has_names(result, today)
 
   standing = obstacles(blocks, target, today)
   proof counts_agree(setting, standing, today)
@@ -176,7 +311,14 @@ pub fn survey(windows: [Window], target: Target, blocks: [Block], today: time.Da
     points: target.points.size,
     facing: count_visible(windows, target, []),
     visible: count_visible(windows, target, standing),
-    obstructions: obstructions(windows, target, [], standing),
+    obstructions: obstructions(
+      windows,
+      target,
+      [],
+      standing,
+      proof_only(setting),
+      proof_only(Period.up_to(today)),
+    ),
     losses: losses(windows, target, blocks, today),
   }
 }

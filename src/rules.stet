@@ -3,7 +3,7 @@
 import time
 import ./geometry { Point, Window }
 import ./site { Block, Target }
-import ./view { Loss, View }
+import ./view { Loss, Obstruction, View }
 
 // One apartment's windows, a target, and the buildings around them.
 pub spec data Setting { windows: List<Window>, target: Target, blocks: List<Block> }
@@ -48,6 +48,72 @@ pub spec fn Setting.has_counts(self, seen: View, today: time.Date) -> Bool {
     and every date: time.Date {
       if date >= today { foretold(seen.visible, seen.losses, date) == @visible(date) }
     }
+}
+
+// A list of buildings explains either all that's hidden by a date, or what's lost on that date.
+pub type Period = up_to(time.Date) | on(time.Date)
+
+pub spec fn Period.end(self) -> time.Date {
+  match self {
+    :up_to(date) | :on(date) => date
+  }
+}
+
+pub spec fn Period.starts_after(self, block: Block) -> Bool {
+  self is :on(date) and not (block.completion is some(due) and due >= date)
+}
+
+pub spec fn Setting.was_clear(self, window: Window, point: Point, period: Period) -> Bool {
+  window.faces(point) and every block in @blocks {
+    not (period.starts_after(block)
+      and block.building != @target.name
+      and block.shape.blocks(window.eye(), point))
+  }
+}
+
+pub spec fn Setting.cuts(
+  self,
+  building: Str,
+  window: Window,
+  point: Point,
+  date: time.Date,
+) -> Bool {
+  any block in @blocks {
+    block.building == building
+      and is_obstacle(block, @target, date)
+      and block.shape.blocks(window.eye(), point)
+  }
+}
+
+// A building hides a point that no window sees any more, if it cuts a line to it that was clear.
+pub spec fn Setting.hides(self, building: Str, point: Point, period: Period) -> Bool {
+  not @sees(point, period.end()) and any window in @windows {
+    @was_clear(window, point, period) and @cuts(building, window, point, period.end())
+  }
+}
+
+pub spec fn Setting.hidden(self, building: Str, period: Period) -> Int {
+  @target.points.count(point => @hides(building, point, period))
+}
+
+// The list has just the buildings that hide something, each once with its count, and worst first.
+pub spec fn Setting.blames(self, named: [Obstruction], period: Period) -> Bool {
+  opaque
+
+  (every one in named {
+    one.hidden > 0 and one.hidden == @hidden(one.building, period)
+  })
+    and (every building: Text {
+      if @hidden(building, period) > 0 {
+        any one in named { one.building == building }
+      }
+    })
+    and view.is_ranked(named)
+}
+
+pub spec fn Setting.has_names(self, seen: View, today: time.Date) -> Bool {
+  @blames(seen.obstructions, :up_to(today))
+    and every loss in seen.losses { @blames(loss.obstructions, :on(loss.date)) }
 }
 
 pub proof fn nothing_changes_between_completions(

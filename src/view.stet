@@ -20,11 +20,29 @@ fn is_timeline(losses: [Loss], visible: Int) -> Bool {
 }
 
 // A building is in the way of `hidden` of the points that are lost. Others may be in their way too.
-pub data Obstruction { building: Text, hidden: Int }
+pub data Obstruction { building: Text, hidden: Size }
 
-// Leaves out the buildings that hide nothing, and puts the worst first.
-pub fn ranked(take obstructions: List<Obstruction>) -> List<Obstruction> {
-  obstructions.retain(obstruction => obstruction.hidden > 0)
-  obstructions.sort_by(obstruction => (-obstruction.hidden, obstruction.building[..]))
-  obstructions
+// The worst building comes first, ties are in order of name, and none comes twice.
+pub spec fn is_ranked(named: [Obstruction]) -> Bool {
+  every j in 0..named.size {
+    every i in 0..j {
+      named[i].building != named[j].building
+        and (named[i].hidden > named[j].hidden
+          or (named[i].hidden == named[j].hidden and named[i].building <= named[j].building))
+    }
+  }
+}
+
+// Takes how many points each building hides.
+pub fn ranked(hidden: Map<Text, Int>) -> List<Obstruction> {
+  proved require every _, count in hidden { count > 0 }
+  claim is_ranked(result)
+  claim every one in result { hidden.get(one.building) == one.hidden }
+  claim every building, _ in hidden {
+    any one in result { one.building == building }
+  }
+
+  var named = hidden.map((building, count) => Obstruction { building, hidden: count })
+  named.sort_by(one => (-one.hidden, one.building[..]))
+  named
 }
