@@ -1,6 +1,8 @@
 // When an apartment may be advertised with a view, and for how long.
 import time
 import ./findings { Course }
+import ./rules { Setting, foretold }
+import ./view { View }
 
 pub type Percent = Decimal(1)
 pub type Threshold = Percent where 0 < it <= 100, "must be above 0 and at most 100"
@@ -47,4 +49,40 @@ pub fn Label.verdict(self, seen: Course) -> Verdict {
   }
 
   :lasting
+}
+
+pub spec fn Verdict.covers(self, date: time.Date) -> Bool {
+  self is :lasting or (self is :until(end) and date < end)
+}
+
+// Given true counts, a label is promised for just the dates on which the view will deserve it,
+// whether or not they're in the timeline.
+pub proof fn a_label_lasts_as_long_as_its_view(
+  setting: Setting,
+  seen: View,
+  course: Course,
+  today: time.Date,
+  date: time.Date,
+) {
+  require today <= date, setting.has_counts(seen, today)
+  require course.points == seen.points, course.visible == seen.visible
+  require course.falls.size == seen.losses.size
+  require every i in 0..seen.losses.size {
+    course.falls[i].date == seen.losses[i].date
+      and course.falls[i].visible == seen.losses[i].visible
+  }
+
+  spec label = setting.target.label
+  claim label.verdict(course).covers(date)
+    == label.is_deserved(setting.visible(date), setting.target.points.size)
+
+  rules.more_obstacles_hide_more(setting, today, setting, date)
+  prove foretold(seen.visible, seen.losses, date) == setting.visible(date)
+  prove setting.visible(date) == course.visible
+    or any fall in course.falls { fall.date <= date and fall.visible == setting.visible(date) }
+  prove every fall in course.falls {
+    if fall.date <= date { setting.visible(date) <= fall.visible }
+  } by {
+    rules.more_obstacles_hide_more(setting, fall.date, setting, date)
+  }
 }

@@ -116,6 +116,59 @@ pub spec fn Setting.has_names(self, seen: View, today: time.Date) -> Bool {
     and every loss in seen.losses { @blames(loss.obstructions, :on(loss.date)) }
 }
 
+pub proof fn more_obstacles_hide_more(
+  fewer: Setting,
+  first: time.Date,
+  more: Setting,
+  last: time.Date,
+) {
+  require fewer.windows == more.windows, fewer.target == more.target, first <= last
+  require every block in fewer.blocks { more.blocks.has(block) }
+
+  claim more.visible(last) <= fewer.visible(first)
+
+  prove every block in fewer.blocks {
+    if is_obstacle(block, fewer.target, first) { is_obstacle(block, more.target, last) }
+  }
+
+  prove every point in more.target.points {
+    if more.sees(point, last) { fewer.sees(point, first) }
+  } by {
+    prove every window in more.windows {
+      if more.is_clear(window, point, last) { fewer.is_clear(window, point, first) }
+    }
+  }
+}
+
+// Adding buildings improves a view neither today nor on any date of its timeline.
+pub proof fn adding_buildings_never_improves_a_timeline(
+  fewer: Setting,
+  before: View,
+  more: Setting,
+  after: View,
+  today: time.Date,
+  date: time.Date,
+) {
+  require fewer.windows == more.windows, fewer.target == more.target, today <= date
+  require every block in fewer.blocks { more.blocks.has(block) }
+  require fewer.has_counts(before, today), more.has_counts(after, today)
+
+  claim after.visible <= before.visible
+  claim foretold(after.visible, after.losses, date) <= foretold(before.visible, before.losses, date)
+
+  more_obstacles_hide_more(fewer, today, more, today)
+  more_obstacles_hide_more(fewer, date, more, date)
+}
+
+pub proof fn no_clear_line_goes_behind_its_wall(
+  setting: Setting,
+  window: Window,
+  point: Point,
+  date: time.Date,
+) {
+  claim if setting.is_clear(window, point, date) { not window.has_behind_wall(point) }
+}
+
 pub proof fn nothing_changes_between_completions(
   setting: Setting,
   first: time.Date,
