@@ -66,20 +66,24 @@ pub fn centimeters(meters: F64) -> Int {
   (meters * 100.0).round().to_int() else panic("a length was checked as its row was read")
 }
 
+fn WindowRow.window(self) -> Window {
+  Window { x: centimeters(@x), y: centimeters(@y), z: centimeters(@z), facing: Direction(@facing) }
+}
+
 pub fn windows(text: Str) -> Apartments {
   var gatherer = Gatherer()
-  for row in rows<WindowRow>(text) {
-    window = Window {
-      x: centimeters(row.x),
-      y: centimeters(row.y),
-      z: centimeters(row.z),
-      facing: Direction(row.facing),
-    }
+  for row in rows<WindowRow>(text) { gatherer.add(row.apartment, [Pane(row.window())]) }
+  gatherer.finish()
+}
 
-    gatherer.add(row.apartment, [Pane(window)])
+// Returns each apartment's windows, with nothing packed.
+pub fn plain_windows(text: Str) -> Map<Text, List<Window>> {
+  var apartments = Map<Text, List<Window>>()
+  for row in rows<WindowRow>(text) {
+    apartments.get_or_insert(row.apartment, []).push(row.window())
   }
 
-  gatherer.finish()
+  apartments
 }
 
 pub fn blocks(text: Str) -> List<Block> {

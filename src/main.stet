@@ -7,11 +7,14 @@ import time
 import zone
 import ./apartments { Apartments }
 import ./findings { NameCount }
+import ./geometry { Window }
 import ./input
+import ./plain
 import ./report { Report }
 import ./sections { Site }
 import ./site { Block, PointCount, Target }
 import ./skim
+import ./wording
 
 // Shows how much of each target every apartment sees, and what construction will take away.
 data Options {
@@ -28,7 +31,7 @@ Options is cli.Cli {
   windows as "WINDOWS", targets as "TARGETS", buildings as "BUILDINGS", on as "--on DATE"
 }
 
-data Job { apartments: Apartments, targets: List<Target>, blocks: List<Block>, today: time.Date }
+data Job<A> { apartments: A, targets: List<Target>, blocks: List<Block>, today: time.Date }
 
 data BadInput { message: Text }
 
@@ -45,21 +48,20 @@ fn local_date() -> time.Date {
   here.to_local(Clock.now()).date
 }
 
-fn read_job(options: Options) -> Job {
+fn read_job<A: Owned>(take apartments: A, options: Options) -> Job<A> {
   Job {
-    apartments: skim.windows(options.windows.path())
-      else read_file(options.windows, text => input.windows(text)),
+    apartments,
     targets: read_file(options.targets, text => input.targets(text, options.points)),
     blocks: read_file(options.buildings, text => input.blocks(text)),
     today: options.on else local_date(),
   }
 }
 
-fn print_report(take job: Job, options: Options) {
+fn print_report(take job: Job<Apartments>, options: Options) {
   Job { apartments, targets, blocks, today } = take job
   Apartments { names, batches } = take apartments
-  site = Site(targets, blocks, today, options.plain)
-  wording = Report(site.targets, site.city.catalog, options.names)
+  site = Site(targets, blocks, today)
+  writer = Report(site.targets, site.city.catalog, options.names)
   print(report.heading(today))
 
   // Each batch is dropped once it's surveyed, which makes room for the timeline.
@@ -69,8 +71,8 @@ fn print_report(take job: Job, options: Options) {
     waiting,
     (edit rest) => rest.pop(),
     :in_order,
-    wording.timeline(),
-    (take batch) => site.section(batch, names, wording, options.names),
+    writer.timeline(),
+    (take batch) => site.section(batch, names, writer, options.names),
     (edit timeline, take section) => {
       print(section.text)
       timeline.add(section)
@@ -82,21 +84,52 @@ fn print_report(take job: Job, options: Options) {
     timeline.into_pages(),
     :in_order,
     (),
-    page => wording.page_text(page, (edit out, number) => out.extend(names.get(number))),
+    page => writer.page_text(page, (edit out, number) => out.extend(names.get(number))),
     (edit _, take text) => print(text),
   )
 }
 
+// This checks `print_report`, so it uses none of its packing, numbering or wording.
+fn print_plain_report(job: Job<Map<Text, List<Window>>>, names: NameCount) {
+  print("Views on {job.today}\n")
+  timeline = cores.fold(
+    job.apartments.entry_list(),
+    :in_order,
+    wording.Timeline(),
+    apartment => (
+      copy apartment.key,
+      job.targets.map(target => plain.survey(apartment.value, target, job.blocks, job.today)),
+    ),
+    (edit timeline, take surveyed) => {
+      (name, views) = surveyed
+      print(wording.apartment_text(name, job.targets, views, names))
+      for i, target in job.targets { timeline.add(name, target, views[i], names) }
+    },
+  )
+
+  timeline.print(text => print(text))
+}
+
 fn print(text: [u8]) { io.with_stdout(add => add(text)) }
+
+fn run(options: Options) {
+  if options.plain {
+    apartments = read_file(options.windows, text => input.plain_windows(text))
+    print_plain_report(read_job(apartments, options), options.names)
+  } else {
+    apartments = skim.windows(options.windows.path())
+      else read_file(options.windows, text => input.windows(text))
+    print_report(read_job(apartments, options), options)
+  }
+}
 
 fn main() -> u8 {
   options = cli.read<Options>("viewcheck") catch e { return cli.report(e) }
-  job = read_job(options) catch e {
-    return io.report(2, "viewcheck: {system.unquoted_line(e.message)}")
-  }
-
-  print_report(job, options) catch e {
-    return io.report(3, "viewcheck: the output is incomplete: {e}")
+  run(options) catch e {
+    return match e {
+      BadInput(bad) => io.report(2, "viewcheck: {system.unquoted_line(bad.message)}")
+      else => io.report(3, "viewcheck: the output is incomplete: {e}")
+    }
   }
 
   0

@@ -1,5 +1,7 @@
 // These tests run the real main on a simulated machine.
 import server/scenarios { CommandResult, run_command, start_command, write_file }
+import ./geometry { Cuboid, Direction }
+import ./scenes { Maker }
 
 const windows: Str = embed "../example/windows.csv"
 const targets: Str = embed "../example/targets.csv"
@@ -56,7 +58,7 @@ test "bad input is refused before anything is printed" with scenarios {
   with_example(() => {
     expect run_command("w t x") == refusal("x: no such file or folder")
     write_file("bad", windows + "Roof,0,0,150,400\n")
-    expect run_command("bad t b")
+    expect run_command("bad t b {each("", "--plain")}")
       == refusal("bad: facing: must be from 0 to 360 degrees, on line 6")
     expect run_command("w t b --points 0").exit_code == 2
     expect run_command("w t b --on 2027-02-30").exit_code == 2
@@ -82,5 +84,57 @@ test "damaged input gets a report or a refusal" (position: u16, new_byte: u8?) w
     ran = run_command("w t b --points 5")
     expect (ran.exit_code, ran.stdout.is_empty(), ran.stderr.is_empty()) is (0, false, true)
       | (2, true, false)
+  })
+}
+
+fn meters(centimeters: Int) -> Text { (F64(centimeters) / 100.0).to_fixed(2) }
+
+fn degrees(direction: Direction) -> Text {
+  angle = F64(direction.east).atan2(F64(direction.north)).to_degrees()
+  (if angle < 0.0 { angle + 360.0 } else { angle }).to_fixed(0)
+}
+
+fn box_cells(box: Cuboid) -> Text {
+  plan = "{meters(box.x)},{meters(box.y)},{meters(box.width)},{meters(box.depth)}"
+  "{plan},{degrees(box.bearing)},{meters(box.base)},{meters(box.top)}"
+}
+
+// Writes a random site, whose apartments' rows are mixed up, and whose targets are buildings too.
+fn write_site(edit maker: Maker) {
+  rows = maker.pick([1, 6, 6, 45])
+  scene = if maker.below(4) == 0 { maker.scene(1, 8) } else { maker.street(rows, 1, 8) }
+  var text = "apartment,x,y,z,facing\n"
+  for w in scene.windows {
+    text.add("Flat {maker.below(rows)},")
+    text.add("{meters(w.x)},{meters(w.y)},{meters(w.z)},{degrees(w.facing)}\n")
+  }
+
+  write_file("w", text)
+  text = "building,x,y,width,depth,bearing,base,top,completion\n"
+  for block in scene.blocks {
+    completion = block.completion.map(date => "{date}") else ""
+    text.add("{block.building},{box_cells(block.shape)},{completion}\n")
+  }
+
+  write_file("b", text)
+  text = "target,x,y,width,depth,bearing,base,top,label,threshold\n"
+  middle = scene.target.points[0]
+  for name in ["Sea", "A"] {
+    area = Cuboid { ..maker.cuboid(), x: middle.x, y: middle.y }
+    text.add("{name},{box_cells(area)},{name} view,{maker.pick([1, 25, 50, 100])}\n")
+  }
+
+  write_file("t", text)
+}
+
+test "an ordinary run prints what a plain one does" (seed: u32) with scenarios {
+  with_example(() => {
+    var maker = Maker(seed)
+    write_site(edit maker)
+    limits = "--points {maker.pick([1, 4, 4, 20])} --names {maker.pick([1, 2, 9])}"
+    command = "w t b --on {maker.pick([2025, 2027, 2029])}-01-01 {limits}"
+    ran = run_command(command)
+    expect ran.exit_code == 0
+    expect ran == run_command("{command} --plain")
   })
 }

@@ -4,48 +4,19 @@ import time
 import ./apartments { Batch, Names, count_neighbors }
 import ./city { City }
 import ./fast { Aim, Surveyor }
-import ./findings { Catalog, Findings, NameCount }
-import ./geometry { Window }
+import ./findings { Catalog, NameCount }
 import ./group { Group }
-import ./plain
 import ./report { Report, Section }
 import ./site { Block, Target }
 import ./tally { group_size }
 
 // What every batch of apartments is surveyed against.
-pub type Site {
-  pub readonly city: City,
-  aims: List<Aim>,
-  pub readonly targets: List<Target>,
-  blocks: List<Block>,
-  today: time.Date,
-  is_plain: Bool,
-}
+pub type Site { pub readonly city: City, aims: List<Aim>, pub readonly targets: List<Target> }
 
-// Only the plain version needs the blocks as they were read.
-pub fn Site.new(
-  take targets: List<Target>,
-  take blocks: List<Block>,
-  today: time.Date,
-  is_plain: Bool,
-) -> Site {
+pub fn Site.new(take targets: List<Target>, take blocks: List<Block>, today: time.Date) -> Site {
   city = City(blocks, Catalog(blocks, today))
   aims = parallel.map(targets, target => Aim(target, city.catalog))
-  Site { city, aims, targets, blocks: if is_plain { blocks } else { [] }, today, is_plain }
-}
-
-fn Site.plain_findings(
-  self,
-  apartments: [List<Window>],
-  target: Target,
-  names: NameCount,
-) -> Findings {
-  var found = Findings { points: target.points.size }
-  for seen in parallel.map(apartments, windows => plain.survey(windows, target, @blocks, @today)) {
-    found.add(seen, @city.catalog, names)
-  }
-
-  found
+  Site { city, aims, targets }
 }
 
 pub fn Site.section(
@@ -61,12 +32,7 @@ pub fn Site.section(
     apartments = all[first..first + count_neighbors(all[first..], group_size)]
     var group = Group()
     for windows in apartments { group.add(windows) }
-    found = if @is_plain {
-      @targets.map(target => @plain_findings(apartments, target, name_count))
-    } else {
-      @aims.map(aim => surveyor.survey(@city, group, aim, name_count))
-    }
-
+    found = @aims.map(aim => surveyor.survey(@city, group, aim, name_count))
     for at in 0..apartments.size {
       apartment = batch.first + first + at
       wording.describe(edit section, apartment, names.get(apartment), found, at)

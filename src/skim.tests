@@ -13,7 +13,9 @@ fn listed(apartments: Apartments) -> List<(Text, List<Window>)> {
 fn is_skimmed(bytes: [u8], piece_size: Size = 100) -> Bool {
   io.save("windows", bytes)
   quick = windows("windows", piece_size) else return false
-  expect listed(quick) == listed(input.windows(bytes.utf8() else panic("it isn't UTF-8")))
+  text = bytes.utf8() else panic("it isn't UTF-8")
+  expect listed(quick) == listed(input.windows(text))
+  expect listed(quick) == input.plain_windows(text).map((name, own) => (name, own))
   true
 }
 

@@ -1,4 +1,5 @@
-// The plain wording of a report, straight from its views, which report.stet is tested against.
+// The plain wording of a report, straight from its views. It's what `--plain` prints, and is kept
+// apart from report.stet so that each checks the other.
 import time
 import ./findings { NameCount }
 import ./labels { Verdict, share }
