@@ -2,7 +2,8 @@
 import ./beam { Beam, Discs }
 import ./crowd { Stand }
 import ./findings { Catalog }
-import ./geometry { Cuboid, Point, unit }
+import ./geometry { Cuboid }
+import ./podiums { grounded }
 import ./rows { each_bit, lanes }
 import ./shadow { Solid }
 import ./site { Block }
@@ -70,36 +71,6 @@ pub inline fn City.is_standing(self, account: u32) -> Bool { account < @catalog.
 
 pub inline fn City.future_account(self, account: u32) -> Account {
   @future[account - @catalog.buildings.size]
-}
-
-// Extends each box down through the one that it stands on, as a tower does on its podium. Together
-// they fill the same space, and a box that no line can pass under is quicker to test.
-fn grounded(take shapes: List<Cuboid>) -> List<Cuboid> {
-  shapes.sort_by(shape => shape.base)
-  for i in 1..shapes.size {
-    below = shapes[i - 1]
-    if shapes[i].base <= below.top and stands_within(shapes[i], below) {
-      shapes[i].base = below.base
-    }
-  }
-
-  shapes
-}
-
-// Says whether one box is surely inside the other on the map.
-fn stands_within(inner: Cuboid, outer: Cuboid) -> Bool {
-  (a, b) = (inner.bearing, outer.bearing)
-  straight = F64((a.east * b.east + a.north * b.north).abs()) / F64(unit)
-  askew = F64((a.east * b.north - a.north * b.east).abs()) / F64(unit)
-
-  // A Direction's length can be off by a millionth.
-  stretch = if a == b { 1.0 } else { 1.00001 }
-  (straight_part, askew_part) = if a == b { (F64(unit), 0.0) } else { (straight, askew) }
-  width = (F64(inner.width) * straight_part + F64(inner.depth) * askew_part) * stretch
-  depth = (F64(inner.depth) * straight_part + F64(inner.width) * askew_part) * stretch
-  center = Point { x: inner.x, y: inner.y, z: 0 }
-  F64(2 * outer.across(center).abs()) + width <= F64(outer.width * unit)
-    and F64(2 * outer.along(center).abs()) + depth <= F64(outer.depth * unit)
 }
 
 // A square around the boxes' centers.
