@@ -1,14 +1,6 @@
 // All the apartments, packed small. They come in the order of their first rows.
-import leb128
-import ./geometry { Direction, Window }
-
-// A Window, in the least room.
-pub data Pane { x: i32, y: i32, z: i32, east: i32, north: i32 }
-
-pub fn Pane.new(window: Window) -> Pane {
-  (east, north) = (i32(window.facing.east), i32(window.facing.north))
-  Pane { x: i32(window.x), y: i32(window.y), z: i32(window.z), east, north }
-}
+import ./geometry { Window }
+import ./panes { Packed, Pane }
 
 // Windows that are within this many centimeters each way are taken to be on one tower.
 const tower_size = 7000
@@ -28,34 +20,15 @@ pub fn count_neighbors(apartments: [List<Window>], most: Size) -> Size {
 // Apartments that one core takes at a time.
 pub type Batch {
   pub readonly first: Size,
-
-  // For each apartment, how many windows it has, and then how each differs from the one before.
-  packed: List<u8>,
+  packed: Packed,
   strays: List<(Size, Pane)> = [],  // windows that came after another apartment's, and their owners
 }
 
 // Returns each apartment's windows.
 pub fn Batch.unpack(self) -> List<List<Window>> {
-  var apartments = List<List<Window>>(), at = 0, parts = [0; 5]
-  while at < @packed.size {
-    apartments.push(List.filled_by(next_number(@packed, edit at), _ => {
-      for edit part in parts { part += next_number(@packed, edit at) }
-      window_of(parts)
-    }))
-  }
-
-  for (owner, pane) in @strays { apartments[owner].push(window_of(pane.parts())) }
+  var apartments = @packed.unpack()
+  for (owner, pane) in @strays { apartments[owner].push(pane.window()) }
   apartments
-}
-
-inline fn next_number(bytes: [u8], edit at: Int) -> Int {
-  leb128.from_zigzag(leb128.read(bytes, edit at) else panic("a batch has whole numbers"))
-}
-
-inline fn Pane.parts(self) -> [Int; 5] { [@x, @y, @z, @east, @north] }
-
-inline fn window_of(parts: [Int; 5]) -> Window {
-  Window { x: parts[0], y: parts[1], z: parts[2], facing: Direction.of_parts(parts[3], parts[4]) }
 }
 
 // A batch has this many apartments, and up to twice as many if that keeps a tower together.
@@ -96,16 +69,13 @@ pub type Gatherer {
 
   // These are for the batch that's being filled.
   first: Size = 0,
-  packed: List<u8> = [],
-  last: Pane = no_pane,
+  packed: Packed = Packed(),
 
   // A hash table of apartments, which is at most half full. It has their numbers plus one, and is
   // much smaller than a Map, which would need its own copy of each name.
   table: List<u32> = List.filled(64, 0),
   strays: List<(Size, Pane)> = [],  // with their apartments
 }
-
-const no_pane = Pane { x: 0, y: 0, z: 0, east: 0, north: 0 }
 
 pub fn Gatherer.new() -> Gatherer { Gatherer {} }
 
@@ -118,23 +88,17 @@ pub fn Gatherer.add(edit self, name: [u8], panes: [Pane]) {
     return
   }
 
-  is_near = are_near(Int(panes[0].x) - @last.x, Int(panes[0].y) - @last.y)
+  is_near = are_near(Int(panes[0].x) - @packed.last.x, Int(panes[0].y) - @packed.last.y)
   if @names.size - @first >= (if is_near { 2 * batch_size } else { batch_size }) { @end_batch() }
-  leb128.put_zigzag(edit @packed, panes.size)
-  for pane in panes {
-    (parts, before) = (pane.parts(), @last.parts())
-    for i in 0..5 { leb128.put_zigzag(edit @packed, parts[i] - before[i]) }
-    @last = pane
-  }
-
+  @packed.push(panes)
   @names.push(name)
   @table[slot] = u32(@names.size)
   if 2 * @names.size >= @table.size { @grow_table() }
 }
 
 fn Gatherer.end_batch(edit self) {
-  @batches.push(Batch { first: @first, packed: copy @packed[..] })
-  (@first, @last) = (@names.size, no_pane)
+  @batches.push(Batch { first: @first, packed: copy @packed })
+  @first = @names.size
   @packed.clear()
 }
 

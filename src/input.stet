@@ -1,9 +1,10 @@
 // Reads the three CSV files. Their lengths are in meters, and are rounded to centimeters here.
 import csv
 import time
-import ./apartments { Apartments, Gatherer, Pane }
+import ./apartments { Apartments, Gatherer }
 import ./geometry { Cuboid, Direction, Length, Position, Window }
 import ./labels { Label, Threshold }
+import ./panes { Pane }
 import ./site { Block, PointCount, Target, spread_points }
 
 pub const farthest_place = 10_000_000.0

@@ -2,9 +2,10 @@
 // right. At anything else it gives up, and input.stet reads the file again and has the last word.
 import cores
 import io
-import ./apartments { Apartments, Gatherer, Pane }
+import ./apartments { Apartments, Gatherer }
 import ./geometry { Direction }
 import ./input { centimeters, is_name }
+import ./panes { Pane }
 
 data Unusual {}
 
