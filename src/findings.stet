@@ -13,24 +13,51 @@ pub type Catalog {
   pub readonly buildings: List<Text>,
   pub readonly dates: List<time.Date>,  // the completion dates that are still to come
 }
+  claim is_ascending(@buildings) and is_ascending(@dates)
+
+spec fn is_ascending<T: Exact + Ordered>(items: [T]) -> Bool {
+  every j in 0..items.size {
+    every i in 0..j { items[i] < items[j] }
+  }
+}
 
 pub fn Catalog.new(blocks: [Block], today: time.Date) -> Catalog {
-  var names = blocks.map(block => block.building[..])
-  names.dedup()
-  names.sort()
-  names.dedup()
-  buildings: List<Text> = names.map(name => copy name)
-  dates = Set.of(blocks.filter_map(block => block.completion)).filter(date => date > today)
-  Catalog { buildings, dates: dates.keys().sorted() }
+  claim every block in blocks { result.buildings.has(block.building) }
+  claim every block in blocks {
+    if block.completion is some(due) { result.dates.has(due) == (due > today) }
+  }
+
+  var buildings = Set<Text>(), dates = Set<time.Date>()
+  for at, block in blocks {
+    invariant every i in 0..at { buildings.has(blocks[i].building) }
+    invariant every i in 0..at {
+      if blocks[i].completion is some(due) and due > today { dates.has(due) }
+    }
+
+    invariant every date in dates { date > today }
+
+    buildings.add(block.building)
+    if block.completion is some(due) and due > today { dates.add(due) }
+  }
+
+  Catalog { buildings: buildings.keys().sorted(), dates: dates.keys().sorted() }
 }
 
 pub fn Catalog.building_number(self, name: Str) -> Size? {
+  claim if result is some(number) {
+    @buildings.get(number) == name
+  } else {
+    every building in @buildings { building != name }
+  }
+
   at = @buildings.partition_point(building => building < name)
   if @buildings.get(at) == name { at } else { none }
 }
 
 // Returns none for a date that's past.
 pub fn Catalog.day(self, date: time.Date) -> Size? {
+  claim if result is some(day) { @dates.get(day) == date } else { not @dates.has(date) }
+
   at = @dates.partition_point(earlier => earlier < date)
   if @dates.get(at) == date { at } else { none }
 }
