@@ -35,18 +35,39 @@ pub fn Batch.unpack(self) -> List<List<Window>> {
 const batch_size = 96
 
 // The apartments' names. They're on small pages, since one list would leave a trail as it grew.
-pub type Names { pages: List<Page> = [], size: Size = 0 }
+pub type Names {
+  pages: List<Page> = [],
+  size: Size = 0,
+  all: ProofOnly<List<List<u8>>> = proof_only([]),
+}
+  claim @all.size == @size and @pages.size == (@size + page_size - 1) / page_size
+  claim @size % page_size == 0 or @pages[@size / page_size].is_filled_to(@size % page_size)
+  claim every i in 0..@size { @pages[i / page_size].has_name(i % page_size, @all[i]) }
 
 const page_size = 256
 
 data Page { bytes: List<u8>, ends: [u32; page_size + 1] }
 
+spec fn Page.is_filled_to(self, at: Int) -> Bool {
+  0 <= at <= page_size and @ends[at] == @bytes.size
+}
+
+spec fn Page.has_name(self, at: Int, name: [u8]) -> Bool {
+  0 <= at < page_size
+    and @ends[at] <= @ends[at + 1] <= @bytes.size
+    and @bytes[@ends[at]..@ends[at + 1]] == name
+}
+
 pub inline fn Names.get(self, apartment: Size) -> [u8] {
+  claim if apartment < @all.size { result == @all[apartment] }
+
   (page, at) = (@pages[apartment / page_size], apartment % page_size)
   page.bytes[page.ends[at]..page.ends[at + 1]]
 }
 
 fn Names.push(edit self, name: [u8]) {
+  claim @all == old @all + [copy name]
+
   if @size % page_size == 0 {
     var page = Page { bytes: [], ends: [0; page_size + 1] }
     page.bytes.reserve_exact(@pages.last()?.bytes.size else 0)
@@ -58,6 +79,13 @@ fn Names.push(edit self, name: [u8]) {
   page.ends[@size % page_size + 1] = u32(page.bytes.size)
   @size += 1
   if @size % page_size == 0 { page.bytes.shrink_to_fit() }
+  prove page.has_name(old @size % page_size, name)
+  prove every i in 0..old @size { @pages[i / page_size].has_name(i % page_size, @all[i]) } by {
+    prove (old @pages)[i / page_size].has_name(i % page_size, @all[i])
+    cases i / page_size == old @size / page_size
+  }
+
+  @all = proof_only(@all + [copy name])
 }
 
 pub data Apartments { names: Names, batches: List<Batch> }
