@@ -24,7 +24,7 @@ Each target is a set of points, spread evenly through its area. An apartment see
 | `--on DATE` | Report on this date, and not today |
 | `--points N` | Points in each target, up to a million. The default is 1000 |
 | `--names N` | How many buildings to name on a line, worst first. The default is 5, and the rest are counted |
-| `--plain` | Use the plain version, which prints the same and is thousands of times slower |
+| `--plain` | Use the plain version, which has its own reader, survey and wording. It prints the same, is thousands of times slower, and keeps the timeline in memory as text |
 
 It exits with 2 for bad input, before it prints any of the report, and with 3 if it can't write.
 
@@ -51,12 +51,22 @@ An ordinary file of windows is read in pieces, on all cores (src/skim.stet). A p
 ## What's proved, and what's tested
 Proved, for every input:
 - The exact test says that a box blocks a line if and only if they share a point, at any fraction of the line's length that's a ratio of whole numbers up to 2^53.
-- In the plain version, adding buildings never raises a count, and no count is above the number of points in front of the apartment's walls. Each count in its timeline is the count for that date.
-- Given the counts, an apartment gets a label if and only if it meets the threshold, and "until" is the first date in its timeline on which it doesn't.
+- The plain survey gives the true view, as src/rules.stet defines it from single sight lines:
+  - Its counts are right, with just the buildings that stand on the date.
+  - Its timeline gives the right count for every later date, so it misses none.
+  - It names just the buildings that hide something, each once, with the right count and worst first.
+- In a true view, adding buildings never raises a count, today or later, and no clear line goes behind its window's wall.
+- Given true counts, a label is promised for just the dates on which the view meets the threshold. So one with no "until" is deserved on every later date.
+
+An ordinary run uses the vector survey, so those rules reach it only through the comparison below. These parts of it are proved:
+- Extending a tower down through its podium blocks no line more, and none fewer.
+- Packed windows and apartments' names come back as they went in. Matching rows to their apartments is only tested.
+- Every building and every coming date gets a number, which gives it back, and the numbers are in order.
 
 Only tested:
-- The vector version, which is the one that normally runs, gives the plain one's counts, names and dates. It's compared on random sites full of grazing lines, for single apartments and for groups, and on whole cities. The rules about added buildings, walls and the timeline are also tested on it directly.
-- Which buildings stand on a date, which are named, and that the timeline misses no date.
-- Reading the files, turning degrees into directions, spreading the points and wording the report. The quick reader is compared with the CSV library, and the wording with a plain version in the tests.
+- The vector survey gives the plain one's counts, names and dates. It's compared on random sites full of grazing lines, for single apartments and for groups. The rules about added buildings, walls and the timeline are also tested on it directly.
+- An ordinary run prints what `--plain` does, on random sites and on small cities. The two share the exact geometry, the rounding of shares, and the reading of targets and buildings.
+- The margins for rounding in src/beam.stet and src/shadow.stet.
+- Reading the files, turning degrees into directions, spreading the points and wording the report. The quick reader is compared with the CSV library.
 
 Checked on every run, before a view is worded: its visible points are no more than those in front of the walls, which are no more than the target's. Its timeline is in order of date, and its counts only fall. Some building is blamed exactly when something is hidden.
