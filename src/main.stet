@@ -61,7 +61,7 @@ fn print_report(take job: Job<Apartments>, options: Options) {
   Job { apartments, targets, blocks, today } = take job
   Apartments { names, batches } = take apartments
   site = Site(targets, blocks, today)
-  writer = Report(site.targets, site.city.catalog, options.names)
+  writer = Report(site.targets, site.city.catalog)
   print(report.heading(today))
 
   // Each batch is dropped once it's surveyed, which makes room for the timeline.

@@ -1,8 +1,8 @@
 // Words the answers. Each run of apartments is worded by itself, so that all cores can take part.
-import leb128
 import time
-import ./findings { Catalog, Culprit, Findings, NameCount, Sight }
+import ./findings { Blame, Catalog, Findings, Sight }
 import ./labels { Verdict, share }
+import ./notes { Drop, Hider, Note, Notes }
 import ./site { Target }
 
 pub fn heading(today: time.Date) -> Text { "Views on {today}\n" }
@@ -11,24 +11,23 @@ pub fn heading(today: time.Date) -> Text { "Views on {today}\n" }
 pub type Report {
   targets: [Target],
   catalog: read Catalog,
-  names: NameCount,
   percents: List<Text>,  // for each share in thousandths
   dates: List<Text>,     // for each day
 }
 
-pub fn Report.new(targets: [Target], catalog: read Catalog, names: NameCount) -> Report {
+pub fn Report.new(targets: [Target], catalog: read Catalog) -> Report {
   percents = List.filled_by(1001, thousandths => "{share(thousandths, 1000)}%")
   dates = catalog.dates.map(date => "{date}")
-  Report { targets, catalog, names, percents, dates }
+  Report { targets, catalog, percents, dates }
 }
 
 // The text about a run of apartments, and what they add to the timeline.
-pub type Section { pub readonly text: List<u8>, notes: List<Notes> }
+pub type Section { pub readonly text: List<u8>, days: List<Notes>, scratch: Note = Note {} }
 
 const usual_view_bytes = 200
 
 pub fn Report.section(self, apartments: Size) -> Section {
-  var section = Section { text: [], notes: List.filled(@dates.size, Notes {}) }
+  var section = Section { text: [], days: List.filled(@dates.size, Notes()) }
   section.text.reserve_exact(apartments * @targets.size * usual_view_bytes)
   section
 }
@@ -49,7 +48,15 @@ pub fn Report.describe(
     sight = found[number].sights[at]
     verdict = target.label.verdict(found[number].course(sight))
     @add_view(edit section.text, target, found[number], sight, verdict)
-    note_falls(edit section.notes, apartment, number, found[number], sight, verdict)
+    note_falls(
+      edit section.days,
+      edit section.scratch,
+      apartment,
+      number,
+      found[number],
+      sight,
+      verdict,
+    )
   }
 }
 
@@ -97,7 +104,7 @@ fn Report.add_view(
       @add_culprit(edit out, i, culprit.building, thousandths(culprit.hidden, found.points))
     }
 
-    @add_unnamed(edit out, sight.blame.count)
+    add_unnamed(edit out, sight.blame.count - found.named(sight.blame).size)
     out.push('\n')
   }
 }
@@ -110,25 +117,16 @@ fn Report.add_culprit(self, edit out: List<u8>, place: Int, building: Int, hidde
   out.push(')')
 }
 
-fn Report.add_unnamed(self, edit out: List<u8>, count: Int) {
-  if count <= @names { return }
+fn add_unnamed(edit out: List<u8>, count: Int) {
+  if count == 0 { return }
   out.extend(" and ")
-  out.extend_number(count - @names, 10)
+  out.extend_number(count, 10)
   out.extend(" more")
-}
-
-// The timeline has to wait for the last apartment, so until then its lines are kept as numbers, in
-// about a twelfth of the room. These are one day's.
-type Notes { bytes: List<u8> = [], last_apartment: Size? = none }
-
-inline fn Notes.put(edit self, number: Int) { leb128.put(edit @bytes, u64(number)) }
-
-inline fn next_number(bytes: [u8], edit at: Int) -> Int {
-  Int(leb128.read(bytes, edit at) else panic("a page has whole notes"))
 }
 
 fn note_falls(
   edit days: [Notes],
+  edit note: Note,
   apartment: Size,
   target: Size,
   found: Findings,
@@ -137,32 +135,28 @@ fn note_falls(
 ) {
   var before = thousandths(sight.visible, found.points)
   for fall in found.falls[sight.first_fall..sight.end_fall] {
-    edit notes = days[fall.day]
     after = thousandths(fall.visible, found.points)
-
-    // An odd number is a step from the last apartment. The first isn't, so notes can be joined.
-    notes.put(notes.last_apartment.map(last => 2 * (apartment - last) + 1) else (2 * apartment))
-    notes.last_apartment = apartment
-
-    // Usually one building hides all that's lost, and only its number has to be kept.
-    culprits = found.named(fall.blame)
-    is_simple =
-      fall.blame.count == 1 and thousandths(culprits[0].hidden, found.points) == before - after
-    notes.put(4 * target + 2 * Int(is_simple) + Int(verdict == :until(fall.date)))
-    notes.put(after)
-    notes.put(before - after)
-    if not is_simple { notes.put(fall.blame.count) }
-    for culprit in culprits {
-      notes.put(culprit.building)
-      if not is_simple { notes.put(thousandths(culprit.hidden, found.points)) }
-    }
-
+    name_hiders(edit note, found, fall.blame)
+    note.drop = Drop { apartment, target, before, after, ends_label: verdict == :until(fall.date) }
+    days[fall.day].push(note)
     before = after
   }
 }
 
+inline fn name_hiders(edit note: Note, found: Findings, blame: Blame) {
+  note.named.clear()
+  for culprit in found.named(blame) {
+    note.named.push(Hider {
+      building: culprit.building,
+      hidden: thousandths(culprit.hidden, found.points),
+    })
+  }
+
+  note.unnamed = blame.count - note.named.size
+}
+
 // Some of a day's notes.
-pub type Page { day: Size, is_first: Bool, bytes: List<u8> }
+pub type Page { day: Size, is_first: Bool, notes: Notes }
 
 // A page of this size becomes about 50 KB of text.
 const page_bytes = 4 * 1024
@@ -173,19 +167,19 @@ pub fn Report.timeline(self) -> Timeline { Timeline { days: @dates.map(_ => List
 
 // Sections have to be added in order.
 pub fn Timeline.add(edit self, section: Section) {
-  for day, notes in section.notes {
-    if notes.bytes.is_empty() { continue }
+  for day, more in section.days { add_notes(edit @days[day], day, more) }
+}
 
-    edit pages = @days[day]
-    if edit pages.last() is some(page) and page.bytes.size + notes.bytes.size <= page_bytes {
-      page.bytes.extend(notes.bytes)
-    } else {
-      var page = Page { day, is_first: pages.is_empty(), bytes: [] }
-      page.bytes.reserve_exact(page_bytes)
-      page.bytes.extend(notes.bytes)
-      pages.push(page)
-    }
+fn add_notes(edit pages: List<Page>, day: Size, more: Notes) {
+  if more.byte_count() == 0 { return }
+
+  if pages.is_empty() or pages[pages.size - 1].notes.byte_count() + more.byte_count() > page_bytes {
+    var page = Page { day, is_first: pages.is_empty(), notes: Notes() }
+    page.notes.reserve(page_bytes)
+    pages.push(page)
   }
+
+  pages[pages.size - 1].notes.extend(more)
 }
 
 pub fn Timeline.heading(self) -> Str {
@@ -200,43 +194,37 @@ pub fn Timeline.into_pages(take self) -> List<Page> {
 }
 
 pub fn Report.page_text(self, page: Page, add_name: fn(edit List<u8>, Size)) -> List<u8> {
-  var out = List<u8>(), at = 0, apartment = 0
-  out.reserve(14 * page.bytes.size)
+  var out = List<u8>(), reader = page.notes.reader()
+  out.reserve(14 * page.notes.byte_count())
   if page.is_first { out.extend("\n{@dates[page.day]}\n") }
-  while at < page.bytes.size {
-    step = next_number(page.bytes, edit at)
-    apartment = (step >> 1) + (step & 1) * apartment
-    subject = next_number(page.bytes, edit at)
-    (target, is_simple, ends_label) =
-      (@targets[subject >> 2], (subject & 2) != 0, (subject & 1) != 0)
-    after = next_number(page.bytes, edit at)
-    before = after + next_number(page.bytes, edit at)
+  while reader.advance() {
     out.extend("  ")
-    add_name(edit out, apartment)
-    out.extend(": ")
-    out.extend(target.name)
-    out.extend(" falls from ")
-    out.extend(@percents[before])
-    out.extend(" to ")
-    out.extend(@percents[after])
-    out.extend(", hidden by ")
-
-    count = if is_simple { 1 } else { next_number(page.bytes, edit at) }
-    for i in 0..min(count, @names) {
-      building = next_number(page.bytes, edit at)
-      hidden = if is_simple { before - after } else { next_number(page.bytes, edit at) }
-      @add_culprit(edit out, i, building, hidden)
-    }
-
-    @add_unnamed(edit out, count)
-    if ends_label {
-      out.extend(", and loses \"")
-      out.extend(target.label.text)
-      out.push('"')
-    }
-
-    out.push('\n')
+    add_name(edit out, reader.note.drop.apartment)
+    @add_fall(edit out, reader.note)
+    @end_fall(edit out, reader.note.drop)
   }
 
   out
+}
+
+fn Report.add_fall(self, edit out: List<u8>, note: Note) {
+  out.extend(": ")
+  out.extend(@targets[note.drop.target].name)
+  out.extend(" falls from ")
+  out.extend(@percents[note.drop.before])
+  out.extend(" to ")
+  out.extend(@percents[note.drop.after])
+  out.extend(", hidden by ")
+  for i, hider in note.named { @add_culprit(edit out, i, hider.building, hider.hidden) }
+  add_unnamed(edit out, note.unnamed)
+}
+
+fn Report.end_fall(self, edit out: List<u8>, drop: Drop) {
+  if drop.ends_label {
+    out.extend(", and loses \"")
+    out.extend(@targets[drop.target].label.text)
+    out.extend("\"\n")
+  } else {
+    out.extend("\n")
+  }
 }

@@ -1,6 +1,5 @@
 import sim
 import tasks
-import ./findings { Blame }
 import ./labels { Label }
 import ./plain
 import ./samples { new_year, shore }
@@ -14,7 +13,7 @@ test "a report in sections reads as the plain wording does" (seed: u32) {
   label = Label { text: "A long label that takes more than thirty-two bytes", threshold: 30 }
   targets: List<Target> = [scene.target, Target { ..scene.target, name: "A", label }]
   catalog = Catalog(scene.blocks, today)
-  report = Report(targets, catalog, names)
+  report = Report(targets, catalog)
   var text = List<u8>(), timeline = report.timeline()
   var expected = List<u8>(), plain_timeline = wording.Timeline()
   for first in [0, 100_000] {
@@ -48,7 +47,7 @@ fn describe_counts(facing: Size, visible: Size) {
   (targets, catalog) = ([shore()], Catalog([], new_year(2027)))
   blame = Blame { first: 0, end: 0, count: 0 }
   sight = Sight { facing, visible, blame, first_fall: 0, end_fall: 0 }
-  report = Report(targets, catalog, 5)
+  report = Report(targets, catalog)
   var section = report.section(1)
   report.describe(edit section, 0, "Flat", [Findings { points: 10, sights: [sight] }], 0)
 }
