@@ -41,6 +41,12 @@ pub fn Report.describe(
   found: [Findings],
   at: Size,
 ) {
+  claim before note_falls(_, _, owner, number, findings, sight, verdict) {
+    owner == apartment
+      and @targets.get(number) is some(target)
+      and verdict == target.label.verdict(findings.course(sight))
+  }
+
   section.text.push('\n')
   section.text.extend(name)
   section.text.push('\n')
@@ -133,6 +139,21 @@ fn note_falls(
   sight: Sight,
   verdict: Verdict,
 ) {
+  require sight.first_fall <= sight.end_fall
+
+  // A note says that the label is lost just if its fall is on the verdict's date.
+  claim before Notes.push(_, noted) {
+    noted.drop.apartment == apartment
+      and noted.drop.target == target
+      and any i in sight.first_fall..sight.end_fall {
+        found.falls.get(i) is some(fall)
+          and noted.drop.after == thousandths(fall.visible, found.points)
+          and noted.drop.ends_label == (verdict is :until(end) and end == fall.date)
+      }
+  }
+
+  claim Notes.push.calls.size == sight.end_fall - sight.first_fall
+
   var before = thousandths(sight.visible, found.points)
   for fall in found.falls[sight.first_fall..sight.end_fall] {
     after = thousandths(fall.visible, found.points)
@@ -220,6 +241,12 @@ fn Report.add_fall(self, edit out: List<u8>, note: Note) {
 }
 
 fn Report.end_fall(self, edit out: List<u8>, drop: Drop) {
+  claim if not drop.ends_label { out == old out + "\n".bytes }
+  claim if drop.ends_label {
+    @targets.get(drop.target) is some(target)
+      and out == old out + ", and loses \"".bytes + target.label.text.bytes + "\"\n".bytes
+  }
+
   if drop.ends_label {
     out.extend(", and loses \"")
     out.extend(@targets[drop.target].label.text)
