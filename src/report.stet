@@ -192,6 +192,9 @@ pub fn Timeline.add(edit self, section: Section) {
 }
 
 fn add_notes(edit pages: List<Page>, day: Size, more: Notes) {
+  claim pages.flat_map(page => page.notes.entries)
+    == (old pages).flat_map(page => page.notes.entries) + more.entries
+
   if more.byte_count() == 0 { return }
 
   if pages.is_empty() or pages[pages.size - 1].notes.byte_count() + more.byte_count() > page_bytes {
@@ -215,10 +218,22 @@ pub fn Timeline.into_pages(take self) -> List<Page> {
 }
 
 pub fn Report.page_text(self, page: Page, add_name: fn(edit List<u8>, Size)) -> List<u8> {
+  // Each note is worded once, and in order.
+  claim Report.add_fall.calls.size == page.notes.entries.size
+  claim before Report.add_fall(_, _, note) {
+    page.notes.entries.get(Report.add_fall.calls.size) is some(entry) and entry.note == note
+  }
+
+  claim before Report.end_fall(_, _, drop) {
+    last Report.add_fall(_, _, note) returned _ and drop == note.drop
+  }
+
   var out = List<u8>(), reader = page.notes.reader()
   out.reserve(14 * page.notes.byte_count())
   if page.is_first { out.extend("\n{@dates[page.day]}\n") }
   while reader.advance() {
+    invariant reader.entries == page.notes.entries and reader.count == Report.add_fall.calls.size
+
     out.extend("  ")
     add_name(edit out, reader.note.drop.apartment)
     @add_fall(edit out, reader.note)
