@@ -99,8 +99,30 @@ inline fn whole_centimeters(bytes: [u8], edit at: Int) -> i32? {
   i32(if is_negative { -place } else { place })
 }
 
+spec fn byte_of(word: u64, at: Int) -> Int {
+  if 0 <= at < 8 { Int((word >> (8 * at)) & 0xff) } else { 0 }
+}
+
+spec fn has_digit(word: u64, at: Int) -> Bool { 48 <= byte_of(word, at) <= 57 }
+
+spec fn number_in(word: u64, digits: Int) -> Int {
+  var number = 0
+  for at in 0..8 {
+    if at < digits { number = 10 * number + byte_of(word, at) - 48 }
+  }
+
+  number
+}
+
 // Returns the number that eight bytes start with, and how many digits it has.
 inline fn leading_number(word: u64) -> (Int, Int) {
+  claim 0 <= result.1 <= 8
+  claim every at in 0..8 {
+    if at <= result.1 { has_digit(word, at) == (at < result.1) }
+  } by bits
+
+  claim result.0 == number_in(word, result.1) by bits
+
   values = word ^ 0x3030_3030_3030_3030
   not_digits = ((values +% 0x7676_7676_7676_7676) | values) & 0x8080_8080_8080_8080
   digits = not_digits.trailing_zeros() / 8
