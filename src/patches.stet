@@ -33,10 +33,20 @@ pub fn Patch.point(self, k: Int) -> Point { Point { x: @x[k], y: @y[k], z: @z[k]
 
 // Returns a mask of the points that are in front of the window's wall, exactly.
 pub simd fn Patch.faced_by(self, window: Window) -> u16 {
+  claim every k in 0..lanes {
+    if @point(k) returns point {
+      (((result >> k) & 1) == 1) == (((@used >> k) & 1) == 1 and window.faces(point))
+    }
+  }
+
   eye = Spot(window.eye())
   (east, north) = (i32(window.facing.east), i32(window.facing.north))
   var ahead = [0; lanes]
   for k in 0..lanes {
+    invariant every j in 0..k {
+      if @point(j) returns point { (ahead[j] > 0) == window.faces(point) }
+    }
+
     ahead[k] = Int(@x[k] -% eye.x) * east + Int(@y[k] -% eye.y) * north
   }
 
