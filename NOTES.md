@@ -16,7 +16,7 @@
 
 ## Other rules
 - A line that only touches a box is blocked, so nothing is seen through the seam between two boxes.
-- A point that's level with a window's wall, or less than 10 cm in front of it, counts as behind it.
+- A point that's level with a window's wall, or less than about 10 cm in front of it, counts as behind it. Rounding to centimeters puts that limit between 8 and 11 cm.
 - There is no terrain, haze or curve of the earth. Only boxes and the window's own wall hide anything.
 - An apartment is reported whether or not its own tower is finished.
 - The timeline lists every fall in a count, however small, and whether or not a label is at stake.

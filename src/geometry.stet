@@ -195,6 +195,7 @@ pub spec fn Window.has_behind_wall(self, point: Point) -> Bool { @ahead_of_wall(
 
 pub fn Window.faces(self, point: Point) -> Bool {
   claim if @has_behind_wall(point) { not result }
+  claim if @ahead_of_wall(point) <= (eye_gap - 2) * unit { not result }
   claim if @ahead_of_wall(point) > (eye_gap + 1) * unit { result }
 
   eye = @eye()
