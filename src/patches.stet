@@ -76,15 +76,27 @@ pub fn Cloud.new(points: [Point]) -> Cloud {
     patches: gathered.chunks(lanes).map(few => Patch(few)),
     size: points.size,
     middle: Spot(middle),
-    lowest: i32(points.map(point => point.z).min() else panic("there's a point")),
+    lowest: lowest_height(points),
   }
+}
+
+fn lowest_height(points: [Point]) -> i32 {
+  require points.size > 0
+
+  claim never panics
+  claim every point in points { result <= point.z }  // A beam relies on this.
+
+  var lowest = points[0].z
+  for point in points { lowest = min(lowest, point.z) }
+  i32(lowest)
 }
 
 // Orders the points by halving them along their longest side.
 fn gather_neighbors(edit points: [Point]) {
   if points.size <= lanes { return }
 
-  longest = [0, 1, 2].max_by(axis => extent(points, axis)) else panic("there are three axes")
+  (x, y, z) = (extent(points, 0), extent(points, 1), extent(points, 2))
+  longest = if x >= max(y, z) { 0 } else if y >= z { 1 } else { 2 }
   points.sort_by_int(point => coordinate(point, longest))
   middle = (points.size / 2).round_up(lanes)
   gather_neighbors(edit points[..middle])
