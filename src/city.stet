@@ -1,4 +1,5 @@
 // The boxes, arranged so that those near a beam are quick to find.
+import time
 import ./beam { Beam, Discs }
 import ./crowd { Stand }
 import ./findings { Catalog }
@@ -23,8 +24,9 @@ pub type City {
   levels: List<List<Discs>>,
 }
 
-pub fn City.new(blocks: [Block], take catalog: Catalog) -> City {
-  var entries = List.filled_by(blocks.size, at => Entry(blocks, at, catalog))
+pub fn City.new(blocks: [Block], today: time.Date) -> City {
+  catalog = Catalog(blocks, today)
+  var entries = entries_for(blocks, catalog)
   entries.sort_by_int(entry => (Int(entry.due) << 32) + entry.building)
   var future = List<Account>(), day_account: u32 = 0
   var placed = List<(Int, Part)>()
@@ -58,8 +60,22 @@ pub fn City.new(blocks: [Block], take catalog: Catalog) -> City {
 // `due` is 0 for a box that stands already, and otherwise one more than its day.
 data Entry { block: u32, building: u32, due: u32 }
 
-fn Entry.new(blocks: [Block], at: Size, catalog: Catalog) -> Entry {
-  block = blocks[at]
+fn entries_for(blocks: [Block], catalog: Catalog) -> List<Entry> {
+  proved require every block in blocks { catalog.buildings.has(block.building) }
+
+  var entries = List<Entry>()
+  for at, block in blocks { entries.push(Entry(block, at, catalog)) }
+  entries
+}
+
+fn Entry.new(block: Block, at: Size, catalog: Catalog) -> Entry {
+  proved require catalog.buildings.has(block.building)
+  claim catalog.buildings.get(result.building) == block.building
+  claim (result.due > 0) == (block.completion is some(date) and catalog.dates.has(date))
+  claim if result.due > 0 {
+    block.completion is some(date) and catalog.dates.get(Int(result.due) - 1) == date
+  }
+
   building = catalog.building_number(block.building) else panic("the catalog has every building")
   day = if block.completion is some(date) { catalog.day(date) } else { none }
   Entry { block: u32(at), building: u32(building), due: u32(day.map(number => number + 1) else 0) }

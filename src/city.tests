@@ -2,7 +2,7 @@ import ./patches { Patch, Spot }
 import ./samples { new_year, screen }
 import ./scenes { Maker }
 
-fn city_of(blocks: [Block]) -> City { City(blocks, Catalog(blocks, new_year(2027))) }
+fn city_of(blocks: [Block]) -> City { City(blocks, new_year(2027)) }
 
 test "a box that blocks a line is found, however many levels there are" (seed: u32) {
   var maker = Maker(seed), finder = Finder()

@@ -125,7 +125,7 @@ inline fn put_up(edit sectors: [Sector], day: u32, edit cuts: Cuts, edit tally: 
 pub fn survey(windows: [Window], target: Target, blocks: [Block], today: time.Date) -> View {
   tested claim same as plain.survey
 
-  city = City(blocks, Catalog(blocks, today))
+  city = City(blocks, today)
   var group = Group(), surveyor = Surveyor(city)
   group.add(windows)
   found = surveyor.survey(city, group, Aim(target, city.catalog), blocks.size + 1)

@@ -25,7 +25,7 @@ test "so are those of each apartment in a group" (seed: u32) {
     group.add(apartments[group.size])
   }
 
-  city = City(scene.blocks, Catalog(scene.blocks, new_year(2027)))
+  city = City(scene.blocks, new_year(2027))
   var surveyor = Surveyor(city)
   names = maker.pick([1, 2, 50])
   var expected = Findings { points }

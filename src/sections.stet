@@ -4,7 +4,7 @@ import time
 import ./apartments { Batch, Names, count_neighbors }
 import ./city { City }
 import ./fast { Aim, Surveyor }
-import ./findings { Catalog, NameCount }
+import ./findings { NameCount }
 import ./group { Group }
 import ./report { Report, Section }
 import ./site { Block, Target }
@@ -14,7 +14,7 @@ import ./tally { group_size }
 pub type Site { pub readonly city: City, aims: List<Aim>, pub readonly targets: List<Target> }
 
 pub fn Site.new(take targets: List<Target>, take blocks: List<Block>, today: time.Date) -> Site {
-  city = City(blocks, Catalog(blocks, today))
+  city = City(blocks, today)
   aims = parallel.map(targets, target => Aim(target, city.catalog))
   Site { city, aims, targets }
 }

@@ -1,4 +1,3 @@
-import ./findings { Catalog }
 import ./samples { new_year, screen }
 import ./view { Loss, Obstruction, View }
 
@@ -12,7 +11,7 @@ fn hides(building: Str, hidden: Int) -> Obstruction { Obstruction { building, hi
 
 test "a tally names the worst buildings, with ties in order of name, and can be used again" {
   blocks = [screen("A", 0, 1), screen("B", 0, 1), screen("C", 0, 1), screen("C", 0, 1, 2030)]
-  city = City(blocks, Catalog(blocks, new_year(2027)))
+  city = City(blocks, new_year(2027))
   var tally = Tally(city)
   for names in [2, 1, 100] {
     seen = lane(1, 0xff00)
