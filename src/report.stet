@@ -1,7 +1,7 @@
 // Words the answers. Each run of apartments is worded by itself, so that all cores can take part.
 import time
 import ./findings { Blame, Catalog, Findings, Sight }
-import ./labels { Verdict, share }
+import ./labels { Label, Verdict, share }
 import ./notes { Drop, Hider, Note, Notes }
 import ./site { Target }
 
@@ -14,10 +14,16 @@ pub type Report {
   percents: List<Text>,  // for each share in thousandths
   dates: List<Text>,     // for each day
 }
+  claim @dates.size == @catalog.dates.size
+  claim every day in 0..@dates.size {
+    @catalog.dates.get(day) is some(date) and @dates[day] == date_text(date)
+  }
+
+fn date_text(date: time.Date) -> Text { "{date}" }
 
 pub fn Report.new(targets: [Target], catalog: read Catalog) -> Report {
   percents = List.filled_by(1001, thousandths => "{share(thousandths, 1000)}%")
-  dates = catalog.dates.map(date => "{date}")
+  dates = catalog.dates.map(date => date_text(date))
   Report { targets, catalog, percents, dates }
 }
 
@@ -47,13 +53,22 @@ pub fn Report.describe(
       and verdict == target.label.verdict(findings.course(sight))
   }
 
+  // Each count is followed by the verdict on that same view.
+  claim before Report.add_label(_, _, label, verdict) {
+    last Report.add_count(_, _, target, seen, sight) returned _
+      and label == target.label
+      and verdict == label.verdict(seen.course(sight))
+  }
+
   section.text.push('\n')
   section.text.extend(name)
   section.text.push('\n')
   for number, target in @targets {
     sight = found[number].sights[at]
     verdict = target.label.verdict(found[number].course(sight))
-    @add_view(edit section.text, target, found[number], sight, verdict)
+    @add_count(edit section.text, target, found[number], sight)
+    @add_label(edit section.text, target.label, verdict)
+    @add_causes(edit section.text, found[number], sight)
     note_falls(
       edit section.days,
       edit section.scratch,
@@ -68,14 +83,7 @@ pub fn Report.describe(
 
 fn thousandths(count: Int, points: Int) -> Int { share(count, points).units }
 
-fn Report.add_view(
-  self,
-  edit out: List<u8>,
-  target: Target,
-  found: Findings,
-  sight: Sight,
-  verdict: Verdict,
-) {
+fn Report.add_count(self, edit out: List<u8>, target: Target, found: Findings, sight: Sight) {
   out.extend("  ")
   out.extend(target.name)
   out.extend(": ")
@@ -84,20 +92,42 @@ fn Report.add_view(
   out.extend_number(sight.visible, 10)
   out.extend(" of ")
   out.extend_number(found.points, 10)
-  if verdict is :unearned {
-    out.extend(" sight lines), no label\n")
-  } else {
-    out.extend(" sight lines), labeled \"")
-    out.extend(target.label.text)
-    out.push('"')
-    if verdict is :until(date) {
-      out.extend(" until ")
-      out.extend(@dates[@catalog.day(date) else panic("a label ends on a completion date")])
-    }
+  out.extend(" sight lines)")
+}
 
-    out.push('\n')
+fn Report.add_label(self, edit out: List<u8>, label: Label, verdict: Verdict) {
+  claim if verdict is :unearned { out == old out + ", no label\n".bytes }
+  claim if verdict is :lasting {
+    out == old out + ", labeled \"".bytes + label.text.bytes + "\"\n".bytes
   }
 
+  claim if verdict is :until(end) {
+    out
+      == old out
+        + ", labeled \"".bytes
+        + label.text.bytes
+        + "\" until ".bytes
+        + date_text(end).bytes
+        + "\n".bytes
+  }
+
+  if verdict is :unearned {
+    out.extend(", no label\n")
+    return
+  }
+
+  out.extend(", labeled \"")
+  out.extend(label.text)
+  if verdict is :until(date) {
+    out.extend("\" until ")
+    out.extend(@dates[@catalog.day(date) else panic("a label ends on a completion date")])
+    out.extend("\n")
+  } else {
+    out.extend("\"\n")
+  }
+}
+
+fn Report.add_causes(self, edit out: List<u8>, found: Findings, sight: Sight) {
   if sight.facing < found.points {
     out.extend("    behind the wall: ")
     out.extend(@percents[thousandths(found.points - sight.facing, found.points)])
