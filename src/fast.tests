@@ -1,4 +1,5 @@
-import ./samples { new_year }
+import ./geometry { Direction, Point, unit }
+import ./samples { new_year, shore }
 import ./scenes { Maker, Scene }
 
 fn fast_view(scene: Scene, date: time.Date = new_year(2027)) -> View {
@@ -85,4 +86,41 @@ test "more boxes than one row holds, and more patches than one sector" {
   var maker = Maker(each(1, 2, 3))
   (point_count, block_count) = each((20, 130), (1100, 3))
   expect_plain_answer(maker.scene(point_count, block_count))
+}
+
+test "a box hides a point until the centimeter that takes it off the line" (seed: u32) {
+  var maker = Maker(seed)
+  for _ in 0..4 {
+    call = maker.close_call()
+    expect call.shapes.map(shape => shape.blocks(call.windows[0].eye(), call.points[0]))
+      == [true, false]
+    blocks = List.filled_by(2, i => Block {
+      building: "Tower {i}",
+      shape: call.shapes[i],
+      completion: none,
+    })
+
+    expect_plain_answer(Scene {
+      windows: call.windows,
+      target: Target { ..shore(), points: call.points },
+      blocks,
+    })
+  }
+}
+
+test "a far point is seen only from the centimeter that puts it before the wall" (seed: u32) {
+  var maker = Maker(seed)
+  facing = Direction(F64(maker.below(36_000)) / 100.0)
+  window = Window { x: 0, y: 0, z: 0, facing }
+  along = maker.pick([-1, 1]) * maker.below(1 << (20 + maker.below(10)))
+  for nudge in -1..=1 {
+    point = Point {
+      x: window.eye().x + along * facing.north / unit + nudge,
+      y: window.eye().y - along * facing.east / unit,
+      z: 0,
+    }
+
+    scene = Scene { windows: [window], target: Target { ..shore(), points: [point] }, blocks: [] }
+    expect fast_view(scene).visible == Int(window.faces(point))
+  }
 }

@@ -103,3 +103,73 @@ pub fn Maker.small_scene(edit self) -> Scene {
   (point_count, block_count) = (@pick([1, 2, 9, 63, 64, 65, 130]), @below(12))
   @scene(point_count, block_count)
 }
+
+// Sizes are spread over every scale, and aren't round.
+fn Maker.any_size(edit self, most_bits: Int) -> Int { @below(2 << @below(most_bits)) }
+
+fn Maker.within(edit self, reach: Int) -> Int { @below(2 * reach + 1) - reach }
+
+// Two boxes that are a centimeter apart, of which only one blocks the first window's line to the
+// first point. This is where rounding would decide.
+pub data CloseCall { windows: List<Window>, points: List<Point>, shapes: List<Cuboid> }
+
+pub fn Maker.close_call(edit self) -> CloseCall {
+  (reach, spread, rise) = (1 << (12 + @below(17)), @any_size(13), @any_size(28))
+  (area, floor) = (@any_size(20), @within(@any_size(28)))
+  var windows = List<Window>(), points = List<Point>()
+  for _ in 0..=@below(2) {
+    windows.push(Window {
+      x: @within(spread),
+      y: @within(spread),
+      z: floor + @within(spread),
+      facing: @direction(),
+    })
+  }
+
+  end = Point { x: @within(reach), y: @within(reach), z: @within(rise) }
+  points.push(end)
+  for _ in 0..@below(2) {
+    points.push(Point {
+      x: end.x + @within(area),
+      y: end.y + @within(area),
+      z: end.z + @within(area),
+    })
+  }
+
+  (eye, part) = (windows[0].eye(), @below(1001))
+  z = eye.z + (end.z - eye.z) * part / 1000
+  shape = Cuboid {
+    x: eye.x + (end.x - eye.x) * part / 1000,
+    y: eye.y + (end.y - eye.y) * part / 1000,
+    width: 4 + @any_size(23),
+    depth: 4 + @any_size(23),
+    bearing: @direction(),
+    base: if @below(4) == 0 { z - 1 - @any_size(20) } else { -300_000_000 },
+    top: z + 1 + @any_size(24),
+  }
+
+  (x, y, up) =
+    [(1, 0, 0), (-1, 0, 0), (0, 1, 0), (0, -1, 0), (0, 0, -1), (0, 0, -1), (0, 0, 1)][@below(7)]
+  CloseCall { windows, points, shapes: slide_off(shape, Point { x, y, z: up }, eye, end) }
+}
+
+// Slides a box off a line, and returns it at the last place where it blocks, and at the next.
+fn slide_off(shape: Cuboid, way: Point, from: Point, to: Point) -> List<Cuboid> {
+  var on = 0, off = 600_000_000
+  while off - on > 1 {
+    middle = (on + off) / 2
+    if moved(shape, way, middle).blocks(from, to) { on = middle } else { off = middle }
+  }
+
+  [moved(shape, way, on), moved(shape, way, off)]
+}
+
+fn moved(shape: Cuboid, way: Point, steps: Int) -> Cuboid {
+  Cuboid {
+    ..shape,
+    x: shape.x + way.x * steps,
+    y: shape.y + way.y * steps,
+    base: shape.base + way.z * steps,
+    top: shape.top + way.z * steps,
+  }
+}
