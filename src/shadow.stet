@@ -13,16 +13,18 @@ import ./patches { Patch, Spot }
 import ./rows { Row, each_bit, lanes, larger, offset, smaller }
 
 // A Cuboid, in the widths that vectors use.
-pub data Solid {
-  x: i32,
-  y: i32,
-  base: i32,
-  top: i32,
-  sine: F32,
-  cosine: F32,
-  half_width: F32,
-  half_depth: F32,
+pub type Solid {
+  pub readonly x: i32,
+  pub readonly y: i32,
+  pub readonly base: i32,
+  pub readonly top: i32,
+  pub readonly sine: F32,
+  pub readonly cosine: F32,
+  pub readonly half_width: F32,
+  pub readonly half_depth: F32,
 }
+  claim -2.0 <= @sine <= 2.0 and -2.0 <= @cosine <= 2.0
+  claim -1e7 <= @half_width <= 1e7 and -1e7 <= @half_depth <= 1e7
 
 pub fn Solid.new(shape: Cuboid) -> Solid {
   Solid {
@@ -45,6 +47,9 @@ pub fn Solid.shape(self) -> Cuboid {
 }
 
 inline fn nearest(number: F64) -> Int {
+  proved require -1e9 <= number <= 1e9
+  claim never panics
+
   number.round_half_even().to_int() else panic("it was made from an Int")
 }
 

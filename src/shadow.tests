@@ -90,3 +90,9 @@ test "ordinary lines don't need the exact test" {
   shape = Cuboid { ..screen("A", 2, 3).shape, y: 15_000, bearing: Direction(each(0.0, 40.0)) }
   expect not expect_exact([north_window(0)], shore().points, shape, each(false, true))
 }
+
+test "every part of a direction survives being an F32" {
+  for part in 0..=unit {
+    expect nearest(F64(F32(part) / F32(unit)) * F64(unit)) == part
+  }
+}
