@@ -87,9 +87,14 @@ inline fn Outlook.ends(self, lines: Lines) -> Marks {
 // Cuts the lines `hits` of the windows that were `tested`, and all the lines of those `covered`.
 // Returns the points whose lines had been clear.
 pub inline fn Outlook.cut(edit self, tested: u64, hits: Lines, covered: u64) -> Marks {
+  // A box never clears a line.
+  claim every w in 0..bank_size { (@clear[w] & ~(old @clear)[w]) == 0 }
+
   blocked = chosen(covered, [0xffff; bank_size], chosen(tested, hits, [0; bank_size]))
   var lines = [u16(0); bank_size], clear = [u16(0); bank_size]
   for w in 0..bank_size {
+    invariant every v in 0..w { (clear[v] & ~@clear[v]) == 0 }
+
     (lines[w], clear[w]) = (@was_clear[w] & blocked[w], @clear[w] & ~blocked[w])
   }
 
