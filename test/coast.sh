@@ -16,6 +16,14 @@ sed 's/^Tower [0-9]* //' windows.csv | head -300 > shared.csv
 survey shared.csv --points 40 > fast
 survey shared.csv --points 40 --plain | cmp - fast
 
+# And when one date takes so much that its part of the timeline fills several pages.
+awk -v towers=12 -v apartments=2500 -v full=60 -f "$here/coast.awk"
+sed '2,$s/,[^,]*$/,2030-01-01/' buildings.csv > later.csv
+mv later.csv buildings.csv
+survey windows.csv --points 12 --names 2 > fast
+survey windows.csv --points 12 --names 2 --plain | cmp - fast
+test "$(grep -c 'falls from' fast)" -gt 1500
+
 # A large report is the same on one core, and from a pipe, which is read the plain way.
 awk -v towers=5000 -v apartments=3000 -v full=6 -f "$here/coast.awk"
 survey windows.csv > large
