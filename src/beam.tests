@@ -1,4 +1,4 @@
-import ./geometry { Cuboid, Point, Window }
+import ./geometry { Cuboid, Direction, Point, Window, unit }
 import ./patches { Spot }
 import ./samples { north_window, screen, shore }
 import ./scenes { Maker }
@@ -86,4 +86,19 @@ test "a wall covers the window that it's in front of, and a window's tower is be
   expect setting.meet(shutter) == (0b01, 0b01)
   own = Cuboid { ..shutter, y: -2000, width: 5000, depth: 4000 }
   expect is_behind_walls(Solid(own), setting.bank, setting.stand)
+}
+
+test "a far pole that's only just in front of a wall isn't behind it" (seed: u32) {
+  var maker = Maker(seed)
+  facing = Direction(F64(maker.below(36_000)) / 100.0)
+  window = Window { x: 0, y: 0, z: 0, facing }
+  setting = Setting([window], shore().points)
+  for _ in 0..20 {
+    along = maker.below(1 << 30) - (1 << 29)
+    x = window.eye().x + along * facing.north / unit
+    y = window.eye().y - along * facing.east / unit
+    pole = Cuboid { x, y, width: 0, depth: 0, bearing: facing, base: 0, top: 0 }
+    expect not (window.faces(Point { x, y, z: 0 })
+      and is_behind_walls(Solid(pole), setting.bank, setting.stand))
+  }
 }

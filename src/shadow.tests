@@ -96,3 +96,28 @@ test "every part of a direction survives being an F32" {
     expect nearest(F64(F32(part) / F32(unit)) * F64(unit)) == part
   }
 }
+
+// The box is so large that an F32 can't tell which side of its faces these points are on.
+test "an outline gives the exact test's answer for a point at the box's corner" (seed: u32) {
+  var maker = Maker(seed)
+  turn = Direction(F64(maker.below(36_000)) / 100.0)
+  (width, depth) = (10_000_000 - maker.below(1000), 10_000_000 - maker.below(1000))
+  shape = Cuboid {
+    x: 0,
+    y: 30_000_000,
+    width,
+    depth,
+    bearing: turn,
+    base: -1_000_000_000,
+    top: 1_000_000,
+  }
+
+  for (u, v) in [(width, depth), (width, -depth), (-width, depth), (-width, -depth)] {
+    x = (u * turn.north + v * turn.east) / (2 * unit)
+    y = shape.y + (v * turn.north - u * turn.east) / (2 * unit)
+    for nudge in 0..9 {
+      point = Point { x: x + nudge % 3 - 1, y: y + nudge / 3 - 1, z: 0 }
+      _ = expect_exact([north_window(0)], [point], shape, true)
+    }
+  }
+}
