@@ -47,6 +47,9 @@ pub fn Report.describe(
   found: [Findings],
   at: Size,
 ) {
+  claim Report.add_label.calls.size == @targets.size and note_falls.calls.size == @targets.size
+
+  // The timeline gets each view's own verdict.
   claim before note_falls(_, _, owner, number, findings, sight, verdict) {
     owner == apartment
       and @targets.get(number) is some(target)
@@ -254,6 +257,7 @@ pub fn Report.page_text(self, page: Page, add_name: fn(edit List<u8>, Size)) -> 
     page.notes.entries.get(Report.add_fall.calls.size) is some(entry) and entry.note == note
   }
 
+  claim Report.end_fall.calls.size == page.notes.entries.size
   claim before Report.end_fall(_, _, drop) {
     last Report.add_fall(_, _, note) returned _ and drop == note.drop
   }
@@ -263,6 +267,7 @@ pub fn Report.page_text(self, page: Page, add_name: fn(edit List<u8>, Size)) -> 
   if page.is_first { out.extend("\n{@dates[page.day]}\n") }
   while reader.advance() {
     invariant reader.entries == page.notes.entries and reader.count == Report.add_fall.calls.size
+    invariant reader.count == Report.end_fall.calls.size
 
     out.extend("  ")
     add_name(edit out, reader.note.drop.apartment)

@@ -59,6 +59,7 @@ pub spec fn Period.end(self) -> time.Date {
   }
 }
 
+// Says whether a block stood before the period. `up_to` starts from an empty city.
 pub spec fn Period.starts_after(self, block: Block) -> Bool {
   self is :on(date) and not (block.completion is some(due) and due >= date)
 }
