@@ -62,11 +62,14 @@ An ordinary run uses the vector survey, so those rules reach it only through the
 - Extending a tower down through its podium blocks no line more, and none fewer.
 - Packed windows and apartments' names come back as they went in. Matching rows to their apartments is only tested.
 - Every building and every coming date gets a number, which gives it back, and the numbers are in order.
+- The words after each count say "no label", or the label and any "until", as the verdict on that view does.
+- A note for the timeline says that a label is lost just if its fall is on the verdict's date. Notes come back from their packing and their pages as they went in, and each is worded once, with "loses" just if it says so. Filing a note under its date, and putting the pieces of the report in order, are only tested.
+- The quick reader's trick for eight digits at once gives their number. Signs, decimals and cells are only tested.
 
 Only tested:
-- The vector survey gives the plain one's counts, names and dates. It's compared on random sites full of grazing lines, for single apartments and for groups. The rules about added buildings, walls and the timeline are also tested on it directly.
-- An ordinary run prints what `--plain` does, on random sites and on small cities. The two share the exact geometry, the rounding of shares, and the reading of targets and buildings.
-- The margins for rounding in src/beam.stet and src/shadow.stet.
-- Reading the files, turning degrees into directions, spreading the points and wording the report. The quick reader is compared with the CSV library.
+- The vector survey gives the plain one's counts, names and dates. It's compared on random sites full of grazing lines, for single apartments and for groups. The rules about added buildings, walls and the timeline are also tested on it directly. The two paths that `stet test` says the comparison never takes are panics, which are proved not to happen.
+- An ordinary run prints what `--plain` does, on random sites and on small cities. The two share the exact geometry, the rounding of shares, the conversion of meters and degrees, and the reading of targets and buildings.
+- The margins for rounding in src/beam.stet and src/shadow.stet. They're tried, at distances up to thousands of kilometers, on boxes and points that are a centimeter from changing an answer.
+- Reading the files, turning degrees into directions, spreading the points and the rest of the report's wording. The quick reader is compared with the CSV library.
 
 Checked on every run, before a view is worded: its visible points are no more than those in front of the walls, which are no more than the target's. Its timeline is in order of date, and its counts only fall. Some building is blamed exactly when something is hidden.
