@@ -79,11 +79,6 @@ fn Names.push(edit self, name: [u8]) {
   page.ends[@size % page_size + 1] = u32(page.bytes.size)
   @size += 1
   if @size % page_size == 0 { page.bytes.shrink_to_fit() }
-  prove page.has_name(old @size % page_size, name)
-  prove every i in 0..old @size { @pages[i / page_size].has_name(i % page_size, @all[i]) } by {
-    prove (old @pages)[i / page_size].has_name(i % page_size, @all[i])
-    cases i / page_size == old @size / page_size
-  }
 
   @all = proof_only(@all + [copy name])
 }

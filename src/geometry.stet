@@ -106,7 +106,7 @@ proof fn all_inside_at_last_entry(a: Track, b: Track, c: Track, at: Fraction) {
   claim last.part <= last.whole
   claim a.is_inside_at(last) and b.is_inside_at(last) and c.is_inside_at(last)
 
-  entry_is_first(a, at)
+  entry_is_first(a, at)  // Each track has entered by `at`.
   entry_is_first(b, at)
   entry_is_first(c, at)
   order_is_transitive(a.entry(), later(a.entry(), b.entry()), last)  // a enters by `last`.

@@ -77,9 +77,6 @@ pub proof fn a_label_lasts_as_long_as_its_view(
     == label.is_deserved(setting.visible(date), setting.target.points.size)
 
   rules.more_obstacles_hide_more(setting, today, setting, date)
-  prove foretold(seen.visible, seen.losses, date) == setting.visible(date)
-  prove setting.visible(date) == course.visible
-    or any fall in course.falls { fall.date <= date and fall.visible == setting.visible(date) }
   prove every fall in course.falls {
     if fall.date <= date { setting.visible(date) <= fall.visible }
   } by {

@@ -93,10 +93,7 @@ inline fn put_hiders(edit out: Numbers, note: Note) {
 
   out.push(u64(note.unnamed))
   out.push(u64(note.named.size))
-  spec start = out.items
-  for i, hider in note.named {
-    invariant out.items == start + note.named[..i].flat_map(hider_numbers)
-
+  for hider in note.named {
     out.push(u64(hider.building))
     out.push(u64(hider.hidden))
   }
@@ -128,7 +125,6 @@ pub inline fn Reader.advance(edit self) -> Bool {
 
   spec entry = @entries[@count]
   spec later = @entries[@count + 1..].flat_map(entry_numbers)
-  prove @input.rest == entry_numbers(entry) + later
   (drop, is_simple) = read_drop(
     edit @input,
     @note.drop.apartment,
@@ -155,7 +151,6 @@ inline fn read_drop(
   flags = Int(input.next())
   after = Int(input.next())
   before = after + Int(input.next())
-  prove step == Int(entry.step) and flags == Int(subject(entry.note))
   apartment = step / 2 + (if step % 2 == 1 { last } else { 0 })
   (Drop { apartment, target: flags / 4, before, after, ends_label: flags % 2 == 1 }, flags % 4 >= 2)
 }

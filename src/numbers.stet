@@ -57,7 +57,6 @@ pub inline fn Reader.next(edit self) -> u64 {
   claim result == (old @rest)[0] and @rest == (old @rest)[1..]
 
   prove encoded(@rest) == leb128.encoding(Int(@rest[0])) + encoded(@rest[1..])
-  proof leb128.reads_back(@bytes[@at..], @rest[0])
   number = leb128.read(@bytes, edit @at) else panic("only whole numbers are written")
   @rest = proof_only(@rest[1..])
   number

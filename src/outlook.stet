@@ -93,8 +93,6 @@ pub inline fn Outlook.cut(edit self, tested: u64, hits: Lines, covered: u64) -> 
   blocked = chosen(covered, [0xffff; bank_size], chosen(tested, hits, [0; bank_size]))
   var lines = [u16(0); bank_size], clear = [u16(0); bank_size]
   for w in 0..bank_size {
-    invariant every v in 0..w { (clear[v] & ~@clear[v]) == 0 }
-
     (lines[w], clear[w]) = (@was_clear[w] & blocked[w], @clear[w] & ~blocked[w])
   }
 

@@ -54,11 +54,9 @@ fn put_panes(edit out: Numbers, edit last: Pane, panes: [Pane]) {
   claim last == (panes.last() else old last)
 
   for i, pane in panes {
-    invariant last == if i == 0 { old last } else { panes[i - 1] }
     invariant out.items + pane_numbers(last, panes[i..])
       == old out.items + pane_numbers(old last, panes)
 
-    prove pane_numbers(last, panes[i..]) == steps(last, pane) + pane_numbers(pane, panes[i + 1..])
     put_pane(edit out, last, pane)
     last = pane
   }
@@ -91,13 +89,10 @@ pub fn Packed.unpack(self) -> List<List<Window>> {
 
   var found = List<List<Window>>(), reader = @numbers.reader(), last = no_pane
   while not reader.is_done() {
-    invariant found.size <= @apartments.size
     invariant reader.rest == run_numbers(last, @apartments[found.size..])
-    invariant every i in 0..found.size { are_panes_of(@apartments[i], found[i]) }
 
     spec panes = @apartments[found.size]
     spec later = run_numbers(panes.last() else last, @apartments[found.size + 1..])
-    prove reader.rest == [u64.wrap(panes.size)] + pane_numbers(last, panes) + later
     count = Size(reader.next())
     found.push(read_windows(edit reader, edit last, count, proof_only(panes), proof_only(later)))
   }
@@ -120,11 +115,8 @@ inline fn read_windows(
   windows.reserve_exact(count)
   for i in 0..count {
     invariant windows.size == i and every j in 0..i { Pane(windows[j]) == panes[j] }
-    invariant last == if i == 0 { old last } else { panes[i - 1] }
     invariant reader.rest == pane_numbers(last, panes[i..]) + later
 
-    prove pane_numbers(last, panes[i..])
-      == steps(last, panes[i]) + pane_numbers(panes[i], panes[i + 1..])
     last = read_pane(edit reader, last, proof_only(panes[i]))
     windows.push(last.window())
   }

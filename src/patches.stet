@@ -43,10 +43,6 @@ pub simd fn Patch.faced_by(self, window: Window) -> u16 {
   (east, north) = (i32(window.facing.east), i32(window.facing.north))
   var ahead = [0; lanes]
   for k in 0..lanes {
-    invariant every j in 0..k {
-      if @point(j) returns point { (ahead[j] > 0) == window.faces(point) }
-    }
-
     ahead[k] = Int(@x[k] -% eye.x) * east + Int(@y[k] -% eye.y) * north
   }
 

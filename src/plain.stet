@@ -84,11 +84,7 @@ fn culprits(windows: [Window], point: Point, before: [Block], after: [Block]) ->
   }
 
   var found = Set<Text>()
-  for w, window in windows {
-    invariant every building: Text {
-      found.has(building) == is_culprit(building, windows[..w], point, before, after)
-    }
-
+  for window in windows {
     if not is_clear(window, point, before) { continue }
     spec earlier = found
     for at, block in after {
@@ -172,7 +168,6 @@ fn obstructions(
 
   var hidden = Map<Text, Int>()
   for at, point in target.points {
-    invariant every _, count in hidden { count > 0 }
     invariant every building: Text {
       (hidden.get(building) else 0)
         == target.points[..at].count(done => setting.hides(building, done, period))
@@ -190,10 +185,6 @@ fn obstructions(
     count_each(edit hidden, culprits(windows, point, before, after))
   }
 
-  prove every building: Text {
-    (hidden.get(building) else 0) == setting.hidden(building, period)
-  }
-
   ranked(hidden)
 }
 
@@ -209,12 +200,7 @@ fn coming_dates(blocks: [Block], today: time.Date) -> List<time.Date> {
   }
 
   var dates = List<time.Date>()
-  for at, block in blocks {
-    invariant every date in dates { date > today }
-    invariant every i in 0..at {
-      if blocks[i].completion is some(due) and due > today { dates.has(due) }
-    }
-
+  for block in blocks {
     if block.completion is some(due) and due > today { dates.push_unique(due) }
   }
 
@@ -239,12 +225,7 @@ fn losses(windows: [Window], target: Target, blocks: [Block], today: time.Date) 
   spec var since = today
   for at, date in dates {
     invariant since == if at == 0 { today } else { dates[at - 1] }
-    invariant are_obstacles(before, blocks, target, since)
-    invariant every loss in found {
-      loss.date > today and loss.visible == setting.visible(loss.date)
-    }
 
-    invariant every loss in found { setting.blames(loss.obstructions, :on(loss.date)) }
     invariant every day: time.Date {
       if day >= today {
         foretold(setting.visible(today), found, day)
@@ -283,10 +264,6 @@ fn losses(windows: [Window], target: Target, blocks: [Block], today: time.Date) 
 
     before = after
     spec since = date
-  }
-
-  prove every block in blocks {
-    if block.completion is some(due) { due <= since }
   }
 
   prove every day: time.Date {

@@ -112,6 +112,8 @@ proof fn stays_on_axis(axis: Axis, first: Int, second: Int, whole: Int, u: Int, 
 
   room = axis.length - 2 * magnitude(axis.center)
   reach = first * magnitude(axis.straight) + second * magnitude(axis.askew)
+
+  // The step is within the upper box's reach, and that fits in the room that the lower one has.
   product_is_bounded(2 * u, first * whole, axis.straight)
   product_is_bounded(2 * v, second * whole, axis.askew)
   product_is_bounded(whole, whole, axis.center)

@@ -128,16 +128,8 @@ pub proof fn more_obstacles_hide_more(
 
   claim more.visible(last) <= fewer.visible(first)
 
-  prove every block in fewer.blocks {
-    if is_obstacle(block, fewer.target, first) { is_obstacle(block, more.target, last) }
-  }
-
   prove every point in more.target.points {
     if more.sees(point, last) { fewer.sees(point, first) }
-  } by {
-    prove every window in more.windows {
-      if more.is_clear(window, point, last) { fewer.is_clear(window, point, first) }
-    }
   }
 }
 
@@ -181,12 +173,4 @@ pub proof fn nothing_changes_between_completions(
   }
 
   claim setting.visible(first) == setting.visible(last)
-
-  prove every block in setting.blocks {
-    is_obstacle(block, setting.target, first) == is_obstacle(block, setting.target, last)
-  }
-
-  prove every point in setting.target.points {
-    setting.sees(point, first) == setting.sees(point, last)
-  }
 }
