@@ -138,3 +138,11 @@ test "an ordinary run prints what a plain one does" (seed: u32) with scenarios {
     expect ran == run_command("{command} --plain")
   })
 }
+
+test "a landmark doesn't hide itself when a no-break space follows its name" with scenarios {
+  with_example(() => {
+    write_file("t", targets + "Pearl Tower\u{a0},120,250,45,45,40,0,210,Pearl view,50\n")
+    report = run_command("w t b --points 10 --on 2027-01-08 {each("", "--plain")}").stdout
+    expect report.contains("Pearl Tower: 100.0% visible (10 of 10 sight lines), labeled")
+  })
+}
