@@ -146,3 +146,49 @@ test "a landmark doesn't hide itself when a no-break space follows its name" wit
     expect report.contains("Pearl Tower: 100.0% visible (10 of 10 sight lines), labeled")
   })
 }
+
+// Unicode's spaces, apart from the line breaks.
+const spaces = " \t\u{a0}\u{1680}\u{2000}\u{2001}\u{2002}\u{2003}\u{2004}\u{2005}\u{2006}\u{2007}"
+  + "\u{2008}\u{2009}\u{200a}\u{202f}\u{205f}\u{3000}"
+
+fn any_spaces(edit maker: Maker) -> Text {
+  var found = "", choices = spaces.char_list()
+  for _ in 0..maker.below(3) { found.push_char(choices[maker.below(choices.size)]) }
+  found
+}
+
+// Puts spaces around each cell that holds a name.
+fn with_padded_names(text: Str, edit maker: Maker) -> Text {
+  lines = text.lines()
+  columns = lines[0].split(',').list()
+  var padded = "{lines[0]}\n"
+  for line in lines[1..] {
+    var cells = List<Text>()
+    for i, cell in line.split(',').list() {
+      is_name = columns[i] is "apartment" | "building" | "target" | "label"
+      cells.push(
+        if is_name { "{any_spaces(edit maker)}{cell}{any_spaces(edit maker)}" } else { cell }
+      )
+    }
+
+    padded.add("{cells.join(",")}\n")
+  }
+
+  padded
+}
+
+test "no kind of space around a name changes the report" (seed: u32) with scenarios {
+  with_example(() => {
+    var maker = Maker(seed)
+    landmarks = targets + "Coral Heights,-30,110,60,40,0,20,260,Coral view,50\n"
+    write_file("t", landmarks)
+    command = "w t b --points 4 --on 2030-01-01"
+    expected = run_command(command)
+    expect expected.exit_code == 0
+    for (file, text) in [("w", windows), ("t", landmarks[..]), ("b", buildings)] {
+      write_file(file, with_padded_names(text, edit maker))
+    }
+
+    expect run_command("{command} {each("", "--plain")}") == expected
+  })
+}
