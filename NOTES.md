@@ -22,6 +22,6 @@
 - The timeline lists every fall in a count, however small, and whether or not a label is at stake.
 - When two windows lose a point on different dates, the timeline blames only the later building.
 - Apartments come in the order of their first rows, and targets in the order of theirs. Buildings that hide equal shares are in the byte order of their names.
-- Names are compared exactly, after spaces around them are dropped. They can't be blank or hold control characters, and no two targets share one.
+- Names are compared exactly, after the spaces and line breaks around them are dropped, no-break spaces included. They can't be blank or hold control characters, and no two targets share one.
 - Columns may come in any order, and extra ones are ignored. Every column that README.md lists has to be there.
 - Coordinates are within 10,000 km of 0, and widths and depths at most 100 km, so that the arithmetic is exact.

@@ -1,6 +1,7 @@
 // Reads the three CSV files. Their lengths are in meters, and are rounded to centimeters here.
 import csv
 import time
+import unicode
 import ./apartments { Apartments, Gatherer }
 import ./geometry { Cuboid, Direction, Length, Position, Window }
 import ./labels { Label, Threshold }
@@ -9,12 +10,30 @@ import ./site { Block, PointCount, Target, spread_points }
 
 pub const farthest_place = 10_000_000.0
 
-type Name = Text where is_name(it), "can't be blank or hold control characters"
 type Place = F64 where -farthest_place <= it <= farthest_place, "must be within 10,000,000 m of 0"
 type Extent = F64 where 0.0 <= it <= 100_000.0, "must be from 0 to 100,000 m"
 type Bearing = F64 where 0.0 <= it <= 360.0, "must be from 0 to 360 degrees"
 
-pub fn is_name(text: Str) -> Bool {
+// This is a type of its own, so that a column can't hold a name that `name_in` hasn't read.
+type Name { text: Text }
+
+Name is Shown {
+  fn text(self) -> Text { @text }
+}
+
+Name is FromText {
+  misfit = "can't be blank or hold control characters"
+
+  fn read(cell: Str) -> Name? { Name { text: try name_in(cell) } }
+}
+
+// Returns the name without the spaces around it, which may be of any kind.
+pub fn name_in(cell: Str) -> Str? {
+  name = unicode.trim(cell)
+  if is_name(name) { name } else { none }
+}
+
+fn is_name(text: Str) -> Bool {
   not text.is_blank()
     and text.chars.all(char => is_direction_mark(char) or not char.is_unsafe_to_print())
 }
@@ -73,7 +92,7 @@ fn WindowRow.window(self) -> Window {
 
 pub fn windows(text: Str) -> Apartments {
   var gatherer = Gatherer()
-  for row in rows<WindowRow>(text) { gatherer.add(row.apartment, [Pane(row.window())]) }
+  for row in rows<WindowRow>(text) { gatherer.add(row.apartment.text, [Pane(row.window())]) }
   gatherer.finish()
 }
 
@@ -81,7 +100,7 @@ pub fn windows(text: Str) -> Apartments {
 pub fn plain_windows(text: Str) -> Map<Text, List<Window>> {
   var apartments = Map<Text, List<Window>>()
   for row in rows<WindowRow>(text) {
-    apartments.get_or_insert(row.apartment, []).push(row.window())
+    apartments.get_or_insert(row.apartment.text, []).push(row.window())
   }
 
   apartments
@@ -89,7 +108,7 @@ pub fn plain_windows(text: Str) -> Map<Text, List<Window>> {
 
 pub fn blocks(text: Str) -> List<Block> {
   rows<BuildingRow>(text).map(row => Block {
-    building: row.building,
+    building: row.building.text,
     shape: cuboid(row.x, row.y, row.width, row.depth, row.bearing, row.base, row.top),
     completion: row.completion,
   })
@@ -98,12 +117,12 @@ pub fn blocks(text: Str) -> List<Block> {
 pub fn targets(text: Str, points: PointCount) -> List<Target> {
   var names = Set<Text>(), found = List<Target>()
   for row in rows<TargetRow>(text) {
-    if names.has(row.target) { fail RepeatedTarget { name: row.target } }
-    names.add(row.target)
+    if names.has(row.target.text) { fail RepeatedTarget { name: row.target.text } }
+    names.add(row.target.text)
 
     area = cuboid(row.x, row.y, row.width, row.depth, row.bearing, row.base, row.top)
-    label = Label { text: row.label, threshold: row.threshold }
-    found.push(Target { name: row.target, points: spread_points(area, points), label })
+    label = Label { text: row.label.text, threshold: row.threshold }
+    found.push(Target { name: row.target.text, points: spread_points(area, points), label })
   }
 
   found

@@ -4,7 +4,7 @@ import cores
 import io
 import ./apartments { Apartments, Gatherer }
 import ./geometry { Direction }
-import ./input { centimeters, is_name }
+import ./input { centimeters, name_in }
 import ./panes { Pane }
 
 data Unusual {}
@@ -168,7 +168,7 @@ data Run { name: Size, pane: Size }
 fn rows_in(bytes: [u8], columns: [Column]) -> Rows {
   if bytes.utf8() is none { fail Unusual {} }
 
-  var rows = Rows {}, compass = Compass {}, at = 0, name = bytes[..0]
+  var rows = Rows {}, compass = Compass {}, at = 0, last_cell = bytes[..0]
   rows.panes.reserve_exact(bytes.count(byte => byte == '\n'))
   while at < bytes.size {
     if skip_line_end(bytes, edit at) { continue }
@@ -191,9 +191,9 @@ fn rows_in(bytes: [u8], columns: [Column]) -> Rows {
         }
         :apartment => {
           cell = next_cell(bytes, edit at)
-          if rows.runs.is_empty() or cell != name {
-            if not is_name(cell.utf8() else fail Unusual {}) { fail Unusual {} }
-            name = cell
+          if rows.runs.is_empty() or cell != last_cell {
+            name = name_in(cell.utf8() else fail Unusual {}) else fail Unusual {}
+            last_cell = cell
             rows.runs.push(Run { name: rows.names.size, pane: rows.panes.size })
             rows.names.extend(name)
           }
