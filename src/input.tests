@@ -77,3 +77,8 @@ test "a target needs a threshold and a name of its own" {
   expect target_problem(row).starts_with("threshold: is empty")
   expect target_problem("{row}1\n{row}2") == "the target S is listed twice"
 }
+
+test "a label that's only a direction mark is blank" {
+  expect target_problem("S,0,0,1,1,0,0,0,\u{200f},50")
+    == "label: can't be blank or hold control characters, on line 2"
+}
