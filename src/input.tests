@@ -82,3 +82,21 @@ test "a label that's only a direction mark is blank" {
   expect target_problem("S,0,0,1,1,0,0,0,\u{200f},50")
     == "label: can't be blank or hold control characters, on line 2"
 }
+
+test "a name is taken just if it has something to see" (picks: List<u8>, letter_at: u8?) {
+  unseen = " \u{a0}\u{3000}\u{200b}\u{200c}\u{200d}\u{2060}\u{feff}\u{200e}\u{200f}\u{61c}"
+  choices = unseen.char_list()
+  var chars = picks.map(pick => choices[pick % choices.size]), name = ""
+  if letter_at is some(at) { chars.insert(at % (chars.size + 1), 'ش') }
+  for char in chars { name.push_char(char) }
+  problems = [
+    window_problem("{name},0,0,0,0"),
+    building_problem("{name},0,0,1,1,0,0,1,"),
+    target_problem("{name},0,0,1,1,0,0,0,L,50"),
+    target_problem("S,0,0,1,1,0,0,0,{name},50"),
+  ]
+
+  for said in problems {
+    expect if letter_at is none { said.contains("can't be blank") } else { said == "none" }
+  }
+}
