@@ -34,7 +34,7 @@ pub fn name_in(cell: Str) -> Str? {
 }
 
 fn is_name(text: Str) -> Bool {
-  not text.is_blank()
+  text.chars.any(char => not is_direction_mark(char) and not "{char}".is_blank())
     and text.chars.all(char => is_direction_mark(char) or not char.is_unsafe_to_print())
 }
 
