@@ -100,3 +100,8 @@ test "a name is taken just if it has something to see" (picks: List<u8>, letter_
     expect if letter_at is none { said.contains("can't be blank") } else { said == "none" }
   }
 }
+
+test "two extra columns may have the same name" {
+  header = building_header.replace("\n", ",note,note\n")
+  expect problem(() => { _ = blocks(header + "A,0,0,1,1,0,0,1,,sold,tall\n") }) == "none"
+}
