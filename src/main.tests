@@ -192,3 +192,39 @@ test "no kind of space around a name changes the report" (seed: u32) with scenar
     expect run_command("{command} {each("", "--plain")}") == expected
   })
 }
+
+// Moves a file's columns about, and puts these others among them.
+fn with_more_columns(text: Str, more: [Text], edit maker: Maker) -> Text {
+  var rows = text.lines().map(line => line.split(',').map(cell => "{cell}"))
+  for name in more {
+    for i, edit row in rows {
+      row.push(if i == 0 { name } else { "7" })
+    }
+  }
+
+  for column in 0..rows[0].size {
+    other = maker.below(column + 1)
+    for edit row in rows { row.swap(column, other) }
+  }
+
+  rows.map(row => row.join(",")).join("\n")
+}
+
+test "a header is refused just if it repeats a column that's read" (seed: u32) with scenarios {
+  with_example(() => {
+    var maker = Maker(seed), more = List<Text>()
+    extras = ["note", " note", "Note", "", " ", "X", "extra"]
+    for _ in 0..maker.below(5) { more.push(extras[maker.below(extras.size)]) }
+    (file, text) = [("w", windows), ("t", targets), ("b", buildings)][maker.below(3)]
+    command = "w t b --points 4 --on 2027-01-08 {each("", "--plain")}"
+    expected = run_command(command)
+    write_file(file, with_more_columns(text, more, edit maker))
+    expect expected.exit_code == 0 and run_command(command) == expected
+
+    needed = text.lines()[0].split(',').list()
+    repeated = needed[maker.below(needed.size)]
+    more.push(" ".repeat(maker.below(2)) + repeated)
+    write_file(file, with_more_columns(text, more, edit maker))
+    expect run_command(command) == refusal("{file}: there's more than one column named {repeated}")
+  })
+}
