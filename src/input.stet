@@ -78,8 +78,23 @@ RepeatedTarget is Shown {
   fn text(self) -> LogLine { "the target {@name} is listed twice" }
 }
 
+pub data RepeatedColumn { name: Text }
+
+RepeatedColumn is Shown {
+  fn text(self) -> LogLine { "there's more than one column named {@name}" }
+}
+
+// Columns that aren't read may share a name.
 fn rows<T: csv.Csv + Owned>(text: Str) -> List<T> {
-  csv.decode<T>(text, ',', csv.RecordOptions { trim_cells: true })
+  var header = csv.reader(text, ',')
+  _ = header.next()
+  for name in csv.column_names<T>() {
+    if header.row.count(cell => cell.trim() == name) > 1 { fail RepeatedColumn { name } }
+  }
+
+  header_rules = csv.HeaderRules { duplicate_names: :first }
+  options = csv.Options { header_rules, max_row_bytes: text.size }
+  csv.decode_with<T>(text, options, records: csv.RecordOptions { trim_cells: true })
 }
 
 pub fn centimeters(meters: F64) -> Int {

@@ -33,6 +33,7 @@ test "files as spreadsheets write them are skimmed" {
       sample.replace("9999999.99", "-10000000.000"),
       "z,note,facing,y,x,\"apartment\"\n1,,2,3,4,A\n5,\"a,b\",360,7,8,B",
       "apartment,x,y,z,facing",
+      "apartment,x,y,z,facing,a,a\n",
     ),
     each(60, 100, 1000),
   )
@@ -64,7 +65,7 @@ test "rows that are wrong or odd are left to the plain reader" {
 }
 
 test "so are such headers" {
-  header = each("", "\napartment,x,y,z,facing", "apartment,x,y,z", "apartment,x,y,z,facing,a,a")
+  header = each("", "\napartment,x,y,z,facing", "apartment,x,y,z", "apartment,x,y,z,facing,x")
   expect not is_skimmed(header + "\n")
 }
 
