@@ -121,3 +121,25 @@ test "an outline gives the exact test's answer for a point at the box's corner" 
     }
   }
 }
+
+// The lines run almost along a long box's side, and end at its far corner. Whether they clip it
+// depends on a part of a centimeter, which is what the margin in `outline_at_corner` is for.
+test "an outline gives the exact test's answer for lines along the box's side" (seed: u32) {
+  var maker = Maker(seed)
+  turn = Direction(F64(maker.below(36_000)) / 100.0)
+  (width, depth) = (2 * maker.below(5000), 10_000_000 - 2 * maker.below(1_000_000))
+  shape = Cuboid { x: 0, y: 0, width, depth, bearing: turn, base: -100, top: 100 }
+  beside = on_axes(turn, width / 2 + 1000 + maker.below(10_000), -depth)
+  window = Window { x: beside.x, y: beside.y, z: 0, facing: turn }
+  for past in 1..20 {
+    _ = expect_exact([window], [on_axes(turn, width / 2, depth / 2 + past)], shape, true)
+  }
+}
+
+fn on_axes(turn: Direction, across: Int, along: Int) -> Point {
+  Point {
+    x: (across * turn.north + along * turn.east) / unit,
+    y: (along * turn.north - across * turn.east) / unit,
+    z: 0,
+  }
+}
