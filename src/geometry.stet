@@ -183,6 +183,10 @@ const eye_gap = 10
 pub data Window { x: Position, y: Position, z: Position, facing: Direction }
 
 pub fn Window.eye(self) -> Point {
+  // Every rule and both surveys start their lines here, so none of them could tell if it strayed.
+  claim result.z == @z and (result.x - @x).abs() <= 10 and (result.y - @y).abs() <= 10
+  claim not @has_behind_wall(result)
+
   Point { x: @x + @facing.east * eye_gap / unit, y: @y + @facing.north * eye_gap / unit, z: @z }
 }
 
