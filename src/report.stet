@@ -52,8 +52,18 @@ pub fn Report.describe(
   // The timeline gets each view's own verdict.
   claim before note_falls(_, _, owner, number, findings, sight, verdict) {
     owner == apartment
+      and number == note_falls.calls.size
+      and found.get(number) == findings
+      and findings.sights.get(at) == sight
       and @targets.get(number) is some(target)
       and verdict == target.label.verdict(findings.course(sight))
+  }
+
+  // Each target's count is this apartment's own.
+  claim before Report.add_count(_, _, target, seen, sight) {
+    @targets.get(Report.add_count.calls.size) == target
+      and found.get(Report.add_count.calls.size) == seen
+      and seen.sights.get(at) == sight
   }
 
   // Each count is followed by the verdict on that same view.
@@ -174,15 +184,13 @@ fn note_falls(
 ) {
   require sight.first_fall <= sight.end_fall
 
-  // A note says that the label is lost just if its fall is on the verdict's date.
+  // Each fall is noted in turn, and says that the label is lost just if it's on the verdict's date.
   claim before Notes.push(_, noted) {
     noted.drop.apartment == apartment
       and noted.drop.target == target
-      and any i in sight.first_fall..sight.end_fall {
-        found.falls.get(i) is some(fall)
-          and noted.drop.after == thousandths(fall.visible, found.points)
-          and noted.drop.ends_label == (verdict is :until(end) and end == fall.date)
-      }
+      and found.falls.get(sight.first_fall + Notes.push.calls.size) is some(fall)
+      and noted.drop.after == thousandths(fall.visible, found.points)
+      and noted.drop.ends_label == (verdict is :until(end) and end == fall.date)
   }
 
   claim Notes.push.calls.size == sight.end_fall - sight.first_fall
