@@ -1,7 +1,9 @@
 # Notes
 
 ## Open questions about the spec
-- **What is the firm's threshold?** The spec gives no number, so each target states its own, and there's no default.
+- **Should an apartment be refused if its windows are far apart?** Rows with one name are one apartment, wherever they are. So if two towers both have a "101", they're merged with no warning, and one can earn a label from the other's window. Refusing that needs a greatest size for an apartment, or else a column for its tower.
+- **Is there a view of a landmark that isn't built yet?** Targets have no dates, so it's reported and labeled today, even if the building of that name is due in 2031. That suits selling off plan, but not "which views exist now". It could be 0% until its completion instead.
+- **What is the firm's threshold?** The spec gives no number, so each target states its own, and there's no default. It's compared with the share of the target's points, which only estimates the share of its area. So at 1000 points, a view that's within about one percentage point of the threshold can gain or lose its label when `--points` changes.
 - **When does a tower start to block a view?** It's taken to appear whole on its completion date. A real one rises earlier, so "for how long" is on the hopeful side, unless staff enter the date of topping out.
 - **What about demolition?** The spec has only completion dates, so nothing ever comes down. To see the city without a building, take out its rows.
 - **How do an apartment's windows combine?** A part of a target counts if any window sees it, so two windows that each see a different third give two thirds.
@@ -15,13 +17,14 @@
 6. A building is named only if it hides something that's lost, and every such building is named.
 
 ## Other rules
-- A line that only touches a box is blocked, so nothing is seen through the seam between two boxes.
+- A line that only touches a box is blocked, so nothing is seen through the seam between two boxes. Rounding to centimeters can open a seam, unless the boxes overlap a little.
 - A point that's level with a window's wall, or less than about 10 cm in front of it, counts as behind it. Rounding to centimeters puts that limit between 8 and 11 cm.
 - There is no terrain, haze or curve of the earth. Only boxes and the window's own wall hide anything.
 - An apartment is reported whether or not its own tower is finished.
+- The date after "until" is the first on which the label isn't earned.
 - The timeline lists every fall in a count, however small, and whether or not a label is at stake.
 - When two windows lose a point on different dates, the timeline blames only the later building.
 - Apartments come in the order of their first rows, and targets in the order of theirs. Buildings that hide equal shares are in the byte order of their names.
-- Names are compared exactly, after the spaces and line breaks around them are dropped, no-break spaces included. They can't be blank or hold control characters, and no two targets share one.
-- Columns may come in any order, and extra ones are ignored. Every column that README.md lists has to be there.
+- Names are compared exactly, after the spaces and line breaks around them are dropped, no-break spaces included. Invisible marks still count. Names can't be blank or hold control characters, and no two targets share one.
+- Columns may come in any order, and extra ones are ignored. Every column that README.md lists has to be there just once.
 - Coordinates are within 10,000 km of 0, and widths and depths at most 100 km, so that the arithmetic is exact.

@@ -26,19 +26,19 @@ Each target is a set of points, spread evenly through its area. An apartment see
 | `--names N` | How many buildings to name on a line, worst first. The default is 5, and the rest are counted |
 | `--plain` | Use the plain version, which has its own reader, survey and wording. It prints the same, is thousands of times slower, and keeps the timeline in memory as text |
 
-It exits with 2 for bad input, before it prints any of the report, and with 3 if it can't write.
+It exits with 2 for bad input, before it prints any of the report, and with 3 if it can't write, or 141 if its reader has gone.
 
 ## The three files
 They're CSV in UTF-8, with a header. Lengths are in meters, and are rounded to centimeters. `x` is east and `y` is north on any flat map grid (not latitude and longitude), and all heights are from one level, such as the sea's. Angles are compass degrees: 0 is north and 90 is east.
 
-- **Windows** have `apartment,x,y,z,facing`, with a row for each window. Lines start 10 cm outside the glass, so a window that's further than that inside its tower's box is hidden by that tower.
+- **Windows** have `apartment,x,y,z,facing`, with a row for each window. **Give each apartment a name of its own,** such as "Harbor House 402": rows with one name are merged, even in different towers. Lines start 10 cm outside the glass, so a window that's further than that inside its tower's box is hidden by that tower.
 - **Buildings** have `building,x,y,width,depth,bearing,base,top,completion`. A box is centered on `x,y`, with its depth along `bearing`. It blocks from its completion date on, or always if that's blank. Rows with the same name are parts of one building.
 - **Targets** have `target,x,y,width,depth,bearing,base,top,label,threshold`. The area is a box too, and may be flat, like the sea. An apartment gets `label` if it sees at least `threshold` percent. If a landmark is also among the buildings, give it the same name in both files, and it won't hide itself.
 
 ## Speed
 On four cores with AVX-512, a city of 100,000 apartments with one to six windows each, 5 targets and 10,000 boxes takes about 1 second and 31 MB, for a report of 140 MB. With only AVX2 it takes about 2.5 seconds. `slow/coast.sh tmp/main` makes that city and times it.
 
-**List the windows tower by tower.** Apartments that follow each other in one tower share most of their work, and a city in random order takes about eight times as long.
+**List the windows tower by tower.** Apartments that follow each other in one tower share most of their work, and a city in random order takes about eight times as long. If every tower uses the same names, so that each "apartment" has windows all over the city, it takes over a minute and 1 GB.
 
 Up to 32 neighboring apartments are surveyed together (src/fast.stet):
 1. A target's points are sorted into patches of 16, by how they look from the tower (src/patches.stet).
@@ -51,6 +51,7 @@ An ordinary file of windows is read in pieces, on all cores (src/skim.stet). A p
 ## What's proved, and what's tested
 Proved, for every input:
 - The exact test says that a box blocks a line if and only if they share a point, at any fraction of the line's length that's a ratio of whole numbers up to 2^53.
+- A sight line starts in front of its window's wall, at the window's height, and at most 10 cm from it along each axis of the map.
 - The plain survey gives the true view, as src/rules.stet defines it from single sight lines:
   - Its counts are right, with just the buildings that stand on the date.
   - Its timeline gives the right count for every later date, so it misses none.
@@ -62,13 +63,13 @@ An ordinary run uses the vector survey, so those rules reach it only through the
 - Extending a tower down through its podium blocks no line more, and none fewer.
 - Packed windows and apartments' names come back as they went in. Matching rows to their apartments is only tested.
 - Every building and every coming date gets a number, which gives it back, and the numbers are in order.
-- The words after each count say "no label", or the label and any "until", as the verdict on that view does.
-- A note for the timeline says that a label is lost just if its fall is on the verdict's date. Notes come back from their packing and their pages as they went in, and each is worded once, with "loses" just if it says so. Filing a note under its date, and putting the pieces of the report in order, are only tested.
+- Each count is worded from that apartment's view of that target, as the survey handed it over. The words after it say "no label", or the label and any "until", as the verdict on that view does.
+- Each fall in a view gets one note for the timeline, which says that a label is lost just if the fall is on the verdict's date. Notes come back from their packing and their pages as they went in, and each is worded once, with "loses" just if it says so. Filing a note under its date, and putting the pieces of the report in order, are only tested.
 - The quick reader's trick for eight digits at once gives their number. Signs, decimals and cells are only tested.
 
 Only tested:
 - The vector survey gives the plain one's counts, names and dates. It's compared on random sites full of grazing lines, for single apartments and for groups. The rules about added buildings, walls and the timeline are also tested on it directly. The two paths that `stet test` says the comparison never takes are panics, which are proved not to happen.
-- An ordinary run prints what `--plain` does, on random sites and on small cities. The two share the exact geometry, the rounding of shares, the conversion of meters and degrees, and the reading of targets and buildings.
+- An ordinary run prints what `--plain` does, on random sites and on small cities. The two share the exact geometry, the rounding of shares, the conversion of meters and degrees, the reading of names, targets and buildings, and the spreading of points.
 - The margins for rounding in src/beam.stet and src/shadow.stet. They're tried, at distances up to thousands of kilometers, on boxes and points that are a centimeter from changing an answer.
 - Reading the files, turning degrees into directions, spreading the points and the rest of the report's wording. The quick reader is compared with the CSV library.
 
