@@ -228,3 +228,28 @@ test "a header is refused just if it repeats a column that's read" (seed: u32) w
     expect run_command(command) == refusal("{file}: there's more than one column named {repeated}")
   })
 }
+
+const window_header = "apartment,x,y,z,facing\n"
+const target_header = "target,x,y,width,depth,bearing,base,top,label,threshold\n"
+const building_header = "building,x,y,width,depth,bearing,base,top,completion\n"
+
+// Replaces the three files with these rows.
+fn write_rows(window_rows: [Str], target_row: Str, building_rows: [Str] = []) {
+  write_file("w", window_header + window_rows.join("\n"))
+  write_file("t", target_header + target_row)
+  write_file("b", building_header + building_rows.join("\n"))
+}
+
+const sea = "Sea,0,2000,4000,2000,0,0,0,Sea view,50"
+
+fn too_wide_refusal(apartment: Str, span: Int) -> CommandResult {
+  problem = "the apartment \"{apartment}\" has windows more than {span} m apart"
+  refusal("w: {problem}, so give each apartment its own name, or raise --span")
+}
+
+test "two towers' apartments with one name are refused, and not merged" with scenarios {
+  with_example(() => {
+    write_rows(["101,0,20,14,0", "101,300,-20,14,180"], sea)
+    expect run_command("w t b --on 2027-01-09 {each("", "--plain")}") == too_wide_refusal("101", 75)
+  })
+}
