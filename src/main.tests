@@ -1,4 +1,5 @@
 // These tests run the real main on a simulated machine.
+import arrays
 import server/scenarios { CommandResult, run_command, start_command, write_file }
 import ./geometry { Cuboid, Direction }
 import ./scenes { Maker }
@@ -251,5 +252,65 @@ test "two towers' apartments with one name are refused, and not merged" with sce
   with_example(() => {
     write_rows(["101,0,20,14,0", "101,300,-20,14,180"], sea)
     expect run_command("w t b --on 2027-01-09 {each("", "--plain")}") == too_wide_refusal("101", 75)
+  })
+}
+
+data NamedPlace { apartment: Text, place: [Int; 3] }
+
+// Draws apartments that reach up to `limit` centimeters each way, and now and then one more. Their
+// rows may be shuffled, and may be more than a batch holds.
+fn places_near_limit(edit maker: Maker, limit: Int) -> List<NamedPlace> {
+  var rows = List<NamedPlace>()
+  count = maker.pick([1, 1, 2, 4, 4, 9, 9, 120])
+  for number in 0..count {
+    corner = arrays.map([0; 3], _ => maker.below(20_000) - 10_000 - limit / 2)
+    for _ in 0..=maker.below(4) {
+      var place = arrays.map(corner, low => low + maker.pick([0, 0, limit / 2, limit]))
+      if maker.below(count) == 0 { place[maker.below(3)] += maker.pick([-1, 1]) }
+      rows.push(NamedPlace { apartment: "Flat {count - number}", place })
+    }
+  }
+
+  if maker.below(2) == 0 {
+    for at in 0..rows.size { rows.swap(at, maker.below(at + 1)) }
+  }
+
+  rows
+}
+
+// Writes each length up to 4 mm off, which rounding has to undo.
+fn write_places(edit maker: Maker, rows: [NamedPlace]) {
+  var text = copy window_header
+  for row in rows {
+    text.add(row.apartment)
+    for length in row.place {
+      millimeters = 10 * length + maker.pick([0, 0, -4, 4])
+      text.add(",{(F64(millimeters) / 1000.0).to_fixed(3).without_trailing_zeros()}")
+    }
+
+    text.add(",{90 * maker.below(4)}\n")
+  }
+
+  write_file("w", text)
+}
+
+test "there's a report just if no apartment is too wide" (seed: u32) with scenarios {
+  with_example(() => {
+    var maker = Maker(seed)
+    span = 75
+    rows = places_near_limit(edit maker, 100 * span)
+    write_rows([], sea)
+    write_places(edit maker, rows)
+    apartments = rows.group_by(row => row.apartment).entry_list()
+    too_wide = apartments.first_where(own => own.value.any(a => own.value.any(b => {
+      [0, 1, 2].any(axis => a.place[axis] - b.place[axis] > 100 * span)
+    })))
+
+    ran = run_command("w t b --on 2027-01-09 --points 1 {each("", "--plain")}")
+    if too_wide is some(first) {
+      expect ran == too_wide_refusal(first.key, span)
+    } else {
+      expect ran.exit_code == 0 and ran.stdout.count(" sight lines)") == apartments.size
+    }
   })
 }
