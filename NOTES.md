@@ -1,7 +1,6 @@
 # Notes
 
 ## Open questions about the spec
-- **Should an apartment be refused if its windows are far apart?** Rows with one name are one apartment, wherever they are. So if two towers both have a "101", they're merged with no warning, and one can earn a label from the other's window. Refusing that needs a greatest size for an apartment, or else a column for its tower.
 - **Is there a view of a landmark that isn't built yet?** Targets have no dates, so it's reported and labeled today, even if the building of that name is due in 2031. That suits selling off plan, but not "which views exist now". It could be 0% until its completion instead.
 - **What is the firm's threshold?** The spec gives no number, so each target states its own, and there's no default. It's compared with the share of the target's points, which only estimates the share of its area. So at 1000 points, a view that's within about one percentage point of the threshold can gain or lose its label when `--points` changes.
 - **When does a tower start to block a view?** It's taken to appear whole on its completion date. A real one rises earlier, so "for how long" is on the hopeful side, unless staff enter the date of topping out.
@@ -15,6 +14,7 @@
 4. An apartment earns a view label only when it meets the firm's threshold, and never by rounding.
 5. The share that the timeline gives for a date is the share that a run on that date gives.
 6. A building is named only if it hides something that's lost, and every such building is named.
+7. No report is printed if any apartment is too wide, whatever the order of the rows, from a file or a pipe, with or without `--plain`.
 
 ## Other rules
 - A line that only touches a box is blocked, so nothing is seen through the seam between two boxes. Rounding to centimeters can open a seam, unless the boxes overlap a little.

@@ -24,6 +24,7 @@ Each target is a set of points, spread evenly through its area. An apartment see
 | `--on DATE` | Report on this date, and not today |
 | `--points N` | Points in each target, up to a million. The default is 1000 |
 | `--names N` | How many buildings to name on a line, worst first. The default is 5, and the rest are counted |
+| `--span N` | How far apart an apartment's windows may be in `x`, in `y` or in `z`, in whole meters from 1 to 20,000,000. The default is 75 |
 | `--plain` | Use the plain version, which has its own reader, survey and wording. It prints the same, is thousands of times slower, and keeps the timeline in memory as text |
 
 It exits with 2 for bad input, before it prints any of the report, and with 3 if it can't write, or 141 if its reader has gone.
@@ -31,14 +32,14 @@ It exits with 2 for bad input, before it prints any of the report, and with 3 if
 ## The three files
 They're CSV in UTF-8, with a header. Lengths are in meters, and are rounded to centimeters. `x` is east and `y` is north on any flat map grid (not latitude and longitude), and all heights are from one level, such as the sea's. Angles are compass degrees: 0 is north and 90 is east.
 
-- **Windows** have `apartment,x,y,z,facing`, with a row for each window. **Give each apartment a name of its own,** such as "Harbor House 402": rows with one name are merged, even in different towers. Lines start 10 cm outside the glass, so a window that's further than that inside its tower's box is hidden by that tower.
+- **Windows** have `apartment,x,y,z,facing`, with a row for each window. **Give each apartment a name of its own,** such as "Harbor House 402". If two windows with one name differ by more than 75 m (or `--span`) in `x`, in `y` or in `z`, the file is refused, and the message names the first such apartment. Same-named apartments within that limit are still merged, even in different towers. Lines start 10 cm outside the glass, so a window that's further than that inside its tower's box is hidden by that tower.
 - **Buildings** have `building,x,y,width,depth,bearing,base,top,completion`. A box is centered on `x,y`, with its depth along `bearing`. It blocks from its completion date on, or always if that's blank. Rows with the same name are parts of one building.
 - **Targets** have `target,x,y,width,depth,bearing,base,top,label,threshold`. The area is a box too, and may be flat, like the sea. An apartment gets `label` if it sees at least `threshold` percent. If a landmark is also among the buildings, give it the same name in both files, and it won't hide itself.
 
 ## Speed
 On four cores with AVX-512, a city of 100,000 apartments with one to six windows each, 5 targets and 10,000 boxes takes about 1 second and 31 MB, for a report of 140 MB. With only AVX2 it takes about 2.5 seconds. `slow/coast.sh tmp/main` makes that city and times it.
 
-**List the windows tower by tower.** Apartments that follow each other in one tower share most of their work, and a city in random order takes about eight times as long. If every tower uses the same names, so that each "apartment" has windows all over the city, it takes over a minute and 1 GB.
+**List the windows tower by tower.** Apartments that follow each other in one tower share most of their work, and a city in random order takes about eight times as long. If every tower uses the same names, so that each "apartment" has windows all over the city, the file is refused. With `--span` raised to allow that, it takes over a minute and 1 GB.
 
 Up to 32 neighboring apartments are surveyed together (src/fast.stet):
 1. A target's points are sorted into patches of 16, by how they look from the tower (src/patches.stet).

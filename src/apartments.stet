@@ -1,6 +1,8 @@
 // All the apartments, packed small. They come in the order of their first rows.
+import parallel
 import ./geometry { Window }
 import ./panes { Packed, Pane }
+import ./spans { Span, is_too_wide }
 
 // Windows that are within this many centimeters each way are taken to be on one tower.
 const tower_size = 7000
@@ -84,6 +86,16 @@ fn Names.push(edit self, name: [u8]) {
 }
 
 pub data Apartments { names: Names, batches: List<Batch> }
+
+// Returns the apartment's number.
+pub fn Apartments.first_too_wide(self, span: Span) -> Size? {
+  found = parallel.map(@batches, batch => batch.first_too_wide(span))
+  try found.first_where(number => number is not none)
+}
+
+fn Batch.first_too_wide(self, span: Span) -> Size? {
+  @first + try @unpack().find_where(windows => is_too_wide(windows, span))
+}
 
 // Gathers each apartment's windows from anywhere in a file.
 pub type Gatherer {

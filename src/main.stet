@@ -14,6 +14,7 @@ import ./report { Report }
 import ./sections { Site }
 import ./site { Block, PointCount, Target }
 import ./skim
+import ./spans { Span, is_too_wide }
 import ./wording
 
 // Shows how much of each target every apartment sees, and what construction will take away.
@@ -24,6 +25,7 @@ data Options {
   on: time.Date?,             // the date to report on, if not today
   points: PointCount = 1000,  // sight lines from each window to each target
   names: NameCount = 5,       // how many buildings to name on one line, worst first
+  span: Span = 75,            // how many meters apart an apartment's windows may be, in x, y or z
   plain: Bool,                // use the slow, plain version, to check the fast one
 }
 
@@ -38,6 +40,12 @@ data BadInput { message: Text }
 fn read_file<T: Owned, E: Shown>(file: cli.File, parse: fn(Str) -> T fails E) -> T {
   text = io.read_text(file.path()) catch e { fail BadInput { message: e.unquoted() } }
   parse(text) catch e { fail BadInput { message: "{file.text()}: {e}" } }
+}
+
+fn too_wide(apartment: Str, options: Options) -> BadInput {
+  problem = "the apartment \"{apartment}\" has windows more than {options.span} m apart"
+  advice = "give each apartment its own name, or raise --span"
+  BadInput { message: "{options.windows.text()}: {problem}, so {advice}" }
 }
 
 fn local_date() -> time.Date {
@@ -115,10 +123,18 @@ fn print(text: [u8]) { io.with_stdout(add => add(text)) }
 fn run(options: Options) {
   if options.plain {
     apartments = read_file(options.windows, text => input.plain_windows(text))
+    for name, windows in apartments {
+      if is_too_wide(windows, options.span) { fail too_wide(name, options) }
+    }
+
     print_plain_report(read_job(apartments, options), options.names)
   } else {
     apartments = skim.windows(options.windows.path())
       else read_file(options.windows, text => input.windows(text))
+    if apartments.first_too_wide(options.span) is some(number) {
+      fail too_wide(apartments.names.get(number).utf8() else panic("a name is text"), options)
+    }
+
     print_report(read_job(apartments, options), options)
   }
 }

@@ -133,7 +133,7 @@ test "an ordinary run prints what a plain one does" (seed: u32) with scenarios {
     var maker = Maker(seed)
     write_site(edit maker)
     limits = "--points {maker.pick([1, 4, 4, 20])} --names {maker.pick([1, 2, 9])}"
-    command = "w t b --on {maker.pick([2025, 2027, 2029])}-01-01 {limits}"
+    command = "w t b --on {maker.pick([2025, 2027, 2029])}-01-01 --span 20000000 {limits}"
     ran = run_command(command)
     expect ran.exit_code == 0
     expect ran == run_command("{command} --plain")
@@ -255,6 +255,79 @@ test "two towers' apartments with one name are refused, and not merged" with sce
   })
 }
 
+test "a wider span lets far windows be one apartment" with scenarios {
+  with_example(() => {
+    write_rows(["101,0,20,14,0", "101,300,-20,14,180"], sea)
+    expect run_command("w t b --on 2027-01-09 --span 300 {each("", "--plain")}") == CommandResult {
+      stdout: """
+        Views on 2027-01-09
+
+        101
+          Sea: 100.0% visible (1000 of 1000 sight lines), labeled "Sea view"
+
+        No view will be lost.
+
+        """,
+    }
+  })
+}
+
+test "windows may be exactly 75 m apart along every axis" with scenarios {
+  with_example(() => {
+    write_rows(["Penthouse,0,0,100,0", "402,500,0,14,180", "Penthouse,75,-75,175,180"], sea)
+    expect run_command("w t b --on 2027-01-09 {each("", "--plain")}") == CommandResult {
+      stdout: """
+        Views on 2027-01-09
+
+        Penthouse
+          Sea: 100.0% visible (1000 of 1000 sight lines), labeled "Sea view"
+
+        402
+          Sea: 0.0% visible (0 of 1000 sight lines), no label
+            behind the wall: 100.0%
+
+        No view will be lost.
+
+        """,
+    }
+  })
+}
+
+test "any two windows that are a centimeter too far apart are refused" with scenarios {
+  with_example(() => {
+    command = "w t b --on 2027-01-09 {each("", "--plain")}"
+    write_rows(
+      [
+        "402,0,20,14,0",
+        "Penthouse,0,0,100,90",
+        "Penthouse,0,40,100,0",
+        "403,5,20,14,0",
+        "Penthouse,0,-35.01,100,180",
+      ],
+      sea,
+    )
+    expect run_command(command) == too_wide_refusal("Penthouse", 75)
+
+    write_rows(["Duplex,0,20,14,0", "Duplex,0,20,24.01,0"], sea)
+    expect run_command("{command} --span 10") == too_wide_refusal("Duplex", 10)
+  })
+}
+
+test "the span is in whole meters, up to the width of the map" with scenarios {
+  with_example(() => {
+    write_rows(["A,-10000000,-10000000,-10000000,0", "A,10000000,10000000,10000000,0"], sea)
+    command = "w t b --points 1 {each("", "--plain")} --span"
+    expect run_command("{command} 20000000").exit_code == 0
+    expect run_command("{command} 19999999") == too_wide_refusal("A", 19_999_999)
+
+    write_rows(["A,0,0,0,0"], sea)
+    for bad in ["0", "-1", "20000001", "7.5", "75m", "''", ""] {
+      ran = run_command("{command} {bad}")
+      expect ran.exit_code == 2 and ran.stdout.is_empty() and ran.stderr.contains("--span")
+    }
+  })
+}
+
 data NamedPlace { apartment: Text, place: [Int; 3] }
 
 // Draws apartments that reach up to `limit` centimeters each way, and now and then one more. Their
@@ -297,7 +370,7 @@ fn write_places(edit maker: Maker, rows: [NamedPlace]) {
 test "there's a report just if no apartment is too wide" (seed: u32) with scenarios {
   with_example(() => {
     var maker = Maker(seed)
-    span = 75
+    span = maker.pick([75, 75, 1, 76, 19_000_000])
     rows = places_near_limit(edit maker, 100 * span)
     write_rows([], sea)
     write_places(edit maker, rows)
@@ -306,7 +379,8 @@ test "there's a report just if no apartment is too wide" (seed: u32) with scenar
       [0, 1, 2].any(axis => a.place[axis] - b.place[axis] > 100 * span)
     })))
 
-    ran = run_command("w t b --on 2027-01-09 --points 1 {each("", "--plain")}")
+    option = if span == 75 { "" } else { "--span {span}" }
+    ran = run_command("w t b --on 2027-01-09 --points 1 {option} {each("", "--plain")}")
     if too_wide is some(first) {
       expect ran == too_wide_refusal(first.key, span)
     } else {

@@ -13,8 +13,8 @@ grep -q 'falls from' fast
 
 # And when towers share their apartments' names, so that an apartment's windows are far apart.
 sed 's/^Tower [0-9]* //' windows.csv | head -300 > shared.csv
-survey shared.csv --points 40 > fast
-survey shared.csv --points 40 --plain | cmp - fast
+survey shared.csv --points 40 --span 20000000 > fast
+survey shared.csv --points 40 --span 20000000 --plain | cmp - fast
 
 # And when one date takes so much that its part of the timeline fills several pages.
 awk -v towers=12 -v apartments=2500 -v full=60 -f "$here/coast.awk"
@@ -29,10 +29,25 @@ awk -v towers=5000 -v apartments=3000 -v full=6 -f "$here/coast.awk"
 survey windows.csv > large
 cat windows.csv | (STET_CORES=1; export STET_CORES; survey /dev/stdin) | cmp - large
 
+# One stray window at the end stops all of that report, from a file or a pipe. The message names
+# the apartment that comes first in the report, and not the one whose stray does.
+late=$(tail -n 1 windows.csv | cut -d, -f1)
+early=$(sed -n 5000p windows.csv | cut -d, -f1)
+printf '%s,0,0,0,0\n' "$late" "$early" | cat windows.csv - > strays.csv
+for file in strays.csv /dev/stdin; do
+  for version in "" --plain; do
+    status=0
+    cat strays.csv | survey "$file" $version > out 2> error || status=$?
+    test "$status" = 2
+    test ! -s out
+    grep -qF "$file: the apartment \"$early\" has windows more than 75 m apart" error
+  done
+done
+
 # A full disk is reported.
 if [ -w /dev/full ]; then
   status=0
-  survey shared.csv > /dev/full 2> error || status=$?
+  survey shared.csv --span 20000000 > /dev/full 2> error || status=$?
   test "$status" = 3
   grep -q 'the output is incomplete' error
 fi
