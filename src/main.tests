@@ -388,3 +388,22 @@ test "there's a report just if no apartment is too wide" (seed: u32) with scenar
     }
   })
 }
+
+const creek_tower = "Creek Tower,0,900,50,50,0,0,600,Tower view,50"
+
+test "a landmark that isn't built yet is labeled from its due date" with scenarios {
+  with_example(() => {
+    write_rows(["402,0,0,20,0"], creek_tower, ["Creek Tower,0,900,50,50,0,0,600,2033-06-30"])
+    expect run_command("w t b --on 2027-01-09 {each("", "--plain")}") == CommandResult {
+      stdout: """
+        Views on 2027-01-09
+
+        402
+          Creek Tower (due 2033-06-30): 100.0% visible (1000 of 1000 sight lines), labeled "Tower view" from 2033-06-30
+
+        No view will be lost.
+
+        """,
+    }
+  })
+}
