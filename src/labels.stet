@@ -55,8 +55,8 @@ pub spec fn Verdict.covers(self, date: time.Date) -> Bool {
   self is :lasting or (self is :until(end) and date < end)
 }
 
-// Given true counts, a label is promised for just the dates on which the view will deserve it,
-// whether or not they're in the timeline.
+// Given true counts, a label is promised for just the dates on which its landmark is finished and
+// the view will deserve it, whether or not they're in the timeline.
 pub proof fn a_label_lasts_as_long_as_its_view(
   setting: Setting,
   seen: View,
@@ -74,7 +74,8 @@ pub proof fn a_label_lasts_as_long_as_its_view(
 
   spec label = setting.target.label
   claim label.verdict(course).covers(date)
-    == label.is_deserved(setting.visible(date), setting.target.points.size)
+    == (rules.is_finished(setting.target.name, setting.blocks, date)
+      and label.is_deserved(setting.visible(date), setting.target.points.size))
 
   rules.more_obstacles_hide_more(setting, today, setting, date)
   prove every fall in course.falls {

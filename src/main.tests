@@ -2,6 +2,7 @@
 import arrays
 import server/scenarios { CommandResult, run_command, start_command, write_file }
 import ./geometry { Cuboid, Direction }
+import ./samples { new_year, screen }
 import ./scenes { Maker }
 
 const windows: Str = embed "../example/windows.csv"
@@ -100,6 +101,16 @@ fn box_cells(box: Cuboid) -> Text {
   "{plan},{degrees(box.bearing)},{meters(box.base)},{meters(box.top)}"
 }
 
+fn write_blocks(blocks: [Block]) {
+  var text = copy building_header
+  for block in blocks {
+    completion = block.completion.map(date => "{date}") else ""
+    text.add("{block.building},{box_cells(block.shape)},{completion}\n")
+  }
+
+  write_file("b", text)
+}
+
 // Writes a random site, whose apartments' rows are mixed up, and whose targets are buildings too.
 fn write_site(edit maker: Maker) {
   rows = maker.pick([1, 6, 6, 45])
@@ -111,13 +122,7 @@ fn write_site(edit maker: Maker) {
   }
 
   write_file("w", text)
-  text = "building,x,y,width,depth,bearing,base,top,completion\n"
-  for block in scene.blocks {
-    completion = block.completion.map(date => "{date}") else ""
-    text.add("{block.building},{box_cells(block.shape)},{completion}\n")
-  }
-
-  write_file("b", text)
+  write_blocks(scene.blocks)
   text = "target,x,y,width,depth,bearing,base,top,label,threshold\n"
   middle = scene.target.points[0]
   for name in ["Sea", "A"] {
@@ -404,6 +409,69 @@ test "a landmark that isn't built yet is labeled from its due date" with scenari
         No view will be lost.
 
         """,
+    }
+  })
+}
+
+// Writes two targets in one place, and a few screens before them, which may have either's name.
+fn write_landmarks(edit maker: Maker, threshold: Int) -> List<Block> {
+  var blocks = List<Block>()
+  for _ in 0..maker.below(7) {
+    year = if maker.below(5) == 0 { none } else { 2027 + maker.below(4) }
+    name = ["Fort", "Wheel", "Other"][maker.below(3)]
+    blocks.push(screen(name, maker.below(8), 1 + maker.below(4), year))
+  }
+
+  rows = ["Fort", "Wheel"].map(name => "{name},0,200,100,0,0,0,0,{name} view,{threshold}\n")
+  write_rows(["402,0,0,10,0"], rows.join(""))
+  write_blocks(blocks)
+  blocks
+}
+
+fn line_about(target: Str, report: Str) -> Str {
+  report.lines().first_where(line => line.starts_with("  {target}")) else panic("each has a line")
+}
+
+test "a label is promised just while its landmark stands in view" (seed: u32) with scenarios {
+  with_example(() => {
+    var maker = Maker(seed)
+    threshold = maker.pick([30, 50, 70, 100])
+    blocks = write_landmarks(edit maker, threshold)
+    dates = List.filled_by(5, i => new_year(2026 + i))
+    version = each("", "--plain")
+    reports = dates.map(date => run_command("w t b --points 10 --on {date} {version}").stdout)
+    for target in ["Fort", "Wheel"] {
+      lines = reports.map(report => "{line_about(target, report)}")
+      own = blocks.filter(block => block.building == target)
+      is_built = dates.map(date => own.all(block => block.stands_on(date)))
+      is_true = List.filled_by(dates.size, at => {
+        percent = lines[at].cut_text(": ").1?.cut('%').0.to_float() else panic("it has a share")
+        is_built[at] and percent >= F64(threshold)
+      })
+
+      // Each date's report has to promise just the dates from then on when the label is true.
+      for now, line in lines {
+        built = is_built.find(true) else panic("everything stands by the last date")
+        due = if built > now { " (due {dates[built]})" } else { "" }
+        expect line.starts_with("  {target}{due}: ")
+
+        var promise = "no label", lost = List<Text>()
+        if is_true[now..].find(true) is some(wait) {
+          promise = "labeled \"{target} view\""
+          if wait > 0 { promise.add(" from {dates[now + wait]}") }
+          if is_true[now + wait..].find(false) is some(years) {
+            end = now + wait + years
+            expect not is_true[end..].has(true)
+            promise.add(" until {dates[end]}")
+            lost.push("{dates[end]}")
+          }
+        }
+
+        expect line.ends_with("sight lines), {promise}")
+        days =
+          reports[now].split_text("\n\n").filter(day => day.contains("loses \"{target} view\""))
+        expect days.map(day => "{day.cut('\n').0}") == lost
+      }
     }
   })
 }

@@ -13,6 +13,13 @@ pub spec fn is_obstacle(block: Block, target: Target, date: time.Date) -> Bool {
   block.building != target.name and not (block.completion is some(due) and due > date)
 }
 
+// A landmark is finished once all the rows with its name are, so a target that has none always is.
+pub spec fn is_finished(name: Str, blocks: [Block], date: time.Date) -> Bool {
+  every block in blocks {
+    not (block.building == name and block.completion is some(due) and due > date)
+  }
+}
+
 pub spec fn Setting.is_clear(self, window: Window, point: Point, date: time.Date) -> Bool {
   window.faces(point) and every block in @blocks {
     not (is_obstacle(block, @target, date) and block.shape.blocks(window.eye(), point))
