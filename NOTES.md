@@ -1,7 +1,6 @@
 # Notes
 
 ## Open questions about the spec
-- **Is there a view of a landmark that isn't built yet?** Targets have no dates, so it's reported and labeled today, even if the building of that name is due in 2031. That suits selling off plan, but not "which views exist now". It could be 0% until its completion instead.
 - **What is the firm's threshold?** The spec gives no number, so each target states its own, and there's no default. It's compared with the share of the target's points, which only estimates the share of its area. So at 1000 points, a view that's within about one percentage point of the threshold can gain or lose its label when `--points` changes.
 - **When does a tower start to block a view?** It's taken to appear whole on its completion date. A real one rises earlier, so "for how long" is on the hopeful side, unless staff enter the date of topping out.
 - **What about demolition?** The spec has only completion dates, so nothing ever comes down. To see the city without a building, take out its rows.
@@ -9,9 +8,9 @@
 
 ## Rules that must always hold
 1. The counts of clear sight lines are exactly those of the plain version.
-2. Adding a building never improves a view.
+2. Adding a building never improves a view, and never makes a label start sooner or end later.
 3. A window never sees behind its own wall.
-4. An apartment earns a view label only when it meets the firm's threshold, and never by rounding.
+4. A label is promised for just those dates, from the report's on, when its landmark is finished and the view meets the firm's threshold, and never by rounding. A run on any later date agrees.
 5. The share that the timeline gives for a date is the share that a run on that date gives.
 6. A building is named only if it hides something that's lost, and every such building is named.
 7. No report is printed if any apartment is too wide, whatever the order of the rows, from a file or a pipe, with or without `--plain`.

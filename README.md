@@ -36,6 +36,15 @@ They're CSV in UTF-8, with a header. Lengths are in meters, and are rounded to c
 - **Buildings** have `building,x,y,width,depth,bearing,base,top,completion`. A box is centered on `x,y`, with its depth along `bearing`. It blocks from its completion date on, or always if that's blank. Rows with the same name are parts of one building.
 - **Targets** have `target,x,y,width,depth,bearing,base,top,label,threshold`. The area is a box too, and may be flat, like the sea. An apartment gets `label` if it sees at least `threshold` percent. If a landmark is also among the buildings, give it the same name in both files, and it won't hide itself.
 
+## Landmarks that aren't built yet
+A target's due date is the latest completion among the building rows with its name. Until then, every apartment's line for it says so:
+
+    Creek Tower (due 2033-06-30): 100.0% visible (1000 of 1000 sight lines), labeled "Tower view" from 2033-06-30
+
+The counts, and what hides the rest, are for the report's date. The label is judged on the due date, with all the buildings that stand by then, including those completed that day. So a view that's clear today has no label if it will be lost first. The timeline lists its falls as usual, and says "and loses" only on the date after "until".
+
+**Name a later annex separately.** If it has the landmark's name, it delays the label until it's finished too.
+
 ## Speed
 On four cores with AVX-512, a city of 100,000 apartments with one to six windows each, 5 targets and 10,000 boxes takes about 1 second and 31 MB, for a report of 140 MB. With only AVX2 it takes about 2.5 seconds. `slow/coast.sh tmp/main` makes that city and times it.
 

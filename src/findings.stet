@@ -1,6 +1,7 @@
 // Views in the compact form that the report is written from. Buildings and dates are numbered, and
 // the views of many apartments share three lists.
 import time
+import ./rules
 import ./site { Block }
 import ./view { Loss, Obstruction, View }
 
@@ -11,7 +12,8 @@ pub type NameCount = Int where it >= 1, "must be at least 1"
 // sorted, so numbers compare as the names and dates do.
 pub type Catalog {
   pub readonly buildings: List<Text>,
-  pub readonly dates: List<time.Date>,  // the completion dates that are still to come
+  pub readonly dates: List<time.Date>,      // the completion dates that are still to come
+  pub readonly dues: Map<Text, time.Date>,  // when each unfinished building's last part is due
 }
   claim is_ascending(@buildings) and is_ascending(@dates)
 
@@ -27,6 +29,8 @@ pub fn Catalog.new(blocks: [Block], today: time.Date) -> Catalog {
     if block.completion is some(due) { result.dates.has(due) == (due > today) }
   }
 
+  claim every name: Text { rules.is_due(name, blocks, today, result.dues.get(name)) }
+
   var buildings = Set<Text>(), dates = Set<time.Date>()
   for at, block in blocks {
     invariant every i in 0..at { buildings.has(blocks[i].building) }
@@ -40,7 +44,26 @@ pub fn Catalog.new(blocks: [Block], today: time.Date) -> Catalog {
     if block.completion is some(due) and due > today { dates.add(due) }
   }
 
-  Catalog { buildings: buildings.keys().sorted(), dates: dates.keys().sorted() }
+  Catalog {
+    buildings: buildings.keys().sorted(),
+    dates: dates.keys().sorted(),
+    dues: due_dates(blocks, today),
+  }
+}
+
+fn due_dates(blocks: [Block], today: time.Date) -> Map<Text, time.Date> {
+  claim every name: Text { rules.is_due(name, blocks, today, result.get(name)) }
+
+  var dues = Map<Text, time.Date>()
+  for at, block in blocks {
+    invariant every name: Text { rules.is_due(name, blocks[..at], today, dues.get(name)) }
+
+    if block.completion is some(date) and date > (dues.get(block.building) else today) {
+      dues[block.building] = date
+    }
+  }
+
+  dues
 }
 
 pub fn Catalog.building_number(self, name: Str) -> Size? {

@@ -22,22 +22,32 @@ spec fn Label.is_deserved(self, visible: Int, points: Int) -> Bool {
   visible * 1000 >= @threshold.units * points
 }
 
-pub type Verdict = unearned | until(time.Date) | lasting
+// With no `start`, a label holds already. `end` is the first date without it, if there is one.
+pub type Verdict = unearned | earned(start: time.Date?, end: time.Date?)
 
-pub fn Label.verdict(self, seen: Course) -> Verdict {
-  claim (result is not :unearned) == @is_deserved(seen.visible, seen.points)
+pub fn Verdict.ends_on(self, date: time.Date) -> Bool { self is :earned(_, end) and end == date }
+
+// If the landmark isn't finished, its label is judged on its `due` date.
+pub fn Label.verdict(self, seen: Course, due: time.Date?) -> Verdict {
+  claim (result is not :unearned)
+    == (@is_deserved(seen.visible, seen.points) and every fall in seen.falls {
+      if due is some(date) and fall.date <= date { @is_deserved(fall.visible, seen.points) }
+    })
+
   claim if seen.visible == 0 { result is :unearned }
+  claim if result is :earned(start, _) { start == due }
+  claim if result is :earned(some(start), some(end)) { start < end }
 
   // No resident is promised a view for longer than it lasts, or told that it ends when it doesn't.
-  claim if result is :lasting {
+  claim if result is :earned(_, none) {
     every fall in seen.falls { @is_deserved(fall.visible, seen.points) }
   }
 
-  claim if result is :until(end) {
+  claim if result is :earned(_, some(end)) {
     every fall in seen.falls { fall.date >= end or @is_deserved(fall.visible, seen.points) }
   }
 
-  claim if result is :until(end) {
+  claim if result is :earned(_, some(end)) {
     any fall in seen.falls {
       fall.date == end and not @is_deserved(fall.visible, seen.points)
     }
@@ -45,14 +55,18 @@ pub fn Label.verdict(self, seen: Course) -> Verdict {
 
   if share(seen.visible, seen.points) < @threshold { return :unearned }
   for fall in seen.falls {
-    if share(fall.visible, seen.points) < @threshold { return :until(fall.date) }
+    if share(fall.visible, seen.points) >= @threshold { continue }
+    if due is some(date) and fall.date <= date { return :unearned }
+    return :earned(due, fall.date)
   }
 
-  :lasting
+  :earned(due, none)
 }
 
 pub spec fn Verdict.covers(self, date: time.Date) -> Bool {
-  self is :lasting or (self is :until(end) and date < end)
+  self is :earned(start, end)
+    and not (start is some(first) and date < first)
+    and not (end is some(last) and date >= last)
 }
 
 // Given true counts, a label is promised for just the dates on which its landmark is finished and
@@ -61,10 +75,12 @@ pub proof fn a_label_lasts_as_long_as_its_view(
   setting: Setting,
   seen: View,
   course: Course,
+  due: time.Date?,
   today: time.Date,
   date: time.Date,
 ) {
   require today <= date, setting.has_counts(seen, today)
+  require rules.is_due(setting.target.name, setting.blocks, today, due)
   require course.points == seen.points, course.visible == seen.visible
   require course.falls.size == seen.losses.size
   require every i in 0..seen.losses.size {
@@ -73,7 +89,7 @@ pub proof fn a_label_lasts_as_long_as_its_view(
   }
 
   spec label = setting.target.label
-  claim label.verdict(course).covers(date)
+  claim label.verdict(course, due).covers(date)
     == (rules.is_finished(setting.target.name, setting.blocks, date)
       and label.is_deserved(setting.visible(date), setting.target.points.size))
 

@@ -2,7 +2,7 @@ import ./findings { Blame, Fall }
 import ./samples { new_year }
 
 // Judges a view of 3,000 points, which drops to each of `later` in the years from 2030 on.
-fn verdict(threshold: Threshold, visible: Int, later: [Int]) -> Verdict {
+fn verdict(threshold: Threshold, visible: Int, later: [Int], due: Int? = none) -> Verdict {
   falls = List.filled_by(later.size, i => Fall {
     date: new_year(2030 + i),
     day: i,
@@ -11,14 +11,21 @@ fn verdict(threshold: Threshold, visible: Int, later: [Int]) -> Verdict {
   })
 
   seen = Course { points: 3000, facing: 3000, visible, falls }
-  Label { text: "Sea view", threshold }.verdict(seen)
+  Label { text: "Sea view", threshold }.verdict(seen, due.map(year => new_year(year)))
 }
 
 expect share(2, 3) == 66.6
-expect verdict(25, 750, []) == :lasting
+expect verdict(25, 750, []) == :earned(none, none)
 expect verdict(25, 749, []) == :unearned
 expect verdict(100, 2999, []) == :unearned
-expect verdict(0.1, 3, []) == :lasting
-expect verdict(25, 900, [750]) == :lasting
-expect verdict(25, 900, [750, 749, 0]) == :until(new_year(2031))
+expect verdict(0.1, 3, []) == :earned(none, none)
+expect verdict(25, 900, [750]) == :earned(none, none)
+expect verdict(25, 900, [750, 749, 0]) == :earned(none, new_year(2031))
 expect verdict(25, 700, [0]) == :unearned
+
+// A fall on the due date counts against the label, and a later one ends it.
+expect verdict(25, 900, [750], due: 2030) == :earned(new_year(2030), none)
+expect verdict(25, 900, [750, 749], due: 2030) == :earned(new_year(2030), new_year(2031))
+expect verdict(25, 900, [750, 749], due: 2031) == :unearned
+expect verdict(25, 900, [749], due: 2040) == :unearned
+expect verdict(25, 749, [], due: 2030) == :unearned

@@ -99,6 +99,7 @@ fn print_report(take job: Job<Apartments>, options: Options) {
 
 // This checks `print_report`, so it uses none of its packing, numbering or wording.
 fn print_plain_report(job: Job<Map<Text, List<Window>>>, names: NameCount) {
+  dues = job.targets.map(target => plain.due_date(target, job.blocks, job.today))
   print("Views on {job.today}\n")
   timeline = cores.fold(
     job.apartments.entry_list(),
@@ -110,8 +111,8 @@ fn print_plain_report(job: Job<Map<Text, List<Window>>>, names: NameCount) {
     ),
     (edit timeline, take surveyed) => {
       (name, views) = surveyed
-      print(wording.apartment_text(name, job.targets, views, names))
-      for i, target in job.targets { timeline.add(name, target, views[i], names) }
+      print(wording.apartment_text(name, job.targets, dues, views, names))
+      for i, target in job.targets { timeline.add(name, target, dues[i], views[i], names) }
     },
   )
 

@@ -413,6 +413,73 @@ test "a landmark that isn't built yet is labeled from its due date" with scenari
   })
 }
 
+// The tower has three parts. One neighbor is finished on the day that it is, and one the day after.
+fn write_creek() {
+  write_rows(["West 5,-400,0,20,0", "Mid 5,0,0,20,0", "East 5,400,0,20,0"], creek_tower, [
+    "Creek Tower,0,900,50,50,0,30,600,2033-06-30",
+    "Creek Tower,0,900,50,50,0,0,30,2026-05-01",
+    "Creek Tower,0,860,50,30,0,0,10,2030-01-31",
+    "Coral Heights,0,100,60,40,0,0,200,2033-06-30",
+    "Falcon Gate,355,100,60,40,0,0,200,2033-07-01",
+  ])
+}
+
+test "a label is judged on the day that its landmark's last part is due" with scenarios {
+  with_example(() => {
+    write_creek()
+    expect run_command("w t b --on 2027-01-09 {each("", "--plain")}") == CommandResult {
+      stdout: """
+        Views on 2027-01-09
+
+        West 5
+          Creek Tower (due 2033-06-30): 100.0% visible (1000 of 1000 sight lines), labeled "Tower view" from 2033-06-30
+
+        Mid 5
+          Creek Tower (due 2033-06-30): 100.0% visible (1000 of 1000 sight lines), no label
+
+        East 5
+          Creek Tower (due 2033-06-30): 100.0% visible (1000 of 1000 sight lines), labeled "Tower view" from 2033-06-30 until 2033-07-01
+
+        Views that will be lost
+
+        2033-06-30
+          Mid 5: Creek Tower falls from 100.0% to 0.0%, hidden by Coral Heights (100.0%)
+
+        2033-07-01
+          East 5: Creek Tower falls from 100.0% to 0.0%, hidden by Falcon Gate (100.0%), and loses "Tower view"
+
+        """,
+    }
+  })
+}
+
+test "on its due date, a landmark is like any other target" with scenarios {
+  with_example(() => {
+    write_creek()
+    expect run_command("w t b --on 2033-06-30 {each("", "--plain")}") == CommandResult {
+      stdout: """
+        Views on 2033-06-30
+
+        West 5
+          Creek Tower: 100.0% visible (1000 of 1000 sight lines), labeled "Tower view"
+
+        Mid 5
+          Creek Tower: 0.0% visible (0 of 1000 sight lines), no label
+            hidden by Coral Heights (100.0%)
+
+        East 5
+          Creek Tower: 100.0% visible (1000 of 1000 sight lines), labeled "Tower view" until 2033-07-01
+
+        Views that will be lost
+
+        2033-07-01
+          East 5: Creek Tower falls from 100.0% to 0.0%, hidden by Falcon Gate (100.0%), and loses "Tower view"
+
+        """,
+    }
+  })
+}
+
 // Writes two targets in one place, and a few screens before them, which may have either's name.
 fn write_landmarks(edit maker: Maker, threshold: Int) -> List<Block> {
   var blocks = List<Block>()

@@ -188,6 +188,13 @@ fn obstructions(
   ranked(hidden)
 }
 
+// The latest completion among the rows with the target's name, if that's still to come.
+pub fn due_date(target: Target, blocks: [Block], today: time.Date) -> time.Date? {
+  claim rules.is_due(target.name, blocks, today, result)
+
+  coming_dates(blocks.filter(block => block.building == target.name), today).last()
+}
+
 // The completion dates that are still to come.
 fn coming_dates(blocks: [Block], today: time.Date) -> List<time.Date> {
   claim every date in result { date > today }

@@ -11,9 +11,12 @@ pub fn heading(today: time.Date) -> Text { "Views on {today}\n" }
 pub type Report {
   targets: [Target],
   catalog: read Catalog,
-  percents: List<Text>,  // for each share in thousandths
-  dates: List<Text>,     // for each day
+  dues: List<time.Date?>,  // for each target
+  percents: List<Text>,    // for each share in thousandths
+  dates: List<Text>,       // for each day
 }
+  claim @dues.size == @targets.size
+  claim every i in 0..@dues.size { @dues[i] == @catalog.dues.get(@targets[i].name) }
   claim @dates.size == @catalog.dates.size
   claim every day in 0..@dates.size {
     @catalog.dates.get(day) is some(date) and @dates[day] == date_text(date)
@@ -22,9 +25,10 @@ pub type Report {
 fn date_text(date: time.Date) -> Text { "{date}" }
 
 pub fn Report.new(targets: [Target], catalog: read Catalog) -> Report {
+  dues = targets.map(target => catalog.dues.get(target.name))
   percents = List.filled_by(1001, thousandths => "{share(thousandths, 1000)}%")
   dates = catalog.dates.map(date => date_text(date))
-  Report { targets, catalog, percents, dates }
+  Report { targets, catalog, dues, percents, dates }
 }
 
 // The text about a run of apartments, and what they add to the timeline.
@@ -56,21 +60,22 @@ pub fn Report.describe(
       and found.get(number) == findings
       and findings.sights.get(at) == sight
       and @targets.get(number) is some(target)
-      and verdict == target.label.verdict(findings.course(sight))
+      and verdict == target.label.verdict(findings.course(sight), @catalog.dues.get(target.name))
   }
 
   // Each target's count is this apartment's own.
-  claim before Report.add_count(_, _, target, seen, sight) {
+  claim before Report.add_count(_, _, target, due, seen, sight) {
     @targets.get(Report.add_count.calls.size) == target
+      and due == @catalog.dues.get(target.name)
       and found.get(Report.add_count.calls.size) == seen
       and seen.sights.get(at) == sight
   }
 
   // Each count is followed by the verdict on that same view.
   claim before Report.add_label(_, _, label, verdict) {
-    last Report.add_count(_, _, target, seen, sight) returned _
+    last Report.add_count(_, _, target, due, seen, sight) returned _
       and label == target.label
-      and verdict == label.verdict(seen.course(sight))
+      and verdict == label.verdict(seen.course(sight), due)
   }
 
   section.text.push('\n')
@@ -78,8 +83,8 @@ pub fn Report.describe(
   section.text.push('\n')
   for number, target in @targets {
     sight = found[number].sights[at]
-    verdict = target.label.verdict(found[number].course(sight))
-    @add_count(edit section.text, target, found[number], sight)
+    verdict = target.label.verdict(found[number].course(sight), @dues[number])
+    @add_count(edit section.text, target, @dues[number], found[number], sight)
     @add_label(edit section.text, target.label, verdict)
     @add_causes(edit section.text, found[number], sight)
     note_falls(
@@ -96,9 +101,21 @@ pub fn Report.describe(
 
 fn thousandths(count: Int, points: Int) -> Int { share(count, points).units }
 
-fn Report.add_count(self, edit out: List<u8>, target: Target, found: Findings, sight: Sight) {
+fn Report.add_count(
+  self,
+  edit out: List<u8>,
+  target: Target,
+  due: time.Date?,
+  found: Findings,
+  sight: Sight,
+) {
   out.extend("  ")
   out.extend(target.name)
+  if due is some(date) {
+    @add_date(edit out, " (due ", date)
+    out.push(')')
+  }
+
   out.extend(": ")
   out.extend(@percents[thousandths(sight.visible, found.points)])
   out.extend(" visible (")
@@ -110,34 +127,39 @@ fn Report.add_count(self, edit out: List<u8>, target: Target, found: Findings, s
 
 fn Report.add_label(self, edit out: List<u8>, label: Label, verdict: Verdict) {
   claim if verdict is :unearned { out == old out + ", no label\n".bytes }
-  claim if verdict is :lasting {
-    out == old out + ", labeled \"".bytes + label.text.bytes + "\"\n".bytes
-  }
-
-  claim if verdict is :until(end) {
+  claim if verdict is :earned(start, end) {
     out
       == old out
         + ", labeled \"".bytes
         + label.text.bytes
-        + "\" until ".bytes
-        + date_text(end).bytes
+        + "\"".bytes
+        + dated(" from ", start)
+        + dated(" until ", end)
         + "\n".bytes
   }
 
-  if verdict is :unearned {
+  :earned(start, end) = verdict else {
     out.extend(", no label\n")
     return
   }
 
   out.extend(", labeled \"")
   out.extend(label.text)
-  if verdict is :until(date) {
-    out.extend("\" until ")
-    out.extend(@dates[@catalog.day(date) else panic("a label ends on a completion date")])
-    out.extend("\n")
-  } else {
-    out.extend("\"\n")
-  }
+  out.extend("\"")
+  if start is some(date) { @add_date(edit out, " from ", date) }
+  if end is some(date) { @add_date(edit out, " until ", date) }
+  out.extend("\n")
+}
+
+spec fn dated(words: Str, when: time.Date?) -> [u8] {
+  if when is some(date) { words.bytes + date_text(date).bytes } else { [] }
+}
+
+fn Report.add_date(self, edit out: List<u8>, words: Str, date: time.Date) {
+  claim out == old out + dated(words, date)
+
+  out.extend(words)
+  out.extend(@dates[@catalog.day(date) else panic("a line's dates are completions to come")])
 }
 
 fn Report.add_causes(self, edit out: List<u8>, found: Findings, sight: Sight) {
@@ -184,13 +206,13 @@ fn note_falls(
 ) {
   require sight.first_fall <= sight.end_fall
 
-  // Each fall is noted in turn, and says that the label is lost just if it's on the verdict's date.
+  // Each fall is noted in turn, and says that the label is lost just if it's on the label's end.
   claim before Notes.push(_, noted) {
     noted.drop.apartment == apartment
       and noted.drop.target == target
       and found.falls.get(sight.first_fall + Notes.push.calls.size) is some(fall)
       and noted.drop.after == thousandths(fall.visible, found.points)
-      and noted.drop.ends_label == (verdict is :until(end) and end == fall.date)
+      and noted.drop.ends_label == (verdict is :earned(_, some(end)) and end == fall.date)
   }
 
   claim Notes.push.calls.size == sight.end_fall - sight.first_fall
@@ -199,7 +221,7 @@ fn note_falls(
   for fall in found.falls[sight.first_fall..sight.end_fall] {
     after = thousandths(fall.visible, found.points)
     name_hiders(edit note, found, fall.blame)
-    note.drop = Drop { apartment, target, before, after, ends_label: verdict == :until(fall.date) }
+    note.drop = Drop { apartment, target, before, after, ends_label: verdict.ends_on(fall.date) }
     days[fall.day].push(note)
     before = after
   }

@@ -12,6 +12,7 @@ test "a report in sections reads as the plain wording does" (seed: u32) {
   (today, names) = (new_year(2027), maker.pick([1, 2, 9]))
   label = Label { text: "A long label that takes more than thirty-two bytes", threshold: 30 }
   targets: List<Target> = [scene.target, Target { ..scene.target, name: "A", label }]
+  dues = targets.map(target => plain.due_date(target, scene.blocks, today))
   catalog = Catalog(scene.blocks, today)
   report = Report(targets, catalog)
   var text = List<u8>(), timeline = report.timeline()
@@ -21,10 +22,10 @@ test "a report in sections reads as the plain wording does" (seed: u32) {
     for at in 0..3 {
       (window, apartment) = (maker.window(), first + 70 * at)
       views = targets.map(target => plain.survey([window], target, scene.blocks, today))
-      expected.extend(wording.apartment_text("Flat {apartment}", targets, views, names))
+      expected.extend(wording.apartment_text("Flat {apartment}", targets, dues, views, names))
       for i, target in targets {
         found[i].add(views[i], catalog, names)
-        plain_timeline.add("Flat {apartment}", target, views[i], names)
+        plain_timeline.add("Flat {apartment}", target, dues[i], views[i], names)
       }
 
       report.describe(edit section, apartment, "Flat {apartment}", found, at)

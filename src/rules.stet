@@ -20,6 +20,15 @@ pub spec fn is_finished(name: Str, blocks: [Block], date: time.Date) -> Bool {
   }
 }
 
+// A landmark is due on the first date that it's finished, or has no due date if it's finished
+// today.
+pub spec fn is_due(name: Str, blocks: [Block], today: time.Date, due: time.Date?) -> Bool {
+  date = due else return is_finished(name, blocks, today)
+  date > today
+    and is_finished(name, blocks, date)
+    and any block in blocks { block.building == name and block.completion == date }
+}
+
 pub spec fn Setting.is_clear(self, window: Window, point: Point, date: time.Date) -> Bool {
   window.faces(point) and every block in @blocks {
     not (is_obstacle(block, @target, date) and block.shape.blocks(window.eye(), point))
