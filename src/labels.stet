@@ -69,34 +69,61 @@ pub spec fn Verdict.covers(self, date: time.Date) -> Bool {
     and not (end is some(last) and date >= last)
 }
 
-// Given true counts, a label is promised for just the dates on which its landmark is finished and
-// the view will deserve it, whether or not they're in the timeline.
-pub proof fn a_label_lasts_as_long_as_its_view(
-  setting: Setting,
-  seen: View,
-  course: Course,
-  due: time.Date?,
-  today: time.Date,
-  date: time.Date,
-) {
-  require today <= date, setting.has_counts(seen, today)
-  require rules.is_due(setting.target.name, setting.blocks, today, due)
-  require course.points == seen.points, course.visible == seen.visible
-  require course.falls.size == seen.losses.size
-  require every i in 0..seen.losses.size {
-    course.falls[i].date == seen.losses[i].date
-      and course.falls[i].visible == seen.losses[i].visible
-  }
+// What a run on `today` has found, when it comes to judge a label.
+pub spec data Run { setting: Setting, today: time.Date, seen: View, due: time.Date? }
 
+// The run's counts and due date are true, and `course` has those counts.
+pub spec fn Run.is_true(self, course: Course) -> Bool {
+  @setting.has_counts(@seen, @today)
+    and rules.is_due(@setting.target.name, @setting.blocks, @today, @due)
+    and course.points == @seen.points
+    and course.visible == @seen.visible
+    and course.falls.size == @seen.losses.size
+    and every i in 0..@seen.losses.size {
+      course.falls[i].date == @seen.losses[i].date
+        and course.falls[i].visible == @seen.losses[i].visible
+    }
+}
+
+// Given true counts, a label is promised for just the dates on which its landmark is finished and
+// the view will deserve it, whether or not they're in the timeline. That doesn't depend on `today`,
+// so a run on any later date agrees.
+pub proof fn a_label_lasts_as_long_as_its_view(run: Run, course: Course, date: time.Date) {
+  require run.is_true(course), run.today <= date
+
+  spec setting = run.setting
   spec label = setting.target.label
-  claim label.verdict(course, due).covers(date)
+  claim label.verdict(course, run.due).covers(date)
     == (rules.is_finished(setting.target.name, setting.blocks, date)
       and label.is_deserved(setting.visible(date), setting.target.points.size))
 
-  rules.more_obstacles_hide_more(setting, today, setting, date)
+  rules.more_obstacles_hide_more(setting, run.today, setting, date)
   prove every fall in course.falls {
     if fall.date <= date { setting.visible(date) <= fall.visible }
   } by {
     rules.more_obstacles_hide_more(setting, fall.date, setting, date)
   }
+}
+
+// No date gains a label, so none starts sooner or ends later. The buildings that are added may be
+// parts of the landmark.
+pub proof fn adding_buildings_never_extends_a_label(
+  fewer: Run,
+  before: Course,
+  more: Run,
+  after: Course,
+  date: time.Date,
+) {
+  require fewer.is_true(before), more.is_true(after), fewer.today <= date, more.today <= date
+  require fewer.setting.windows == more.setting.windows, fewer.setting.target == more.setting.target
+  require every block in fewer.setting.blocks { more.setting.blocks.has(block) }
+
+  spec label = fewer.setting.target.label
+  claim if label.verdict(after, more.due).covers(date) {
+    label.verdict(before, fewer.due).covers(date)
+  }
+
+  a_label_lasts_as_long_as_its_view(fewer, before, date)
+  a_label_lasts_as_long_as_its_view(more, after, date)
+  rules.more_obstacles_hide_more(fewer.setting, date, more.setting, date)
 }

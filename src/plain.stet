@@ -198,6 +198,10 @@ pub fn due_date(target: Target, blocks: [Block], today: time.Date) -> time.Date?
 // The completion dates that are still to come.
 fn coming_dates(blocks: [Block], today: time.Date) -> List<time.Date> {
   claim every date in result { date > today }
+  claim every date in result {
+    any block in blocks { block.completion == date }
+  }
+
   claim every block in blocks {
     if block.completion is some(due) and due > today { result.has(due) }
   }
