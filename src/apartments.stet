@@ -2,7 +2,7 @@
 import parallel
 import ./geometry { Window }
 import ./panes { Packed, Pane }
-import ./spans { Span, is_too_wide }
+import ./spans { Span, fits, is_too_wide }
 
 // Windows that are within this many centimeters each way are taken to be on one tower.
 const tower_size = 7000
@@ -87,13 +87,25 @@ fn Names.push(edit self, name: [u8]) {
 
 pub data Apartments { names: Names, batches: List<Batch> }
 
+pub spec fn Apartments.all_fit(self, span: Int) -> Bool {
+  every batch in @batches { batch.all_fit(span) }
+}
+
+spec fn Batch.all_fit(self, span: Int) -> Bool {
+  every windows in @unpack() { fits(windows, span) }
+}
+
 // Returns the apartment's number.
 pub fn Apartments.first_too_wide(self, span: Span) -> Size? {
+  claim (result is none) == @all_fit(span)
+
   found = parallel.map(@batches, batch => batch.first_too_wide(span))
   try found.first_where(number => number is not none)
 }
 
 fn Batch.first_too_wide(self, span: Span) -> Size? {
+  claim (result is none) == @all_fit(span)
+
   @first + try @unpack().find_where(windows => is_too_wide(windows, span))
 }
 

@@ -14,7 +14,7 @@ import ./report { Report }
 import ./sections { Site }
 import ./site { Block, PointCount, Target }
 import ./skim
-import ./spans { Span, is_too_wide }
+import ./spans { Span, fits, is_too_wide }
 import ./wording
 
 // Shows how much of each target every apartment sees, and what construction will take away.
@@ -122,6 +122,13 @@ fn print_plain_report(job: Job<Map<Text, List<Window>>>, names: NameCount) {
 fn print(text: [u8]) { io.with_stdout(add => add(text)) }
 
 fn run(options: Options) {
+  // No report is begun if any apartment is too wide.
+  claim never uses print except [print_report, print_plain_report]
+  claim before print_report(job, _) { job.apartments.all_fit(options.span) }
+  claim before print_plain_report(job, _) {
+    every _, windows in job.apartments { fits(windows, options.span) }
+  }
+
   if options.plain {
     apartments = read_file(options.windows, text => input.plain_windows(text))
     for name, windows in apartments {
