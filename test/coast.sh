@@ -16,6 +16,17 @@ sed 's/^Tower [0-9]* //' windows.csv | head -300 > shared.csv
 survey shared.csv --points 40 --span 20000000 > fast
 survey shared.csv --points 40 --span 20000000 --plain | cmp - fast
 
+# And when the landmark isn't built yet, so that some of its labels start later, and some also end.
+landmark=$(grep 'Landmark view' targets.csv | cut -d, -f1)
+sed -e '/^Tower [0-9]*[13579],/s/,[^,]*$/,2032-01-01/' \
+  -e "/^$landmark,/s/,[^,]*\$/,2030-06-30/" buildings.csv > later.csv
+mv later.csv buildings.csv
+survey windows.csv --points 20 > fast
+survey windows.csv --points 20 --plain | cmp - fast
+test "$(grep -c "^  $landmark (due 2030-06-30): " fast)" = 250
+grep -q 'from 2030-06-30$' fast
+grep -q 'from 2030-06-30 until' fast
+
 # And when one date takes so much that its part of the timeline fills several pages.
 awk -v towers=12 -v apartments=2500 -v full=60 -f "$here/coast.awk"
 sed '2,$s/,[^,]*$/,2030-01-01/' buildings.csv > later.csv
