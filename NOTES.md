@@ -1,10 +1,7 @@
 # Notes
 
 ## Open questions about the spec
-- **What is the firm's threshold?** The spec gives no number, so each target states its own, and there's no default. It's compared with the share of the target's points, which only estimates the share of its area. So at 1000 points, a view that's within about one percentage point of the threshold can gain or lose its label when `--points` changes.
-- **When does a tower start to block a view?** It's taken to appear whole on its completion date. A real one rises earlier, so "for how long" is on the hopeful side, unless staff enter the date of topping out.
-- **What about demolition?** The spec has only completion dates, so nothing ever comes down. To see the city without a building, take out its rows.
-- **How do an apartment's windows combine?** A part of a target counts if any window sees it, so two windows that each see a different third give two thirds.
+None.
 
 ## Rules that must always hold
 1. The counts of clear sight lines are exactly those of the plain version.
@@ -19,6 +16,7 @@
 - A line that only touches a box is blocked, so nothing is seen through the seam between two boxes. Rounding to centimeters can open a seam, unless the boxes overlap a little.
 - A point that's level with a window's wall, or less than about 10 cm in front of it, counts as behind it. Rounding to centimeters puts that limit between 8 and 11 cm.
 - There is no terrain, haze or curve of the earth. Only boxes and the window's own wall hide anything.
+- A box appears whole on its completion date, and nothing is ever demolished. To see the city without a building, take out its rows.
 - An apartment is reported whether or not its own tower is finished.
 - The date after "until" is the first on which the label isn't earned.
 - The timeline lists every fall in a count, however small, and whether or not a label is at stake.

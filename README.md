@@ -19,6 +19,8 @@ Here is part of what that prints. [example/report.txt](example/report.txt) has a
 
 Each target is a set of points, spread evenly through its area. An apartment sees a point if any of its windows has a clear line to it, and the point counts once. Shares are of the whole target, and are rounded down. Two buildings may hide the same points, so their shares can add up to more than what's lost.
 
+**The threshold is judged on the target's points,** which only estimate its area. So a view within about one percentage point of the threshold can gain or lose its label when `--points` changes.
+
 | Option | Meaning |
 |-|-|
 | `--on DATE` | Report on this date, and not today |
@@ -34,7 +36,7 @@ They're CSV in UTF-8, with a header. Lengths are in meters, and are rounded to c
 
 - **Windows** have `apartment,x,y,z,facing`, with a row for each window. **Give each apartment a name of its own,** such as "Harbor House 402". If two windows with one name differ by more than 75 m (or `--span`) in `x`, in `y` or in `z`, the file is refused, and the message names the first such apartment. Same-named apartments within that limit are still merged, even in different towers. Lines start 10 cm outside the glass, so a window that's further than that inside its tower's box is hidden by that tower.
 - **Buildings** have `building,x,y,width,depth,bearing,base,top,completion`. A box is centered on `x,y`, with its depth along `bearing`. It blocks from its completion date on, or always if that's blank. Rows with the same name are parts of one building.
-- **Targets** have `target,x,y,width,depth,bearing,base,top,label,threshold`. The area is a box too, and may be flat, like the sea. An apartment gets `label` if it sees at least `threshold` percent. If a landmark is also among the buildings, give it the same name in both files, and it won't hide itself.
+- **Targets** have `target,x,y,width,depth,bearing,base,top,label,threshold`. The area is a box too, and may be flat, like the sea. An apartment gets `label` if it sees at least `threshold` percent. If a landmark is also among the buildings, give it the same name in both files, so that it won't hide itself, and isn't labeled before it's built.
 
 ## Landmarks that aren't built yet
 A target's due date is the latest completion among the building rows with its name. Until then, every apartment's line for it says so:
@@ -67,19 +69,22 @@ Proved, for every input:
   - Its timeline gives the right count for every later date, so it misses none.
   - It names just the buildings that hide something, each once, with the right count and worst first.
 - In a true view, adding buildings never raises a count, today or later, and no clear line goes behind its window's wall.
-- Given true counts, a label is promised for just the dates on which the view meets the threshold. So one with no "until" is deserved on every later date.
+- A target's due date is the latest completion among the rows with its name, if that's still to come. Both versions' ways of finding it are proved.
+- Given true counts, an ordinary run's verdict promises a label for just the dates on which the landmark is finished and the view meets the threshold. So a run on any later date agrees, and adding buildings never makes a label start sooner or end later. `--plain` judges labels in its own way, which is only tested.
+- An apartment is found too wide just if two of its windows differ by more than the span, and neither version begins a report if one is. Matching rows to their apartments, and naming the first that's too wide, are only tested.
 
-An ordinary run uses the vector survey, so those rules reach it only through the comparison below. These parts of it are proved:
+An ordinary run uses the vector survey, so the rules that need true counts reach it only through the comparison below. These parts of it are proved:
 - Extending a tower down through its podium blocks no line more, and none fewer.
 - Packed windows and apartments' names come back as they went in. Matching rows to their apartments is only tested.
 - Every building and every coming date gets a number, which gives it back, and the numbers are in order.
-- Each count is worded from that apartment's view of that target, as the survey handed it over. The words after it say "no label", or the label and any "until", as the verdict on that view does.
-- Each fall in a view gets one note for the timeline, which says that a label is lost just if the fall is on the verdict's date. Notes come back from their packing and their pages as they went in, and each is worded once, with "loses" just if it says so. Filing a note under its date, and putting the pieces of the report in order, are only tested.
+- Each count is worded from that apartment's view of that target, as the survey handed it over. The words after it say "no label", or the label and any "from" and "until", as the verdict on that view and its target's due date does. The words "(due …)" are only tested.
+- Each fall in a view gets one note for the timeline, which says that a label is lost just if the fall is on the verdict's "until" date. Notes come back from their packing and their pages as they went in, and each is worded once, with "loses" just if it says so. Filing a note under its date, and putting the pieces of the report in order, are only tested.
 - The quick reader's trick for eight digits at once gives their number. Signs, decimals and cells are only tested.
 
 Only tested:
 - The vector survey gives the plain one's counts, names and dates. It's compared on random sites full of grazing lines, for single apartments and for groups. The rules about added buildings, walls and the timeline are also tested on it directly. The two paths that `stet test` says the comparison never takes are panics, which are proved not to happen.
-- An ordinary run prints what `--plain` does, on random sites and on small cities. The two share the exact geometry, the rounding of shares, the conversion of meters and degrees, the reading of names, targets and buildings, and the spreading of points.
+- An ordinary run prints what `--plain` does, on random sites and on small cities. The two share the exact geometry, the test of an apartment's width, the rounding of shares, the conversion of meters and degrees, the reading of names, targets and buildings, and the spreading of points.
+- What the whole command prints about labels, on random landmarks of several parts. Each year's report is checked against every later year's. Its refusals are checked on random apartments at the span or a centimeter past it, in any order.
 - The margins for rounding in src/beam.stet and src/shadow.stet. They're tried, at distances up to thousands of kilometers, on boxes and points that are a centimeter from changing an answer.
 - Reading the files, turning degrees into directions, spreading the points and the rest of the report's wording. The quick reader is compared with the CSV library.
 
