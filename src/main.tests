@@ -1,5 +1,4 @@
 // These tests run the real main on a simulated machine.
-import arrays
 import server/scenarios { CommandResult, run_command, start_command, write_file }
 import ./geometry { Cuboid, Direction }
 import ./samples { new_year, screen }
@@ -333,7 +332,7 @@ test "the span is in whole meters, up to the width of the map" with scenarios {
   })
 }
 
-data NamedPlace { apartment: Text, place: [Int; 3] }
+data NamedPlace { apartment: Text, place: List<Int> }
 
 // Draws apartments that reach up to `limit` centimeters each way, and now and then one more. Their
 // rows may be shuffled, and may be more than a batch holds.
@@ -341,9 +340,9 @@ fn places_near_limit(edit maker: Maker, limit: Int) -> List<NamedPlace> {
   var rows = List<NamedPlace>()
   count = maker.pick([1, 1, 2, 4, 4, 9, 9, 120])
   for number in 0..count {
-    corner = arrays.map([0; 3], _ => maker.below(20_000) - 10_000 - limit / 2)
+    corner = List.filled_by(3, _ => maker.below(20_000) - 10_000 - limit / 2)
     for _ in 0..=maker.below(4) {
-      var place = arrays.map(corner, low => low + maker.pick([0, 0, limit / 2, limit]))
+      var place = corner.map(low => low + maker.pick([0, 0, limit / 2, limit]))
       if maker.below(count) == 0 { place[maker.below(3)] += maker.pick([-1, 1]) }
       rows.push(NamedPlace { apartment: "Flat {count - number}", place })
     }
