@@ -1,0 +1,26 @@
+// A target is made of one or more boxes, which share its points.
+import ./geometry { Cuboid }
+import ./site { PointCount }
+
+// The area of a part's largest face. Times a count of points, it can need more than 64 bits.
+fn size_of(part: Cuboid) -> i128 {
+  height = part.top - part.base
+  i128(max(part.width * part.depth, max(part.width, part.depth) * height))
+}
+
+// Each part gets one point, and the rest go by size. Those that rounding down leaves over go to the
+// largest remainders.
+fn share_points(parts: [Cuboid], count: PointCount) -> List<Int> {
+  require 1 <= parts.size <= count
+
+  var sizes = parts.map(part => size_of(part))
+  if sizes.all(size => size == 0) { sizes = parts.map(_ => i128(1)) }
+  (rest, whole) = (i128(count - parts.size), sizes.sum())
+  var shares = sizes.map(size => 1 + Int(rest * size / whole))
+
+  // The sort is stable, so ties go to the earlier row.
+  var rows = List.filled_by(parts.size, row => row)
+  rows.sort_by(row => -(rest * sizes[row] % whole))
+  for row in rows[..count - shares.sum()] { shares[row] += 1 }
+  shares
+}

@@ -1,0 +1,58 @@
+import ./geometry { Direction }
+import ./scenes { Maker }
+
+fn box(width: Int, depth: Int, height: Int = 0) -> Cuboid {
+  Cuboid { x: 0, y: 0, width, depth, bearing: Direction(0.0), base: 0, top: height }
+}
+
+test "a part's size is the product of its two greatest lengths" {
+  expect size_of(each(box(2, 3, 5), box(2, 5, 3), box(3, 5, 2), box(5, 0, 3))) == 15
+  expect size_of(each(box(9, 0), box(0, 0, 9))) == 0
+}
+
+expect share_points([box(5, 5)], 1000) == [1000]
+expect share_points([box(100, 100), box(1, 1)], 2) == [1, 1]
+expect share_points([box(1, 1), box(3, 1)], 10) == [3, 7]
+expect share_points([box(9, 0), box(1, 1)], 10) == [1, 9]
+
+test "points that are left over go to the largest remainders, and then to the earlier rows" {
+  expect share_points([box(6, 1), box(1, 1), box(3, 1)], 5) == [2, 1, 2]
+  expect share_points([box(1, 1), box(1, 1), box(1, 1)], 8) == [3, 3, 2]
+  expect share_points([box(1, 1), box(3, 1)], 4) == [2, 2]
+}
+
+test "parts that all have no size count as equal" {
+  expect share_points([box(0, 0), box(900, 0), box(0, 0, 5)], 10) == [4, 3, 3]
+}
+
+test "the largest parts share the most points exactly" {
+  largest = Cuboid { ..box(10_000_000, 0, 1_000_000_000), base: -1_000_000_000 }
+  lower = Cuboid { ..largest, top: largest.top - 1 }
+  expect share_points([lower, largest], 999_999) == [499_999, 500_000]
+  expect share_points(List.filled(500, largest), 1_000_000) == List.filled(500, 2000)
+}
+
+// Gives the points out one at a time, each to the first of the parts that are owed the most.
+fn dealt_shares(parts: [Cuboid], count: Int) -> List<Int> {
+  var sizes = parts.map(part => {
+    lengths = [part.width, part.depth, part.top - part.base].sorted()
+    i128(lengths[1] * lengths[2])
+  })
+
+  if sizes.sum() == 0 { sizes = List.filled(parts.size, i128(1)) }
+  var shares = List.filled(parts.size, 1), owed = sizes.map(size => size * (count - parts.size))
+  for _ in parts.size..count {
+    next = owed.find_min_by(debt => -debt) else panic("there's a part")
+    shares[next] += 1
+    owed[next] -= sizes.sum()
+  }
+
+  shares
+}
+
+test "shares are those of dealing the points out one by one" (seed: u32) {
+  var maker = Maker(seed), parts = List<Cuboid>()
+  for _ in 0..maker.pick([1, 2, 3, 7, 40]) { parts.push(maker.cuboid()) }
+  count = parts.size + maker.below(60)
+  expect share_points(parts, count) == dealt_shares(parts, count)
+}
