@@ -148,6 +148,13 @@ pub spec fn Cuboid.holds(self, from: Point, to: Point, at: Fraction) -> Bool {
     and @base * at.whole <= z <= @top * at.whole
 }
 
+// Says whether the point is in the box or on it.
+pub fn Cuboid.contains(self, point: Point) -> Bool {
+  @across(point).abs() <= @width * (unit / 2)
+    and @along(point).abs() <= @depth * (unit / 2)
+    and @base <= point.z <= @top
+}
+
 // Touching counts, so no line slips through the seam between two boxes that meet.
 pub fn Cuboid.blocks(self, from: Point, to: Point) -> Bool {
   claim if result {

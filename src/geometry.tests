@@ -30,6 +30,12 @@ test "touching blocks, and a centimeter's gap doesn't" {
   expect not tower(0.0).blocks(at(0, -50, 401), at(0, 150, 200))
 }
 
+test "a box contains its corners, and nothing a centimeter outside" {
+  expect tower(0.0).contains(each(at(100, 50, 300), at(-100, -50, 0)))
+  expect not tower(0.0).contains(each(at(-101, 0, 9), at(0, 51, 9), at(0, 0, -1), at(0, 0, 301)))
+  expect tower(45.0).contains(at(65, -65, 9)) and not tower(45.0).contains(at(65, 65, 9))
+}
+
 test "a bearing turns a box clockwise" {
   // At 45 degrees, its long side runs from northwest to southeast.
   expect tower(45.0).blocks(at(65, -65, 900), at(65, -65, 0))

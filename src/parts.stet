@@ -1,6 +1,6 @@
 // A target is made of one or more boxes, which share its points.
-import ./geometry { Cuboid }
-import ./site { PointCount }
+import ./geometry { Cuboid, Point }
+import ./site { PointCount, spread_points }
 
 // The area of a part's largest face. Times a count of points, it can need more than 64 bits.
 fn size_of(part: Cuboid) -> i128 {
@@ -23,4 +23,18 @@ fn share_points(parts: [Cuboid], count: PointCount) -> List<Int> {
   rows.sort_by(row => -(rest * sizes[row] % whole))
   for row in rows[..count - shares.sum()] { shares[row] += 1 }
   shares
+}
+
+// Spreads each part's share of the points through it, and drops those that an earlier part has.
+pub fn points_of(parts: [Cuboid], count: PointCount) -> List<Point> {
+  require 1 <= parts.size <= count
+
+  var points = List<Point>()
+  for row, share in share_points(parts, count) {
+    var own = spread_points(parts[row], share)
+    for earlier in parts[..row] { own.retain(point => not earlier.contains(point)) }
+    points.append(own)
+  }
+
+  points
 }

@@ -56,3 +56,29 @@ test "shares are those of dealing the points out one by one" (seed: u32) {
   count = parts.size + maker.below(60)
   expect share_points(parts, count) == dealt_shares(parts, count)
 }
+
+test "a point on the edge of an earlier part is dropped, and not replaced" {
+  // The second part's points are at x = 100, 200 and 300.
+  second = Cuboid { ..box(300, 0), x: 200 }
+  expect points_of([box(200, 0), second], 6).map(point => point.x) == [-66, 0, 66, 200, 300]
+  expect points_of([box(198, 0), second], 6).size == 6
+}
+
+test "a part that's inside an earlier one adds nothing, but one around it does" {
+  (large, small) = (box(2000, 2000), box(1000, 1000))
+  expect points_of([large, small], 102) == spread_points(large, 81)
+  expect points_of([small, large], 102).size > 21
+}
+
+test "each part keeps just its points that touch no earlier part" (seed: u32) {
+  var maker = Maker(seed), parts = List<Cuboid>(), expected = List<Point>()
+  for _ in 0..maker.pick([1, 2, 5, 12]) { parts.push(maker.cuboid()) }
+  count = parts.size + maker.below(60)
+  for row, share in dealt_shares(parts, count) {
+    for point in spread_points(parts[row], share) {
+      if not parts[..row].any(earlier => earlier.blocks(point, point)) { expected.push(point) }
+    }
+  }
+
+  expect points_of(parts, count) == expected
+}
