@@ -6,7 +6,8 @@ import ./apartments { Apartments, Gatherer }
 import ./geometry { Cuboid, Direction, Length, Position, Window }
 import ./labels { Label, Threshold }
 import ./panes { Pane }
-import ./site { Block, PointCount, Target, spread_points }
+import ./parts { points_of }
+import ./site { Block, PointCount, Target }
 
 pub const farthest_place = 10_000_000.0
 
@@ -72,10 +73,10 @@ WindowRow is csv.Csv
 BuildingRow is csv.Csv
 TargetRow is csv.Csv
 
-pub data RepeatedTarget { name: Text }
+pub data BadTarget { name: Text, problem: Text }
 
-RepeatedTarget is Shown {
-  fn text(self) -> LogLine { "the target {@name} is listed twice" }
+BadTarget is Shown {
+  fn text(self) -> Text { "the target \"{@name}\" {@problem}" }
 }
 
 pub data RepeatedColumn { name: Text }
@@ -129,18 +130,28 @@ pub fn blocks(text: Str) -> List<Block> {
   })
 }
 
+// Rows with one name are parts of one target.
 pub fn targets(text: Str, points: PointCount) -> List<Target> {
-  var names = Set<Text>(), found = List<Target>()
-  for row in rows<TargetRow>(text) {
-    if names.has(row.target.text) { fail RepeatedTarget { name: row.target.text } }
-    names.add(row.target.text)
+  by_name = rows<TargetRow>(text).group_by(row => row.target.text)
+  by_name.map((name, own) => target_of(name, own, points))
+}
 
-    area = cuboid(row.x, row.y, row.width, row.depth, row.bearing, row.base, row.top)
-    label = Label { text: row.label.text, threshold: row.threshold }
-    found.push(Target { name: row.target.text, points: spread_points(area, points), label })
+fn target_of(name: Str, own: [TargetRow], points: PointCount) -> Target {
+  label = Label { text: own[0].label.text, threshold: own[0].threshold }
+  if own.any(row => row.label.text != label.text) {
+    fail BadTarget { name, problem: "has rows with different labels" }
   }
 
-  found
+  if own.any(row => row.threshold != label.threshold) {
+    fail BadTarget { name, problem: "has rows with different thresholds" }
+  }
+
+  if points < own.size {
+    fail BadTarget { name, problem: "has {own.size} parts, so --points must be at least that" }
+  }
+
+  parts = own.map(row => cuboid(row.x, row.y, row.width, row.depth, row.bearing, row.base, row.top))
+  Target { name, points: points_of(parts, points), label }
 }
 
 fn cuboid(

@@ -71,11 +71,17 @@ test "a file of buildings that's empty or lacks a column isn't taken for an empt
   expect problem(() => { _ = blocks(text) }).contains("there's no column with this name")
 }
 
-test "a target needs a threshold and a name of its own" {
+test "a target needs a threshold" {
   row = "S,0,0,1,1,0,0,0,L,"
   expect target_problem(row + "0") == "threshold: must be above 0 and at most 100, on line 2"
   expect target_problem(row).starts_with("threshold: is empty")
-  expect target_problem("{row}1\n{row}2") == "the target S is listed twice"
+}
+
+test "rows with one name are one target, in the place of the first" {
+  text = target_header + "B,1,0,0,0,0,0,0,L,5\nA,2,0,0,0,0,0,0,M,9\n B ,3,0,0,0,0,0,0, L ,5.0\n"
+  found = targets(text, 2)
+  expect found.map(target => target.name) == ["B", "A"]
+  expect found.map(target => target.points.map(point => point.x)) == [[100, 300], [200, 200]]
 }
 
 test "a label that's only a direction mark is blank" {

@@ -541,3 +541,104 @@ test "a label is promised just while its landmark stands in view" (seed: u32) wi
     }
   })
 }
+
+test "a bent coast is one target, whose overlap counts once" with scenarios {
+  with_example(() => {
+    write_rows(
+      ["North 3101,0,20,100,0", "West 3102,-20,0,100,270", "Inland 3103,20,-20,100,135"],
+      "Sea,0,2000,6000,2000,0,0,0,Sea view,25\nSea,-2000,0,2000,6000,0,0,0,Sea view,25",
+      ["Coral Heights,-200,0,60,300,0,0,260,2029-09-30"],
+    )
+    command = "w t b --on 2027-01-09 {each("", "--plain")}"
+    expect run_command(command) == CommandResult {
+      stdout: """
+        Views on 2027-01-09
+
+        North 3101
+          Sea: 69.7% visible (582 of 834 sight lines), labeled "Sea view"
+            behind the wall: 30.2%
+
+        West 3102
+          Sea: 69.7% visible (582 of 834 sight lines), labeled "Sea view"
+            behind the wall: 30.2%
+
+        Inland 3103
+          Sea: 19.3% visible (161 of 834 sight lines), no label
+            behind the wall: 80.6%
+
+        Views that will be lost
+
+        2029-09-30
+          North 3101: Sea falls from 69.7% to 54.4%, hidden by Coral Heights (15.3%)
+          West 3102: Sea falls from 69.7% to 30.2%, hidden by Coral Heights (39.5%)
+
+        """,
+    }
+  })
+}
+
+test "parts share their target's points by size, wherever their rows are" with scenarios {
+  with_example(() => {
+    write_rows(
+      ["North,0,20,30,0", "East,20,0,30,90", "South,0,-20,30,180"],
+      [
+        "Fireworks,-500,1000,100,20,0,100,400,Fireworks view,40",
+        "Buoys,-500,900,0,0,0,0,0,Buoy view,50",
+        "Fireworks,1000,-500,100,100,0,200,200,Fireworks view,40.0",
+        "Buoys,900,-500,0,0,0,0,0,Buoy view,50",
+        "Fireworks,-500,-1000,50,200,0,200,210,Fireworks view,40",
+      ].join("\n"),
+    )
+    command = "w t b --on 2027-01-09 --points 11 {each("", "--plain")}"
+    expect run_command(command) == CommandResult {
+      stdout: """
+        Views on 2027-01-09
+
+        North
+          Fireworks: 54.5% visible (6 of 11 sight lines), labeled "Fireworks view"
+            behind the wall: 45.4%
+          Buoys: 54.5% visible (6 of 11 sight lines), labeled "Buoy view"
+            behind the wall: 45.4%
+
+        East
+          Fireworks: 27.2% visible (3 of 11 sight lines), no label
+            behind the wall: 72.7%
+          Buoys: 45.4% visible (5 of 11 sight lines), no label
+            behind the wall: 54.5%
+
+        South
+          Fireworks: 45.4% visible (5 of 11 sight lines), labeled "Fireworks view"
+            behind the wall: 54.5%
+          Buoys: 45.4% visible (5 of 11 sight lines), no label
+            behind the wall: 54.5%
+
+        No view will be lost.
+
+        """,
+    }
+  })
+}
+
+const lagoon = "Lagoon,0,2000,6000,2000,0,0,0,Water view,25"
+
+test "a target's rows have to agree on its label and its threshold" with scenarios {
+  with_example(() => {
+    (cells, what) = each(("Water view,30", "thresholds"), ("Lagoon view,25", "labels"))
+    write_rows(["101,0,20,100,0"], "{lagoon}\nLagoon,-2000,0,2000,6000,0,0,0,{cells}")
+    expect run_command("w t b --on 2027-01-09 {each("", "--plain")}")
+      == refusal("t: the target \"Lagoon\" has rows with different {what}")
+  })
+}
+
+test "a target needs a point for each part" with scenarios {
+  with_example(() => {
+    write_rows(
+      ["101,0,20,100,0"],
+      "{sea}\n" + "خور دبي,0,900,50,50,0,0,0,Creek view,50\n".repeat(3),
+    )
+    command = "w t b {each("", "--plain")} --points"
+    expect run_command("{command} 3").stdout.contains("خور دبي: 100.0% visible (1 of 1 sight")
+    expect run_command("{command} 2")
+      == refusal("t: the target \"خور دبي\" has 3 parts, so --points must be at least that")
+  })
+}
