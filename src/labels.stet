@@ -22,6 +22,33 @@ spec fn Label.is_deserved(self, visible: Int, points: Int) -> Bool {
   visible * 1000 >= @threshold.units * points
 }
 
+// A target's labels, with the highest threshold first.
+pub type Grades { pub readonly labels: List<Label> }
+  claim every j in 0..@labels.size {
+    every i in 0..j {
+      @labels[i].threshold > @labels[j].threshold and @labels[i].text != @labels[j].text
+    }
+  }
+
+// A label's place among its target's.
+pub type Grade = Size
+
+// What a new grade has in common with an earlier one.
+pub type Clash = label | threshold
+
+pub fn Grades.new(take label: Label) -> Grades { Grades { labels: [label] } }
+
+pub fn Grades.add(edit self, take label: Label) {
+  if @labels.any(other => other.text == label.text) { fail Clash.label }
+  if @labels.any(other => other.threshold == label.threshold) { fail Clash.threshold }
+  @labels.insert(@labels.partition_point(other => other.threshold > label.threshold), label)
+}
+
+pub fn Grades.highest_met(self, seen: Percent) -> Grade? {
+  grade = @labels.partition_point(label => label.threshold > seen)
+  if grade < @labels.size { grade } else { none }
+}
+
 // With no `start`, a label holds already. `end` is the first date without it, if there is one.
 pub type Verdict = unearned | earned(start: time.Date?, end: time.Date?)
 

@@ -29,3 +29,24 @@ expect verdict(25, 900, [750, 749], due: 2030) == :earned(new_year(2030), new_ye
 expect verdict(25, 900, [750, 749], due: 2031) == :unearned
 expect verdict(25, 900, [749], due: 2040) == :unearned
 expect verdict(25, 749, [], due: 2030) == :unearned
+
+fn sea_grades() -> Grades {
+  var grades = Grades(Label { text: "Sea view", threshold: 50 })
+  grades.add(Label { text: "Glimpse", threshold: 10 }) catch _ { panic("it's new") }
+  grades.add(Label { text: "Full", threshold: 90 }) catch _ { panic("it's new") }
+  grades
+}
+
+expect sea_grades().labels.map(label => label.text) == ["Full", "Sea view", "Glimpse"]
+
+test "a share gets the highest grade whose threshold it meets" {
+  shares: List<Percent> = [100, 90, 89.9, 50, 49.9, 10, 9.9, 0]
+  expect shares.map(seen => sea_grades().highest_met(seen)) == [0, 0, 1, 1, 2, 2, none, none]
+}
+
+test "no two grades share a label or a threshold" {
+  var grades = sea_grades()
+  expect grades.add(Label { text: "Full", threshold: 95 }) fails Clash.label
+  expect grades.add(Label { text: "Sliver", threshold: 10.0 }) fails Clash.threshold
+  expect grades == sea_grades()
+}
