@@ -4,7 +4,7 @@ import time
 import unicode
 import ./apartments { Apartments, Gatherer }
 import ./geometry { Cuboid, Direction, Length, Position, Window }
-import ./labels { Label, Threshold }
+import ./labels { Grades, Label, Threshold }
 import ./panes { Pane }
 import ./parts { points_of }
 import ./site { Block, PointCount, Target }
@@ -151,7 +151,7 @@ fn target_of(name: Str, own: [TargetRow], points: PointCount) -> Target {
   }
 
   parts = own.map(row => cuboid(row.x, row.y, row.width, row.depth, row.bearing, row.base, row.top))
-  Target { name, points: points_of(parts, points), label }
+  Target { name, points: points_of(parts, points), grades: Grades(label) }
 }
 
 fn cuboid(

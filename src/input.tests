@@ -47,7 +47,7 @@ test "a building's completion may be blank" {
 test "a target has its points and its label" {
   [sea] = targets(target_header + "Sea,1,2,4,0,0,5,5,Sea view,12.5\n", 2) else panic("there's one")
   expect sea.points == [Point { x: 0, y: 200, z: 500 }, Point { x: 200, y: 200, z: 500 }]
-  expect sea.label == Label { text: "Sea view", threshold: 12.5 }
+  expect sea.grades.labels == [Label { text: "Sea view", threshold: 12.5 }]
 }
 
 test "a bad window is refused with its place" {

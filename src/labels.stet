@@ -1,6 +1,6 @@
 // When an apartment may be advertised with a view, and for how long.
 import time
-import ./findings { Course }
+import ./findings { Course, Fall }
 import ./rules { Setting, foretold }
 import ./view { View }
 
@@ -49,51 +49,70 @@ pub fn Grades.highest_met(self, seen: Percent) -> Grade? {
   if grade < @labels.size { grade } else { none }
 }
 
-// With no `start`, a label holds already. `end` is the first date without it, if there is one.
-pub type Verdict = unearned | earned(start: time.Date?, end: time.Date?)
-
-pub fn Verdict.ends_on(self, date: time.Date) -> Bool { self is :earned(_, end) and end == date }
-
-// If the landmark isn't finished, its label is judged on its `due` date.
-pub fn Label.verdict(self, seen: Course, due: time.Date?) -> Verdict {
-  claim (result is not :unearned)
-    == (@is_deserved(seen.visible, seen.points) and every fall in seen.falls {
-      if due is some(date) and fall.date <= date { @is_deserved(fall.visible, seen.points) }
-    })
-
-  claim if seen.visible == 0 { result is :unearned }
-  claim if result is :earned(start, _) { start == due }
-  claim if result is :earned(some(start), some(end)) { start < end }
-
-  // No resident is promised a view for longer than it lasts, or told that it ends when it doesn't.
-  claim if result is :earned(_, none) {
-    every fall in seen.falls { @is_deserved(fall.visible, seen.points) }
+// No grade that the view deserves has a higher threshold, and there's none only if it deserves
+// none.
+spec fn Grades.is_highest(self, grade: Grade?, visible: Int, points: Int) -> Bool {
+  at = grade else return every label in @labels { not label.is_deserved(visible, points) }
+  at < @labels.size and @labels[at].is_deserved(visible, points) and every label in @labels {
+    if label.is_deserved(visible, points) { label.threshold <= @labels[at].threshold }
   }
+}
 
-  claim if result is :earned(_, some(end)) {
-    every fall in seen.falls { fall.date >= end or @is_deserved(fall.visible, seen.points) }
-  }
+// On `date`, one grade ends, and `next` takes its place.
+pub data Change { date: time.Date, next: Grade? }
 
-  claim if result is :earned(_, some(end)) {
-    any fall in seen.falls {
-      fall.date == end and not @is_deserved(fall.visible, seen.points)
+// An apartment holds `first` from `start`, or already if there's no `start`.
+pub data Verdict { start: time.Date?, first: Grade?, changes: List<Change> }
+
+pub fn Verdict.ends_on(self, date: time.Date) -> Bool {
+  @changes.any(change => change.date == date)
+}
+
+spec fn grade_after(first: Grade?, changes: [Change], date: time.Date) -> Grade? {
+  last = changes.last() else return first
+  if last.date <= date { last.next } else { grade_after(first, changes[..changes.size - 1], date) }
+}
+
+// The grade that a line promises for a date.
+pub spec fn Verdict.grade_on(self, date: time.Date) -> Grade? {
+  if @start is some(start) and date < start { none } else { grade_after(@first, @changes, date) }
+}
+
+spec fn count_after(visible: Int, falls: [Fall], date: time.Date) -> Int {
+  last = falls.last() else return visible
+  if last.date <= date { last.visible } else { count_after(visible, falls[..falls.size - 1], date) }
+}
+
+// If the landmark isn't finished, its first grade is judged on its `due` date.
+pub fn Grades.verdict(self, seen: Course, due: time.Date?) -> Verdict {
+  claim result.start == due
+
+  // No resident is promised a grade for longer than it lasts, or a lower one than the view earns.
+  claim every date: time.Date {
+    if not (due is some(start) and date < start) {
+      @is_highest(result.grade_on(date), count_after(seen.visible, seen.falls, date), seen.points)
     }
   }
 
-  if share(seen.visible, seen.points) < @threshold { return :unearned }
+  claim if seen.visible == 0 { result.first is none }
+  claim every change in result.changes { not (due is some(start) and change.date <= start) }
+
+  var first = @highest_met(share(seen.visible, seen.points))
+  var held = first, changes = List<Change>()
   for fall in seen.falls {
-    if share(fall.visible, seen.points) >= @threshold { continue }
-    if due is some(date) and fall.date <= date { return :unearned }
-    return :earned(due, fall.date)
+    if held is none { break }
+
+    next = @highest_met(share(fall.visible, seen.points))
+    if due is some(start) and fall.date <= start {
+      first = next
+    } else if next != held {
+      changes.push(Change { date: fall.date, next })
+    }
+
+    held = next
   }
 
-  :earned(due, none)
-}
-
-pub spec fn Verdict.covers(self, date: time.Date) -> Bool {
-  self is :earned(start, end)
-    and not (start is some(first) and date < first)
-    and not (end is some(last) and date >= last)
+  Verdict { start: due, first, changes }
 }
 
 // What a run on `today` has found, when it comes to judge a label.
@@ -112,29 +131,28 @@ pub spec fn Run.is_true(self, course: Course) -> Bool {
     }
 }
 
-// Given true counts, a label is promised for just the dates on which its landmark is finished and
-// the view will deserve it, whether or not they're in the timeline. That doesn't depend on `today`,
-// so a run on any later date agrees.
-pub proof fn a_label_lasts_as_long_as_its_view(run: Run, course: Course, date: time.Date) {
+// Given true counts, a line promises no grade until its landmark is finished, and from then on the
+// highest that the view will deserve, on dates that are in the timeline or not. That doesn't depend
+// on `today`, so a run on any later date agrees.
+pub proof fn a_grade_lasts_as_long_as_its_view(run: Run, course: Course, date: time.Date) {
   require run.is_true(course), run.today <= date
 
   spec setting = run.setting
-  spec label = setting.target.label
-  claim label.verdict(course, run.due).covers(date)
-    == (rules.is_finished(setting.target.name, setting.blocks, date)
-      and label.is_deserved(setting.visible(date), setting.target.points.size))
-
-  rules.more_obstacles_hide_more(setting, run.today, setting, date)
-  prove every fall in course.falls {
-    if fall.date <= date { setting.visible(date) <= fall.visible }
-  } by {
-    rules.more_obstacles_hide_more(setting, fall.date, setting, date)
+  spec grades = setting.target.grades
+  claim if rules.is_finished(setting.target.name, setting.blocks, date) {
+    grades.is_highest(
+      grades.verdict(course, run.due).grade_on(date),
+      setting.visible(date),
+      setting.target.points.size,
+    )
+  } else {
+    grades.verdict(course, run.due).grade_on(date) is none
   }
 }
 
-// No date gains a label, so none starts sooner or ends later. The buildings that are added may be
-// parts of the landmark.
-pub proof fn adding_buildings_never_extends_a_label(
+// No date gains a grade, or a higher one. The buildings that are added may be parts of the
+// landmark.
+pub proof fn adding_buildings_never_raises_a_grade(
   fewer: Run,
   before: Course,
   more: Run,
@@ -145,12 +163,13 @@ pub proof fn adding_buildings_never_extends_a_label(
   require fewer.setting.windows == more.setting.windows, fewer.setting.target == more.setting.target
   require every block in fewer.setting.blocks { more.setting.blocks.has(block) }
 
-  spec label = fewer.setting.target.label
-  claim if label.verdict(after, more.due).covers(date) {
-    label.verdict(before, fewer.due).covers(date)
+  spec grades = fewer.setting.target.grades
+  claim if grades.verdict(after, more.due).grade_on(date) is some(now) {
+    grades.verdict(before, fewer.due).grade_on(date) is some(was)
+      and grades.labels[now].threshold <= grades.labels[was].threshold
   }
 
-  a_label_lasts_as_long_as_its_view(fewer, before, date)
-  a_label_lasts_as_long_as_its_view(more, after, date)
+  a_grade_lasts_as_long_as_its_view(fewer, before, date)
+  a_grade_lasts_as_long_as_its_view(more, after, date)
   rules.more_obstacles_hide_more(fewer.setting, date, more.setting, date)
 }

@@ -1,7 +1,7 @@
 // Words the answers. Each run of apartments is worded by itself, so that all cores can take part.
 import time
 import ./findings { Blame, Catalog, Findings, Sight }
-import ./labels { Label, Verdict, share }
+import ./labels { Change, Grade, Grades, Percent, Verdict, share }
 import ./notes { Drop, Hider, Note, Notes }
 import ./site { Target }
 
@@ -60,7 +60,7 @@ pub fn Report.describe(
       and found.get(number) == findings
       and findings.sights.get(at) == sight
       and @targets.get(number) is some(target)
-      and verdict == target.label.verdict(findings.course(sight), @catalog.dues.get(target.name))
+      and verdict == target.grades.verdict(findings.course(sight), @catalog.dues.get(target.name))
   }
 
   // Each target's count is this apartment's own.
@@ -72,10 +72,10 @@ pub fn Report.describe(
   }
 
   // Each count is followed by the verdict on that same view.
-  claim before Report.add_label(_, _, label, verdict) {
+  claim before Report.add_label(_, _, grades, verdict) {
     last Report.add_count(_, _, target, due, seen, sight) returned _
-      and label == target.label
-      and verdict == label.verdict(seen.course(sight), due)
+      and grades == target.grades
+      and verdict == grades.verdict(seen.course(sight), due)
   }
 
   section.text.push('\n')
@@ -83,9 +83,9 @@ pub fn Report.describe(
   section.text.push('\n')
   for number, target in @targets {
     sight = found[number].sights[at]
-    verdict = target.label.verdict(found[number].course(sight), @dues[number])
+    verdict = target.grades.verdict(found[number].course(sight), @dues[number])
     @add_count(edit section.text, target, @dues[number], found[number], sight)
-    @add_label(edit section.text, target.label, verdict)
+    @add_label(edit section.text, target.grades, verdict)
     @add_causes(edit section.text, found[number], sight)
     note_falls(
       edit section.days,
@@ -125,30 +125,49 @@ fn Report.add_count(
   out.extend(" sight lines)")
 }
 
-fn Report.add_label(self, edit out: List<u8>, label: Label, verdict: Verdict) {
-  claim if verdict is :unearned { out == old out + ", no label\n".bytes }
-  claim if verdict is :earned(start, end) {
+fn Report.add_label(self, edit out: List<u8>, grades: Grades, verdict: Verdict) {
+  claim if verdict.first is none { out == old out + ", no label\n".bytes }
+  claim if verdict.first is not none {
     out
       == old out
-        + ", labeled \"".bytes
-        + label.text.bytes
-        + "\"".bytes
-        + dated(" from ", start)
-        + dated(" until ", end)
+        + named(", labeled ", grades, verdict.first)
+        + dated(" from ", verdict.start)
+        + verdict.changes.flat_map(change => change_words(grades, change))
         + "\n".bytes
   }
 
-  :earned(start, end) = verdict else {
+  first = verdict.first else {
     out.extend(", no label\n")
     return
   }
 
-  out.extend(", labeled \"")
-  out.extend(label.text)
-  out.extend("\"")
-  if start is some(date) { @add_date(edit out, " from ", date) }
-  if end is some(date) { @add_date(edit out, " until ", date) }
+  add_grade(edit out, ", labeled ", grades, first)
+  if verdict.start is some(date) { @add_date(edit out, " from ", date) }
+  for change in verdict.changes {
+    @add_date(edit out, " until ", change.date)
+    if change.next is some(next) { add_grade(edit out, ", then ", grades, next) }
+  }
+
   out.extend("\n")
+}
+
+spec fn change_words(grades: Grades, change: Change) -> [u8] {
+  dated(" until ", change.date) + named(", then ", grades, change.next)
+}
+
+spec fn named(words: Str, grades: Grades, grade: Grade?) -> [u8] {
+  at = grade else return []
+  label = grades.labels.get(at) else return []
+  words.bytes + "\"".bytes + label.text.bytes + "\"".bytes
+}
+
+inline fn add_grade(edit out: List<u8>, words: Str, grades: Grades, grade: Grade) {
+  claim grade < grades.labels.size and out == old out + named(words, grades, grade)
+
+  out.extend(words)
+  out.push('"')
+  out.extend(grades.labels[grade].text)
+  out.push('"')
 }
 
 spec fn dated(words: Str, when: time.Date?) -> [u8] {
@@ -206,13 +225,14 @@ fn note_falls(
 ) {
   require sight.first_fall <= sight.end_fall
 
-  // Each fall is noted in turn, and says that the label is lost just if it's on the label's end.
+  // Each fall is noted in turn, and says that a label ends just if it's on one of the line's
+  // "until" dates.
   claim before Notes.push(_, noted) {
     noted.drop.apartment == apartment
       and noted.drop.target == target
       and found.falls.get(sight.first_fall + Notes.push.calls.size) is some(fall)
       and noted.drop.after == thousandths(fall.visible, found.points)
-      and noted.drop.ends_label == (verdict is :earned(_, some(end)) and end == fall.date)
+      and noted.drop.ends_label == (any change in verdict.changes { change.date == fall.date })
   }
 
   claim Notes.push.calls.size == sight.end_fall - sight.first_fall
@@ -320,18 +340,31 @@ fn Report.add_fall(self, edit out: List<u8>, note: Note) {
   add_unnamed(edit out, note.unnamed)
 }
 
+// A share is rounded down to a threshold's precision, so it's enough to find the grade.
 fn Report.end_fall(self, edit out: List<u8>, drop: Drop) {
   claim if not drop.ends_label { out == old out + "\n".bytes }
   claim if drop.ends_label {
     @targets.get(drop.target) is some(target)
-      and out == old out + ", and loses \"".bytes + target.label.text.bytes + "\"\n".bytes
+      and out == old out + loss_words(target.grades, drop) + "\n".bytes
   }
 
   if drop.ends_label {
-    out.extend(", and loses \"")
-    out.extend(@targets[drop.target].label.text)
-    out.extend("\"\n")
-  } else {
-    out.extend("\n")
+    grades = @targets[drop.target].grades
+    held = grades.highest_met(Percent.units(drop.before)) else panic("a label that ends was held")
+    if grades.highest_met(Percent.units(drop.after)) is some(next) {
+      add_grade(edit out, ", and drops from ", grades, held)
+      add_grade(edit out, " to ", grades, next)
+    } else {
+      add_grade(edit out, ", and loses ", grades, held)
+    }
   }
+
+  out.extend("\n")
+}
+
+spec fn loss_words(grades: Grades, drop: Drop) -> [u8] {
+  held = grades.highest_met(Percent.units(drop.before))
+  next = grades.highest_met(Percent.units(drop.after))
+  if next is none { return named(", and loses ", grades, held) }
+  named(", and drops from ", grades, held) + named(" to ", grades, next)
 }

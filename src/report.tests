@@ -2,7 +2,7 @@ import sim
 import tasks
 import ./labels { Label }
 import ./plain
-import ./samples { new_year, shore }
+import ./samples { grades_of, new_year, shore }
 import ./scenes { Maker }
 import ./wording
 
@@ -10,8 +10,12 @@ test "a report in sections reads as the plain wording does" (seed: u32) {
   var maker = Maker(seed)
   scene = maker.scene(maker.pick([1, 7]), 10)
   (today, names) = (new_year(2027), maker.pick([1, 2, 9]))
-  label = Label { text: "A long label that takes more than thirty-two bytes", threshold: 30 }
-  targets: List<Target> = [scene.target, Target { ..scene.target, name: "A", label }]
+  grades = grades_of([
+    Label { text: "A long label that takes more than thirty-two bytes", threshold: 30 },
+    Label { text: "Glimpse", threshold: 0.1 },
+    Label { text: "Full", threshold: 85.7 },
+  ])
+  targets: List<Target> = [scene.target, Target { ..scene.target, name: "A", grades }]
   dues = targets.map(target => plain.due_date(target, scene.blocks, today))
   catalog = Catalog(scene.blocks, today)
   report = Report(targets, catalog)

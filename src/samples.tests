@@ -1,19 +1,28 @@
 // Short ways to write a site in tests. Lengths are in centimeters.
 import time
 import ./geometry { Cuboid, Direction, Point, Position, Window }
-import ./labels { Label }
+import ./labels { Grades, Label }
 import ./site { Block, Target }
 
 pub fn new_year(year: Int) -> time.Date { time.Date.of(year, 1, 1) else panic("that's a date") }
 
 pub fn north_window(x: Position) -> Window { Window { x, y: 0, z: 1000, facing: Direction(0.0) } }
 
+pub fn grades_of(labels: [Label]) -> Grades {
+  var grades = Grades(labels[0])
+  for label in labels[1..] {
+    grades.add(label) catch _ { panic("a test's grades differ") }
+  }
+
+  grades
+}
+
 // Ten points in a row, 200 m to the north, at x = -4500, -3500, ... 4500.
 pub fn shore() -> Target {
   Target {
     name: "Sea",
     points: List.filled_by(10, i => Point { x: i * 1000 - 4500, y: 20_000, z: 0 }),
-    label: Label { text: "Sea view", threshold: 50 },
+    grades: Grades(Label { text: "Sea view", threshold: 50 }),
   }
 }
 

@@ -1,7 +1,7 @@
 // What staff describe: targets and buildings.
 import time
 import ./geometry { Cuboid, Point, unit }
-import ./labels { Label }
+import ./labels { Grades }
 
 // One box of a building. A podium and its tower are two blocks with the same building.
 pub data Block {
@@ -18,7 +18,7 @@ pub fn Block.stands_on(self, date: time.Date) -> Bool {
 pub fn Block.can_hide(self, target: Target) -> Bool { @building != target.name }
 
 // A window has one sight line to each of `points`.
-pub data Target { name: Text, points: List<Point>, label: Label } where points.size > 0
+pub data Target { name: Text, points: List<Point>, grades: Grades } where points.size > 0
 
 pub type PointCount = Int where 1 <= it <= 1_000_000
 

@@ -2,15 +2,22 @@
 // apart from report.stet so that each checks the other.
 import time
 import ./findings { NameCount }
-import ./labels { Verdict, share }
+import ./labels { Label, share }
 import ./site { Target }
-import ./view { Obstruction, View }
+import ./view { Loss, Obstruction, View }
 
-fn verdict_on(target: Target, due: time.Date?, seen: View) -> Verdict {
-  needed = target.label.threshold.units * seen.points
-  by_then = seen.losses.last_where(loss => due is some(date) and loss.date <= date)
-  if (by_then?.visible else seen.visible) * 1000 < needed { return :unearned }
-  :earned(due, seen.losses.first_where(loss => loss.visible * 1000 < needed)?.date)
+// The label with the highest threshold that a count meets.
+fn label_for(target: Target, visible: Int, points: Int) -> Label? {
+  met = target.grades.labels.filter(label => visible * 1000 >= label.threshold.units * points)
+  met.max_by(label => label.threshold)
+}
+
+// The label that's held until a loss, and not after it.
+fn label_ended(target: Target, due: time.Date?, seen: View, loss: Loss) -> Label? {
+  if due is some(date) and loss.date <= date { return none }
+  before = seen.losses.last_where(earlier => earlier.date < loss.date)?.visible else seen.visible
+  held = label_for(target, before, seen.points)
+  if held == label_for(target, loss.visible, seen.points) { none } else { held }
 }
 
 // Describes an apartment's view of each target.
@@ -33,15 +40,7 @@ fn add_view(edit out: Text, target: Target, due: time.Date?, seen: View, names: 
   if due is some(date) { out.add(" (due {date})") }
   out.add(": {share(seen.visible, seen.points)}% visible")
   out.add(" ({seen.visible} of {seen.points} sight lines)")
-  match verdict_on(target, due, seen) {
-    :unearned => out.add(", no label")
-    :earned(start, end) => {
-      out.add(", labeled \"{target.label.text}\"")
-      if start is some(date) { out.add(" from {date}") }
-      if end is some(date) { out.add(" until {date}") }
-    }
-  }
-
+  add_labels(edit out, target, due, seen)
   out.add("\n")
   if seen.facing < seen.points {
     out.add("    behind the wall: {share(seen.points - seen.facing, seen.points)}%\n")
@@ -51,6 +50,24 @@ fn add_view(edit out: Text, target: Target, due: time.Date?, seen: View, names: 
     out.add("    hidden by ")
     add_obstructions(edit out, seen.obstructions, seen.points, names)
     out.add("\n")
+  }
+}
+
+fn add_labels(edit out: Text, target: Target, due: time.Date?, seen: View) {
+  by_then = seen.losses.last_where(loss => due is some(date) and loss.date <= date)
+  first = label_for(target, by_then?.visible else seen.visible, seen.points) else {
+    out.add(", no label")
+    return
+  }
+
+  out.add(", labeled \"{first.text}\"")
+  if due is some(date) { out.add(" from {date}") }
+  for loss in seen.losses {
+    if label_ended(target, due, seen, loss) is none { continue }
+    out.add(" until {loss.date}")
+    if label_for(target, loss.visible, seen.points) is some(next) {
+      out.add(", then \"{next.text}\"")
+    }
   }
 }
 
@@ -76,14 +93,19 @@ pub fn Timeline.add(
   seen: View,
   names: NameCount,
 ) {
-  verdict = verdict_on(target, due, seen)
   var before = seen.visible
   for loss in seen.losses {
     edit out = @lines.get_or_insert(loss.date, "")
     out.add("  {apartment}: {target.name} falls from {share(before, seen.points)}%")
     out.add(" to {share(loss.visible, seen.points)}%, hidden by ")
     add_obstructions(edit out, loss.obstructions, seen.points, names)
-    if verdict.ends_on(loss.date) { out.add(", and loses \"{target.label.text}\"") }
+    if label_ended(target, due, seen, loss) is some(held) {
+      out.add(match label_for(target, loss.visible, seen.points) {
+        some(next) => ", and drops from \"{held.text}\" to \"{next.text}\""
+        none => ", and loses \"{held.text}\""
+      })
+    }
+
     out.add("\n")
     before = loss.visible
   }
