@@ -1,4 +1,4 @@
-// Reads the three CSV files. Their lengths are in meters, and are rounded to centimeters here.
+// Reads the CSV files. Their lengths are in meters, and are rounded to centimeters here.
 import csv
 import time
 import unicode
@@ -69,9 +69,12 @@ data TargetRow {
   threshold: Threshold,
 } where base <= top, "the top is below the base"
 
+data GradeRow { target: Name, label: Name, threshold: Threshold }
+
 WindowRow is csv.Csv
 BuildingRow is csv.Csv
 TargetRow is csv.Csv
+GradeRow is csv.Csv
 
 pub data BadTarget { name: Text, problem: Text }
 
@@ -152,6 +155,23 @@ fn target_of(name: Str, own: [TargetRow], points: PointCount) -> Target {
 
   parts = own.map(row => cuboid(row.x, row.y, row.width, row.depth, row.bearing, row.base, row.top))
   Target { name, points: points_of(parts, points), grades: Grades(label) }
+}
+
+pub fn add_grades(text: Str, edit known: [Target]) {
+  var places = Map<Text, Size>()
+  for at, target in known { places[target.name] = at }
+  for row in rows<GradeRow>(text) {
+    name = row.target.text
+    at = places.get(name) else fail BadTarget { name, problem: "isn't in the targets file" }
+    known[at].grades.add(Label { text: row.label.text, threshold: row.threshold }) catch clash {
+      both = match clash {
+        :label => "the label \"{row.label.text}\""
+        :threshold => "the threshold {row.threshold}"
+      }
+
+      fail BadTarget { name, problem: "has two grades with {both}" }
+    }
+  }
 }
 
 fn cuboid(

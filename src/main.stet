@@ -22,15 +22,20 @@ data Options {
   windows: cli.File,
   targets: cli.File,
   buildings: cli.File,
+  grades: cli.File?,          // more labels for the targets, each with its own threshold
   on: time.Date?,             // the date to report on, if not today
-  points: PointCount = 1000,  // sight lines from each window to each target
+  points: PointCount = 1000,  // sight lines from each window to each target, shared among its parts
   names: NameCount = 5,       // how many buildings to name on one line, worst first
   span: Span = 75,            // how many meters apart an apartment's windows may be, in x, y or z
   plain: Bool,                // use the slow, plain version, to check the fast one
 }
 
 Options is cli.Cli {
-  windows as "WINDOWS", targets as "TARGETS", buildings as "BUILDINGS", on as "--on DATE"
+  windows as "WINDOWS",
+  targets as "TARGETS",
+  buildings as "BUILDINGS",
+  grades as "--grades FILE",
+  on as "--on DATE"
 }
 
 data Job<A> { apartments: A, targets: List<Target>, blocks: List<Block>, today: time.Date }
@@ -56,10 +61,19 @@ fn local_date() -> time.Date {
   here.to_local(Clock.now()).date
 }
 
+fn read_targets(options: Options) -> List<Target> {
+  var targets = read_file(options.targets, text => input.targets(text, options.points))
+  if options.grades is some(file) {
+    read_file(file, text => input.add_grades(text, edit targets))
+  }
+
+  targets
+}
+
 fn read_job<A: Owned>(take apartments: A, options: Options) -> Job<A> {
   Job {
     apartments,
-    targets: read_file(options.targets, text => input.targets(text, options.points)),
+    targets: read_targets(options),
     blocks: read_file(options.buildings, text => input.blocks(text)),
     today: options.on else local_date(),
   }

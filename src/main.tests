@@ -642,3 +642,180 @@ test "a target needs a point for each part" with scenarios {
       == refusal("t: the target \"خور دبي\" has 3 parts, so --points must be at least that")
   })
 }
+
+fn write_grades(rows: [Str]) {
+  write_file("g", "target,label,threshold\n" + rows.join("\n"))
+}
+
+fn write_graded_sea() {
+  write_rows(
+    ["101,0,0,10,0", "2001,0,0,70,0", "4001,0,0,150,0", "4002,0,-30,150,180"],
+    "Sea,0,1000,2000,0,0,0,0,Sea view,50",
+    [
+      "Alpha,-80,100,40,2,0,0,100,2028-03-31", "Beta,-50,100,20,2,0,0,200,2029-09-30",
+      "Gamma,-5,100,70,2,0,0,100,2031-01-31", "Delta,70,100,80,2,0,0,30,2032-06-30",
+      "Mall,-45,100,110,2,0,0,20,",
+    ],
+  )
+  write_grades(["Sea,Sea glimpse,10", "Sea,Full sea view,90", "Sea,Partial sea view,40"])
+}
+
+test "a line gives each grade in turn, and the timeline each drop" with scenarios {
+  with_example(() => {
+    write_graded_sea()
+    command = "w t b --on 2027-01-09 --grades g --points 20 {each("", "--plain")}"
+    expect run_command(command) == CommandResult {
+      stdout: """
+        Views on 2027-01-09
+
+        101
+          Sea: 45.0% visible (9 of 20 sight lines), labeled "Partial sea view" until 2031-01-31, then "Sea glimpse" until 2032-06-30
+            hidden by Mall (55.0%)
+
+        2001
+          Sea: 100.0% visible (20 of 20 sight lines), labeled "Full sea view" until 2028-03-31, then "Sea view" until 2031-01-31, then "Sea glimpse"
+
+        4001
+          Sea: 100.0% visible (20 of 20 sight lines), labeled "Full sea view"
+
+        4002
+          Sea: 0.0% visible (0 of 20 sight lines), no label
+            behind the wall: 100.0%
+
+        Views that will be lost
+
+        2028-03-31
+          2001: Sea falls from 100.0% to 80.0%, hidden by Alpha (20.0%), and drops from "Full sea view" to "Sea view"
+
+        2029-09-30
+          2001: Sea falls from 80.0% to 70.0%, hidden by Beta (10.0%)
+          4001: Sea falls from 100.0% to 90.0%, hidden by Beta (10.0%)
+
+        2031-01-31
+          101: Sea falls from 45.0% to 35.0%, hidden by Gamma (10.0%), and drops from "Partial sea view" to "Sea glimpse"
+          2001: Sea falls from 70.0% to 35.0%, hidden by Gamma (35.0%), and drops from "Sea view" to "Sea glimpse"
+
+        2032-06-30
+          101: Sea falls from 35.0% to 0.0%, hidden by Delta (35.0%), and loses "Sea glimpse"
+
+        """,
+    }
+  })
+}
+
+test "a later run has the grades that were promised" with scenarios {
+  with_example(() => {
+    write_graded_sea()
+    command = "w t b --on 2029-09-30 --grades g --points 20 {each("", "--plain")}"
+    expect run_command(command) == CommandResult {
+      stdout: """
+        Views on 2029-09-30
+
+        101
+          Sea: 45.0% visible (9 of 20 sight lines), labeled "Partial sea view" until 2031-01-31, then "Sea glimpse" until 2032-06-30
+            hidden by Mall (55.0%), Alpha (20.0%), Beta (10.0%)
+
+        2001
+          Sea: 70.0% visible (14 of 20 sight lines), labeled "Sea view" until 2031-01-31, then "Sea glimpse"
+            hidden by Alpha (20.0%), Beta (10.0%)
+
+        4001
+          Sea: 90.0% visible (18 of 20 sight lines), labeled "Full sea view"
+            hidden by Beta (10.0%)
+
+        4002
+          Sea: 0.0% visible (0 of 20 sight lines), no label
+            behind the wall: 100.0%
+
+        Views that will be lost
+
+        2031-01-31
+          101: Sea falls from 45.0% to 35.0%, hidden by Gamma (10.0%), and drops from "Partial sea view" to "Sea glimpse"
+          2001: Sea falls from 70.0% to 35.0%, hidden by Gamma (35.0%), and drops from "Sea view" to "Sea glimpse"
+
+        2032-06-30
+          101: Sea falls from 35.0% to 0.0%, hidden by Delta (35.0%), and loses "Sea glimpse"
+
+        """,
+    }
+  })
+}
+
+test "an unfinished landmark's first grade is judged on its due date" with scenarios {
+  with_example(() => {
+    write_rows(
+      ["402,0,0,20,0", "403,400,0,20,0"],
+      [
+        "Creek Tower,0,900,80,80,0,0,200,Tower view,50",
+        "Creek Tower,0,900,30,30,0,0,600,Tower view,50",
+      ].join("\n"),
+      [
+        "Creek Tower,0,900,80,80,0,0,200,2031-06-30",
+        "Creek Tower,0,900,30,30,0,200,600,2033-06-30",
+        "Quay One,0,300,100,20,0,0,50,2033-06-30",
+        "Quay Two,0,450,100,20,0,0,200,2035-12-31",
+      ],
+    )
+    write_grades(["Creek Tower,Full tower view,95", "Creek Tower,Spire view,10"])
+    command = "w t b --on 2027-01-09 --grades g {each("", "--plain")}"
+    expect run_command(command) == CommandResult {
+      stdout: """
+        Views on 2027-01-09
+
+        402
+          Creek Tower (due 2033-06-30): 100.0% visible (825 of 825 sight lines), labeled "Tower view" from 2033-06-30 until 2035-12-31, then "Spire view"
+
+        403
+          Creek Tower (due 2033-06-30): 100.0% visible (825 of 825 sight lines), labeled "Full tower view" from 2033-06-30
+
+        Views that will be lost
+
+        2033-06-30
+          402: Creek Tower falls from 100.0% to 67.8%, hidden by Quay One (32.1%)
+
+        2035-12-31
+          402: Creek Tower falls from 67.8% to 22.7%, hidden by Quay Two (45.0%), and drops from "Tower view" to "Spire view"
+
+        """,
+    }
+  })
+}
+
+test "a grade needs a known target, and a label and a threshold of its own" with scenarios {
+  (row, problem) = each(
+    ("Marina,Marina glimpse,5", "\"Marina\" isn't in the targets file"),
+    ("Lagoon,Water glimpse,25.0", "\"Lagoon\" has two grades with the threshold 25.0"),
+    ("Lagoon,Water glimpse,80", "\"Lagoon\" has two grades with the threshold 80.0"),
+    ("Lagoon,Water view,5", "\"Lagoon\" has two grades with the label \"Water view\""),
+    ("Lagoon,Full water view,5", "\"Lagoon\" has two grades with the label \"Full water view\""),
+  )
+  with_example(() => {
+    write_rows(["101,0,20,100,0"], lagoon)
+    write_grades(["Lagoon,Full water view,80", row])
+    expect run_command("w t b --on 2027-01-09 --grades g {each("", "--plain")}")
+      == refusal("g: the target {problem}")
+  })
+}
+
+test "the grades file is read as the others are" with scenarios {
+  with_example(() => {
+    command = "w t b --on 2027-01-08 --grades g"
+    expect run_command(command) == refusal("g: no such file or folder")
+    write_grades([])
+    expect run_command(command).stdout == example_report
+
+    write_file(
+      "g",
+      "threshold,note,label,target,note\n5,a, Some\u{a0},\u{a0}Sea,b\n5,,Some,Fireworks,",
+    )
+    expect run_command(command).stdout.contains("(182 of 1000 sight lines), labeled \"Some\"")
+
+    write_grades(["Sea,Some,{each("0", "100.1")}"])
+    expect run_command(command)
+      == refusal("g: threshold: must be above 0 and at most 100, on line 2")
+    write_file("g", "target,label,threshold,label\n")
+    expect run_command(command) == refusal("g: there's more than one column named label")
+    write_file("g", "")
+    expect run_command(command).stderr.contains("there's no column with this name")
+  })
+}
