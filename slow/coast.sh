@@ -1,6 +1,7 @@
 #!/bin/sh
 # Times a whole coastal city's report, and checks that it has every apartment, in order. A second
-# program, such as an earlier build, has to print the same. It's too slow for a development build.
+# program, such as an earlier build, has to print the same. Then it times that city with a sea of 50
+# parts and four grades. It's too slow for a development build.
 #
 #   stet build && slow/coast.sh tmp/main [OTHER]
 set -eu
@@ -10,7 +11,7 @@ trap 'rm -r "$work"' EXIT
 (cd "$work" && awk -v towers=5000 -v apartments=100000 -f "$here/../test/coast.awk")
 
 survey() {
-  /usr/bin/time -f "$1: %e s, %M KB" "$1" "$work/windows.csv" "$work/targets.csv" \
+  /usr/bin/time -f "$1: %e s, %M KB" "$@" "$work/windows.csv" "$work/targets.csv" \
     "$work/buildings.csv" --on 2027-01-08
 }
 
@@ -21,3 +22,8 @@ if [ $# -gt 1 ]; then
   survey "$2" > "$work/other"
   cmp "$work/other" "$work/report"
 fi
+
+echo "With a sea of 50 parts and four grades:"
+(cd "$work" && awk -v towers=5000 -v apartments=100000 -v parts=50 -f "$here/../test/coast.awk")
+survey "$1" --grades "$work/grades.csv" > "$work/report"
+grep '^Tower' "$work/report" | cmp - "$work/printed"

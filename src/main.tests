@@ -144,6 +144,36 @@ test "an ordinary run prints what a plain one does" (seed: u32) with scenarios {
   })
 }
 
+// Adds parts and grades to a random site's targets, in any order. The parts often overlap.
+fn write_parts_and_grades(edit maker: Maker) {
+  var text = scenarios.read_file("t") else panic("the site has targets"), grades = List<Text>()
+  firsts = text.lines()[1..].map(row => row.split(',').map(cell => "{cell}"))
+  for _ in 0..maker.below(5) {
+    cells = firsts[maker.below(2)]
+    text.add("{cells[0]},{box_cells(maker.cuboid())},{cells[8]},{cells[9]}\n")
+  }
+
+  for threshold in ["0.1", "10", "33.3", "33.4", "60", "80", "99.9"] {
+    row = "{firsts[maker.below(2)][0]},Grade {threshold},{threshold}"
+    grades.insert(maker.below(grades.size + 1), row)
+  }
+
+  write_file("t", text)
+  write_grades(grades.map(row => row[..]))
+}
+
+test "so it does with parts and grades" (seed: u32) with scenarios {
+  with_example(() => {
+    var maker = Maker(seed)
+    write_site(edit maker)
+    write_parts_and_grades(edit maker)
+    command = "w t b --on 2027-01-01 --span 20000000 --grades g --points {maker.pick([5, 6, 20])}"
+    ran = run_command(command)
+    expect ran.exit_code == 0
+    expect ran == run_command("{command} --plain")
+  })
+}
+
 test "a landmark doesn't hide itself when a no-break space follows its name" with scenarios {
   with_example(() => {
     write_file("t", targets + "Pearl Tower\u{a0},120,250,45,45,40,0,210,Pearl view,50\n")
@@ -817,5 +847,84 @@ test "the grades file is read as the others are" with scenarios {
     expect run_command(command) == refusal("g: there's more than one column named label")
     write_file("g", "")
     expect run_command(command).stderr.contains("there's no column with this name")
+  })
+}
+
+// Gives the Fort more grades, each named after its threshold, and returns all its thresholds.
+fn write_fort_grades(edit maker: Maker) -> List<Int> {
+  var more = List<Int>()
+  for _ in 0..maker.below(6) {
+    more.push_unique(maker.pick([10, 30, 31, 60, 70, 89, 90, 100]))
+  }
+
+  write_grades(more.map(threshold => "Fort,{threshold},{threshold}").map(row => row[..]))
+  more + [50]
+}
+
+fn fort_label(threshold: Int) -> Text {
+  if threshold == 50 { "\"Fort view\"" } else { "\"{threshold}\"" }
+}
+
+// The threshold of the Fort's grade in each year from 2026 to 2030, or 0 if it has none. It's
+// worked out from the count in that year's own report.
+fn fort_grades(thresholds: [Int], blocks: [Block], reports: [Text]) -> List<Int> {
+  List.filled_by(reports.size, at => {
+    count = line_about("Fort", reports[at]).cut_text("visible (").1?.cut(' ').0.to_int()
+      else panic("it has a count")
+    is_built = blocks.all(block => block.building != "Fort" or block.stands_on(new_year(2026 + at)))
+    thresholds.filter(threshold => is_built and threshold <= 10 * count).max() else 0
+  })
+}
+
+fn yearly_reports(version: Str) -> List<Text> {
+  List.filled_by(5, at => {
+    run_command("w t b --grades g --points 10 --on {new_year(2026 + at)} {version}").stdout
+  })
+}
+
+test "each year's report promises the grades that later years find" (seed: u32) with scenarios {
+  with_example(() => {
+    var maker = Maker(seed)
+    blocks = write_landmarks(edit maker, 50)
+    thresholds = write_fort_grades(edit maker)
+    reports = yearly_reports(each("", "--plain"))
+    held = fort_grades(thresholds, blocks, reports)
+    for now, report in reports {
+      var promise = if held[now] > 0 { "labeled {fort_label(held[now])}" } else { "no label" }
+      var endings = List<Text>()
+      for at in now + 1..held.size {
+        (date, was, next) = (new_year(2026 + at), held[at - 1], held[at])
+        if was == next { continue }
+
+        if was == 0 {
+          promise = "labeled {fort_label(next)} from {date}"
+        } else if next == 0 {
+          promise.add(" until {date}")
+          endings.push("{date} loses {fort_label(was)}")
+        } else {
+          promise.add(" until {date}, then {fort_label(next)}")
+          endings.push("{date} drops from {fort_label(was)} to {fort_label(next)}")
+        }
+      }
+
+      expect line_about("Fort", report).ends_with("sight lines), {promise}")
+      expect endings == report.split_text("\n\n").filter_map(day => {
+        fall = try day.lines().first_where(line => line.starts_with("  402: Fort falls"))
+        "{day.cut('\n').0} {try fall.cut_text(", and ").1}"
+      })
+    }
+  })
+}
+
+test "a new building can start a lower grade sooner, but raises none" with scenarios {
+  with_example(() => {
+    write_rows(["402,0,0,10,0"], "Fort,0,200,100,0,0,0,0,Fort view,50")
+    write_grades(["Fort,Glimpse,10"])
+    command = "w t b --grades g --points 10 --on 2027-01-09 {each("", "--plain")}"
+    late = screen("Late", 0, 6, 2030)
+    write_blocks([late])
+    expect run_command(command).stdout.contains("view\" until 2030-01-01, then \"Glimpse\"\n")
+    write_blocks([late, screen("Soon", 0, 6, 2028)])
+    expect run_command(command).stdout.contains("view\" until 2028-01-01, then \"Glimpse\"\n")
   })
 }

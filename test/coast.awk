@@ -6,7 +6,8 @@
 # Apartments are listed tower by tower and floor by floor, and have one to six windows on one or two
 # walls. They're dealt out evenly among the towers, unless `-v full=N` fills towers with N on every
 # floor. No two floors share a plan. Most towers are low, unless `-v skew=1` makes all heights as
-# likely.
+# likely. With `-v parts=N`, the sea is a wavy chain of N overlapping boxes. grades.csv always has
+# three more grades for the sea, and one for the landmark.
 function random() { seed = seed * 16807 % 2147483647; return seed / 2147483647 }
 function turned_x(across, along, angle) { return across * cos(angle) + along * sin(angle) }
 function turned_y(across, along, angle) { return along * cos(angle) - across * sin(angle) }
@@ -64,11 +65,19 @@ BEGIN {
   }
 
   print "target,x,y,width,depth,bearing,base,top,label,threshold" > "targets.csv"
-  printf "Sea,%s,5000,%d,40,0,0,Sea view,20\n", place(-2500, span / 2), span > "targets.csv"
+  if (!parts) printf "Sea,%s,5000,%d,40,0,0,Sea view,20\n", place(-2500, span / 2), span > "targets.csv"
+  for (part = 0; part < parts; part++) {
+    printf "Sea,%s,5000,%d,%d,0,0,Sea view,20\n",
+      place(-2800 + 300 * sin(part / 4), span * (part + 0.5) / parts), 1.5 * span / parts,
+      40 + 10 * cos(part / 4) > "targets.csv"
+  }
   printf "Tower %d,%s,%d,%d,%d,12,350,Landmark view,50\n", landmark, center[landmark],
     side[landmark], side[landmark], bearing[landmark] > "targets.csv"
   for (show = 1; show <= 3; show++) {
     printf "Fireworks %d,%s,600,600,40,150,800,Fireworks view,60\n", show,
       place(600 * show - 1200, span * show / 4) > "targets.csv"
   }
+
+  print "target,label,threshold\nSea,Sea glimpse,2\nSea,Full sea view,60" > "grades.csv"
+  printf "Tower %d,Landmark glimpse,10\nSea,Partial sea view,10\n", landmark > "grades.csv"
 }

@@ -27,6 +27,20 @@ test "$(grep -c "^  $landmark (due 2030-06-30): " fast)" = 250
 grep -q 'from 2030-06-30$' fast
 grep -q 'from 2030-06-30 until' fast
 
+# And with a sea of 50 parts, and grades.
+awk -v towers=30 -v apartments=250 -v full=4 -v parts=50 -f "$here/coast.awk"
+sed '/^Tower [0-9]*[13579],/s/,[^,]*$/,2032-01-01/' buildings.csv > later.csv
+mv later.csv buildings.csv
+survey windows.csv --points 200 --grades grades.csv > fast
+survey windows.csv --points 200 --grades grades.csv --plain | cmp - fast
+grep -q ', then "Partial sea view"' fast
+grep -q 'and drops from "Full sea view"' fast
+
+# Its parts can share the most points that a target can have, and some are dropped.
+head -2 windows.csv > one.csv
+survey one.csv --points 1000000 --grades grades.csv > fast
+grep -q '^  Sea: .* of [0-9]\{6\} sight' fast
+
 # And when one date takes so much that its part of the timeline fills several pages.
 awk -v towers=12 -v apartments=2500 -v full=60 -f "$here/coast.awk"
 sed '2,$s/,[^,]*$/,2030-01-01/' buildings.csv > later.csv
