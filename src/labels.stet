@@ -2,7 +2,7 @@
 import time
 import ./findings { Course, Fall }
 import ./rules { Setting, foretold }
-import ./view { View }
+import ./view { Loss, View }
 
 pub type Percent = Decimal(1)
 pub type Threshold = Percent where 0 < it <= 100, "must be above 0 and at most 100"
@@ -39,12 +39,20 @@ pub type Clash = label | threshold
 pub fn Grades.new(take label: Label) -> Grades { Grades { labels: [label] } }
 
 pub fn Grades.add(edit self, take label: Label) {
+  claim fails == any other in old @labels {
+    other.text == (old label).text or other.threshold == (old label).threshold
+  }
+
+  claim if succeeds { is_permutation(@labels, old @labels + [old label]) }
+
   if @labels.any(other => other.text == label.text) { fail Clash.label }
   if @labels.any(other => other.threshold == label.threshold) { fail Clash.threshold }
   @labels.insert(@labels.partition_point(other => other.threshold > label.threshold), label)
 }
 
 pub fn Grades.highest_met(self, seen: Percent) -> Grade? {
+  claim @is_highest(result, seen.units, 1000)
+
   grade = @labels.partition_point(label => label.threshold > seen)
   if grade < @labels.size { grade } else { none }
 }
@@ -79,8 +87,41 @@ pub spec fn Verdict.grade_on(self, date: time.Date) -> Grade? {
 }
 
 spec fn count_after(visible: Int, falls: [Fall], date: time.Date) -> Int {
+  claim result == visible or any fall in falls { fall.visible == result }
+
   last = falls.last() else return visible
   if last.date <= date { last.visible } else { count_after(visible, falls[..falls.size - 1], date) }
+}
+
+// The count once the first `done` falls have happened.
+pub spec fn count_before(visible: Int, falls: [Fall], done: Int) -> Int {
+  falls.get(done - 1)?.visible else visible
+}
+
+fn Grades.for_count(self, visible: Int, points: Int) -> Grade? {
+  require points > 0, 0 <= visible <= points
+
+  claim @is_highest(result, visible, points)
+
+  @highest_met(share(visible, points))
+}
+
+// Each change comes later than the one before, and ends a grade for a lower one or for none.
+spec fn steps_down(first: Grade?, changes: [Change]) -> Bool {
+  every i in 0..changes.size {
+    (if i == 0 { first } else { changes[i - 1].next }) is some(held)
+      and not (changes[i].next is some(next) and next <= held)
+      and (i == 0 or changes[i - 1].date < changes[i].date)
+  }
+}
+
+// Says whether the fall `at` comes after the due date, and takes the view below some threshold.
+spec fn Grades.ends_a_grade(self, seen: Course, due: time.Date?, at: Int) -> Bool {
+  fall = seen.falls.get(at) else return false
+  not (due is some(start) and fall.date <= start) and any label in @labels {
+    label.is_deserved(count_before(seen.visible, seen.falls, at), seen.points)
+      and not label.is_deserved(fall.visible, seen.points)
+  }
 }
 
 // If the landmark isn't finished, its first grade is judged on its `due` date.
@@ -96,13 +137,49 @@ pub fn Grades.verdict(self, seen: Course, due: time.Date?) -> Verdict {
 
   claim if seen.visible == 0 { result.first is none }
   claim every change in result.changes { not (due is some(start) and change.date <= start) }
+  claim steps_down(result.first, result.changes)
 
-  var first = @highest_met(share(seen.visible, seen.points))
-  var held = first, changes = List<Change>()
-  for fall in seen.falls {
-    if held is none { break }
+  // There's an "until" on just the falls after the due date that change the grade.
+  claim every change in result.changes {
+    any fall in seen.falls { fall.date == change.date }
+  }
 
-    next = @highest_met(share(fall.visible, seen.points))
+  claim every i in 0..seen.falls.size {
+    (any change in result.changes { change.date == seen.falls[i].date })
+      == @ends_a_grade(seen, due, i)
+  }
+
+  var first = @for_count(seen.visible, seen.points), held = first, changes = List<Change>()
+  for at, fall in seen.falls {
+    invariant @is_highest(held, count_before(seen.visible, seen.falls, at), seen.points)
+    invariant held == if changes.last() is some(last) { last.next } else { first }
+    invariant steps_down(first, changes)
+    invariant every change in changes {
+      any i in 0..at { seen.falls[i].date == change.date }
+    }
+
+    invariant every i in 0..at {
+      (any change in changes { change.date == seen.falls[i].date }) == @ends_a_grade(seen, due, i)
+    }
+
+    invariant if seen.visible == 0 { first is none }
+    invariant every change in changes {
+      at > 0
+        and change.date <= seen.falls[at - 1].date
+        and not (due is some(start) and change.date <= start)
+    }
+
+    invariant every date: time.Date {
+      if not (due is some(start) and date < start) {
+        @is_highest(
+          grade_after(first, changes, date),
+          count_after(seen.visible, seen.falls[..at], date),
+          seen.points,
+        )
+      }
+    }
+
+    next = @for_count(fall.visible, seen.points)
     if due is some(start) and fall.date <= start {
       first = next
     } else if next != held {
@@ -131,6 +208,19 @@ pub spec fn Run.is_true(self, course: Course) -> Bool {
     }
 }
 
+proof fn counts_agree(visible: Int, falls: [Fall], losses: [Loss], date: time.Date) {
+  require falls.size == losses.size
+  require every i in 0..falls.size {
+    falls[i].date == losses[i].date and falls[i].visible == losses[i].visible
+  }
+
+  claim count_after(visible, falls, date) == foretold(visible, losses, date)
+
+  if falls.size > 0 {
+    counts_agree(visible, falls[..falls.size - 1], losses[..losses.size - 1], date)
+  }
+}
+
 // Given true counts, a line promises no grade until its landmark is finished, and from then on the
 // highest that the view will deserve, on dates that are in the timeline or not. That doesn't depend
 // on `today`, so a run on any later date agrees.
@@ -148,6 +238,8 @@ pub proof fn a_grade_lasts_as_long_as_its_view(run: Run, course: Course, date: t
   } else {
     grades.verdict(course, run.due).grade_on(date) is none
   }
+
+  counts_agree(course.visible, course.falls, run.seen.losses, date)
 }
 
 // No date gains a grade, or a higher one. The buildings that are added may be parts of the

@@ -1,7 +1,7 @@
 // Words the answers. Each run of apartments is worded by itself, so that all cores can take part.
 import time
 import ./findings { Blame, Catalog, Findings, Sight }
-import ./labels { Change, Grade, Grades, Percent, Verdict, share }
+import ./labels { Change, Grade, Grades, Percent, Verdict, count_before, share }
 import ./notes { Drop, Hider, Note, Notes }
 import ./site { Target }
 
@@ -231,6 +231,14 @@ fn note_falls(
     noted.drop.apartment == apartment
       and noted.drop.target == target
       and found.falls.get(sight.first_fall + Notes.push.calls.size) is some(fall)
+      and noted.drop.before == thousandths(
+        count_before(
+          sight.visible,
+          found.falls[sight.first_fall..sight.end_fall],
+          Notes.push.calls.size,
+        ),
+        found.points,
+      )
       and noted.drop.after == thousandths(fall.visible, found.points)
       and noted.drop.ends_label == (any change in verdict.changes { change.date == fall.date })
   }
