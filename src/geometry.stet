@@ -150,6 +150,8 @@ pub spec fn Cuboid.holds(self, from: Point, to: Point, at: Fraction) -> Bool {
 
 // Says whether the point is in the box or on it.
 pub fn Cuboid.contains(self, point: Point) -> Bool {
+  claim result == @holds(point, point, Fraction { part: 0, whole: 1 })
+
   @across(point).abs() <= @width * (unit / 2)
     and @along(point).abs() <= @depth * (unit / 2)
     and @base <= point.z <= @top

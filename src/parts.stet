@@ -13,6 +13,9 @@ fn size_of(part: Cuboid) -> i128 {
 fn share_points(parts: [Cuboid], count: PointCount) -> List<Int> {
   require 1 <= parts.size <= count
 
+  claim result.size == parts.size and result.sum() == count
+  claim every share in result { share >= 1 }
+
   var sizes = parts.map(part => size_of(part))
   if sizes.all(size => size == 0) { sizes = parts.map(_ => i128(1)) }
   (rest, whole) = (i128(count - parts.size), sizes.sum())
@@ -25,16 +28,31 @@ fn share_points(parts: [Cuboid], count: PointCount) -> List<Int> {
   shares
 }
 
-// Spreads each part's share of the points through it, and drops those that an earlier part has.
-pub fn points_of(parts: [Cuboid], count: PointCount) -> List<Point> {
-  require 1 <= parts.size <= count
+// The points of each of the first `rows` parts in turn, but for those that an earlier part has.
+spec fn counted(parts: [Cuboid], spreads: [List<Point>], rows: Int) -> List<Point> {
+  own = spreads.get(rows - 1) else return []
+  counted(parts, spreads, rows - 1)
+    + own.filter(point => every at, part in parts { at >= rows - 1 or not part.contains(point) })
+}
+
+fn without_overlap(parts: [Cuboid], spreads: [List<Point>]) -> List<Point> {
+  require spreads.size == parts.size
+
+  // Nothing is counted twice, and nothing else is dropped.
+  claim result == counted(parts, spreads, parts.size)
 
   var points = List<Point>()
-  for row, share in share_points(parts, count) {
-    var own = spread_points(parts[row], share)
-    for earlier in parts[..row] { own.retain(point => not earlier.contains(point)) }
-    points.append(own)
+  for row, own in spreads {
+    invariant points == counted(parts, spreads, row)
+
+    points.append(own.filter(point => not parts[..row].any(earlier => earlier.contains(point))))
   }
 
   points
+}
+
+// Spreads each part's share of the points through it, and drops those that an earlier part has.
+pub fn points_of(parts: [Cuboid], count: PointCount) -> List<Point> {
+  shares = share_points(parts, count)
+  without_overlap(parts, List.filled_by(parts.size, row => spread_points(parts[row], shares[row])))
 }
