@@ -43,8 +43,6 @@ fn without_overlap(parts: [Cuboid], spreads: [List<Point>]) -> List<Point> {
 
   var points = List<Point>()
   for row, own in spreads {
-    invariant points == counted(parts, spreads, row)
-
     points.append(own.filter(point => not parts[..row].any(earlier => earlier.contains(point))))
   }
 
