@@ -23,32 +23,67 @@ Each target is a set of points, spread evenly through its area. An apartment see
 
 | Option | Meaning |
 |-|-|
+| `--grades FILE` | More labels for the targets, each with its own threshold |
 | `--on DATE` | Report on this date, and not today |
-| `--points N` | Points in each target, up to a million. The default is 1000 |
+| `--points N` | Points in each target, which its parts share, up to a million. The default is 1000 |
 | `--names N` | How many buildings to name on a line, worst first. The default is 5, and the rest are counted |
 | `--span N` | How far apart an apartment's windows may be in `x`, in `y` or in `z`, in whole meters from 1 to 20,000,000. The default is 75 |
 | `--plain` | Use the plain version, which has its own reader, survey and wording. It prints the same, is thousands of times slower, and keeps the timeline in memory as text |
 
 It exits with 2 for bad input, before it prints any of the report, and with 3 if it can't write, or 141 if its reader has gone.
 
-## The three files
+## The files
 They're CSV in UTF-8, with a header. Lengths are in meters, and are rounded to centimeters. `x` is east and `y` is north on any flat map grid (not latitude and longitude), and all heights are from one level, such as the sea's. Angles are compass degrees: 0 is north and 90 is east.
 
 - **Windows** have `apartment,x,y,z,facing`, with a row for each window. **Give each apartment a name of its own,** such as "Harbor House 402". If two windows with one name differ by more than 75 m (or `--span`) in `x`, in `y` or in `z`, the file is refused, and the message names the first such apartment. Same-named apartments within that limit are still merged, even in different towers. Lines start 10 cm outside the glass, so a window that's further than that inside its tower's box is hidden by that tower.
 - **Buildings** have `building,x,y,width,depth,bearing,base,top,completion`. A box is centered on `x,y`, with its depth along `bearing`. It blocks from its completion date on, or always if that's blank. Rows with the same name are parts of one building.
-- **Targets** have `target,x,y,width,depth,bearing,base,top,label,threshold`. The area is a box too, and may be flat, like the sea. An apartment gets `label` if it sees at least `threshold` percent. If a landmark is also among the buildings, give it the same name in both files, so that it won't hide itself, and isn't labeled before it's built.
+- **Targets** have `target,x,y,width,depth,bearing,base,top,label,threshold`. The area is a box too, and may be flat, like the sea. Rows with the same name are parts of one target. An apartment gets `label` if it sees at least `threshold` percent, unless it earns a higher grade. If a landmark is also among the buildings, give it the same name in both files, so that it won't hide itself, and isn't labeled before it's built.
+- **Grades** are optional, and have `target,label,threshold`. Each row adds a grade to a target, in any order.
+
+## A bent coast, with grades
+One box around a bent coast would cover land too, so [example/bent-coast.csv](example/bent-coast.csv) has one for each stretch:
+
+    target,x,y,width,depth,bearing,base,top,label,threshold
+    Sea,0,2000,6000,2000,0,0,0,Sea view,50
+    Sea,2500,-500,2000,5000,20,0,0,Sea view,50
+
+"Sea view" is one grade, and [example/grades.csv](example/grades.csv) adds three:
+
+    target,label,threshold
+    Sea,Full sea view,80
+    Sea,Partial sea view,25
+    Sea,Sea glimpse,10
+
+Here is part of [the report](example/graded-report.txt), after its command:
+
+    tmp/viewcheck example/windows.csv example/bent-coast.csv example/buildings.csv --grades example/grades.csv --on 2027-01-08
+
+    Harbor House 3101
+      Sea: 97.2% visible (934 of 960 sight lines), labeled "Full sea view" until 2031-01-31, then "Sea view"
+        hidden by Pearl Tower (2.7%)
+
+    2031-01-31
+      Harbor House 3101: Sea falls from 81.0% to 77.5%, hidden by Falcon Gate (3.5%), and drops from "Full sea view" to "Sea view"
+
+**Parts.** A target is reported once, in the place of its first row, and its rows have to agree on `label` and `threshold`. Each part gets one of the `--points`, so there can't be fewer points than parts. The rest are shared by size, which is the product of the two greatest of a part's width, depth and height. If all the sizes are 0, they count as equal. Shares are rounded down, and the points left over go to the largest remainders, with ties to the earlier row.
+
+Parts may overlap. A point that's in or on an earlier part is dropped, which is why 960 of the 1000 remain above. Points are whole centimeters, so they mostly miss a slanting part that has no width or no depth. **Give such a part a few centimeters of thickness** if a later one overlaps it.
+
+**Grades.** On any date an apartment holds just the grade with the highest threshold that its view meets. Its line gives each one that it will hold, in turn, and if the last has an "until", none follows it. On each "until" date, the timeline says "and drops from", or "and loses" if no grade is left. It's bad input if a grade names no known target, or if two of a target's grades share a label or a threshold.
 
 ## Landmarks that aren't built yet
 A target's due date is the latest completion among the building rows with its name. Until then, every apartment's line for it says so:
 
     Creek Tower (due 2033-06-30): 100.0% visible (1000 of 1000 sight lines), labeled "Tower view" from 2033-06-30
 
-The counts, and what hides the rest, are for the report's date. The label is judged on the due date, with all the buildings that stand by then, including those completed that day. So a view that's clear today has no label if it will be lost first. The timeline lists its falls as usual, and says "and loses" only on the date after "until".
+The counts, and what hides the rest, are for the report's date. The first grade is judged on the due date, with all the buildings that stand by then, including those completed that day. So a view that's clear today has no label if it will be lost first. The timeline lists its falls as usual, and says "and drops" or "and loses" only on a date after "until".
 
 **Name a later annex separately.** If it has the landmark's name, it delays the label until it's finished too.
 
 ## Speed
-On four cores with AVX-512, a city of 100,000 apartments with one to six windows each, 5 targets and 10,000 boxes takes about 1 second and 31 MB, for a report of 140 MB. With only AVX2 it takes about 2.5 seconds. `slow/coast.sh tmp/main` makes that city and times it.
+On four cores with AVX-512, a city of 100,000 apartments with one to six windows each, 5 targets and 10,000 boxes takes about 1 second and 31 MB, for a report of 140 MB. With only AVX2 it takes about 2.5 seconds. `slow/coast.sh tmp/main` makes that city and times it, and then again with a sea of 50 parts and four grades, which takes about as long.
+
+What does take time is a sea that's seen across much of the city. One that bends around the city's end takes about twice as long, and 80 MB. Each point is also tested once against the earlier parts, which takes 5 seconds for 10,000 parts and a million points.
 
 **List the windows tower by tower.** Apartments that follow each other in one tower share most of their work, and a city in random order takes about eight times as long. If every tower uses the same names, so that each "apartment" has windows all over the city, the file is refused. With `--span` raised to allow that, it takes over a minute and 1 GB.
 
@@ -69,22 +104,24 @@ Proved, for every input:
   - Its timeline gives the right count for every later date, so it misses none.
   - It names just the buildings that hide something, each once, with the right count and worst first.
 - In a true view, adding buildings never raises a count, today or later, and no clear line goes behind its window's wall.
+- The parts' shares add up to `--points`, and each part gets at least one. Of the points that they spread, just those in or on an earlier part are dropped. Sharing by size, and gathering rows into targets, are only tested.
+- A grade is refused just if its target has one with that label or that threshold. Otherwise it's kept, with all the others. Finding its target is only tested.
 - A target's due date is the latest completion among the rows with its name, if that's still to come. Both versions' ways of finding it are proved.
-- Given true counts, an ordinary run's verdict promises a label for just the dates on which the landmark is finished and the view meets the threshold. So a run on any later date agrees, and adding buildings never makes a label start sooner or end later. `--plain` judges labels in its own way, which is only tested.
+- Given true counts, an ordinary run's verdict promises no grade until the landmark is finished, and for every date from then on, just the highest that the view meets. So a run on any later date agrees, and adding buildings never raises a grade on any date. Each grade is lower than the one before, and there's an "until" for just the falls after the due date that cross a threshold. `--plain` judges grades in its own way, which is only tested.
 - An apartment is found too wide just if two of its windows differ by more than the span, and neither version begins a report if one is. Matching rows to their apartments, and naming the first that's too wide, are only tested.
 
 An ordinary run uses the vector survey, so the rules that need true counts reach it only through the comparison below. These parts of it are proved:
 - Extending a tower down through its podium blocks no line more, and none fewer.
 - Packed windows and apartments' names come back as they went in. Matching rows to their apartments is only tested.
 - Every building and every coming date gets a number, which gives it back, and the numbers are in order.
-- Each count is worded from that apartment's view of that target, as the survey handed it over. The words after it say "no label", or the label and any "from" and "until", as the verdict on that view and its target's due date does. The words "(due …)" are only tested.
-- Each fall in a view gets one note for the timeline, which says that a label is lost just if the fall is on the verdict's "until" date. Notes come back from their packing and their pages as they went in, and each is worded once, with "loses" just if it says so. Filing a note under its date, and putting the pieces of the report in order, are only tested.
+- Each count is worded from that apartment's view of that target, as the survey handed it over. The words after it say "no label", or each grade in turn with any "from" and "until", as the verdict on that view and its target's due date does. The words "(due …)" are only tested.
+- Each fall in a view gets one note for the timeline, which has the shares before and after it, and says that a grade ends just if the fall is on one of the verdict's "until" dates. Notes come back from their packing and their pages as they went in, and each is worded once. It has "drops" or "loses" just if it says that a grade ends, and then names the highest grades that those two shares meet. Filing a note under its date, and putting the pieces of the report in order, are only tested.
 - The quick reader's trick for eight digits at once gives their number. Signs, decimals and cells are only tested.
 
 Only tested:
 - The vector survey gives the plain one's counts, names and dates. It's compared on random sites full of grazing lines, for single apartments and for groups. The rules about added buildings, walls and the timeline are also tested on it directly. The two paths that `stet test` says the comparison never takes are panics, which are proved not to happen.
-- An ordinary run prints what `--plain` does, on random sites and on small cities. The two share the exact geometry, the test of an apartment's width, the rounding of shares, the conversion of meters and degrees, the reading of names, targets and buildings, and the spreading of points.
-- What the whole command prints about labels, on random landmarks of several parts. Each year's report is checked against every later year's. Its refusals are checked on random apartments at the span or a centimeter past it, in any order.
+- An ordinary run prints what `--plain` does, on random sites and on small cities, with and without parts and grades. The two share the exact geometry, the test of an apartment's width, the rounding of shares, the conversion of meters and degrees, the reading of names, targets, grades and buildings, and the sharing, spreading and dropping of points. So the sharing and dropping are also compared with a slow model.
+- What the whole command prints about labels and grades, on random landmarks of several parts. Each year's report is checked against every later year's. Its refusals are checked on random apartments at the span or a centimeter past it, in any order.
 - The margins for rounding in src/beam.stet and src/shadow.stet. They're tried, at distances up to thousands of kilometers, on boxes and points that are a centimeter from changing an answer.
 - Reading the files, turning degrees into directions, spreading the points and the rest of the report's wording. The quick reader is compared with the CSV library.
 

@@ -1,11 +1,15 @@
 #!/bin/sh
-# Runs the built program, $PROGRAM, on the example.
+# Runs the built program, $PROGRAM, on the examples.
 set -eu
 example=$(dirname "$0")/../example
 
 "$PROGRAM" "$example/windows.csv" "$example/targets.csv" "$example/buildings.csv" \
   --on 2027-01-08 > out
 diff "$example/report.txt" out
+
+"$PROGRAM" "$example/windows.csv" "$example/bent-coast.csv" "$example/buildings.csv" \
+  --grades "$example/grades.csv" --on 2027-01-08 > out
+diff "$example/graded-report.txt" out
 
 # Today is the local date. At any hour, one of these zones is on another date than UTC.
 for zone in AAA-14 BBB+12; do
