@@ -83,7 +83,7 @@ The counts, and what hides the rest, are for the report's date. The first grade 
 ## Speed
 On four cores with AVX-512, a city of 100,000 apartments with one to six windows each, 5 targets and 10,000 boxes takes about 1 second and 31 MB, for a report of 140 MB. With only AVX2 it takes about 2.5 seconds. `slow/coast.sh tmp/main` makes that city and times it, and then again with a sea of 50 parts and four grades, which takes about as long.
 
-What does take time is a sea that's seen across much of the city. One that bends around the city's end takes about twice as long, and 80 MB. Each point is also tested once against the earlier parts, which takes 5 seconds for 10,000 parts and a million points.
+What does take time is a sea that's seen across much of the city. One that bends around the city's end takes about twice as long, and 80 MB, though one box around it all takes five times as long. Each point is also tested once against the earlier parts, which takes 5 seconds for 10,000 parts and a million points.
 
 **List the windows tower by tower.** Apartments that follow each other in one tower share most of their work, and a city in random order takes about eight times as long. If every tower uses the same names, so that each "apartment" has windows all over the city, the file is refused. With `--span` raised to allow that, it takes over a minute and 1 GB.
 
