@@ -1,23 +1,24 @@
 # Notes
 
 ## Open questions about the spec
-1. Should a point within a centimeter of an earlier part count as on it? Points are rounded to centimeters, and then tested exactly. So where two parts with no width or no depth overlap, at a bearing that isn't a multiple of 90, most of the later one's points fall just beside the earlier one and are kept, even if the two rows are the same. The ticket gives no margin, so there is none. A few centimeters of thickness avoids it.
+1. Should `--early` move a landmark's due date too? It doesn't: "(due …)" and "from" keep the real completion date, while the landmark's rows hide other targets from their earlier dates. The ticket lists what follows the earlier dates, and names neither. Moving them would break rule 4, by promising a view of a landmark that isn't finished. So for such a target, the report differs from one on a copy of the buildings file with every date edited.
 
 ## Rules that must always hold
-1. The counts of clear sight lines are exactly those of the plain version.
+1. The counts of clear sight lines are exactly those of the plain version, with any `--early`.
 2. Adding a building never improves a view or raises a grade on any date, though a lower grade may start sooner.
 3. A window never sees behind its own wall.
-4. For every date from the report's on, a line promises just the highest grade that the view then meets, never by rounding, and none before its landmark is finished. A run on any later date agrees.
-5. The share that the timeline gives for a date is the share that a run on that date gives.
+4. For every date from the report's on, a line promises just the highest grade that the view then meets, never by rounding, and none before its landmark is finished, whatever `--early` is. A run on any later date, with the same `--early`, agrees.
+5. The share that the timeline gives for a date is the share that a run on that date gives, with the same `--early`.
 6. A building is named only if it hides something that's lost, and every such building is named.
 7. No report is printed if any apartment is too wide, whatever the order of the rows, from a file or a pipe, with or without `--plain`.
 8. Nothing is counted twice: no point that's counted lies in or on an earlier part of its target.
+9. A greater `--early` never gives an apartment more clear sight lines, or a higher grade, on any date.
 
 ## Other rules
 - A line that only touches a box is blocked, so nothing is seen through the seam between two boxes. Rounding to centimeters can open a seam, unless the boxes overlap a little.
 - A point that's level with a window's wall, or less than about 10 cm in front of it, counts as behind it. Rounding to centimeters puts that limit between 8 and 11 cm.
 - There is no terrain, haze or curve of the earth. Only boxes and the window's own wall hide anything.
-- A box appears whole on its completion date, and nothing is ever demolished. To see the city without a building, take out its rows.
+- A box appears whole on its completion date, or `--early` months before it, and nothing is ever demolished. To see the city without a building, take out its rows.
 - An apartment is reported whether or not its own tower is finished.
 - The date after "until" is the first on which that grade isn't held.
 - The timeline lists every fall in a count, however small, and whether or not a grade is at stake.
