@@ -71,14 +71,14 @@ fn entries_for(blocks: [Block], catalog: Catalog) -> List<Entry> {
 fn Entry.new(block: Block, at: Size, catalog: Catalog) -> Entry {
   proved require catalog.buildings.has(block.building)
   claim catalog.buildings.get(result.building) == block.building
-  claim (result.due > 0) == (block.completion is some(date) and catalog.dates.has(date))
+  claim (result.due > 0) == (block.rise is some(date) and catalog.dates.has(date))
   claim if result.due > 0 {
-    block.completion is some(date) and catalog.dates.get(Int(result.due) - 1) == date
+    block.rise is some(date) and catalog.dates.get(Int(result.due) - 1) == date
   }
 
   prove catalog.building_number(block.building) is not none  // So the next line can't panic.
   building = catalog.building_number(block.building) else panic("the catalog has every building")
-  day = if block.completion is some(date) { catalog.day(date) } else { none }
+  day = if block.rise is some(date) { catalog.day(date) } else { none }
   Entry { block: u32(at), building: u32(building), due: u32(day.map(number => number + 1) else 0) }
 }
 

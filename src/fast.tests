@@ -97,6 +97,7 @@ test "a box hides a point until the centimeter that takes it off the line" (seed
     blocks = List.filled_by(2, i => Block {
       building: "Tower {i}",
       shape: call.shapes[i],
+      rise: none,
       completion: none,
     })
 

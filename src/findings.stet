@@ -12,7 +12,7 @@ pub type NameCount = Int where it >= 1, "must be at least 1"
 // sorted, so numbers compare as the names and dates do.
 pub type Catalog {
   pub readonly buildings: List<Text>,
-  pub readonly dates: List<time.Date>,      // the completion dates that are still to come
+  pub readonly dates: List<time.Date>,      // the rises and completions that are still to come
   pub readonly dues: Map<Text, time.Date>,  // when each unfinished building's last part is due
 }
   claim is_ascending(@buildings) and is_ascending(@dates)
@@ -26,6 +26,10 @@ spec fn is_ascending<T: Exact + Ordered>(items: [T]) -> Bool {
 pub fn Catalog.new(blocks: [Block], today: time.Date) -> Catalog {
   claim every block in blocks { result.buildings.has(block.building) }
   claim every block in blocks {
+    if block.rise is some(rise) { result.dates.has(rise) == (rise > today) }
+  }
+
+  claim every block in blocks {
     if block.completion is some(due) { result.dates.has(due) == (due > today) }
   }
 
@@ -35,12 +39,17 @@ pub fn Catalog.new(blocks: [Block], today: time.Date) -> Catalog {
   for at, block in blocks {
     invariant every i in 0..at { buildings.has(blocks[i].building) }
     invariant every i in 0..at {
+      if blocks[i].rise is some(rise) and rise > today { dates.has(rise) }
+    }
+
+    invariant every i in 0..at {
       if blocks[i].completion is some(due) and due > today { dates.has(due) }
     }
 
     invariant every date in dates { date > today }
 
     buildings.add(block.building)
+    if block.rise is some(rise) and rise > today { dates.add(rise) }
     if block.completion is some(due) and due > today { dates.add(due) }
   }
 
@@ -135,7 +144,7 @@ pub fn Findings.add(edit self, seen: View, catalog: Catalog, names: NameCount) {
   blame = @add_blame(seen.obstructions, catalog, names)
   first_fall = @falls.size
   for loss in seen.losses {
-    day = catalog.day(loss.date) else panic("a loss comes on a completion date")
+    day = catalog.day(loss.date) else panic("a loss comes when a box rises")
     culprits = @add_blame(loss.obstructions, catalog, names)
     @falls.push(Fall { date: loss.date, day, visible: loss.visible, blame: culprits })
   }

@@ -10,6 +10,12 @@ test "a catalog lists each building and each coming date once, in order" {
   expect (catalog.day(new_year(2031)), catalog.day(new_year(2027))) == (1, none)
 }
 
+test "a building that has risen is still due until it's finished" {
+  catalog = Catalog([Block { ..screen("A", 0, 1, 2031), rise: new_year(2026) }], new_year(2027))
+  expect catalog.dues.get("A") == new_year(2031)
+  expect catalog.dates == [new_year(2031)]
+}
+
 test "a view that's added comes back the same" (seed: u32) {
   var maker = Maker(seed)
   scene = maker.scene(9, 12)

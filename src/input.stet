@@ -129,6 +129,7 @@ pub fn blocks(text: Str) -> List<Block> {
   rows<BuildingRow>(text).map(row => Block {
     building: row.building.text,
     shape: cuboid(row.x, row.y, row.width, row.depth, row.bearing, row.base, row.top),
+    rise: row.completion,
     completion: row.completion,
   })
 }

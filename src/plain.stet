@@ -192,18 +192,25 @@ fn obstructions(
 pub fn due_date(target: Target, blocks: [Block], today: time.Date) -> time.Date? {
   claim rules.is_due(target.name, blocks, today, result)
 
-  coming_dates(blocks.filter(block => block.building == target.name), today).last()
+  var latest = today
+  for block in blocks {
+    if block.building == target.name and block.completion is some(due) and due > latest {
+      latest = due
+    }
+  }
+
+  if latest > today { latest } else { none }
 }
 
-// The completion dates that are still to come.
+// The dates after today on which a block rises.
 fn coming_dates(blocks: [Block], today: time.Date) -> List<time.Date> {
   claim every date in result { date > today }
   claim every date in result {
-    any block in blocks { block.completion == date }
+    any block in blocks { block.rise == date }
   }
 
   claim every block in blocks {
-    if block.completion is some(due) and due > today { result.has(due) }
+    if block.rise is some(rise) and rise > today { result.has(rise) }
   }
 
   claim every j in 0..result.size {
@@ -212,7 +219,7 @@ fn coming_dates(blocks: [Block], today: time.Date) -> List<time.Date> {
 
   var dates = List<time.Date>()
   for block in blocks {
-    if block.completion is some(due) and due > today { dates.push_unique(due) }
+    if block.rise is some(rise) and rise > today { dates.push_unique(rise) }
   }
 
   dates.sorted()
@@ -248,13 +255,13 @@ fn losses(windows: [Window], target: Target, blocks: [Block], today: time.Date) 
     proof counts_agree(setting, before, since)
     proof counts_agree(setting, after, date)
     prove every block in blocks {
-      if block.completion is some(due) { due <= since or due >= date }
+      if block.rise is some(rise) { rise <= since or rise >= date }
     }
 
     prove every day: time.Date {
       if since <= day and day < date { setting.visible(day) == setting.visible(since) }
     } by {
-      rules.nothing_changes_between_completions(setting, since, day)
+      rules.nothing_changes_between_rises(setting, since, day)
     }
 
     visible = count_visible(windows, target, after)
@@ -280,7 +287,7 @@ fn losses(windows: [Window], target: Target, blocks: [Block], today: time.Date) 
   prove every day: time.Date {
     if since <= day { setting.visible(day) == setting.visible(since) }
   } by {
-    rules.nothing_changes_between_completions(setting, since, day)
+    rules.nothing_changes_between_rises(setting, since, day)
   }
 
   found

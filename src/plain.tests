@@ -42,6 +42,13 @@ test "losses come in order of date, and leave out what's hidden already" {
   ]
 }
 
+test "a block hides from when it rises, and is due when it's finished" {
+  tower = Block { ..screen("Tower", 0, 3, 2031), rise: new_year(2029) }
+  expect shore_view([tower]).losses
+    == [Loss { date: new_year(2029), visible: 7, obstructions: [hides("Tower", 3)] }]
+  expect due_date(Target { ..shore(), name: "Tower" }, [tower], new_year(2030)) == new_year(2031)
+}
+
 // A wall right in front of the window at x.
 fn shutter(building: Str, x: Int, year: Int) -> Block {
   var block = screen(building, 0, 1, year)

@@ -178,7 +178,7 @@ fn Report.add_date(self, edit out: List<u8>, words: Str, date: time.Date) {
   claim out == old out + dated(words, date)
 
   out.extend(words)
-  out.extend(@dates[@catalog.day(date) else panic("a line's dates are completions to come")])
+  out.extend(@dates[@catalog.day(date) else panic("a line's dates are in the catalog")])
 }
 
 fn Report.add_causes(self, edit out: List<u8>, found: Findings, sight: Sight) {

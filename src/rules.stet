@@ -8,9 +8,9 @@ import ./view { Loss, Obstruction, View }
 // One apartment's windows, a target, and the buildings around them.
 pub spec data Setting { windows: List<Window>, target: Target, blocks: List<Block> }
 
-// A block is there from its completion date on, and a landmark doesn't hide itself.
+// A block is there from the date that it rises, and a landmark doesn't hide itself.
 pub spec fn is_obstacle(block: Block, target: Target, date: time.Date) -> Bool {
-  block.building != target.name and not (block.completion is some(due) and due > date)
+  block.building != target.name and not (block.rise is some(rise) and rise > date)
 }
 
 // A landmark is finished once all the rows with its name are, so a target that has none always is.
@@ -77,7 +77,7 @@ pub spec fn Period.end(self) -> time.Date {
 
 // Says whether a block stood before the period. `up_to` starts from an empty city.
 pub spec fn Period.starts_after(self, block: Block) -> Bool {
-  self is :on(date) and not (block.completion is some(due) and due >= date)
+  self is :on(date) and not (block.rise is some(rise) and rise >= date)
 }
 
 pub spec fn Setting.was_clear(self, window: Window, point: Point, period: Period) -> Bool {
@@ -178,14 +178,10 @@ pub proof fn no_clear_line_goes_behind_its_wall(
   claim if setting.is_clear(window, point, date) { not window.has_behind_wall(point) }
 }
 
-pub proof fn nothing_changes_between_completions(
-  setting: Setting,
-  first: time.Date,
-  last: time.Date,
-) {
+pub proof fn nothing_changes_between_rises(setting: Setting, first: time.Date, last: time.Date) {
   require first <= last
   require every block in setting.blocks {
-    if block.completion is some(due) { due <= first or due > last }
+    if block.rise is some(rise) { rise <= first or rise > last }
   }
 
   claim setting.visible(first) == setting.visible(last)

@@ -38,5 +38,6 @@ pub fn screen(building: Str, first: Int, count: Int, year: Int? = none) -> Block
     top: 5000,
   }
 
-  Block { building, shape, completion: year.map(number => new_year(number)) }
+  completion = year.map(number => new_year(number))
+  Block { building, shape, rise: completion, completion }
 }

@@ -51,13 +51,16 @@ pub fn Maker.cuboid(edit self) -> Cuboid {
   }
 }
 
-// Names and dates are few, so they're often shared, and one name is the target's.
+// Names and dates are few, so they're often shared, and one name is the target's. Some blocks are
+// finished well after they rise.
 pub fn Maker.block(edit self) -> Block {
-  Block {
-    building: ["A", "B", "C", "D", "E", "Sea"][@below(6)],
-    shape: @cuboid(),
-    completion: if @below(4) == 0 { none } else { new_year(2026 + @below(6)) },
+  (building, shape) = (["A", "B", "C", "D", "E", "Sea"][@below(6)], @cuboid())
+  if @below(4) == 0 {
+    return Block { building, shape, rise: none, completion: none }
   }
+
+  year = 2026 + @below(6)
+  Block { building, shape, rise: new_year(year), completion: new_year(year + @pick([0, 0, 1, 2])) }
 }
 
 pub data Scene { windows: List<Window>, target: Target, blocks: List<Block> }

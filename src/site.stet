@@ -7,11 +7,12 @@ import ./labels { Grades }
 pub data Block {
   building: Text,
   shape: Cuboid,
-  completion: time.Date?,  // This is none if it has always stood.
+  rise: time.Date?,        // when it starts to hide things, or none if it has always stood
+  completion: time.Date?,  // when it's finished, which is what a landmark's labels wait for
 }
 
 pub fn Block.stands_on(self, date: time.Date) -> Bool {
-  if @completion is some(completion) { completion <= date } else { true }
+  if @rise is some(rise) { rise <= date } else { true }
 }
 
 // A landmark can be both a target and a building, and doesn't hide itself.

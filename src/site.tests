@@ -43,8 +43,9 @@ test "the largest area fits at the edge of the map" {
   expect spread_points(largest, 100).size == 100
 }
 
-test "a block stands from its completion date on" {
+test "a block stands from the date that it rises" {
   expect not screen("A", 0, 1, 2030).stands_on(new_year(2029))
   expect screen("A", 0, 1, 2030).stands_on(new_year(2030))
   expect screen("A", 0, 1).stands_on(new_year(1900))
+  expect Block { ..screen("A", 0, 1, 2030), rise: new_year(2029) }.stands_on(new_year(2029))
 }
