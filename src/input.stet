@@ -7,7 +7,7 @@ import ./geometry { Cuboid, Direction, Length, Position, Window }
 import ./labels { Grades, Label, Threshold }
 import ./panes { Pane }
 import ./parts { points_of }
-import ./site { Block, PointCount, Target }
+import ./site { Block, Months, PointCount, Target }
 
 pub const farthest_place = 10_000_000.0
 
@@ -125,12 +125,10 @@ pub fn plain_windows(text: Str) -> Map<Text, List<Window>> {
   apartments
 }
 
-pub fn blocks(text: Str) -> List<Block> {
-  rows<BuildingRow>(text).map(row => Block {
-    building: row.building.text,
-    shape: cuboid(row.x, row.y, row.width, row.depth, row.bearing, row.base, row.top),
-    rise: row.completion,
-    completion: row.completion,
+pub fn blocks(text: Str, early: Months = 0) -> List<Block> {
+  rows<BuildingRow>(text).map(row => {
+    shape = cuboid(row.x, row.y, row.width, row.depth, row.bearing, row.base, row.top)
+    Block(row.building.text, shape, row.completion, early)
   })
 }
 

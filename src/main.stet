@@ -12,7 +12,7 @@ import ./input
 import ./plain
 import ./report { Report }
 import ./sections { Site }
-import ./site { Block, PointCount, Target }
+import ./site { Block, Months, PointCount, Target }
 import ./skim
 import ./spans { Span, fits, is_too_wide }
 import ./wording
@@ -24,6 +24,7 @@ data Options {
   buildings: cli.File,
   grades: cli.File?,          // more labels for the targets, each with its own threshold
   on: time.Date?,             // the date to report on, if not today
+  early: Months = 0,          // how many months before its completion each building goes up
   points: PointCount = 1000,  // sight lines from each window to each target, shared among its parts
   names: NameCount = 5,       // how many buildings to name on one line, worst first
   span: Span = 75,            // how many meters apart an apartment's windows may be, in x, y or z
@@ -74,7 +75,7 @@ fn read_job<A: Owned>(take apartments: A, options: Options) -> Job<A> {
   Job {
     apartments,
     targets: read_targets(options),
-    blocks: read_file(options.buildings, text => input.blocks(text)),
+    blocks: read_file(options.buildings, text => input.blocks(text, options.early)),
     today: options.on else local_date(),
   }
 }
@@ -84,7 +85,7 @@ fn print_report(take job: Job<Apartments>, options: Options) {
   Apartments { names, batches } = take apartments
   site = Site(targets, blocks, today)
   writer = Report(site.targets, site.city.catalog)
-  print(report.heading(today))
+  print(report.heading(today, options.early))
 
   // Each batch is dropped once it's surveyed, which makes room for the timeline.
   var waiting = batches
@@ -112,9 +113,9 @@ fn print_report(take job: Job<Apartments>, options: Options) {
 }
 
 // This checks `print_report`, so it uses none of its packing, numbering or wording.
-fn print_plain_report(job: Job<Map<Text, List<Window>>>, names: NameCount) {
+fn print_plain_report(job: Job<Map<Text, List<Window>>>, options: Options) {
   dues = job.targets.map(target => plain.due_date(target, job.blocks, job.today))
-  print("Views on {job.today}\n")
+  print(wording.heading(job.today, options.early))
   timeline = cores.fold(
     job.apartments.entry_list(),
     :in_order,
@@ -125,8 +126,8 @@ fn print_plain_report(job: Job<Map<Text, List<Window>>>, names: NameCount) {
     ),
     (edit timeline, take surveyed) => {
       (name, views) = surveyed
-      print(wording.apartment_text(name, job.targets, dues, views, names))
-      for i, target in job.targets { timeline.add(name, target, dues[i], views[i], names) }
+      print(wording.apartment_text(name, job.targets, dues, views, options.names))
+      for i, target in job.targets { timeline.add(name, target, dues[i], views[i], options.names) }
     },
   )
 
@@ -149,7 +150,7 @@ fn run(options: Options) {
       if is_too_wide(windows, options.span) { fail too_wide(name, options) }
     }
 
-    print_plain_report(read_job(apartments, options), options.names)
+    print_plain_report(read_job(apartments, options), options)
   } else {
     apartments = skim.windows(options.windows.path())
       else read_file(options.windows, text => input.windows(text))

@@ -928,3 +928,226 @@ test "a new building can start a lower grade sooner, but raises none" with scena
     expect run_command(command).stdout.contains("view\" until 2028-01-01, then \"Glimpse\"\n")
   })
 }
+
+const strip_of_sea = "Sea,0,1000,1000,0,0,0,0,Sea view,50"
+
+fn write_beach(building_rows: [Str]) {
+  write_rows(["Harbor House 402,0,0,14,0"], strip_of_sea, building_rows)
+}
+
+fn write_mall_and_tower() {
+  write_beach(["Beach Mall,-45,100,6,2,0,0,50,", "Coral Heights,20,100,56,2,0,0,200,2029-09-30"])
+}
+
+fn run_early(rest: Str) -> CommandResult {
+  run_command("w t b --on 2027-01-08 --points 10 --early {rest}")
+}
+
+test "a view is lost when its tower rises, months before it's finished" with scenarios {
+  with_example(() => {
+    write_mall_and_tower()
+    expect run_early("12 {each("", "--plain")}") == CommandResult {
+      stdout: """
+        Views on 2027-01-08, with construction 12 months early
+
+        Harbor House 402
+          Sea: 90.0% visible (9 of 10 sight lines), labeled "Sea view" until 2028-09-30
+            hidden by Beach Mall (10.0%)
+
+        Views that will be lost
+
+        2028-09-30
+          Harbor House 402: Sea falls from 90.0% to 30.0%, hidden by Coral Heights (60.0%), and loses "Sea view"
+
+        """,
+    }
+  })
+}
+
+test "no months early is the usual report" with scenarios {
+  with_example(() => {
+    write_mall_and_tower()
+    expect run_early("0 {each("", "--plain")}") == CommandResult {
+      stdout: """
+        Views on 2027-01-08
+
+        Harbor House 402
+          Sea: 90.0% visible (9 of 10 sight lines), labeled "Sea view" until 2029-09-30
+            hidden by Beach Mall (10.0%)
+
+        Views that will be lost
+
+        2029-09-30
+          Harbor House 402: Sea falls from 90.0% to 30.0%, hidden by Coral Heights (60.0%), and loses "Sea view"
+
+        """,
+    }
+  })
+}
+
+test "a tower that rises on the report's date already stands" with scenarios {
+  with_example(() => {
+    write_beach([
+      "Coral Heights,30,100,36,2,0,0,200,2028-07-08",
+      "Falcon Gate,-40,100,16,2,0,0,200,2028-07-09",
+    ])
+    expect run_early("18 {each("", "--plain")}") == CommandResult {
+      stdout: """
+        Views on 2027-01-08, with construction 18 months early
+
+        Harbor House 402
+          Sea: 60.0% visible (6 of 10 sight lines), labeled "Sea view" until 2027-01-09
+            hidden by Coral Heights (40.0%)
+
+        Views that will be lost
+
+        2027-01-09
+          Harbor House 402: Sea falls from 60.0% to 40.0%, hidden by Falcon Gate (20.0%), and loses "Sea view"
+
+        """,
+    }
+  })
+}
+
+test "towers that rise on a short month's last day make one fall" with scenarios {
+  with_example(() => {
+    write_beach([
+      "Coral Heights,35,100,26,2,0,0,200,2028-03-31",
+      "Falcon Gate,-45,100,6,2,0,0,200,2028-03-30",
+      "Pearl Tower,-30,100,16,2,0,0,200,2029-03-31",
+    ])
+    expect run_early("1 {each("", "--plain")}") == CommandResult {
+      stdout: """
+        Views on 2027-01-08, with construction 1 month early
+
+        Harbor House 402
+          Sea: 100.0% visible (10 of 10 sight lines), labeled "Sea view" until 2029-02-28
+
+        Views that will be lost
+
+        2028-02-29
+          Harbor House 402: Sea falls from 100.0% to 60.0%, hidden by Coral Heights (30.0%), Falcon Gate (10.0%)
+
+        2029-02-28
+          Harbor House 402: Sea falls from 60.0% to 40.0%, hidden by Pearl Tower (20.0%), and loses "Sea view"
+
+        """,
+    }
+  })
+}
+
+test "each row of a building rises early, and the grades follow" with scenarios {
+  with_example(() => {
+    write_rows(["Harbor House 402,0,0,14,0", "Harbor House 3101,0,0,110,0"], strip_of_sea, [
+      "Coral Heights,0,100,56,2,0,0,20,2028-06-30",
+      "Coral Heights,0,100,36,2,0,20,200,2029-11-30",
+      "Falcon Gate,40,100,16,2,0,0,200,2031-01-31",
+    ])
+    write_grades(["Sea,Full sea view,80", "Sea,Sea glimpse,30"])
+    expect run_early("9 --grades g {each("", "--plain")}") == CommandResult {
+      stdout: """
+        Views on 2027-01-08, with construction 9 months early
+
+        Harbor House 402
+          Sea: 100.0% visible (10 of 10 sight lines), labeled "Full sea view" until 2027-09-30, then "Sea glimpse" until 2030-04-30
+
+        Harbor House 3101
+          Sea: 100.0% visible (10 of 10 sight lines), labeled "Full sea view" until 2029-02-28, then "Sea view" until 2030-04-30, then "Sea glimpse"
+
+        Views that will be lost
+
+        2027-09-30
+          Harbor House 402: Sea falls from 100.0% to 40.0%, hidden by Coral Heights (60.0%), and drops from "Full sea view" to "Sea glimpse"
+
+        2029-02-28
+          Harbor House 3101: Sea falls from 100.0% to 60.0%, hidden by Coral Heights (40.0%), and drops from "Full sea view" to "Sea view"
+
+        2030-04-30
+          Harbor House 402: Sea falls from 40.0% to 20.0%, hidden by Falcon Gate (20.0%), and loses "Sea glimpse"
+          Harbor House 3101: Sea falls from 60.0% to 40.0%, hidden by Falcon Gate (20.0%), and drops from "Sea view" to "Sea glimpse"
+
+        """,
+    }
+  })
+}
+
+test "a building stands however old it is" with scenarios {
+  with_example(() => {
+    write_beach([
+      "Old Fort,-45,100,6,2,0,0,50,0001-01-01",
+      "Coral Heights,20,100,56,2,0,0,200,2036-12-31",
+    ])
+    expect run_early("120 {each("", "--plain")}") == CommandResult {
+      stdout: """
+        Views on 2027-01-08, with construction 120 months early
+
+        Harbor House 402
+          Sea: 30.0% visible (3 of 10 sight lines), no label
+            hidden by Coral Heights (60.0%), Old Fort (10.0%)
+
+        No view will be lost.
+
+        """,
+    }
+  })
+}
+
+test "the months are whole, from 0 to 120" with scenarios {
+  with_example(() => {
+    write_mall_and_tower()
+    for bad in ["121", "1.5", "-1", "1e1", "12m", "99999999999999999999", "''", ""] {
+      ran = run_early("{bad} {each("", "--plain")}")
+      expect ran.exit_code == 2 and ran.stdout.is_empty() and ran.stderr.contains("--early")
+    }
+  })
+}
+
+test "a landmark that rises early isn't labeled until it's finished" with scenarios {
+  with_example(() => {
+    write_creek()
+    expect run_command("w t b --on 2033-01-09 --early 5 {each("", "--plain")}") == CommandResult {
+      stdout: """
+        Views on 2033-01-09, with construction 5 months early
+
+        West 5
+          Creek Tower (due 2033-06-30): 100.0% visible (1000 of 1000 sight lines), labeled "Tower view" from 2033-06-30
+
+        Mid 5
+          Creek Tower (due 2033-06-30): 100.0% visible (1000 of 1000 sight lines), no label
+
+        East 5
+          Creek Tower (due 2033-06-30): 100.0% visible (1000 of 1000 sight lines), no label
+
+        Views that will be lost
+
+        2033-01-30
+          Mid 5: Creek Tower falls from 100.0% to 0.0%, hidden by Coral Heights (100.0%)
+
+        2033-02-01
+          East 5: Creek Tower falls from 100.0% to 0.0%, hidden by Falcon Gate (100.0%)
+
+        """,
+    }
+  })
+}
+
+test "a landmark that has risen hides other targets, and is still due" with scenarios {
+  with_example(() => {
+    write_rows(["402,0,0,14,0"], "{strip_of_sea}\nWheel,20,100,56,2,0,0,200,Wheel view,50", [
+      "Wheel,20,100,56,2,0,0,200,2027-09-30",
+    ])
+    expect run_early("12 {each("", "--plain")}") == CommandResult {
+      stdout: """
+        Views on 2027-01-08, with construction 12 months early
+
+        402
+          Sea: 40.0% visible (4 of 10 sight lines), no label
+            hidden by Wheel (60.0%)
+          Wheel (due 2027-09-30): 100.0% visible (10 of 10 sight lines), labeled "Wheel view" from 2027-09-30
+
+        No view will be lost.
+
+        """,
+    }
+  })
+}

@@ -3,9 +3,12 @@ import time
 import ./findings { Blame, Catalog, Findings, Sight }
 import ./labels { Change, Grade, Grades, Percent, Verdict, count_before, share }
 import ./notes { Drop, Hider, Note, Notes }
-import ./site { Target }
+import ./site { Months, Target }
 
-pub fn heading(today: time.Date) -> Text { "Views on {today}\n" }
+pub fn heading(today: time.Date, early: Months) -> Text {
+  if early == 0 { return "Views on {today}\n" }
+  "Views on {today}, with construction {early.with_noun("month")} early\n"
+}
 
 // What all parts of a report draw on.
 pub type Report {

@@ -11,6 +11,19 @@ pub data Block {
   completion: time.Date?,  // when it's finished, which is what a landmark's labels wait for
 }
 
+// How long before its completion a block rises.
+pub type Months = Int where 0 <= it <= 120
+
+// A rise before the calendar's first day is before any report, so that block has always stood.
+pub fn Block.new(
+  take building: Text,
+  shape: Cuboid,
+  completion: time.Date?,
+  early: Months,
+) -> Block {
+  Block { building, shape, rise: completion?.plus_months(-early), completion }
+}
+
 pub fn Block.stands_on(self, date: time.Date) -> Bool {
   if @rise is some(rise) { rise <= date } else { true }
 }

@@ -3,8 +3,16 @@
 import time
 import ./findings { NameCount }
 import ./labels { Label, share }
-import ./site { Target }
+import ./site { Months, Target }
 import ./view { Loss, Obstruction, View }
+
+pub fn heading(today: time.Date, early: Months) -> Text {
+  match early {
+    0 => "Views on {today}\n"
+    1 => "Views on {today}, with construction 1 month early\n"
+    else => "Views on {today}, with construction {early} months early\n"
+  }
+}
 
 // The label with the highest threshold that a count meets.
 fn label_for(target: Target, visible: Int, points: Int) -> Label? {
