@@ -1151,3 +1151,91 @@ test "a landmark that has risen hides other targets, and is still due" with scen
     }
   })
 }
+
+// Few months, and days near their ends, so that different dates often fall together.
+fn date_near_month_end(edit maker: Maker) -> time.Date {
+  first = time.Date.of(maker.pick([2027, 2028, 2028, 2029]), maker.pick([1, 2, 3, 3, 12]), 1)
+  (first else panic("that's a date")).with_day(maker.pick([1, 28, 29, 30, 31]))
+}
+
+// Writes graded landmarks and the screens before them, which are finished on such dates.
+fn write_dated_landmarks(edit maker: Maker) -> List<Block> {
+  var blocks = write_landmarks(edit maker, 50)
+  _ = write_fort_grades(edit maker)
+  for edit block in blocks {
+    if block.completion is not none { block.completion = date_near_month_end(edit maker) }
+  }
+
+  write_blocks(blocks)
+  blocks
+}
+
+// Turns the calendar back a page at a time, and then looks for the day.
+fn months_before(date: time.Date, months: Int) -> time.Date {
+  var year: Int = date.year, month: Int = date.month
+  for _ in 0..months {
+    (year, month) = if month == 1 { (year - 1, 12) } else { (year, month - 1) }
+  }
+
+  for day in reverse 1..=date.day {
+    if time.Date.of(year, month, day) is some(found) { return found }
+  }
+
+  panic("every month has a first day")
+}
+
+fn run_on(date: time.Date, early: Int, version: Str = "") -> Text {
+  ran = run_command("w t b --grades g --points 10 --on {date} --early {early} {version}")
+  expect ran.exit_code == 0
+  ran.stdout
+}
+
+// The rows with the real dates are kept too. They hide nothing more, but say when a landmark is
+// due.
+test "the report is the one that editing every date gives" (seed: u32) with scenarios {
+  with_example(() => {
+    var maker = Maker(seed)
+    blocks = write_dated_landmarks(edit maker)
+    (today, early) = (date_near_month_end(edit maker), maker.pick([1, 1, 2, 11, 12, 13, 120]))
+    report = run_on(today, early)
+    expect report == run_on(today, early, "--plain")
+
+    write_blocks(
+      blocks + blocks.map(block => Block {
+        ..block,
+        completion: block.completion.map(date => months_before(date, early)),
+      })
+    )
+    expect report.cut('\n').1 == run_on(today, 0).cut('\n').1
+  })
+}
+
+fn percent_after(words: Str, line: Str) -> F64 {
+  line.cut_text(words).1?.cut('%').0.to_float() else panic("it has a share")
+}
+
+// The share of the Fort that a report gives for a date, by its timeline.
+fn fort_share(report: Str, date: time.Date) -> F64 {
+  var share = percent_after(": ", line_about("Fort", report))
+  for day in report.split_text("\n\n") {
+    fall = day.lines().first_where(line => line.starts_with("  402: Fort falls")) else continue
+    if day.cut('\n').0 <= "{date}" { share = percent_after(" to ", fall) }
+  }
+
+  share
+}
+
+test "more months never show more, and a later run agrees" (seed: u32) with scenarios {
+  with_example(() => {
+    var maker = Maker(seed)
+    _ = write_dated_landmarks(edit maker)
+    (today, fewer) = (new_year(2026), maker.pick([0, 1, 2, 12]))
+    more = fewer + maker.pick([1, 1, 11, 108])
+    (hopeful, safer) = (run_on(today, fewer), run_on(today, more))
+    for _ in 0..4 {
+      date = months_before(date_near_month_end(edit maker), maker.pick([0, 1, 2, 12]))
+      expect fort_share(safer, date) <= fort_share(hopeful, date)
+      expect fort_share(safer, date) == fort_share(run_on(date, more), date)
+    }
+  })
+}

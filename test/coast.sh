@@ -36,7 +36,16 @@ survey windows.csv --points 200 --grades grades.csv --plain | cmp - fast
 grep -q ', then "Partial sea view"' fast
 grep -q 'and drops from "Full sea view"' fast
 
-# Its parts can share the most points that a target can have, and some are dropped.
+# And with construction early, when the landmark has risen but isn't finished.
+landmark=$(grep 'Landmark view' targets.csv | cut -d, -f1)
+sed "/^$landmark,/s/,[^,]*\$/,2028-03-31/" buildings.csv > later.csv
+mv later.csv buildings.csv
+survey windows.csv --points 60 --grades grades.csv --early 18 > fast
+survey windows.csv --points 60 --grades grades.csv --early 18 --plain | cmp - fast
+grep -q 'until 2030-07-01' fast
+test "$(grep -c "^  $landmark (due 2028-03-31): " fast)" = 250
+
+# The sea's parts can share the most points that a target can have, and some are dropped.
 head -2 windows.csv > one.csv
 survey one.csv --points 1000000 --grades grades.csv > fast
 grep -q '^  Sea: .* of [0-9]\{6\} sight' fast
