@@ -265,3 +265,27 @@ pub proof fn adding_buildings_never_raises_a_grade(
   a_grade_lasts_as_long_as_its_view(more, after, date)
   rules.more_obstacles_hide_more(fewer.setting, date, more.setting, date)
 }
+
+// A greater `--early` gains no date a grade, or a higher one, even if the landmark isn't finished.
+pub proof fn more_months_never_raise_a_grade(
+  hopeful: Run,
+  before: Course,
+  fewer: Int,
+  safer: Run,
+  after: Course,
+  more: Int,
+  date: time.Date,
+) {
+  require hopeful.is_true(before), safer.is_true(after), hopeful.today <= date, safer.today <= date
+  require rules.is_earlier(safer.setting, more, hopeful.setting, fewer)
+
+  spec grades = hopeful.setting.target.grades
+  claim if grades.verdict(after, safer.due).grade_on(date) is some(now) {
+    grades.verdict(before, hopeful.due).grade_on(date) is some(was)
+      and grades.labels[now].threshold <= grades.labels[was].threshold
+  }
+
+  a_grade_lasts_as_long_as_its_view(hopeful, before, date)
+  a_grade_lasts_as_long_as_its_view(safer, after, date)
+  rules.more_months_never_improve_a_view(safer.setting, more, hopeful.setting, fewer, date)
+}

@@ -8,6 +8,15 @@ import ./view { Loss, Obstruction, View }
 // One apartment's windows, a target, and the buildings around them.
 pub spec data Setting { windows: List<Window>, target: Target, blocks: List<Block> }
 
+// A block rises `months` before its completion, on the same day of the month or else on that
+// month's last. It has always stood if it has no completion, or if the calendar has no such month.
+pub spec fn rises_early(block: Block, months: Int) -> Bool {
+  due = block.completion else return block.rise is none
+  rise = block.rise else return 12 * due.year + due.month <= months
+  12 * (due.year - rise.year) + due.month - rise.month == months
+    and rise.day == min(due.day, time.days_in_month(rise.year, rise.month))
+}
+
 // A block is there from the date that it rises, and a landmark doesn't hide itself.
 pub spec fn is_obstacle(block: Block, target: Target, date: time.Date) -> Bool {
   block.building != target.name and not (block.rise is some(rise) and rise > date)
@@ -167,6 +176,41 @@ pub proof fn adding_buildings_never_improves_a_timeline(
 
   more_obstacles_hide_more(fewer, today, more, today)
   more_obstacles_hide_more(fewer, date, more, date)
+}
+
+// The two are read from the same files, and `safer` has as many months of `--early`, or more.
+pub spec fn is_earlier(safer: Setting, more: Int, hopeful: Setting, fewer: Int) -> Bool {
+  fewer <= more
+    and safer.windows == hopeful.windows
+    and safer.target == hopeful.target
+    and safer.blocks.size == hopeful.blocks.size
+    and every i in 0..safer.blocks.size {
+      safer.blocks[i] == Block { ..hopeful.blocks[i], rise: safer.blocks[i].rise }
+        and rises_early(safer.blocks[i], more)
+        and rises_early(hopeful.blocks[i], fewer)
+    }
+}
+
+pub proof fn more_months_never_improve_a_view(
+  safer: Setting,
+  more: Int,
+  hopeful: Setting,
+  fewer: Int,
+  date: time.Date,
+) {
+  require is_earlier(safer, more, hopeful, fewer)
+
+  claim safer.visible(date) <= hopeful.visible(date)
+
+  prove every i in 0..safer.blocks.size {
+    if is_obstacle(hopeful.blocks[i], hopeful.target, date) {
+      is_obstacle(safer.blocks[i], safer.target, date)
+    }
+  }
+
+  prove every point in safer.target.points {
+    if safer.sees(point, date) { hopeful.sees(point, date) }
+  }
 }
 
 pub proof fn no_clear_line_goes_behind_its_wall(

@@ -2,6 +2,7 @@
 import time
 import ./geometry { Cuboid, Point, unit }
 import ./labels { Grades }
+import ./rules
 
 // One box of a building. A podium and its tower are two blocks with the same building.
 pub data Block {
@@ -21,6 +22,9 @@ pub fn Block.new(
   completion: time.Date?,
   early: Months,
 ) -> Block {
+  claim result.building == old building and result.shape == shape
+  claim result.completion == completion and rules.rises_early(result, early)
+
   Block { building, shape, rise: completion?.plus_months(-early), completion }
 }
 
