@@ -25,6 +25,7 @@ Each target is a set of points, spread evenly through its area. An apartment see
 |-|-|
 | `--grades FILE` | More labels for the targets, each with its own threshold |
 | `--on DATE` | Report on this date, and not today |
+| `--early N` | Count each building from N months before its completion, in whole months from 0 to 120. The default is 0 |
 | `--points N` | Points in each target, which its parts share, up to a million. The default is 1000 |
 | `--names N` | How many buildings to name on a line, worst first. The default is 5, and the rest are counted |
 | `--span N` | How far apart an apartment's windows may be in `x`, in `y` or in `z`, in whole meters from 1 to 20,000,000. The default is 75 |
@@ -36,7 +37,7 @@ It exits with 2 for bad input, before it prints any of the report, and with 3 if
 They're CSV in UTF-8, with a header. Lengths are in meters, and are rounded to centimeters. `x` is east and `y` is north on any flat map grid (not latitude and longitude), and all heights are from one level, such as the sea's. Angles are compass degrees: 0 is north and 90 is east.
 
 - **Windows** have `apartment,x,y,z,facing`, with a row for each window. **Give each apartment a name of its own,** such as "Harbor House 402". If two windows with one name differ by more than 75 m (or `--span`) in `x`, in `y` or in `z`, the file is refused, and the message names the first such apartment. Same-named apartments within that limit are still merged, even in different towers. Lines start 10 cm outside the glass, so a window that's further than that inside its tower's box is hidden by that tower.
-- **Buildings** have `building,x,y,width,depth,bearing,base,top,completion`. A box is centered on `x,y`, with its depth along `bearing`. It blocks from its completion date on, or always if that's blank. Rows with the same name are parts of one building.
+- **Buildings** have `building,x,y,width,depth,bearing,base,top,completion`. A box is centered on `x,y`, with its depth along `bearing`. It blocks from its completion date on (or sooner, with `--early`), or always if that's blank. Rows with the same name are parts of one building.
 - **Targets** have `target,x,y,width,depth,bearing,base,top,label,threshold`. The area is a box too, and may be flat, like the sea. Rows with the same name are parts of one target. An apartment gets `label` if it sees at least `threshold` percent, unless it earns a higher grade. If a landmark is also among the buildings, give it the same name in both files, so that it won't hide itself, and isn't labeled before it's built.
 - **Grades** are optional, and have `target,label,threshold`. Each row adds a grade to a target, in any order.
 
@@ -80,6 +81,17 @@ The counts, and what hides the rest, are for the report's date. The first grade 
 
 **Name a later annex separately.** If it has the landmark's name, it delays the label until it's finished too.
 
+## Safer dates, with `--early`
+A tower reaches its full height a year or more before its completion date, so the usual "until" dates are too hopeful. Use `--early` to give residents a safer date, without editing the buildings file. With `--early 12`, the first example has:
+
+    Views on 2027-01-08, with construction 12 months early
+
+      Fireworks: 100.0% visible (1000 of 1000 sight lines), labeled "Fireworks view" until 2030-01-31
+
+Each row goes up that many months before its completion, on the same day of the month, or on that month's last day if it has no such day. If that's on or before the report's date, it already stands. The counts, the buildings named, each "until" and the timeline follow those dates, and the report's own date stays.
+
+**A landmark's due date doesn't move.** It hides other targets from the earlier date, but no label for it starts until it's really finished. So a view of it has no label if a neighbor now rises in the way by then.
+
 ## Speed
 On four cores with AVX-512, a city of 100,000 apartments with one to six windows each, 5 targets and 10,000 boxes takes about 1 second and 31 MB, for a report of 140 MB. With only AVX2 it takes about 2.5 seconds. `slow/coast.sh tmp/main` makes that city and times it, and then again with a sea of 50 parts and four grades, which takes about as long.
 
@@ -99,15 +111,16 @@ An ordinary file of windows is read in pieces, on all cores (src/skim.stet). A p
 Proved, for every input:
 - The exact test says that a box blocks a line if and only if they share a point, at any fraction of the line's length that's a ratio of whole numbers up to 2^53.
 - A sight line starts in front of its window's wall, at the window's height, and at most 10 cm from it along each axis of the map.
+- A box rises just `--early` months before its completion, on the same day or that month's last, and keeps its completion date. Getting the option's value to each row, and the report's first line, are only tested.
 - The plain survey gives the true view, as src/rules.stet defines it from single sight lines:
   - Its counts are right, with just the buildings that stand on the date.
   - Its timeline gives the right count for every later date, so it misses none.
   - It names just the buildings that hide something, each once, with the right count and worst first.
-- In a true view, adding buildings never raises a count, today or later, and no clear line goes behind its window's wall.
+- In a true view, neither adding buildings nor a greater `--early` ever raises a count, today or later, and no clear line goes behind its window's wall.
 - The parts' shares add up to `--points`, and each part gets at least one. Of the points that they spread, just those in or on an earlier part are dropped. Sharing by size, and gathering rows into targets, are only tested.
 - A grade is refused just if its target has one with that label or that threshold. Otherwise it's kept, with all the others. Finding its target is only tested.
 - A target's due date is the latest completion among the rows with its name, if that's still to come. Both versions' ways of finding it are proved.
-- Given true counts, an ordinary run's verdict promises no grade until the landmark is finished, and for every date from then on, just the highest that the view meets. So a run on any later date agrees, and adding buildings never raises a grade on any date. Each grade is lower than the one before, and there's an "until" for just the falls after the due date that cross a threshold. `--plain` judges grades in its own way, which is only tested.
+- Given true counts, an ordinary run's verdict promises no grade until the landmark is finished, and for every date from then on, just the highest that the view meets. So a run on any later date agrees, and neither adding buildings nor a greater `--early` raises a grade on any date. Each grade is lower than the one before, and there's an "until" for just the falls after the due date that cross a threshold. `--plain` judges grades in its own way, which is only tested.
 - An apartment is found too wide just if two of its windows differ by more than the span, and neither version begins a report if one is. Matching rows to their apartments, and naming the first that's too wide, are only tested.
 
 An ordinary run uses the vector survey, so the rules that need true counts reach it only through the comparison below. These parts of it are proved:
@@ -120,8 +133,8 @@ An ordinary run uses the vector survey, so the rules that need true counts reach
 
 Only tested:
 - The vector survey gives the plain one's counts, names and dates. It's compared on random sites full of grazing lines, for single apartments and for groups. The rules about added buildings, walls and the timeline are also tested on it directly. The two paths that `stet test` says the comparison never takes are panics, which are proved not to happen.
-- An ordinary run prints what `--plain` does, on random sites and on small cities, with and without parts and grades. The two share the exact geometry, the test of an apartment's width, the rounding of shares, the conversion of meters and degrees, the reading of names, targets, grades and buildings, and the sharing, spreading and dropping of points. So the sharing and dropping are also compared with a slow model.
-- What the whole command prints about labels and grades, on random landmarks of several parts. Each year's report is checked against every later year's. Its refusals are checked on random apartments at the span or a centimeter past it, in any order.
+- An ordinary run prints what `--plain` does, on random sites and on small cities, with and without parts, grades and `--early`. The two share the exact geometry, the test of an apartment's width, the rounding of shares, the conversion of meters and degrees, the reading of names, targets, grades and buildings, the dates on which boxes rise, and the sharing, spreading and dropping of points. So the sharing and dropping are also compared with a slow model, and `--early` with a run on a file whose dates are edited.
+- What the whole command prints about labels and grades, on random landmarks of several parts. Each year's report is checked against every later year's, and a timeline with `--early` against later runs and against fewer months. Its refusals are checked on random apartments at the span or a centimeter past it, in any order.
 - The margins for rounding in src/beam.stet and src/shadow.stet. They're tried, at distances up to thousands of kilometers, on boxes and points that are a centimeter from changing an answer.
 - Reading the files, turning degrees into directions, spreading the points and the rest of the report's wording. The quick reader is compared with the CSV library.
 

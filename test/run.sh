@@ -11,6 +11,11 @@ diff "$example/report.txt" out
   --grades "$example/grades.csv" --on 2027-01-08 > out
 diff "$example/graded-report.txt" out
 
+"$PROGRAM" "$example/windows.csv" "$example/targets.csv" "$example/buildings.csv" \
+  --on 2027-01-08 --early 12 > out
+grep -qx 'Views on 2027-01-08, with construction 12 months early' out
+grep -q 'labeled "Fireworks view" until 2030-01-31$' out
+
 # Today is the local date. At any hour, one of these zones is on another date than UTC.
 for zone in AAA-14 BBB+12; do
   before=$(TZ=$zone date +%F)
