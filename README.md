@@ -108,34 +108,44 @@ Up to 32 neighboring apartments are surveyed together (src/fast.stet):
 An ordinary file of windows is read in pieces, on all cores (src/skim.stet). A pipe, or a file with anything odd in it, such as a quote inside a name, is read whole, which takes more time and memory.
 
 ## What's proved, and what's tested
-Proved, for every input:
-- The exact test says that a box blocks a line if and only if they share a point, at any fraction of the line's length that's a ratio of whole numbers up to 2^53.
-- A sight line starts in front of its window's wall, at the window's height, and at most 10 cm from it along each axis of the map.
-- A box rises just `--early` months before its completion, on the same day or that month's last, and keeps its completion date. Getting the option's value to each row, and the report's first line, are only tested.
-- The plain survey gives the true view, as src/rules.stet defines it from single sight lines:
-  - Its counts are right, with just the buildings that stand on the date.
-  - Its timeline gives the right count for every later date, so it misses none.
-  - It names just the buildings that hide something, each once, with the right count and worst first.
-- In a true view, neither adding buildings nor a greater `--early` ever raises a count, today or later, and no clear line goes behind its window's wall.
-- The parts' shares add up to `--points`, and each part gets at least one. Of the points that they spread, just those in or on an earlier part are dropped. Sharing by size, and gathering rows into targets, are only tested.
-- A grade is refused just if its target has one with that label or that threshold. Otherwise it's kept, with all the others. Finding its target is only tested.
-- A target's due date is the latest completion among the rows with its name, if that's still to come. Both versions' ways of finding it are proved.
-- Given true counts, an ordinary run's verdict promises no grade until the landmark is finished, and for every date from then on, just the highest that the view meets. So a run on any later date agrees, and neither adding buildings nor a greater `--early` raises a grade on any date. Each grade is lower than the one before, and there's an "until" for just the falls after the due date that cross a threshold. `--plain` judges grades in its own way, which is only tested.
-- An apartment is found too wide just if two of its windows differ by more than the span, and neither version begins a report if one is. Matching rows to their apartments, and naming the first that's too wide, are only tested.
+The proofs hold for every input, but three gaps apply to all of them:
+- **The counts are proved only for `--plain`.** An ordinary run uses the fast survey, which is tested against it. So a rule about counts, or one that needs them to be right, rests on those tests in an ordinary run.
+- **They're about a target's points, and not its area.** Nothing proves that the share of the points is near the share of the area. For a target in many parts it can be several percentage points off, or more ([REVIEWS.md](REVIEWS.md)).
+- **They start after the files are read, and stop before the numbers are printed.** Reading rows and options, matching rows to their apartments and targets, and writing out names, counts, shares and "(due …)" are only tested. So is putting the report's lines in order, under the right apartment or date.
 
-An ordinary run uses the vector survey, so the rules that need true counts reach it only through the comparison below. These parts of it are proved:
+Proved about sight lines and counts:
+- A box blocks a line just if they share a point. That covers every place on the line that's a fraction of its length, in whole numbers up to 2^53.
+- A sight line starts in front of its window's wall, at the window's height, and at most 10 cm from the window in `x` and in `y`. No clear line goes behind that wall.
+- A box rises just `--early` months before its completion, on the same day or that month's last. Its completion date doesn't change.
+- `--plain` counts just the points that an apartment sees past the buildings that stand on the report's date. Its timeline gives the right count for every later date. src/rules.stet defines what's seen.
+- `--plain` finds just the buildings that hide something, each once, with the right count and worst first.
+- Neither adding buildings nor a greater `--early` ever raises a count, today or later.
+- A target's parts share all of `--points`, and each gets at least one. Of the points that they spread, just those in or on an earlier part are dropped. Sharing by size, and spreading each part's share, are only tested.
+- An apartment is too wide just if two of its windows differ by more than `--span`, and then neither version begins a report. Naming the first such apartment is only tested.
+
+Proved about labels:
+- A grade is refused just if its target already has one with that label or that threshold. Otherwise it's kept, with all the others.
+- In both versions, a target's due date is the latest completion among the building rows with its name, if that's still to come.
+- If its counts are right, an ordinary run promises no grade until the landmark is finished. For every date from then on, it promises just the highest grade that the view meets. So a run on any later date agrees, and neither adding buildings nor a greater `--early` raises a grade on any date.
+- Each grade on a line is lower than the one before. There's an "until" for just the falls after the due date that cross a threshold.
+- The words "no label", "labeled", "from", "until" and "then" give just those grades and dates.
+- Each fall is recorded once for the timeline, with the shares before and after it. It says "drops" or "loses" just if it's on an "until" date, and then names the highest grades that those two shares meet.
+
+The last four are proved for an ordinary run. `--plain` judges and words grades in its own way, which is only tested.
+
+Proved about the fast version's shortcuts:
 - Extending a tower down through its podium blocks no line more, and none fewer.
-- Packed windows and apartments' names come back as they went in. Matching rows to their apartments is only tested.
+- Windows, apartments' names and the timeline's records are packed to save memory, and come back as they went in.
 - Every building and every coming date gets a number, which gives it back, and the numbers are in order.
-- Each count is worded from that apartment's view of that target, as the survey handed it over. The words after it say "no label", or each grade in turn with any "from" and "until", as the verdict on that view and its target's due date does. The words "(due …)" are only tested.
-- Each fall in a view gets one note for the timeline, which has the shares before and after it, and says that a grade ends just if the fall is on one of the verdict's "until" dates. Notes come back from their packing and their pages as they went in, and each is worded once. It has "drops" or "loses" just if it says that a grade ends, and then names the highest grades that those two shares meet. Filing a note under its date, and putting the pieces of the report in order, are only tested.
-- The quick reader's trick for eight digits at once gives their number. Signs, decimals and cells are only tested.
+- The quick reader's trick for eight digits at once gives their number.
 
 Only tested:
-- The vector survey gives the plain one's counts, names and dates. It's compared on random sites full of grazing lines, for single apartments and for groups. The rules about added buildings, walls and the timeline are also tested on it directly. The two paths that `stet test` says the comparison never takes are panics, which are proved not to happen.
-- An ordinary run prints what `--plain` does, on random sites and on small cities, with and without parts, grades and `--early`. The two share the exact geometry, the test of an apartment's width, the rounding of shares, the conversion of meters and degrees, the reading of names, targets, grades and buildings, the dates on which boxes rise, and the sharing, spreading and dropping of points. So the sharing and dropping are also compared with a slow model, and `--early` with a run on a file whose dates are edited.
-- What the whole command prints about labels and grades, on random landmarks of several parts. Each year's report is checked against every later year's, and a timeline with `--early` against later runs and against fewer months. Its refusals are checked on random apartments at the span or a centimeter past it, in any order.
-- The margins for rounding in src/beam.stet and src/shadow.stet. They're tried, at distances up to thousands of kilometers, on boxes and points that are a centimeter from changing an answer.
+- The fast survey gives the plain one's counts, names and dates. It's compared on random sites full of grazing lines, for single apartments and for groups. The rules about added buildings, walls and the timeline are also tested on it directly. `stet test` says that the comparison never takes two paths: both are panics, which are proved not to happen.
+- An ordinary run prints what `--plain` does, on random sites and on small cities, with and without parts, grades and `--early`.
+- That comparison can't catch a slip in the code that the two share. They share the exact geometry, the test of an apartment's width, the rounding of shares, the conversion of meters and degrees, the reading of names, targets, grades and buildings, the dates on which boxes rise, and the sharing, spreading and dropping of points. So the sharing and dropping are also compared with a slow model, and `--early` with a run on a file whose dates are edited.
+- What the whole command prints about labels and grades, on random landmarks of several parts. Each year's report is checked against every later year's, and a timeline with `--early` against later runs and against fewer months.
+- The refusal of wide apartments, on random ones at the span or a centimeter past it, in any order.
+- The fast survey's margins for rounding, in src/beam.stet and src/shadow.stet. They're tried, at distances up to thousands of kilometers, on boxes and points that are a centimeter from changing an answer.
 - Reading the files, turning degrees into directions, spreading the points and the rest of the report's wording. The quick reader is compared with the CSV library.
 
-Checked on every run, before a view is worded: its visible points are no more than those in front of the walls, which are no more than the target's. Its timeline is in order of date, and its counts only fall. Some building is blamed exactly when something is hidden.
+An ordinary run also checks each view before printing it, and stops if a check fails. The visible points are no more than those in front of the walls, which are no more than the target's. The timeline is in order of date, and its counts only fall. Some building is blamed exactly when a point in front of the walls is hidden.
