@@ -48,3 +48,55 @@ These follow README.md or NOTES.md, so they aren't bugs. I saw each one, and eac
 6. **`--early` can remove a landmark's label altogether** (the open question in NOTES.md). With the landmark due 2030-06-30 and a neighbor in the way due 2031-01-31, "from 2030-06-30 until 2031-01-31" becomes "no label" with `--early 12`. That errs on the safe side.
 
 README.md doesn't cover one more: if `--grades` is given twice, the first file is ignored without a word, as with any repeated option.
+
+## 2027-01-09, second review, at 9db5997
+
+I found no new bug. The one above is still open, and it reaches further than that review showed.
+
+### What I tried
+- 9,200 random sites against `--plain`, each with AVX-512 and with AVX2 (`--no-avx512`). They had up to 150 windows in an apartment, 4,500 boxes, towers of stacked and turned boxes, boxes that share names, shuffled rows, targets around the windows, and `--names` on both sides of 32. Every report matched. A processor without AVX2 wasn't tried.
+- 10,000 files of windows, most with a stray byte or cut short, often where the quick reader's first piece ends. From a file and from a pipe with `--plain`, each gave the same report or the same refusal.
+- Spreadsheet habits (CR line ends, UTF-16, empty rows, "N/A", "1,500", "50%"), today's date in several time zones, a slow reader, a closed or non-blocking output, and a limit on the output's size. Each was handled rightly or refused.
+- The city of 100,000 apartments with other shapes: a canal through it, a sea all around it, distant mountains, 200,000 villas with one name, and a whole tower as one apartment. Each took under 6 seconds, and 100 landmarks took 17. The one slow case is item 12 below.
+
+### More on the open bug: it affects heights too
+The cases above are all flat seas. Here is an upright skyline, 2 km wide and 200 m tall, in 100 equal parts, behind a wall:
+
+    try() {  # the rows of the windows, targets and buildings, and any options
+      printf "apartment,x,y,z,facing\n$1\n" > w.csv
+      printf "target,x,y,width,depth,bearing,base,top,label,threshold\n$2\n" > t.csv
+      printf "building,x,y,width,depth,bearing,base,top,completion\n$3\n" > b.csv
+      shift 3
+      tmp/main w.csv t.csv b.csv --on 2027-01-09 "$@"
+    }
+    skyline=$(seq -990 20 990 | sed 's/.*/Skyline,&,2000,20,0,0,0,200,Skyline view,35/')
+    try A,0,0,50,0 "$skyline" Wall,0,1000,4000,0,0,0,99,
+
+The line from 50 m over the wall's top at 99 m reaches the skyline at 148 m, so the right answer is 26.0% and no label. The program gives that, to 0.1, with one part or with `--points 1000000`. As it stands, it prints **40.0%, labeled "Skyline view"**. Over 75 heights of the wall, the worst error was 1.0 percentage points for 10 parts, 9.0 for 50 and 14.0 for 100.
+
+### For the owner to decide
+These go on from the list above, and aren't bugs either. I saw each one, and none gives a warning. The commands use this review's `try`.
+
+7. **Sight lines pass under a building whose `base` is its ground level.** README.md suggests measuring heights from the sea, but only NOTES.md says that there's no terrain. A beachfront hotel on land 4 m up leaves 12.7% and "Sea view" to a window that it wholly blocks. With a base of 0, that's 0%.
+
+       try A,0,0,10,0 'Sea,0,1550,2000,2000,0,0,0,Sea view,10' Hotel,0,500,2000,40,0,4,100,
+
+8. **An off-plan apartment is labeled for a view that's gone before anyone can move in.** Its own tower is due in 2031, and its line reads `labeled "Sea view" until 2029-01-31`, with no "from".
+
+       try A,0,20,50,0 'Sea,0,2000,2000,1000,0,0,0,Sea view,50' \
+         'Own,0,0,40,40,0,0,100,2031-06-30\nNeighbor,0,100,200,40,0,0,100,2029-01-31'
+
+9. **Flat parts whose heights differ at all are counted twice where they overlap,** as a marina and the sea might be. With the second part 1 cm up, this gives 66.7% and the label. With both at 0, it gives 50.0% and none.
+
+       try A,0,0,50,0 \
+         'Sea,0,2000,2000,1000,0,0,0,Sea view,60\nSea,-500,2000,1000,1000,0,0.01,0.01,Sea view,60' \
+         Wall,500,100,1000,10,0,0,100,
+
+10. **"A few centimeters of thickness" isn't always enough for a slanting part.** The last ticket closed that question on the strength of this advice. Below, the second part repeats half of the first, so its 334 points should all be dropped. At 3 cm thick, 35 remain, which gives 52.4% and the label. At 20 cm, it gives 50.0% and none. Over bearings from 1 to 89, the most that remained was 86 at 2 cm, 35 at 3 cm, 30 at 5 cm, 9 at 10 cm and 5 at 20 cm.
+
+        try A,0,0,50,0 \
+          'Screen,0,1000,400,0.03,44,0,100,Screen view,52\nScreen,71.93,930.53,200,0.03,44,0,100,Screen view,52' \
+          Wall,-100,100,200,10,0,0,200,
+
+11. **Two ditto marks in an ignored column drop the rows between them.** In a hand-typed buildings file whose last column is `notes`, a lone `"` on rows 1 and 3 is valid CSV for one long note. The wall on row 2 vanished, and 0% became 100% and "Sea view".
+12. **Towers entered floor by floor are slow,** which README.md doesn't mention. With each of the city's boxes cut into floors of 3.5 m (125,631 rows), the same report takes 17 seconds in place of 2. With each floor also turned 1.2 degrees, it takes 38 seconds, or 60 with AVX2.
