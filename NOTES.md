@@ -1,7 +1,7 @@
 # Notes
 
 ## Open questions about the spec
-1. Should `--early` move a landmark's due date too? It doesn't: "(due …)" and "from" keep the real completion date, while the landmark's rows hide other targets from their earlier dates. The ticket lists what follows the earlier dates, and names neither. Moving them would break rule 4, by promising a view of a landmark that isn't finished. So for such a target, the report differs from one on a copy of the buildings file with every date edited.
+None.
 
 ## Rules that must always hold
 1. The counts of clear sight lines are exactly those of the plain version, with any `--early`.
