@@ -1239,3 +1239,84 @@ test "more months never show more, and a later run agrees" (seed: u32) with scen
     }
   })
 }
+
+// A flat sea, 5 km wide and from 1 to 3 km away, in equal strips.
+fn sea_in_strips(count: Int) -> Text {
+  width = 500_000 / count
+  List
+    .filled_by(count, at => {
+      "Sea,{meters(width * at + width / 2 - 250_000)},2000,{meters(width)},2000,0,0,0,Sea view,10\n"
+    })
+    .join("")
+}
+
+const mall = "Mall,0,100,2000,10,0,0,20,"
+
+test "a sea in 100 strips gets its true share" with scenarios {
+  with_example(() => {
+    write_rows(
+      ["Harbor House 601,0,0,20.74,0", "Harbor House 602,0,0,20.86,0"],
+      sea_in_strips(100),
+      [mall],
+    )
+    expect run_command("w t b --on 2027-01-09 {each("", "--plain")}") == CommandResult {
+      stdout: """
+        Views on 2027-01-09
+
+        Harbor House 601
+          Sea: 3.0% visible (600 of 20000 sight lines), no label
+            hidden by Mall (97.0%)
+
+        Harbor House 602
+          Sea: 22.5% visible (4500 of 20000 sight lines), labeled "Sea view"
+            hidden by Mall (77.5%)
+
+        No view will be lost.
+
+        """,
+    }
+  })
+}
+
+// An upright skyline, 2 km wide, 200 m tall and 2 km away, in equal parts.
+fn skyline_in_parts(count: Int) -> Text {
+  width = 200_000 / count
+  List
+    .filled_by(count, at => {
+      x = meters(width * at + width / 2 - 100_000)
+      "Skyline,{x},2000,{meters(width)},0,0,0,200,Skyline view,35\n"
+    })
+    .join("")
+}
+
+fn canal_in_six_parts() -> Text {
+  List.filled_by(6, at => "Canal,{100 * at - 250},300,100,40,0,0,0,Canal view,50\n").join("")
+}
+
+test "each target gets points for its own rows" with scenarios {
+  with_example(() => {
+    fireworks = List.filled_by(5, at => {
+      "Fireworks,{200 * at - 400},500,100,100,0,100,300,Fireworks view,50\n"
+    })
+
+    write_rows(
+      ["Harbor House 1501,0,0,50,0"],
+      skyline_in_parts(100) + fireworks.join("") + canal_in_six_parts(),
+      ["Wall,0,1000,4000,0,0,0,99,"],
+    )
+    expect run_command("w t b --on 2027-01-09 {each("", "--plain")}") == CommandResult {
+      stdout: """
+        Views on 2027-01-09
+
+        Harbor House 1501
+          Skyline: 26.5% visible (5300 of 20000 sight lines), no label
+            hidden by Wall (73.5%)
+          Fireworks: 100.0% visible (1000 of 1000 sight lines), labeled "Fireworks view"
+          Canal: 100.0% visible (1200 of 1200 sight lines), labeled "Canal view"
+
+        No view will be lost.
+
+        """,
+    }
+  })
+}
