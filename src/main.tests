@@ -1320,3 +1320,24 @@ test "each target gets points for its own rows" with scenarios {
     }
   })
 }
+
+// The true shares come from similar triangles, and not from any points. A part's points can be up
+// to 1.2 percentage points off along one axis, and the report rounds down.
+test "a share is near the area's, however many parts it has" (seed: u32) with scenarios {
+  with_example(() => {
+    var maker = Maker(seed)
+    (parts, percent) = (1 + maker.below(maker.pick([10, 40, 120])), F64(1 + maker.below(99)))
+    if maker.below(2) == 0 {
+      // The sea comes into view at `edge`. A tall mall keeps rounding from moving that.
+      edge = 3000.0 - 20.0 * percent
+      height = 2000.0 * edge / (edge - 105.0)
+      write_rows(["A,0,-0.1,{height},0"], sea_in_strips(parts), ["Mall,0,100,2000,10,0,0,2000,"])
+    } else {
+      // The wall is halfway to the skyline.
+      top = (50.0 + 2.0 * (100.0 - percent)) / 2.0
+      write_rows(["A,0,-0.1,50,0"], skyline_in_parts(parts), ["Wall,0,1000,4000,0,0,0,{top},"])
+    }
+
+    expect (percent_after(": ", run_command("w t b").stdout) - percent).abs() <= 1.3
+  })
+}
