@@ -19,14 +19,23 @@ Here is part of what that prints. [example/report.txt](example/report.txt) has a
 
 Each target is a set of points, spread evenly through its area. An apartment sees a point if any of its windows has a clear line to it, and the point counts once. Shares are of the whole target, and are rounded down. Two buildings may hide the same points, so their shares can add up to more than what's lost.
 
-**The threshold is judged on the target's points,** which only estimate its area. So a view within about one percentage point of the threshold can gain or lose its label when `--points` changes.
+**The threshold is judged on the target's points,** which only estimate its area. So a view that's within a few percentage points of the threshold can get the wrong label. These are the worst errors in the 100,000-apartment city (see [Speed](#speed)), in percentage points, against a run with `--points 100000`. Another site's could be greater.
+
+| Target | Default points | `--points 10000` |
+|-|-|-|
+| A sea in one box | 3.4 | 0.9 |
+| A sea in 50 parts | 1.2 | 1.2 |
+| A tower | 2.0 | 0.8 |
+| Fireworks | 3.6 | 1.5 |
+
+With the default points, 4% of the apartments were more than one percentage point off for the one-box sea. **Fewer than 200 points a part can be far worse.** With `--points 1000`, a skyline in 100 parts shows 40.0% where 26.0% can be seen. The default gives fewer than 200 a part only to a target of more than 5000 parts.
 
 | Option | Meaning |
 |-|-|
 | `--grades FILE` | More labels for the targets, each with its own threshold |
 | `--on DATE` | Report on this date, and not today |
 | `--early N` | Count each building from N months before its completion, in whole months from 0 to 120. The default is 0 |
-| `--points N` | Points in each target, which its parts share, up to a million. The default is 1000 |
+| `--points N` | Points in each target, which its parts share, up to a million. By default a target gets 200 for each of its rows, but at least 1000 and at most a million |
 | `--names N` | How many buildings to name on a line, worst first. The default is 5, and the rest are counted |
 | `--span N` | How far apart an apartment's windows may be in `x`, in `y` or in `z`, in whole meters from 1 to 20,000,000. The default is 75 |
 | `--plain` | Use the plain version, which has its own reader, survey and wording. It prints the same, is thousands of times slower, and keeps the timeline in memory as text |
@@ -66,7 +75,7 @@ Here is part of [the report](example/graded-report.txt), after its command:
     2031-01-31
       Harbor House 3101: Sea falls from 81.0% to 77.5%, hidden by Falcon Gate (3.5%), and drops from "Full sea view" to "Sea view"
 
-**Parts.** A target is reported once, in the place of its first row, and its rows have to agree on `label` and `threshold`. Each part gets one of the `--points`, so there can't be fewer points than parts. The rest are shared by size, which is the product of the two greatest of a part's width, depth and height. If all the sizes are 0, they count as equal. Shares are rounded down, and the points left over go to the largest remainders, with ties to the earlier row.
+**Parts.** A target is reported once, in the place of its first row, and its rows have to agree on `label` and `threshold`. Each part gets one of the target's points, so there can't be fewer points than parts. The rest are shared by size, which is the product of the two greatest of a part's width, depth and height. If all the sizes are 0, they count as equal. Shares are rounded down, and the points left over go to the largest remainders, with ties to the earlier row.
 
 Parts may overlap. A point that's in or on an earlier part is dropped, which is why 960 of the 1000 remain above. Points are whole centimeters, so they mostly miss a slanting part that has no width or no depth. **Give such a part a few centimeters of thickness** if a later one overlaps it.
 
@@ -93,9 +102,9 @@ Each row goes up that many months before its completion, on the same day of the 
 **A landmark's due date doesn't move.** It hides other targets from the earlier date, but no label for it starts until it's really finished. So a view of it has no label if a neighbor now rises in the way by then.
 
 ## Speed
-On four cores with AVX-512, a city of 100,000 apartments with one to six windows each, 5 targets and 10,000 boxes takes about 1 second and 31 MB, for a report of 140 MB. With only AVX2 it takes about 2.5 seconds. `slow/coast.sh tmp/main` makes that city and times it, and then again with a sea of 50 parts and four grades, which takes about as long.
+On four cores with AVX-512, a city of 100,000 apartments with one to six windows each, 5 targets and 10,000 boxes takes about 1 second and 31 MB, for a report of 140 MB. With only AVX2 it takes about 2.5 seconds. `slow/coast.sh tmp/main` makes that city and times it, and then again with a sea of 50 parts and four grades, whose 10,000 points make it take about twice as long.
 
-What does take time is a sea that's seen across much of the city. One that bends around the city's end takes about twice as long, and 80 MB, though one box around it all takes five times as long. Each point is also tested once against the earlier parts, which takes 5 seconds for 10,000 parts and a million points.
+What does take time is a sea that's seen across much of the city. With 1000 points, one that bends around the city's end takes about twice as long, and 80 MB, though one box around it all takes five times as long. Each point is also tested once against the earlier parts, which takes 5 seconds for 10,000 parts and a million points.
 
 **List the windows tower by tower.** Apartments that follow each other in one tower share most of their work, and a city in random order takes about eight times as long. If every tower uses the same names, so that each "apartment" has windows all over the city, the file is refused. With `--span` raised to allow that, it takes over a minute and 1 GB.
 
@@ -110,7 +119,7 @@ An ordinary file of windows is read in pieces, on all cores (src/skim.stet). A p
 ## What's proved, and what's tested
 The proofs hold for every input, but three gaps apply to all of them:
 - **The counts are proved only for `--plain`.** An ordinary run uses the fast survey, which is tested against it. So a rule about counts, or one that needs them to be right, rests on those tests in an ordinary run.
-- **They're about a target's points, and not its area.** Nothing proves that the share of the points is near the share of the area. For a target in many parts it can be several percentage points off, or more ([REVIEWS.md](REVIEWS.md)).
+- **They're about a target's points, and not its area.** Nothing proves that the share of the points is near the share of the area. It can be a few percentage points off, and far more with too few points.
 - **They start after the files are read, and stop before the numbers are printed.** Reading rows and options, matching rows to their apartments and targets, and writing out names, counts, shares and "(due …)" are only tested. So is putting the report's lines in order, under the right apartment or date.
 
 Proved about sight lines and counts:
@@ -120,7 +129,7 @@ Proved about sight lines and counts:
 - `--plain` counts just the points that an apartment sees past the buildings that stand on the report's date. Its timeline gives the right count for every later date. src/rules.stet defines what's seen.
 - `--plain` finds just the buildings that hide something, each once, with the right count and worst first.
 - Neither adding buildings nor a greater `--early` ever raises a count, today or later.
-- A target's parts share all of `--points`, and each gets at least one. Of the points that they spread, just those in or on an earlier part are dropped. Sharing by size, and spreading each part's share, are only tested.
+- A target's parts share all of its points, and each gets at least one. Of the points that they spread, just those in or on an earlier part are dropped. The default number of points, sharing by size, and spreading each part's share are only tested.
 - An apartment is too wide just if two of its windows differ by more than `--span`, and then neither version begins a report. Naming the first such apartment is only tested.
 
 Proved about labels:
@@ -142,8 +151,9 @@ Proved about the fast version's shortcuts:
 Only tested:
 - The fast survey gives the plain one's counts, names and dates. It's compared on random sites full of grazing lines, for single apartments and for groups. The rules about added buildings, walls and the timeline are also tested on it directly. `stet test` says that the comparison never takes two paths: both are panics, which are proved not to happen.
 - An ordinary run prints what `--plain` does, on random sites and on small cities, with and without parts, grades and `--early`.
-- That comparison can't catch a slip in the code that the two share. They share the exact geometry, the test of an apartment's width, the rounding of shares, the conversion of meters and degrees, the reading of names, targets, grades and buildings, the dates on which boxes rise, and the sharing, spreading and dropping of points. So the sharing and dropping are also compared with a slow model, and `--early` with a run on a file whose dates are edited.
+- That comparison can't catch a slip in the code that the two share. They share the exact geometry, the test of an apartment's width, the rounding of shares, the conversion of meters and degrees, the reading of names, targets, grades and buildings, the dates on which boxes rise, and the number, sharing, spreading and dropping of points. So the sharing and dropping are also compared with a slow model, and `--early` with a run on a file whose dates are edited.
 - What the whole command prints about labels and grades, on random landmarks of several parts. Each year's report is checked against every later year's, and a timeline with `--early` against later runs and against fewer months.
+- That a share is near the share of the area, on seas and skylines of up to 120 parts that are hidden up to a straight edge.
 - The refusal of wide apartments, on random ones at the span or a centimeter past it, in any order.
 - The fast survey's margins for rounding, in src/beam.stet and src/shadow.stet. They're tried, at distances up to thousands of kilometers, on boxes and points that are a centimeter from changing an answer.
 - Reading the files, turning degrees into directions, spreading the points and the rest of the report's wording. The quick reader is compared with the CSV library.

@@ -6,7 +6,7 @@ import ./apartments { Apartments, Gatherer }
 import ./geometry { Cuboid, Direction, Length, Position, Window }
 import ./labels { Grades, Label, Threshold }
 import ./panes { Pane }
-import ./parts { points_of }
+import ./parts { default_count, points_of }
 import ./site { Block, Months, PointCount, Target }
 
 pub const farthest_place = 10_000_000.0
@@ -133,9 +133,9 @@ pub fn blocks(text: Str, early: Months = 0) -> List<Block> {
 }
 
 // Rows with one name are parts of one target.
-pub fn targets(text: Str, points: PointCount) -> List<Target> {
+pub fn targets(text: Str, points: PointCount?) -> List<Target> {
   by_name = rows<TargetRow>(text).group_by(row => row.target.text)
-  by_name.map((name, own) => target_of(name, own, points))
+  by_name.map((name, own) => target_of(name, own, points else default_count(own.size)))
 }
 
 fn target_of(name: Str, own: [TargetRow], points: PointCount) -> Target {

@@ -22,13 +22,13 @@ data Options {
   windows: cli.File,
   targets: cli.File,
   buildings: cli.File,
-  grades: cli.File?,          // more labels for the targets, each with its own threshold
-  on: time.Date?,             // the date to report on, if not today
-  early: Months = 0,          // how many months before its completion each building goes up
-  points: PointCount = 1000,  // sight lines from each window to each target, shared among its parts
-  names: NameCount = 5,       // how many buildings to name on one line, worst first
-  span: Span = 75,            // how many meters apart an apartment's windows may be, in x, y or z
-  plain: Bool,                // use the slow, plain version, to check the fast one
+  grades: cli.File?,     // more labels for the targets, each with its own threshold
+  on: time.Date?,        // the date to report on, if not today
+  early: Months = 0,     // how many months before its completion each building goes up
+  points: PointCount?,   // sight lines to each target, if not 200 for each part and at least 1000
+  names: NameCount = 5,  // how many buildings to name on one line, worst first
+  span: Span = 75,       // how many meters apart an apartment's windows may be, in x, y or z
+  plain: Bool,           // use the slow, plain version, to check the fast one
 }
 
 Options is cli.Cli {

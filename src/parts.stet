@@ -2,6 +2,10 @@
 import ./geometry { Cuboid, Point }
 import ./site { PointCount, spread_points }
 
+// Parts of one size have their points at the same depths and heights, so their errors don't cancel
+// out. Each needs enough points of its own.
+pub fn default_count(parts: Size) -> PointCount { (200 * parts).clamp(1000, 1_000_000) }
+
 // The area of a part's largest face. Times a count of points, it can need more than 64 bits.
 fn size_of(part: Cuboid) -> i128 {
   height = part.top - part.base

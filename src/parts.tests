@@ -5,6 +5,15 @@ fn box(width: Int, depth: Int, height: Int = 0) -> Cuboid {
   Cuboid { x: 0, y: 0, width, depth, bearing: Direction(0.0), base: 0, top: height }
 }
 
+test default_count {
+  1      => 1000
+  5      => 1000
+  6      => 1200
+  4999   => 999_800
+  5000   => 1_000_000
+  70_000 => 1_000_000
+}
+
 test "a part's size is the product of its two greatest lengths" {
   expect size_of(each(box(2, 3, 5), box(2, 5, 3), box(3, 5, 2), box(5, 0, 3))) == 15
   expect size_of(each(box(9, 0), box(0, 0, 9))) == 0

@@ -50,6 +50,11 @@ head -2 windows.csv > one.csv
 survey one.csv --points 1000000 --grades grades.csv > fast
 grep -q '^  Sea: .* of [0-9]\{6\} sight' fast
 
+# Without --points, a target of very many parts gets that many too.
+awk 'NR == 1 { print; for (i = 0; i < 5001; i++) print "Sea," 2 * i ",900,1,500,0,0,0,Sea view,20" }' \
+  targets.csv > strips.csv
+"$PROGRAM" one.csv strips.csv buildings.csv | grep -q '^  Sea: .* of 1000000 sight'
+
 # And when one date takes so much that its part of the timeline fills several pages.
 awk -v towers=12 -v apartments=2500 -v full=60 -f "$here/coast.awk"
 sed '2,$s/,[^,]*$/,2030-01-01/' buildings.csv > later.csv
