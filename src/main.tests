@@ -1341,3 +1341,22 @@ test "a share is near the area's, however many parts it has" (seed: u32) with sc
     expect (percent_after(": ", run_command("w t b").stdout) - percent).abs() <= 1.3
   })
 }
+
+const far_tower = "Creek Tower,0,2000,60,60,0,0,600,Tower view,50"
+
+fn slip_refusal(building: Str, target: Str) -> CommandResult {
+  names = "the building \"{building}\" and the target \"{target}\""
+  problem = "{names} differ only in letter case, spaces or invisible marks"
+  refusal("b: {system.unquoted_line(problem)}, so spell them the same, or rename one")
+}
+
+test "a slip in a landmark's name is refused" with scenarios {
+  with_example(() => {
+    name = each("Creek tower", "Creek Tower\u{200f}", "Creek\u{a0}Tower", "CreekTower")
+    write_rows(["Harbor House 1501,0,0,50,0"], far_tower, [
+      "{name},0,2000,60,60,0,0,600,2033-06-30",
+    ])
+    expect run_command("w t b --on 2027-01-09 {each("", "--plain")}")
+      == slip_refusal(name, "Creek Tower")
+  })
+}
