@@ -1,4 +1,5 @@
 // These tests run the real main on a simulated machine.
+import unicode
 import server/scenarios { CommandResult, run_command, start_command, write_file }
 import ./geometry { Cuboid, Direction }
 import ./samples { new_year, screen }
@@ -1358,5 +1359,58 @@ test "a slip in a landmark's name is refused" with scenarios {
     ])
     expect run_command("w t b --on 2027-01-09 {each("", "--plain")}")
       == slip_refusal(name, "Creek Tower")
+  })
+}
+
+const invisible_marks =
+  "\u{ad}\u{34f}\u{61c}\u{200b}\u{200c}\u{200d}\u{200e}\u{200f}\u{2060}\u{fe0f}\u{feff}"
+
+// Spells a name, which is in lower case, with any capitals, and any spaces or marks in it.
+fn respelled(name: Str, edit maker: Maker) -> Text {
+  (marks, gaps) = (invisible_marks.char_list(), spaces.replace("\t", "").char_list())
+  var spelled = "", letters = name.char_list()
+  for at, letter in letters {
+    if maker.below(12) == 0 { spelled.push_char(marks[maker.below(marks.size)]) }
+    if at > 0 and maker.below(12) == 0 { spelled.push_char(gaps[maker.below(gaps.size)]) }
+    spelled.add(if maker.below(8) == 0 { unicode.upper("{letter}") } else { "{letter}" })
+  }
+
+  if maker.below(12) == 0 { spelled.push_char(marks[maker.below(marks.size)]) }
+  spelled
+}
+
+// Each is a different name, though some are close.
+const landmark_names: List<Text> = [
+  "fort",
+  "fort2",
+  "for-t",
+  "forté",
+  "forte\u{301}",
+  "großer",
+  "форт",
+  "φάρος",
+  "برج",
+]
+
+test "a landmark's name is matched or refused, however it's typed" (seed: u32) with scenarios {
+  with_example(() => {
+    var maker = Maker(seed)
+    (first, second) = (maker.below(landmark_names.size), maker.below(landmark_names.size))
+    other = maker.pick([first, first, second])
+    target = respelled(landmark_names[first], edit maker)
+    building = respelled(landmark_names[other], edit maker)
+    write_rows(["402,0,0,50,0"], "{sea}\n{target},0,2000,60,60,0,0,600,Tower view,50", [
+      mall,
+      "{building},0,2000,60,60,0,0,600,2033-06-30",
+    ])
+
+    ran = run_command("w t b --on 2027-01-09 --points 3 {each("", "--plain")}")
+    if building == target {
+      expect ran.stdout.contains("labeled \"Tower view\" from 2033-06-30\n")
+    } else if other == first {
+      expect ran == slip_refusal(building, target)
+    } else {
+      expect ran.stdout.contains("labeled \"Tower view\" until 2033-06-30\n")
+    }
   })
 }
