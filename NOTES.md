@@ -25,6 +25,7 @@ None.
 - When two windows lose a point on different dates, the timeline blames only the later building.
 - Apartments and targets come in the order of their first rows. Buildings that hide equal shares are in the byte order of their names.
 - Names are compared exactly, after the spaces and line breaks around them are dropped, no-break spaces included. Invisible marks still count. Names can't be blank or hold control characters.
+- A building's name is refused if it's nearly any target's, even if it's exactly another's. Two buildings, two targets or two apartments may have names that are nearly the same. A missing space is a difference in spaces, letter case is Unicode's (so ß is SS), and invisible marks are its default ignorable characters. An accent that's typed as a separate character makes a different name.
 - Thresholds are compared as numbers, so 25 and 25.0 are the same. A row of the grades file that only repeats the target's own label and threshold is refused too. Different targets may share a label.
 - A part that loses all its points to earlier parts isn't an error.
 - Columns may come in any order, and extra ones are ignored. Every column that README.md lists has to be there just once.

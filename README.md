@@ -88,6 +88,8 @@ A target's due date is the latest completion among the building rows with its na
 
 The counts, and what hides the rest, are for the report's date. The first grade is judged on the due date, with all the buildings that stand by then, including those completed that day. So a view that's clear today has no label if it will be lost first. The timeline lists its falls as usual, and says "and drops" or "and loses" only on a date after "until".
 
+**Spell its name the same in both files.** If a building's name and a target's differ only in letter case, spaces of any kind or invisible marks, the buildings file is refused. **Other misspellings aren't caught,** such as "Creek Towr" or "Creek-Tower". That building then hides its own target, which is labeled until it's built, and not from then.
+
 **Name a later annex separately.** If it has the landmark's name, it delays the label until it's finished too.
 
 ## Safer dates, with `--early`
@@ -151,9 +153,10 @@ Proved about the fast version's shortcuts:
 Only tested:
 - The fast survey gives the plain one's counts, names and dates. It's compared on random sites full of grazing lines, for single apartments and for groups. The rules about added buildings, walls and the timeline are also tested on it directly. `stet test` says that the comparison never takes two paths: both are panics, which are proved not to happen.
 - An ordinary run prints what `--plain` does, on random sites and on small cities, with and without parts, grades and `--early`.
-- That comparison can't catch a slip in the code that the two share. They share the exact geometry, the test of an apartment's width, the rounding of shares, the conversion of meters and degrees, the reading of names, targets, grades and buildings, the dates on which boxes rise, and the number, sharing, spreading and dropping of points. So the sharing and dropping are also compared with a slow model, and `--early` with a run on a file whose dates are edited.
+- That comparison can't catch a slip in the code that the two share. They share the exact geometry, the test of an apartment's width, the rounding of shares, the conversion of meters and degrees, the reading and checking of names, targets, grades and buildings, the dates on which boxes rise, and the number, sharing, spreading and dropping of points. So the sharing and dropping are also compared with a slow model, and `--early` with a run on a file whose dates are edited.
 - What the whole command prints about labels and grades, on random landmarks of several parts. Each year's report is checked against every later year's, and a timeline with `--early` against later runs and against fewer months.
 - That a share is near the share of the area, on seas and skylines of up to 120 parts that are hidden up to a straight edge.
+- The refusal of a slip in a landmark's name, on names in four scripts with random capitals, spaces and invisible marks.
 - The refusal of wide apartments, on random ones at the span or a centimeter past it, in any order.
 - The fast survey's margins for rounding, in src/beam.stet and src/shadow.stet. They're tried, at distances up to thousands of kilometers, on boxes and points that are a centimeter from changing an answer.
 - Reading the files, turning degrees into directions, spreading the points and the rest of the report's wording. The quick reader is compared with the CSV library.

@@ -9,6 +9,7 @@ import ./apartments { Apartments }
 import ./findings { NameCount }
 import ./geometry { Window }
 import ./input
+import ./landmarks
 import ./plain
 import ./report { Report }
 import ./sections { Site }
@@ -71,13 +72,18 @@ fn read_targets(options: Options) -> List<Target> {
   targets
 }
 
+fn read_blocks(targets: [Target], options: Options) -> List<Block> {
+  read_file(options.buildings, text => {
+    blocks = input.blocks(text, options.early)
+    landmarks.check_spelling(blocks, targets)
+    blocks
+  })
+}
+
 fn read_job<A: Owned>(take apartments: A, options: Options) -> Job<A> {
-  Job {
-    apartments,
-    targets: read_targets(options),
-    blocks: read_file(options.buildings, text => input.blocks(text, options.early)),
-    today: options.on else local_date(),
-  }
+  targets = read_targets(options)
+  blocks = read_blocks(targets, options)
+  Job { apartments, targets, blocks, today: options.on else local_date() }
 }
 
 fn print_report(take job: Job<Apartments>, options: Options) {

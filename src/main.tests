@@ -1414,3 +1414,16 @@ test "a landmark's name is matched or refused, however it's typed" (seed: u32) w
     }
   })
 }
+
+test "only a building's name and a target's can be too alike" with scenarios {
+  with_example(() => {
+    command = "w t b --points 1 {each("", "--plain")}"
+    (apartments, target_rows) =
+      (["a,0,0,50,0", "A,0,0,50,0"], "{far_tower}\n{far_tower.upper_ascii()}")
+    write_rows(apartments, target_rows, [mall, mall.upper_ascii()])
+    expect run_command(command).stdout.count(" sight lines)") == 4
+
+    write_rows(apartments, target_rows, ["Creek Tower,0,2000,60,60,0,0,600,"])
+    expect run_command(command) == slip_refusal("Creek Tower", "CREEK TOWER")
+  })
+}
