@@ -1427,3 +1427,64 @@ test "only a building's name and a target's can be too alike" with scenarios {
     expect run_command(command) == slip_refusal("Creek Tower", "CREEK TOWER")
   })
 }
+
+fn run_on_refusal(file: Str, line: Int) -> CommandResult {
+  problem = "a cell on line {line} runs on into what looks like another row"
+  refusal("{file}: {problem}, so a stray quote, such as a ditto mark, may be to blame")
+}
+
+const noted_building_header = building_header.replace("\n", ",notes\n")
+
+test "ditto marks in the notes don't make a wall vanish" with scenarios {
+  with_example(() => {
+    write_rows(["Harbor House 1501,0,0,50,0"], "Sea,0,2000,2000,1000,0,0,0,Sea view,50")
+    write_file(
+      "b",
+      noted_building_header + """
+        Kiosk,500,-100,5,5,0,0,3,,surveyed
+        Shed,600,-100,5,5,0,0,3,,"
+        Wall,0,100,2000,10,0,0,100,,"
+
+        """,
+    )
+    expect run_command("w t b --on 2027-01-09 {each("", "--plain")}") == run_on_refusal("b", 3)
+  })
+}
+
+test "ditto marks for an apartment's name don't take its windows" with scenarios {
+  with_example(() => {
+    write_rows(
+      ["101,0,0,50,180", "\",5,10,50,0", "\",8,10,50,0\n"],
+      "Sea,0,2000,2000,1000,0,0,0,Sea view,50",
+    )
+    expect run_command("w t b --on 2027-01-09 {each("", "--plain")}") == run_on_refusal("w", 3)
+  })
+}
+
+test "a note may have a line break, or many commas" with scenarios {
+  with_example(() => {
+    write_rows(["Harbor House 1501,0,0,50,0"], "{far_tower}\n{canal_in_six_parts()}")
+    write_file(
+      "b",
+      noted_building_header + """
+        Creek Tower,0,2000,60,60,0,0,600,2033-06-30,"Piles, raft and core are done,
+        says the survey"
+        Creek Tower,230,2230,40,20,0,0,40,2031-01-31,
+        Creek Tower 2,900,2000,60,60,0,0,300,2035-12-31,"a, b, c, d, e, f, g, h, i, j, k"
+
+        """,
+    )
+    expect run_command("w t b --on 2027-01-09 --points 60 {each("", "--plain")}") == CommandResult {
+      stdout: """
+        Views on 2027-01-09
+
+        Harbor House 1501
+          Creek Tower (due 2033-06-30): 100.0% visible (60 of 60 sight lines), labeled "Tower view" from 2033-06-30
+          Canal: 100.0% visible (60 of 60 sight lines), labeled "Canal view"
+
+        No view will be lost.
+
+        """,
+    }
+  })
+}
