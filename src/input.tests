@@ -111,3 +111,49 @@ test "two extra columns may have the same name" {
   header = building_header.replace("\n", ",note,note\n")
   expect problem(() => { _ = blocks(header + "A,0,0,1,1,0,0,1,,sold,tall\n") }) == "none"
 }
+
+// A header and three rows, with `notes` more columns before the one at `notes_at`.
+fn sheet<T: csv.Csv>(row: Str, notes: Size, notes_at: Size) -> List<List<Text>> {
+  var lines = [csv.column_names<T>()] + List.filled(3, row.split(',').map(cell => "{cell}"))
+  for edit line in lines {
+    for _ in 0..notes { line.insert(notes_at, "note") }
+  }
+
+  lines
+}
+
+// Puts a ditto mark in one column of just those lines whose bits are set in `marked`.
+fn mark_dittos(edit lines: [List<Text>], column: Size, marked: Int) {
+  for at, edit line in lines {
+    if (marked >> at) & 1 == 1 { line[column] = "\"" }
+  }
+}
+
+fn loses_a_row<T: csv.Csv + Owned>(lines: [List<Text>], line_end: Str) -> Bool {
+  text = lines.map(line => line.join(",")).join(line_end)
+  found = rows<T>(text) catch _ { return false }
+  found.size != lines.size - 1
+}
+
+fn try_dittos_in_each_column<T: csv.Csv + Owned>(row: Str) {
+  last = row.count(",") + 1
+  clean = sheet<T>(row, 1, each(0, 1, last))
+  line_end = each("\n", "\r\n", "\n\n")
+  expect rows<T>(clean.map(line => line.join(",")).join(line_end)).size == 3
+  for column in 0..=last {
+    for marked in 0..16 {
+      var lines = copy clean
+      mark_dittos(edit lines, column, marked)
+      expect not loses_a_row<T>(lines, line_end)
+    }
+  }
+}
+
+test "ditto marks in any column of any file never make a row vanish" {
+  match each(0..4) {
+    0 => try_dittos_in_each_column<WindowRow>("A,0,0,0,0")
+    1 => try_dittos_in_each_column<BuildingRow>("A,0,0,1,1,0,0,1,")
+    2 => try_dittos_in_each_column<TargetRow>("S,0,0,1,1,0,0,0,L,50")
+    else => try_dittos_in_each_column<GradeRow>("S,L,50")
+  }
+}
