@@ -13,6 +13,7 @@ None.
 7. No report is printed if any apartment is too wide, whatever the order of the rows, from a file or a pipe, with or without `--plain`.
 8. Nothing is counted twice: no point that's counted lies in or on an earlier part of its target.
 9. A greater `--early` never gives an apartment more clear sight lines, or a higher grade, on any date.
+10. Ditto marks in a column never make a row vanish without a word.
 
 ## Other rules
 - A line that only touches a box is blocked, so nothing is seen through the seam between two boxes. Rounding to centimeters can open a seam, unless the boxes overlap a little.
@@ -29,4 +30,5 @@ None.
 - Thresholds are compared as numbers, so 25 and 25.0 are the same. A row of the grades file that only repeats the target's own label and threshold is refused too. Different targets may share a label.
 - A part that loses all its points to earlier parts isn't an error.
 - Columns may come in any order, and extra ones are ignored. Every column that README.md lists has to be there just once.
+- A cell that's refused for a stray quote may be in the header, and its line break may be a lone CR. The message names the line on which that cell starts.
 - Coordinates are within 10,000 km of 0, and widths and depths at most 100 km, so that the arithmetic is exact.

@@ -88,6 +88,30 @@ RepeatedColumn is Shown {
   fn text(self) -> LogLine { "there's more than one column named {@name}" }
 }
 
+pub data RunOnCell { line: Int }
+
+RunOnCell is Shown {
+  fn text(self) -> Text {
+    problem = "a cell on line {@line} runs on into what looks like another row"
+    "{problem}, so a stray quote, such as a ditto mark, may be to blame"
+  }
+}
+
+// Two stray quotes in a column are valid CSV, for one cell that has all that's between them.
+fn refuse_run_on_cells(text: Str, columns: Size) {
+  if not text.has('"') { return }
+
+  // Whatever isn't valid CSV is refused when the rows are decoded.
+  var reader = csv.reader(text, ',')
+  while reader.next() catch _ { false } {
+    at = reader.row.find_where(cell => has_line_break(cell) and cell.count(",") >= columns - 1)
+      else continue
+    fail RunOnCell { line: reader.line + reader.row[..at].sum(cell => cell.count("\n")) }
+  }
+}
+
+fn has_line_break(cell: Str) -> Bool { cell.has('\n') or cell.has('\r') }
+
 // Columns that aren't read may share a name.
 fn rows<T: csv.Csv + Owned>(text: Str) -> List<T> {
   var header = csv.reader(text, ',')
@@ -96,6 +120,7 @@ fn rows<T: csv.Csv + Owned>(text: Str) -> List<T> {
     if header.row.count(cell => cell.trim() == name) > 1 { fail RepeatedColumn { name } }
   }
 
+  refuse_run_on_cells(text, header.row.size)
   header_rules = csv.HeaderRules { duplicate_names: :first }
   options = csv.Options { header_rules, max_row_bytes: text.size }
   csv.decode_with<T>(text, options, records: csv.RecordOptions { trim_cells: true })

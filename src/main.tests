@@ -1488,3 +1488,29 @@ test "a note may have a line break, or many commas" with scenarios {
     }
   })
 }
+
+test "a note is refused just if it has a line break and a row's commas" (seed: u32) with scenarios {
+  with_example(() => {
+    var maker = Maker(seed)
+    grades = "target,label,threshold\nSea,Some,5\nSea,Most,90\n"
+    write_file("g", grades)
+    command = "w t b --grades g --points 4 --on 2027-01-08 {each("", "--plain")}"
+    expected = run_command(command)
+    expect expected.exit_code == 0
+
+    (file, text) = [("w", windows), ("t", targets), ("b", buildings), ("g", grades)][maker.below(4)]
+    var lines = text.lines().map(line => "{line},,")
+    enough = lines[0].count(",")
+    commas = maker.pick([0, enough - 1, enough, enough + 1])
+    var note = ",".repeat(commas)
+    line_break = ["", "\n", "\r\n", "\r"][maker.below(4)]
+    note.insert(maker.pick([0, commas / 2, commas]), line_break)
+
+    // The cell before the note takes up two lines.
+    at = maker.below(lines.size)
+    lines[at] = "{text.lines()[at]},\"a\nb\",\"{note}\""
+    write_file(file, lines.join("\n"))
+    is_refused = line_break != "" and commas >= enough
+    expect run_command(command) == if is_refused { run_on_refusal(file, at + 2) } else { expected }
+  })
+}

@@ -83,6 +83,18 @@ for file in strays.csv /dev/stdin; do
   done
 done
 
+# So do two ditto marks for an apartment's name.
+sed '5001,5002s/^[^,]*/"/' windows.csv > dittos.csv
+for file in dittos.csv /dev/stdin; do
+  for version in "" --plain; do
+    status=0
+    cat dittos.csv | survey "$file" $version > out 2> error || status=$?
+    test "$status" = 2
+    test ! -s out
+    grep -qF "$file: a cell on line 5001 runs on" error
+  done
+done
+
 # A full disk is reported.
 if [ -w /dev/full ]; then
   status=0
