@@ -157,3 +157,16 @@ test "ditto marks in any column of any file never make a row vanish" {
     else => try_dittos_in_each_column<GradeRow>("S,L,50")
   }
 }
+
+test "nor do ditto marks in several columns" {
+  clean = sheet<GradeRow>("S,L,50", 3, each(0, 1, 3))
+  (notes_at, line_end) = (clean[0].find("note") else panic("it has notes"), each("\n", "\r\n\r\n"))
+  for marks in 0..1 << 9 {
+    var lines = copy clean
+    for note in 0..3 {
+      mark_dittos(edit lines, notes_at + note, 2 * ((marks >> (3 * note)) & 7))
+    }
+
+    expect not loses_a_row<GradeRow>(lines, line_end)
+  }
+}

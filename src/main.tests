@@ -1514,3 +1514,19 @@ test "a note is refused just if it has a line break and a row's commas" (seed: u
     expect run_command(command) == if is_refused { run_on_refusal(file, at + 2) } else { expected }
   })
 }
+
+test "ditto marks in three columns don't make a wall vanish" with scenarios {
+  with_example(() => {
+    write_rows(["Harbor House 1501,0,0,50,0"], sea)
+    write_file(
+      "b",
+      building_header.replace("\n", ",owner,source,notes\n") + """
+        Kiosk,500,-100,5,5,0,0,3,,City,map,surveyed
+        Shed,600,-100,5,5,0,0,3,,",","
+        Wall,0,100,2000,10,0,0,100,,",","
+
+        """,
+    )
+    expect run_command("w t b {each("", "--plain")}") == run_on_refusal("b", 3)
+  })
+}
