@@ -1,7 +1,7 @@
 # Notes
 
 ## Open questions about the spec
-None.
+1. Is it right to refuse ditto marks in three or more columns? With `",","` on two rows, the second row vanishes, though no one cell has enough commas for a row. The ticket says that such cells are read as before, but also that ditto marks never make a row vanish (rule 10). The program keeps rule 10. It refuses a cell with a line break if both its quotes stand alone between commas or line ends, and two lines of its row each have enough commas for a row.
 
 ## Rules that must always hold
 1. The counts of clear sight lines are exactly those of the plain version, with any `--early`.

@@ -50,7 +50,7 @@ They're CSV in UTF-8, with a header. Lengths are in meters, and are rounded to c
 - **Targets** have `target,x,y,width,depth,bearing,base,top,label,threshold`. The area is a box too, and may be flat, like the sea. Rows with the same name are parts of one target. An apartment gets `label` if it sees at least `threshold` percent, unless it earns a higher grade. If a landmark is also among the buildings, give it the same name in both files, so that it won't hide itself, and isn't labeled before it's built.
 - **Grades** are optional, and have `target,label,threshold`. Each row adds a grade to a target, in any order.
 
-**Don't use ditto marks.** In CSV, two lone quotes make one cell of everything between them. So in any column of any file, a cell is refused if it has both a line break and enough commas for a row, which is at least one fewer than the header has columns. Other quoted cells may have line breaks or commas.
+**Don't use ditto marks.** In CSV, two lone quotes make one cell of everything between them. So in any column of any file, a cell is refused if it has both a line break and enough commas for a row, which is at least one fewer than the header has columns. Ditto marks in several columns are refused too. Other quoted cells may have line breaks or commas.
 
 ## A bent coast, with grades
 One box around a bent coast would cover land too, so [example/bent-coast.csv](example/bent-coast.csv) has one for each stretch:
@@ -159,7 +159,7 @@ Only tested:
 - What the whole command prints about labels and grades, on random landmarks of several parts. Each year's report is checked against every later year's, and a timeline with `--early` against later runs and against fewer months.
 - That a share is near the share of the area, on seas and skylines of up to 120 parts that are hidden up to a straight edge.
 - The refusal of a slip in a landmark's name, on names in four scripts with random capitals, spaces and invisible marks.
-- That ditto marks never make a row vanish, in each column of all four files.
+- That ditto marks never make a row vanish, in each column of all four files, and in three columns at once.
 - The refusal of wide apartments, on random ones at the span or a centimeter past it, in any order.
 - The fast survey's margins for rounding, in src/beam.stet and src/shadow.stet. They're tried, at distances up to thousands of kilometers, on boxes and points that are a centimeter from changing an answer.
 - Reading the files, turning degrees into directions, spreading the points and the rest of the report's wording. The quick reader is compared with the CSV library.

@@ -10,6 +10,7 @@ import ./parts { default_count, points_of }
 import ./site { Block, Months, PointCount, Target }
 
 pub const farthest_place = 10_000_000.0
+pub const blank = ascii_set(" \t")
 
 type Place = F64 where -farthest_place <= it <= farthest_place, "must be within 10,000,000 m of 0"
 type Extent = F64 where 0.0 <= it <= 100_000.0, "must be from 0 to 100,000 m"
@@ -97,20 +98,37 @@ RunOnCell is Shown {
   }
 }
 
-// Two stray quotes in a column are valid CSV, for one cell that has all that's between them.
 fn refuse_run_on_cells(text: Str, columns: Size) {
   if not text.has('"') { return }
 
   // Whatever isn't valid CSV is refused when the rows are decoded.
   var reader = csv.reader(text, ',')
   while reader.next() catch _ { false } {
-    at = reader.row.find_where(cell => has_line_break(cell) and cell.count(",") >= columns - 1)
-      else continue
+    at = find_run_on_cell(reader.row, columns) else continue
     fail RunOnCell { line: reader.line + reader.row[..at].sum(cell => cell.count("\n")) }
   }
 }
 
+// Two stray quotes in a column are valid CSV, for one cell that has all that's between them.
+fn find_run_on_cell(row: [Text], columns: Size) -> Size? {
+  if row.find_where(cell => has_line_break(cell) and could_be_row(cell, columns)) is some(at) {
+    return at
+  }
+
+  // With ditto marks in three columns or more, several cells share the lost row's commas.
+  at = try row.find_where(cell => has_line_break(cell) and is_between_lone_quotes(cell))
+  if row.join(",").lines().count(line => could_be_row(line, columns)) > 1 { at } else { none }
+}
+
 fn has_line_break(cell: Str) -> Bool { cell.has('\n') or cell.has('\r') }
+
+fn could_be_row(text: Str, columns: Size) -> Bool { text.count(",") >= columns - 1 }
+
+// Says whether each quote around the cell would look like a cell by itself.
+fn is_between_lone_quotes(cell: Str) -> Bool {
+  inside = cell.trim_chars(blank).bytes
+  inside.first() is some(',' | '\r' | '\n') and inside.last() is some(',' | '\n')
+}
 
 // Columns that aren't read may share a name.
 fn rows<T: csv.Csv + Owned>(text: Str) -> List<T> {

@@ -170,3 +170,10 @@ test "nor do ditto marks in several columns" {
     expect not loses_a_row<GradeRow>(lines, line_end)
   }
 }
+
+test "one note's line break and another's commas aren't taken for ditto marks" {
+  broken = each("Piles, raft and core are done,\nsays the survey", ",\nand", "\n", "\nDone\n")
+  text = "target,label,threshold,a,b,c\nS,L,50,\"a, b, c, d, e, f\",\"{broken}\",\n"
+  expect rows<GradeRow>(text).size == 1
+  expect rows<GradeRow>("target,label,threshold,a,b\nS,L,50,\"a,\nb\",\",,,,,\"\n").size == 1
+}

@@ -4,7 +4,7 @@ import cores
 import io
 import ./apartments { Apartments, Gatherer }
 import ./geometry { Direction }
-import ./input { centimeters, name_in }
+import ./input { blank, centimeters, name_in }
 import ./panes { Pane }
 
 data Unusual {}
@@ -13,7 +13,6 @@ type Column = apartment | x | y | z | facing | extra
 
 const ends_cell = ascii_set(",\"\r\n")
 const ends_quote = ascii_set("\"\r\n")
-const blank = ascii_set(" \t")
 
 // Returns the cell at `at`, and moves past it. A quoted one can't hold a quote or a line break.
 inline fn next_cell(bytes: [u8], edit at: Int) -> [u8] {
