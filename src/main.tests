@@ -1530,3 +1530,20 @@ test "ditto marks in three columns don't make a wall vanish" with scenarios {
     expect run_command("w t b {each("", "--plain")}") == run_on_refusal("b", 3)
   })
 }
+
+fn far_row_refusal(building: Str, x: Str, y: Str) -> CommandResult {
+  row = "the building \"{building}\" has a row at x = {x}, y = {y}"
+  refusal("b: {row}, which isn't near the target with that name, so give that row another name")
+}
+
+test "a far wing with a landmark's name isn't seen through" with scenarios {
+  with_example(() => {
+    command = "w t b --on 2027-01-09 {each("", "--plain")}"
+    (window, tower) = ("Harbor House 301,0,0,10,0", "Creek Tower,0,2000,60,60,0,0,600,")
+    write_rows([window], far_tower, [tower, "Creek Tower,0,30,40,20,0,0,40,"])
+    expect run_command(command) == far_row_refusal("Creek Tower", "0", "30")
+
+    write_rows([window], far_tower, [tower, "Creek Wing,0,30,40,20,0,0,40,"])
+    expect run_command(command).stdout.contains(" 0.0% visible (0 of 1000 sight lines), no label")
+  })
+}
