@@ -196,7 +196,7 @@ fn target_of(name: Str, own: [TargetRow], points: PointCount) -> Target {
   }
 
   parts = own.map(row => cuboid(row.x, row.y, row.width, row.depth, row.bearing, row.base, row.top))
-  Target { name, points: points_of(parts, points), grades: Grades(label) }
+  Target { name, points: points_of(parts, points), parts, grades: Grades(label) }
 }
 
 pub fn add_grades(text: Str, edit known: [Target]) {

@@ -12,6 +12,7 @@ import ./input
 import ./landmarks
 import ./plain
 import ./report { Report }
+import ./rules { far_blocks_can_hide }
 import ./sections { Site }
 import ./site { Block, Months, PointCount, Target }
 import ./skim
@@ -149,6 +150,10 @@ fn run(options: Options) {
   claim before print_plain_report(job, _) {
     every _, windows in job.apartments { fits(windows, options.span) }
   }
+
+  // Nor if a building that's far from a target could be taken for it, and so be seen through.
+  claim before print_report(job, _) { far_blocks_can_hide(job.blocks, job.targets) }
+  claim before print_plain_report(job, _) { far_blocks_can_hide(job.blocks, job.targets) }
 
   if options.plain {
     apartments = read_file(options.windows, text => input.plain_windows(text))

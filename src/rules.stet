@@ -1,7 +1,7 @@
 // What makes a view true, in terms of single sight lines, and the rules that follow from that. It
 // shares only the geometry with the surveys.
 import time
-import ./geometry { Point, Window }
+import ./geometry { Cuboid, Point, Window, unit }
 import ./site { Block, Target }
 import ./view { Loss, Obstruction, View }
 
@@ -20,6 +20,24 @@ pub spec fn rises_early(block: Block, months: Int) -> Bool {
 // A block is there from the date that it rises, and a landmark doesn't hide itself.
 pub spec fn is_obstacle(block: Block, target: Target, date: time.Date) -> Bool {
   block.building != target.name and not (block.rise is some(rise) and rise > date)
+}
+
+// The box's center is in or on the part's outline on the map, once that's 400 m wider and deeper.
+pub spec fn is_near(box: Cuboid, part: Cuboid) -> Bool {
+  (east, north) = (box.x - part.x, box.y - part.y)
+  across = east * part.bearing.north - north * part.bearing.east
+  along = east * part.bearing.east + north * part.bearing.north
+  2 * across.abs() <= (part.width + 40_000) * unit
+    and 2 * along.abs() <= (part.depth + 40_000) * unit
+}
+
+// A window sees a target through a block only if that block is near it.
+pub spec fn far_blocks_can_hide(blocks: [Block], targets: [Target]) -> Bool {
+  every block in blocks {
+    every target in targets {
+      block.building != target.name or any part in target.parts { is_near(block.shape, part) }
+    }
+  }
 }
 
 // A landmark is finished once all the rows with its name are, so a target that has none always is.

@@ -21,6 +21,9 @@ pub fn grades_of(labels: [Label]) -> Grades {
 pub fn shore() -> Target {
   Target {
     name: "Sea",
+    parts: [
+      Cuboid { x: 0, y: 20_000, width: 10_000, depth: 0, bearing: Direction(0.0), base: 0, top: 0 },
+    ],
     points: List.filled_by(10, i => Point { x: i * 1000 - 4500, y: 20_000, z: 0 }),
     grades: Grades(Label { text: "Sea view", threshold: 50 }),
   }

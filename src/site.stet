@@ -35,8 +35,9 @@ pub fn Block.stands_on(self, date: time.Date) -> Bool {
 // A landmark can be both a target and a building, and doesn't hide itself.
 pub fn Block.can_hide(self, target: Target) -> Bool { @building != target.name }
 
-// A window has one sight line to each of `points`.
-pub data Target { name: Text, points: List<Point>, grades: Grades } where points.size > 0
+// A window has one sight line to each of `points`, which are spread through `parts`.
+pub data Target { name: Text, parts: List<Cuboid>, points: List<Point>, grades: Grades }
+  where points.size > 0
 
 pub type PointCount = Int where 1 <= it <= 1_000_000
 
