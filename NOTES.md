@@ -14,6 +14,7 @@
 8. Nothing is counted twice: no point that's counted lies in or on an earlier part of its target.
 9. A greater `--early` never gives an apartment more clear sight lines, or a higher grade, on any date.
 10. Ditto marks in a column never make a row vanish without a word.
+11. A window never sees a target through a building row that isn't near that target.
 
 ## Other rules
 - A line that only touches a box is blocked, so nothing is seen through the seam between two boxes. Rounding to centimeters can open a seam, unless the boxes overlap a little.
@@ -28,7 +29,7 @@
 - Names are compared exactly, after the spaces and line breaks around them are dropped, no-break spaces included. Invisible marks still count. Names can't be blank or hold control characters.
 - A building's name is refused if it's nearly any target's, even if it's exactly another's. Two buildings, two targets or two apartments may have names that are nearly the same. A missing space is a difference in spaces, letter case is Unicode's (so ß is SS), and invisible marks are its default ignorable characters. An accent that's typed as a separate character makes a different name.
 - Thresholds are compared as numbers, so 25 and 25.0 are the same. A row of the grades file that only repeats the target's own label and threshold is refused too. Different targets may share a label.
-- A part that loses all its points to earlier parts isn't an error.
+- A part that loses all its points to earlier parts isn't an error, and a building row can still be near it.
 - Columns may come in any order, and extra ones are ignored. Every column that README.md lists has to be there just once.
 - A cell that's refused for a stray quote may be in the header, and its line break may be a lone CR. The message names the line on which that cell starts.
 - Coordinates are within 10,000 km of 0, and widths and depths at most 100 km, so that the arithmetic is exact.

@@ -92,6 +92,8 @@ The counts, and what hides the rest, are for the report's date. The first grade 
 
 **Spell its name the same in both files.** If a building's name and a target's differ only in letter case, spaces of any kind or invisible marks, the buildings file is refused. **Other misspellings aren't caught,** such as "Creek Towr" or "Creek-Tower". That building then hides its own target, which is labeled until it's built, and not from then.
 
+**Only rows near a landmark may have its name.** A row is near if its center is in or on the outline of any of the target's parts on the map, widened by 200 m on all four sides. Heights and dates don't matter. Any other row with that name is refused, so give it another. **A nearer row still never hides its landmark,** even from a window that's right behind it.
+
 **Name a later annex separately.** If it has the landmark's name, it delays the label until it's finished too.
 
 ## Safer dates, with `--early`
@@ -135,6 +137,7 @@ Proved about sight lines and counts:
 - Neither adding buildings nor a greater `--early` ever raises a count, today or later.
 - A target's parts share all of its points, and each gets at least one. Of the points that they spread, just those in or on an earlier part are dropped. The default number of points, sharing by size, and spreading each part's share are only tested.
 - An apartment is too wide just if two of its windows differ by more than `--span`, and then neither version begins a report. Naming the first such apartment is only tested.
+- No report is begun if a building row has a target's name and isn't near any of that target's parts, and the check refuses nothing else. Which row it names is only tested.
 
 Proved about labels:
 - A grade is refused just if its target already has one with that label or that threshold. Otherwise it's kept, with all the others.

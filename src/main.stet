@@ -77,6 +77,7 @@ fn read_blocks(targets: [Target], options: Options) -> List<Block> {
   read_file(options.buildings, text => {
     blocks = input.blocks(text, options.early)
     landmarks.check_spelling(blocks, targets)
+    landmarks.check_places(blocks, targets)
     blocks
   })
 }

@@ -1,7 +1,7 @@
 // These tests run the real main on a simulated machine.
 import unicode
 import server/scenarios { CommandResult, run_command, start_command, write_file }
-import ./geometry { Cuboid, Direction }
+import ./geometry { Cuboid, Direction, Point }
 import ./samples { new_year, screen }
 import ./scenes { Maker }
 
@@ -122,14 +122,22 @@ fn write_site(edit maker: Maker) {
   }
 
   write_file("w", text)
-  write_blocks(scene.blocks)
   text = "target,x,y,width,depth,bearing,base,top,label,threshold\n"
+  var blocks = copy scene.blocks
   middle = scene.target.points[0]
   for name in ["Sea", "A"] {
     area = Cuboid { ..maker.cuboid(), x: middle.x, y: middle.y }
     text.add("{name},{box_cells(area)},{name} view,{maker.pick([1, 25, 50, 100])}\n")
+
+    // A row that's far from the target can't have its name.
+    around = Cuboid { ..area, width: area.width + 40_000, depth: area.depth + 40_000 }
+    for edit block in blocks {
+      center = Point { x: block.shape.x, y: block.shape.y, z: area.base }
+      if block.building == name and not around.contains(center) { block.building.add(" annex") }
+    }
   }
 
+  write_blocks(blocks)
   write_file("t", text)
 }
 
@@ -1545,5 +1553,32 @@ test "a far wing with a landmark's name isn't seen through" with scenarios {
 
     write_rows([window], far_tower, [tower, "Creek Wing,0,30,40,20,0,0,40,"])
     expect run_command(command).stdout.contains(" 0.0% visible (0 of 1000 sight lines), no label")
+  })
+}
+
+// The second part is turned, so its outline reaches 500 m east and west, and 50 m north and south.
+const two_piers =
+  "Pier,0,2000,60,60,0,0,9,Pier view,50\nPier,3000,2000,100,1000,90,0,9,Pier view,50"
+
+test "a landmark's row may be just 200 m outside any of its parts" with scenarios {
+  (x, y, is_near) = each(
+    ("230", "2230", true),
+    ("-230", "1770", true),
+    ("230.01", "2000", false),
+    ("0", "1769.99", false),
+    ("3700", "2250", true),
+    ("2300", "1750", true),
+    ("3700.01", "2000", false),
+    ("3000", "2250.01", false),
+    ("1500", "2000", false),
+    ("0", "500", false),
+  )
+  with_example(() => {
+    write_rows(["402,0,0,50,0"], "Pond,0,500,60,60,0,0,0,Pond view,50\n{two_piers}", [
+      "Pier,0,2000,60,60,0,0,9,",
+      "Pier,{x},{y},5000,5000,0,900,950,2040-01-01",
+    ])
+    ran = run_command("w t b --on 2027-01-09 --points 2 {each("", "--plain")}")
+    expect if is_near { ran.exit_code == 0 } else { ran == far_row_refusal("Pier", x, y) }
   })
 }
