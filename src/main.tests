@@ -1582,3 +1582,43 @@ test "a landmark's row may be just 200 m outside any of its parts" with scenario
     expect if is_near { ran.exit_code == 0 } else { ran == far_row_refusal("Pier", x, y) }
   })
 }
+
+fn expect_repeat_refused(options: Str, name: Str) {
+  ran = run_command("w t b {options}")
+  expect ran.exit_code == 2 and ran.stdout.is_empty()
+  expect ran.stderr.contains("{name} was given twice")
+}
+
+test "a second grades file doesn't replace the first" with scenarios {
+  with_example(() => {
+    write_rows(["Harbor House 1501,0,0,50,0"], "Sea,0,2000,2000,1000,0,0,0,Sea view,50")
+    write_file("full.csv", "target,label,threshold\nSea,Full sea view,80\n")
+    write_file("glimpse.csv", "target,label,threshold\nSea,Sea glimpse,10\n")
+    expect_repeat_refused("--on 2027-01-09 --grades full.csv --grades glimpse.csv", "--grades")
+  })
+}
+
+test "no option takes two values, even if they're the same" with scenarios {
+  (name, value) = each(
+    ("--grades", "g"),
+    ("--on", "2027-01-09"),
+    ("--early", "0"),
+    ("--points", "9"),
+    ("--names", "5"),
+    ("--span", "75"),
+  )
+  with_example(() => {
+    write_grades([])
+    expect_repeat_refused(
+      "{name} {value} {each("", "--plain")} {name}{each(" ", "=")}{value}",
+      name,
+    )
+  })
+}
+
+test "--plain takes no value, so it may be repeated" with scenarios {
+  with_example(() => {
+    expect run_command("w t b --plain --on 2027-01-08 --plain")
+      == CommandResult { stdout: example_report }
+  })
+}
