@@ -40,6 +40,8 @@ With the default points, 4% of the apartments were more than one percentage poin
 | `--span N` | How far apart an apartment's windows may be in `x`, in `y` or in `z`, in whole meters from 1 to 20,000,000. The default is 75 |
 | `--plain` | Use the plain version, which has its own reader, survey and wording. It prints the same, is thousands of times slower, and keeps the timeline in memory as text |
 
+An option that takes a value is refused if it's given twice, so put all the grades in one file.
+
 It exits with 2 for bad input, before it prints any of the report, and with 3 if it can't write, or 141 if its reader has gone.
 
 ## The files

@@ -175,7 +175,7 @@ fn run(options: Options) {
 }
 
 fn main() -> u8 {
-  options = cli.read<Options>("viewcheck") catch e { return cli.report(e) }
+  options = cli.read<Options>("viewcheck", reject_repeats: true) catch e { return cli.report(e) }
   run(options) catch e {
     return match e {
       BadInput(bad) => io.report(2, "viewcheck: {system.unquoted_line(bad.message)}")
