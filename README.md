@@ -28,7 +28,7 @@ Each target is a set of points, spread evenly through its area. An apartment see
 | A tower | 2.0 | 0.8 |
 | Fireworks | 3.6 | 1.5 |
 
-With the default points, 4% of the apartments were more than one percentage point off for the one-box sea. **Fewer than 200 points a part can be far worse.** With `--points 1000`, a skyline in 100 parts shows 40.0% where 26.0% can be seen. The default gives fewer than 200 a part only to a target of more than 5000 parts.
+With the default points, 4% of the apartments were more than one percentage point off for the one-box sea. **Fewer than 200 points a part can be far worse.** With `--points 1000`, a skyline in 100 parts shows 40.0% where 26.0% can be seen. The default averages fewer than 200 a part only for a target of more than 5000 parts.
 
 | Option | Meaning |
 |-|-|
@@ -112,7 +112,7 @@ Each row goes up that many months before its completion, on the same day of the 
 ## Speed
 On four cores with AVX-512, a city of 100,000 apartments with one to six windows each, 5 targets and 10,000 boxes takes about 1 second and 31 MB, for a report of 140 MB. With only AVX2 it takes about 2.5 seconds. `slow/coast.sh tmp/main` makes that city and times it, and then again with a sea of 50 parts and four grades, whose 10,000 points make it take about twice as long.
 
-What does take time is a sea that's seen across much of the city. With 1000 points, one that bends around the city's end takes about twice as long, and 80 MB, though one box around it all takes five times as long. Each point is also tested once against the earlier parts, which takes 5 seconds for 10,000 parts and a million points.
+What does take time is a sea that's seen across much of the city. With 1000 points, one that bends around the city's end takes about twice as long, and 80 MB, though one box around it all takes five times as long. Each point is also tested once against the earlier parts, which takes 5 to 10 seconds for 10,000 parts and their million points.
 
 **List the windows tower by tower.** Apartments that follow each other in one tower share most of their work, and a city in random order takes about eight times as long. If every tower uses the same names, so that each "apartment" has windows all over the city, the file is refused. With `--span` raised to allow that, it takes over a minute and 1 GB.
 
