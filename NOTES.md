@@ -1,20 +1,15 @@
 # Notes
 
-## Open questions about the spec
-1. Is it right to refuse ditto marks in three or more columns? With `",","` on two rows, the second row vanishes, though no one cell has enough commas for a row. The ticket says that such cells are read as before, but also that ditto marks never make a row vanish (rule 10). The program keeps rule 10. It refuses a cell with a line break if both its quotes stand alone between commas or line ends, and two lines of its row each have enough commas for a row.
-
 ## Rules that must always hold
 1. The counts of clear sight lines are exactly those of the plain version, with any `--early`.
-2. Adding a building never improves a view or raises a grade on any date, though a lower grade may start sooner.
+2. Neither adding a building nor a greater `--early` ever gives an apartment more clear sight lines, or a higher grade, on any date. A lower grade may start sooner.
 3. A window never sees behind its own wall.
-4. For every date from the report's on, a line promises just the highest grade that the view then meets, never by rounding, and none before its landmark is finished, whatever `--early` is. A run on any later date, with the same `--early`, agrees.
-5. The share that the timeline gives for a date is the share that a run on that date gives, with the same `--early`.
-6. A building is named only if it hides something that's lost, and every such building is named.
-7. No report is printed if any apartment is too wide, whatever the order of the rows, from a file or a pipe, with or without `--plain`.
-8. Nothing is counted twice: no point that's counted lies in or on an earlier part of its target.
-9. A greater `--early` never gives an apartment more clear sight lines, or a higher grade, on any date.
-10. Ditto marks in a column never make a row vanish without a word.
-11. A window never sees a target through a building row that isn't near that target.
+4. What a report says about any date from its own on, a run on that date confirms, with the same `--early`. The timeline gives that run's share. A line promises just the highest grade that the view then meets, never by rounding, and none before its landmark is finished, whatever `--early` is.
+5. A building is named only if it hides something that's lost, and every such building is named.
+6. No report is printed if any apartment is too wide, whatever the order of the rows, from a file or a pipe, with or without `--plain`.
+7. Nothing is counted twice: no point that's counted lies in or on an earlier part of its target.
+8. Ditto marks never make a row vanish without a word, whether they're in one column or, below the header, in several.
+9. A window never sees a target through a building row that isn't near that target.
 
 ## Other rules
 - A line that only touches a box is blocked, so nothing is seen through the seam between two boxes. Rounding to centimeters can open a seam, unless the boxes overlap a little.
@@ -31,5 +26,6 @@
 - Thresholds are compared as numbers, so 25 and 25.0 are the same. A row of the grades file that only repeats the target's own label and threshold is refused too. Different targets may share a label.
 - A part that loses all its points to earlier parts isn't an error, and a building row can still be near it.
 - Columns may come in any order, and extra ones are ignored. Every column that README.md lists has to be there just once.
+- Ditto marks in several columns are refused where a cell has a line break, both its quotes stand alone between commas or line ends, and two lines of its row each have enough commas for a row.
 - A cell that's refused for a stray quote may be in the header, and its line break may be a lone CR. The message names the line on which that cell starts.
 - Coordinates are within 10,000 km of 0, and widths and depths at most 100 km, so that the arithmetic is exact.
