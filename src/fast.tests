@@ -16,7 +16,7 @@ test "every count, name and date is the plain version's" (seed: u32) {
   expect_plain_answer(maker.small_scene())
 }
 
-test "so are those of each apartment in a group" (seed: u32) {
+test "each apartment in a group gets the plain version's counts, names and dates" (seed: u32) {
   var maker = Maker(seed), group = Group(), apartments = List<List<Window>>()
   (size, windows, points) =
     [(1, 70, 3), (group_size, 3, 2), (3, 2, 140), (4, 3, 20)][maker.below(4)]

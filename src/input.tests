@@ -1,9 +1,5 @@
 import ./geometry { Point }
-import ./samples { new_year }
-
-const window_header = "apartment,x,y,z,facing\n"
-const building_header = "building,x,y,width,depth,bearing,base,top,completion\n"
-const target_header = "target,x,y,width,depth,bearing,base,top,label,threshold\n"
+import ./samples { building_header, new_year, target_header, window_header }
 
 fn problem<E: Shown>(read: fn() fails E) -> Text {
   read() catch e { return "{e}" }
@@ -158,7 +154,7 @@ test "ditto marks in any column of any file never make a row vanish" {
   }
 }
 
-test "nor do ditto marks in several columns" {
+test "ditto marks in several columns never make a row vanish" {
   clean = sheet<GradeRow>("S,L,50", 3, each(0, 1, 3))
   (notes_at, line_end) = (clean[0].find("note") else panic("it has notes"), each("\n", "\r\n\r\n"))
   for marks in 0..1 << 9 {

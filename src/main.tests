@@ -2,7 +2,7 @@
 import unicode
 import server/scenarios { CommandResult, run_command, start_command, write_file }
 import ./geometry { Cuboid, Direction, Point }
-import ./samples { new_year, screen }
+import ./samples { building_header, new_year, screen, target_header, window_header }
 import ./scenes { Maker }
 
 const windows: Str = embed "../example/windows.csv"
@@ -115,14 +115,14 @@ fn write_blocks(blocks: [Block]) {
 fn write_site(edit maker: Maker) {
   rows = maker.pick([1, 6, 6, 45])
   scene = if maker.below(4) == 0 { maker.scene(1, 8) } else { maker.street(rows, 1, 8) }
-  var text = "apartment,x,y,z,facing\n"
+  var text = copy window_header
   for w in scene.windows {
     text.add("Flat {maker.below(rows)},")
     text.add("{meters(w.x)},{meters(w.y)},{meters(w.z)},{degrees(w.facing)}\n")
   }
 
   write_file("w", text)
-  text = "target,x,y,width,depth,bearing,base,top,label,threshold\n"
+  text = copy target_header
   var blocks = copy scene.blocks
   middle = scene.target.points[0]
   for name in ["Sea", "A"] {
@@ -171,7 +171,8 @@ fn write_parts_and_grades(edit maker: Maker) {
   write_grades(grades.map(row => row[..]))
 }
 
-test "so it does with parts and grades" (seed: u32) with scenarios {
+test "with parts and grades, an ordinary run prints what a plain one does" (seed: u32)
+    with scenarios {
   with_example(() => {
     var maker = Maker(seed)
     write_site(edit maker)
@@ -272,10 +273,6 @@ test "a header is refused just if it repeats a column that's read" (seed: u32) w
     expect run_command(command) == refusal("{file}: there's more than one column named {repeated}")
   })
 }
-
-const window_header = "apartment,x,y,z,facing\n"
-const target_header = "target,x,y,width,depth,bearing,base,top,label,threshold\n"
-const building_header = "building,x,y,width,depth,bearing,base,top,completion\n"
 
 // Replaces the three files with these rows.
 fn write_rows(window_rows: [Str], target_row: Str, building_rows: [Str] = []) {

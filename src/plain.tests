@@ -1,11 +1,9 @@
 import ./geometry { Direction }
-import ./samples { new_year, north_window, screen, shore }
+import ./samples { hides, new_year, north_window, screen, shore }
 
 fn shore_view(blocks: [Block]) -> View {
   survey([north_window(0)], shore(), blocks, new_year(2027))
 }
-
-fn hides(building: Str, hidden: Int) -> Obstruction { Obstruction { building, hidden } }
 
 expect shore_view([]) == View { points: 10, facing: 10, visible: 10, obstructions: [], losses: [] }
 

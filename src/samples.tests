@@ -3,6 +3,11 @@ import time
 import ./geometry { Cuboid, Direction, Point, Position, Window }
 import ./labels { Grades, Label }
 import ./site { Block, Target }
+import ./view { Obstruction }
+
+pub const window_header = "apartment,x,y,z,facing\n"
+pub const target_header = "target,x,y,width,depth,bearing,base,top,label,threshold\n"
+pub const building_header = "building,x,y,width,depth,bearing,base,top,completion\n"
 
 pub fn new_year(year: Int) -> time.Date { time.Date.of(year, 1, 1) else panic("that's a date") }
 
@@ -44,3 +49,5 @@ pub fn screen(building: Str, first: Int, count: Int, year: Int? = none) -> Block
   completion = year.map(number => new_year(number))
   Block { building, shape, rise: completion, completion }
 }
+
+pub fn hides(building: Str, hidden: Int) -> Obstruction { Obstruction { building, hidden } }

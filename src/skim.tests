@@ -64,7 +64,7 @@ test "rows that are wrong or odd are left to the plain reader" {
   expect not is_skimmed(sample + row + each("", "\r\nD,1,2,3,4.0000000000\n"))
 }
 
-test "so are such headers" {
+test "headers that are wrong or odd are left to the plain reader" {
   header = each("", "\napartment,x,y,z,facing", "apartment,x,y,z", "apartment,x,y,z,facing,x")
   expect not is_skimmed(header + "\n")
 }

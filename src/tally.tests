@@ -1,13 +1,11 @@
-import ./samples { new_year, screen }
-import ./view { Loss, Obstruction, View }
+import ./samples { hides, new_year, screen }
+import ./view { Loss, View }
 
 fn lane(a: Int, mask: u16) -> Marks {
   var marks = [u16(0); group_size]
   marks[a] = mask
   marks
 }
-
-fn hides(building: Str, hidden: Int) -> Obstruction { Obstruction { building, hidden } }
 
 test "a tally names the worst buildings, with ties in order of name, and can be used again" {
   blocks = [screen("A", 0, 1), screen("B", 0, 1), screen("C", 0, 1), screen("C", 0, 1, 2030)]
