@@ -10,7 +10,11 @@ const targets: Str = embed "../example/targets.csv"
 const buildings: Str = embed "../example/buildings.csv"
 const example_report: Str = embed "../example/report.txt"
 
-fn with_example(scene: fn()) {
+// Runs a scene on a machine that has the command, and only the files that the scene writes.
+pub fn with_no_files(scene: fn()) { scenarios.run(main, autostart: false, scene) }
+
+// This machine starts with the example's windows, targets and buildings, in the files w, t and b.
+pub fn with_example(scene: fn()) {
   scenarios.run(
     main,
     autostart: false,
@@ -142,7 +146,7 @@ fn write_site(edit maker: Maker) {
 }
 
 test "an ordinary run prints what a plain one does" (seed: u32) with scenarios {
-  with_example(() => {
+  with_no_files(() => {
     var maker = Maker(seed)
     write_site(edit maker)
     limits = "--points {maker.pick([1, 4, 4, 20])} --names {maker.pick([1, 2, 9])}"
@@ -173,7 +177,7 @@ fn write_parts_and_grades(edit maker: Maker) {
 
 test "with parts and grades, an ordinary run prints what a plain one does" (seed: u32)
     with scenarios {
-  with_example(() => {
+  with_no_files(() => {
     var maker = Maker(seed)
     write_site(edit maker)
     write_parts_and_grades(edit maker)
@@ -289,14 +293,14 @@ fn too_wide_refusal(apartment: Str, span: Int) -> CommandResult {
 }
 
 test "two towers' apartments with one name are refused, and not merged" with scenarios {
-  with_example(() => {
+  with_no_files(() => {
     write_rows(["101,0,20,14,0", "101,300,-20,14,180"], sea)
     expect run_command("w t b --on 2027-01-09 {each("", "--plain")}") == too_wide_refusal("101", 75)
   })
 }
 
 test "a wider span lets far windows be one apartment" with scenarios {
-  with_example(() => {
+  with_no_files(() => {
     write_rows(["101,0,20,14,0", "101,300,-20,14,180"], sea)
     expect run_command("w t b --on 2027-01-09 --span 300 {each("", "--plain")}") == CommandResult {
       stdout: """
@@ -313,7 +317,7 @@ test "a wider span lets far windows be one apartment" with scenarios {
 }
 
 test "windows may be exactly 75 m apart along every axis" with scenarios {
-  with_example(() => {
+  with_no_files(() => {
     write_rows(["Penthouse,0,0,100,0", "402,500,0,14,180", "Penthouse,75,-75,175,180"], sea)
     expect run_command("w t b --on 2027-01-09 {each("", "--plain")}") == CommandResult {
       stdout: """
@@ -334,7 +338,7 @@ test "windows may be exactly 75 m apart along every axis" with scenarios {
 }
 
 test "any two windows that are a centimeter too far apart are refused" with scenarios {
-  with_example(() => {
+  with_no_files(() => {
     command = "w t b --on 2027-01-09 {each("", "--plain")}"
     write_rows(
       [
@@ -354,7 +358,7 @@ test "any two windows that are a centimeter too far apart are refused" with scen
 }
 
 test "the span is in whole meters, up to the width of the map" with scenarios {
-  with_example(() => {
+  with_no_files(() => {
     write_rows(["A,-10000000,-10000000,-10000000,0", "A,10000000,10000000,10000000,0"], sea)
     command = "w t b --points 1 {each("", "--plain")} --span"
     expect run_command("{command} 20000000").exit_code == 0
@@ -408,7 +412,7 @@ fn write_places(edit maker: Maker, rows: [NamedPlace]) {
 }
 
 test "there's a report just if no apartment is too wide" (seed: u32) with scenarios {
-  with_example(() => {
+  with_no_files(() => {
     var maker = Maker(seed)
     span = maker.pick([75, 75, 1, 76, 19_000_000])
     rows = places_near_limit(edit maker, 100 * span)
@@ -432,7 +436,7 @@ test "there's a report just if no apartment is too wide" (seed: u32) with scenar
 const creek_tower = "Creek Tower,0,900,50,50,0,0,600,Tower view,50"
 
 test "a landmark that isn't built yet is labeled from its due date" with scenarios {
-  with_example(() => {
+  with_no_files(() => {
     write_rows(["402,0,0,20,0"], creek_tower, ["Creek Tower,0,900,50,50,0,0,600,2033-06-30"])
     expect run_command("w t b --on 2027-01-09 {each("", "--plain")}") == CommandResult {
       stdout: """
@@ -460,7 +464,7 @@ fn write_creek() {
 }
 
 test "a label is judged on the day that its landmark's last part is due" with scenarios {
-  with_example(() => {
+  with_no_files(() => {
     write_creek()
     expect run_command("w t b --on 2027-01-09 {each("", "--plain")}") == CommandResult {
       stdout: """
@@ -489,7 +493,7 @@ test "a label is judged on the day that its landmark's last part is due" with sc
 }
 
 test "on its due date, a landmark is like any other target" with scenarios {
-  with_example(() => {
+  with_no_files(() => {
     write_creek()
     expect run_command("w t b --on 2033-06-30 {each("", "--plain")}") == CommandResult {
       stdout: """
@@ -535,7 +539,7 @@ fn line_about(target: Str, report: Str) -> Str {
 }
 
 test "a label is promised just while its landmark stands in view" (seed: u32) with scenarios {
-  with_example(() => {
+  with_no_files(() => {
     var maker = Maker(seed)
     threshold = maker.pick([30, 50, 70, 100])
     blocks = write_landmarks(edit maker, threshold)
@@ -579,7 +583,7 @@ test "a label is promised just while its landmark stands in view" (seed: u32) wi
 }
 
 test "a bent coast is one target, whose overlap counts once" with scenarios {
-  with_example(() => {
+  with_no_files(() => {
     write_rows(
       ["North 3101,0,20,100,0", "West 3102,-20,0,100,270", "Inland 3103,20,-20,100,135"],
       "Sea,0,2000,6000,2000,0,0,0,Sea view,25\nSea,-2000,0,2000,6000,0,0,0,Sea view,25",
@@ -614,7 +618,7 @@ test "a bent coast is one target, whose overlap counts once" with scenarios {
 }
 
 test "parts share their target's points by size, wherever their rows are" with scenarios {
-  with_example(() => {
+  with_no_files(() => {
     write_rows(
       ["North,0,20,30,0", "East,20,0,30,90", "South,0,-20,30,180"],
       [
@@ -658,7 +662,7 @@ test "parts share their target's points by size, wherever their rows are" with s
 const lagoon = "Lagoon,0,2000,6000,2000,0,0,0,Water view,25"
 
 test "a target's rows have to agree on its label and its threshold" with scenarios {
-  with_example(() => {
+  with_no_files(() => {
     (cells, what) = each(("Water view,30", "thresholds"), ("Lagoon view,25", "labels"))
     write_rows(["101,0,20,100,0"], "{lagoon}\nLagoon,-2000,0,2000,6000,0,0,0,{cells}")
     expect run_command("w t b --on 2027-01-09 {each("", "--plain")}")
@@ -667,7 +671,7 @@ test "a target's rows have to agree on its label and its threshold" with scenari
 }
 
 test "a target needs a point for each part" with scenarios {
-  with_example(() => {
+  with_no_files(() => {
     write_rows(
       ["101,0,20,100,0"],
       "{sea}\n" + "خور دبي,0,900,50,50,0,0,0,Creek view,50\n".repeat(3),
@@ -697,7 +701,7 @@ fn write_graded_sea() {
 }
 
 test "a line gives each grade in turn, and the timeline each drop" with scenarios {
-  with_example(() => {
+  with_no_files(() => {
     write_graded_sea()
     command = "w t b --on 2027-01-09 --grades g --points 20 {each("", "--plain")}"
     expect run_command(command) == CommandResult {
@@ -740,7 +744,7 @@ test "a line gives each grade in turn, and the timeline each drop" with scenario
 }
 
 test "a later run has the grades that were promised" with scenarios {
-  with_example(() => {
+  with_no_files(() => {
     write_graded_sea()
     command = "w t b --on 2029-09-30 --grades g --points 20 {each("", "--plain")}"
     expect run_command(command) == CommandResult {
@@ -778,7 +782,7 @@ test "a later run has the grades that were promised" with scenarios {
 }
 
 test "an unfinished landmark's first grade is judged on its due date" with scenarios {
-  with_example(() => {
+  with_no_files(() => {
     write_rows(
       ["402,0,0,20,0", "403,400,0,20,0"],
       [
@@ -825,7 +829,7 @@ test "a grade needs a known target, and a label and a threshold of its own" with
     ("Lagoon,Water view,5", "\"Lagoon\" has two grades with the label \"Water view\""),
     ("Lagoon,Full water view,5", "\"Lagoon\" has two grades with the label \"Full water view\""),
   )
-  with_example(() => {
+  with_no_files(() => {
     write_rows(["101,0,20,100,0"], lagoon)
     write_grades(["Lagoon,Full water view,80", row])
     expect run_command("w t b --on 2027-01-09 --grades g {each("", "--plain")}")
@@ -889,7 +893,7 @@ fn yearly_reports(version: Str) -> List<Text> {
 }
 
 test "each year's report promises the grades that later years find" (seed: u32) with scenarios {
-  with_example(() => {
+  with_no_files(() => {
     var maker = Maker(seed)
     blocks = write_landmarks(edit maker, 50)
     thresholds = write_fort_grades(edit maker)
@@ -923,7 +927,7 @@ test "each year's report promises the grades that later years find" (seed: u32) 
 }
 
 test "a new building can start a lower grade sooner, but raises none" with scenarios {
-  with_example(() => {
+  with_no_files(() => {
     write_rows(["402,0,0,10,0"], "Fort,0,200,100,0,0,0,0,Fort view,50")
     write_grades(["Fort,Glimpse,10"])
     command = "w t b --grades g --points 10 --on 2027-01-09 {each("", "--plain")}"
@@ -950,7 +954,7 @@ fn run_early(rest: Str) -> CommandResult {
 }
 
 test "a view is lost when its tower rises, months before it's finished" with scenarios {
-  with_example(() => {
+  with_no_files(() => {
     write_mall_and_tower()
     expect run_early("12 {each("", "--plain")}") == CommandResult {
       stdout: """
@@ -971,7 +975,7 @@ test "a view is lost when its tower rises, months before it's finished" with sce
 }
 
 test "no months early is the usual report" with scenarios {
-  with_example(() => {
+  with_no_files(() => {
     write_mall_and_tower()
     expect run_early("0 {each("", "--plain")}") == CommandResult {
       stdout: """
@@ -992,7 +996,7 @@ test "no months early is the usual report" with scenarios {
 }
 
 test "a tower that rises on the report's date already stands" with scenarios {
-  with_example(() => {
+  with_no_files(() => {
     write_beach([
       "Coral Heights,30,100,36,2,0,0,200,2028-07-08",
       "Falcon Gate,-40,100,16,2,0,0,200,2028-07-09",
@@ -1016,7 +1020,7 @@ test "a tower that rises on the report's date already stands" with scenarios {
 }
 
 test "towers that rise on a short month's last day make one fall" with scenarios {
-  with_example(() => {
+  with_no_files(() => {
     write_beach([
       "Coral Heights,35,100,26,2,0,0,200,2028-03-31",
       "Falcon Gate,-45,100,6,2,0,0,200,2028-03-30",
@@ -1043,7 +1047,7 @@ test "towers that rise on a short month's last day make one fall" with scenarios
 }
 
 test "each row of a building rises early, and the grades follow" with scenarios {
-  with_example(() => {
+  with_no_files(() => {
     write_rows(["Harbor House 402,0,0,14,0", "Harbor House 3101,0,0,110,0"], strip_of_sea, [
       "Coral Heights,0,100,56,2,0,0,20,2028-06-30",
       "Coral Heights,0,100,36,2,0,20,200,2029-11-30",
@@ -1078,7 +1082,7 @@ test "each row of a building rises early, and the grades follow" with scenarios 
 }
 
 test "a building stands however old it is" with scenarios {
-  with_example(() => {
+  with_no_files(() => {
     write_beach([
       "Old Fort,-45,100,6,2,0,0,50,0001-01-01",
       "Coral Heights,20,100,56,2,0,0,200,2036-12-31",
@@ -1099,7 +1103,7 @@ test "a building stands however old it is" with scenarios {
 }
 
 test "the months are whole, from 0 to 120" with scenarios {
-  with_example(() => {
+  with_no_files(() => {
     write_mall_and_tower()
     for bad in ["121", "1.5", "-1", "1e1", "12m", "99999999999999999999", "''", ""] {
       ran = run_early("{bad} {each("", "--plain")}")
@@ -1109,7 +1113,7 @@ test "the months are whole, from 0 to 120" with scenarios {
 }
 
 test "a landmark that rises early isn't labeled until it's finished" with scenarios {
-  with_example(() => {
+  with_no_files(() => {
     write_creek()
     expect run_command("w t b --on 2033-01-09 --early 5 {each("", "--plain")}") == CommandResult {
       stdout: """
@@ -1138,7 +1142,7 @@ test "a landmark that rises early isn't labeled until it's finished" with scenar
 }
 
 test "a landmark that has risen hides other targets, and is still due" with scenarios {
-  with_example(() => {
+  with_no_files(() => {
     write_rows(["402,0,0,14,0"], "{strip_of_sea}\nWheel,20,100,56,2,0,0,200,Wheel view,50", [
       "Wheel,20,100,56,2,0,0,200,2027-09-30",
     ])
@@ -1199,7 +1203,7 @@ fn run_on(date: time.Date, early: Int, version: Str = "") -> Text {
 // The rows with the real dates are kept too. They hide nothing more, but say when a landmark is
 // due.
 test "the report is the one that editing every date gives" (seed: u32) with scenarios {
-  with_example(() => {
+  with_no_files(() => {
     var maker = Maker(seed)
     blocks = write_dated_landmarks(edit maker)
     (today, early) = (date_near_month_end(edit maker), maker.pick([1, 1, 2, 11, 12, 13, 120]))
@@ -1232,7 +1236,7 @@ fn fort_share(report: Str, date: time.Date) -> F64 {
 }
 
 test "more months never show more, and a later run agrees" (seed: u32) with scenarios {
-  with_example(() => {
+  with_no_files(() => {
     var maker = Maker(seed)
     _ = write_dated_landmarks(edit maker)
     (today, fewer) = (new_year(2026), maker.pick([0, 1, 2, 12]))
@@ -1259,7 +1263,7 @@ fn sea_in_strips(count: Int) -> Text {
 const mall = "Mall,0,100,2000,10,0,0,20,"
 
 test "a sea in 100 strips gets its true share" with scenarios {
-  with_example(() => {
+  with_no_files(() => {
     write_rows(
       ["Harbor House 601,0,0,20.74,0", "Harbor House 602,0,0,20.86,0"],
       sea_in_strips(100),
@@ -1300,7 +1304,7 @@ fn canal_in_six_parts() -> Text {
 }
 
 test "each target gets points for its own rows" with scenarios {
-  with_example(() => {
+  with_no_files(() => {
     fireworks = List.filled_by(5, at => {
       "Fireworks,{200 * at - 400},500,100,100,0,100,300,Fireworks view,50\n"
     })
@@ -1330,7 +1334,7 @@ test "each target gets points for its own rows" with scenarios {
 // The true shares come from similar triangles, and not from any points. A part's points can be up
 // to 1.2 percentage points off along one axis, and the report rounds down.
 test "a share is near the area's, however many parts it has" (seed: u32) with scenarios {
-  with_example(() => {
+  with_no_files(() => {
     var maker = Maker(seed)
     (parts, percent) = (1 + maker.below(maker.pick([10, 40, 120])), F64(1 + maker.below(99)))
     if maker.below(2) == 0 {
@@ -1357,7 +1361,7 @@ fn slip_refusal(building: Str, target: Str) -> CommandResult {
 }
 
 test "a slip in a landmark's name is refused" with scenarios {
-  with_example(() => {
+  with_no_files(() => {
     name = each("Creek tower", "Creek Tower\u{200f}", "Creek\u{a0}Tower", "CreekTower")
     write_rows(["Harbor House 1501,0,0,50,0"], far_tower, [
       "{name},0,2000,60,60,0,0,600,2033-06-30",
@@ -1398,7 +1402,7 @@ const landmark_names: List<Text> = [
 ]
 
 test "a landmark's name is matched or refused, however it's typed" (seed: u32) with scenarios {
-  with_example(() => {
+  with_no_files(() => {
     var maker = Maker(seed)
     (first, second) = (maker.below(landmark_names.size), maker.below(landmark_names.size))
     other = maker.pick([first, first, second])
@@ -1421,7 +1425,7 @@ test "a landmark's name is matched or refused, however it's typed" (seed: u32) w
 }
 
 test "only a building's name and a target's can be too alike" with scenarios {
-  with_example(() => {
+  with_no_files(() => {
     command = "w t b --points 1 {each("", "--plain")}"
     (apartments, target_rows) =
       (["a,0,0,50,0", "A,0,0,50,0"], "{far_tower}\n{far_tower.upper_ascii()}")
@@ -1441,7 +1445,7 @@ fn run_on_refusal(file: Str, line: Int) -> CommandResult {
 const noted_building_header = building_header.replace("\n", ",notes\n")
 
 test "ditto marks in the notes don't make a wall vanish" with scenarios {
-  with_example(() => {
+  with_no_files(() => {
     write_rows(["Harbor House 1501,0,0,50,0"], "Sea,0,2000,2000,1000,0,0,0,Sea view,50")
     write_file(
       "b",
@@ -1457,7 +1461,7 @@ test "ditto marks in the notes don't make a wall vanish" with scenarios {
 }
 
 test "ditto marks for an apartment's name don't take its windows" with scenarios {
-  with_example(() => {
+  with_no_files(() => {
     write_rows(
       ["101,0,0,50,180", "\",5,10,50,0", "\",8,10,50,0\n"],
       "Sea,0,2000,2000,1000,0,0,0,Sea view,50",
@@ -1467,7 +1471,7 @@ test "ditto marks for an apartment's name don't take its windows" with scenarios
 }
 
 test "a note may have a line break, or many commas" with scenarios {
-  with_example(() => {
+  with_no_files(() => {
     write_rows(["Harbor House 1501,0,0,50,0"], "{far_tower}\n{canal_in_six_parts()}")
     write_file(
       "b",
@@ -1521,7 +1525,7 @@ test "a note is refused just if it has a line break and a row's commas" (seed: u
 }
 
 test "ditto marks in three columns don't make a wall vanish" with scenarios {
-  with_example(() => {
+  with_no_files(() => {
     write_rows(["Harbor House 1501,0,0,50,0"], sea)
     write_file(
       "b",
@@ -1542,7 +1546,7 @@ fn far_row_refusal(building: Str, x: Str, y: Str) -> CommandResult {
 }
 
 test "a far wing with a landmark's name isn't seen through" with scenarios {
-  with_example(() => {
+  with_no_files(() => {
     command = "w t b --on 2027-01-09 {each("", "--plain")}"
     (window, tower) = ("Harbor House 301,0,0,10,0", "Creek Tower,0,2000,60,60,0,0,600,")
     write_rows([window], far_tower, [tower, "Creek Tower,0,30,40,20,0,0,40,"])
@@ -1570,7 +1574,7 @@ test "a landmark's row may be just 200 m outside any of its parts" with scenario
     ("1500", "2000", false),
     ("0", "500", false),
   )
-  with_example(() => {
+  with_no_files(() => {
     write_rows(["402,0,0,50,0"], "Pond,0,500,60,60,0,0,0,Pond view,50\n{two_piers}", [
       "Pier,0,2000,60,60,0,0,9,",
       "Pier,{x},{y},5000,5000,0,900,950,2040-01-01",
@@ -1587,7 +1591,7 @@ fn expect_repeat_refused(options: Str, name: Str) {
 }
 
 test "a second grades file doesn't replace the first" with scenarios {
-  with_example(() => {
+  with_no_files(() => {
     write_rows(["Harbor House 1501,0,0,50,0"], "Sea,0,2000,2000,1000,0,0,0,Sea view,50")
     write_file("full.csv", "target,label,threshold\nSea,Full sea view,80\n")
     write_file("glimpse.csv", "target,label,threshold\nSea,Sea glimpse,10\n")
