@@ -1,7 +1,13 @@
 // These tests run the real main on a simulated machine.
 import unicode
 import server/scenarios { CommandResult, run_command, start_command, write_file }
-import ./geometry { Cuboid, Direction, Point }
+import ./command/helpers/files {
+  box_cells, canal_in_six_parts, degrees, far_tower, mall, meters, sea, spaces, strip_of_sea,
+  write_blocks, write_grades, write_rows,
+}
+import ./command/helpers/forts { write_fort_grades, write_landmarks }
+import ./command/helpers/printed { refusal }
+import ./geometry { Cuboid, Point }
 import ./samples { building_header, new_year, screen, target_header, window_header }
 import ./scenes { Maker }
 
@@ -21,10 +27,6 @@ pub fn with_example(scene: fn()) {
     files: [("w", windows), ("t", targets), ("b", buildings)],
     scene,
   )
-}
-
-fn refusal(message: Str) -> CommandResult {
-  CommandResult { exit_code: 2, stderr: "viewcheck: {message}\n" }
 }
 
 test "the example's report" with scenarios {
@@ -91,28 +93,6 @@ test "damaged input gets a report or a refusal" (position: u16, new_byte: u8?) w
     expect (ran.exit_code, ran.stdout.is_empty(), ran.stderr.is_empty()) is (0, false, true)
       | (2, true, false)
   })
-}
-
-fn meters(centimeters: Int) -> Text { (F64(centimeters) / 100.0).to_fixed(2) }
-
-fn degrees(direction: Direction) -> Text {
-  angle = F64(direction.east).atan2(F64(direction.north)).to_degrees()
-  (if angle < 0.0 { angle + 360.0 } else { angle }).to_fixed(0)
-}
-
-fn box_cells(box: Cuboid) -> Text {
-  plan = "{meters(box.x)},{meters(box.y)},{meters(box.width)},{meters(box.depth)}"
-  "{plan},{degrees(box.bearing)},{meters(box.base)},{meters(box.top)}"
-}
-
-fn write_blocks(blocks: [Block]) {
-  var text = copy building_header
-  for block in blocks {
-    completion = block.completion.map(date => "{date}") else ""
-    text.add("{block.building},{box_cells(block.shape)},{completion}\n")
-  }
-
-  write_file("b", text)
 }
 
 // Writes a random site, whose apartments' rows are mixed up, and whose targets are buildings too.
@@ -196,10 +176,6 @@ test "a landmark doesn't hide itself when a no-break space follows its name" wit
   })
 }
 
-// Unicode's spaces, apart from the line breaks.
-const spaces = " \t\u{a0}\u{1680}\u{2000}\u{2001}\u{2002}\u{2003}\u{2004}\u{2005}\u{2006}\u{2007}"
-  + "\u{2008}\u{2009}\u{200a}\u{202f}\u{205f}\u{3000}"
-
 fn any_spaces(edit maker: Maker) -> Text {
   var found = "", choices = spaces.char_list()
   for _ in 0..maker.below(3) { found.push_char(choices[maker.below(choices.size)]) }
@@ -277,15 +253,6 @@ test "a header is refused just if it repeats a column that's read" (seed: u32) w
     expect run_command(command) == refusal("{file}: there's more than one column named {repeated}")
   })
 }
-
-// Replaces the three files with these rows.
-fn write_rows(window_rows: [Str], target_row: Str, building_rows: [Str] = []) {
-  write_file("w", window_header + window_rows.join("\n"))
-  write_file("t", target_header + target_row)
-  write_file("b", building_header + building_rows.join("\n"))
-}
-
-const sea = "Sea,0,2000,4000,2000,0,0,0,Sea view,50"
 
 fn too_wide_refusal(apartment: Str, span: Int) -> CommandResult {
   problem = "the apartment \"{apartment}\" has windows more than {span} m apart"
@@ -519,21 +486,6 @@ test "on its due date, a landmark is like any other target" with scenarios {
   })
 }
 
-// Writes two targets in one place, and a few screens before them, which may have either's name.
-fn write_landmarks(edit maker: Maker, threshold: Int) -> List<Block> {
-  var blocks = List<Block>()
-  for _ in 0..maker.below(7) {
-    year = if maker.below(5) == 0 { none } else { 2027 + maker.below(4) }
-    name = ["Fort", "Wheel", "Other"][maker.below(3)]
-    blocks.push(screen(name, maker.below(8), 1 + maker.below(4), year))
-  }
-
-  rows = ["Fort", "Wheel"].map(name => "{name},0,200,100,0,0,0,0,{name} view,{threshold}\n")
-  write_rows(["402,0,0,10,0"], rows.join(""))
-  write_blocks(blocks)
-  blocks
-}
-
 fn line_about(target: Str, report: Str) -> Str {
   report.lines().first_where(line => line.starts_with("  {target}")) else panic("each has a line")
 }
@@ -681,10 +633,6 @@ test "a target needs a point for each part" with scenarios {
     expect run_command("{command} 2")
       == refusal("t: the target \"خور دبي\" has 3 parts, so --points must be at least that")
   })
-}
-
-fn write_grades(rows: [Str]) {
-  write_file("g", "target,label,threshold\n" + rows.join("\n"))
 }
 
 fn write_graded_sea() {
@@ -860,17 +808,6 @@ test "the grades file is read as the others are" with scenarios {
   })
 }
 
-// Gives the Fort more grades, each named after its threshold, and returns all its thresholds.
-fn write_fort_grades(edit maker: Maker) -> List<Int> {
-  var more = List<Int>()
-  for _ in 0..maker.below(6) {
-    more.push_unique(maker.pick([10, 30, 31, 60, 70, 89, 90, 100]))
-  }
-
-  write_grades(more.map(threshold => "Fort,{threshold},{threshold}").map(row => row[..]))
-  more + [50]
-}
-
 fn fort_label(threshold: Int) -> Text {
   if threshold == 50 { "\"Fort view\"" } else { "\"{threshold}\"" }
 }
@@ -938,8 +875,6 @@ test "a new building can start a lower grade sooner, but raises none" with scena
     expect run_command(command).stdout.contains("view\" until 2028-01-01, then \"Glimpse\"\n")
   })
 }
-
-const strip_of_sea = "Sea,0,1000,1000,0,0,0,0,Sea view,50"
 
 fn write_beach(building_rows: [Str]) {
   write_rows(["Harbor House 402,0,0,14,0"], strip_of_sea, building_rows)
@@ -1260,8 +1195,6 @@ fn sea_in_strips(count: Int) -> Text {
     .join("")
 }
 
-const mall = "Mall,0,100,2000,10,0,0,20,"
-
 test "a sea in 100 strips gets its true share" with scenarios {
   with_no_files(() => {
     write_rows(
@@ -1297,10 +1230,6 @@ fn skyline_in_parts(count: Int) -> Text {
       "Skyline,{x},2000,{meters(width)},0,0,0,200,Skyline view,35\n"
     })
     .join("")
-}
-
-fn canal_in_six_parts() -> Text {
-  List.filled_by(6, at => "Canal,{100 * at - 250},300,100,40,0,0,0,Canal view,50\n").join("")
 }
 
 test "each target gets points for its own rows" with scenarios {
@@ -1351,8 +1280,6 @@ test "a share is near the area's, however many parts it has" (seed: u32) with sc
     expect (percent_after(": ", run_command("w t b").stdout) - percent).abs() <= 1.3
   })
 }
-
-const far_tower = "Creek Tower,0,2000,60,60,0,0,600,Tower view,50"
 
 fn slip_refusal(building: Str, target: Str) -> CommandResult {
   names = "the building \"{building}\" and the target \"{target}\""
