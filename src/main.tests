@@ -5,8 +5,8 @@ import ./command/helpers/files {
   box_cells, canal_in_six_parts, degrees, far_tower, mall, meters, sea, spaces, strip_of_sea,
   write_blocks, write_grades, write_rows,
 }
-import ./command/helpers/forts { write_fort_grades, write_landmarks }
-import ./command/helpers/printed { refusal }
+import ./command/helpers/forts { fort_falls, write_fort_grades, write_landmarks }
+import ./command/helpers/printed { falls_in, refusal, view_in }
 import ./geometry { Cuboid, Point }
 import ./samples { building_header, new_year, screen, target_header, window_header }
 import ./scenes { Maker }
@@ -486,10 +486,6 @@ test "on its due date, a landmark is like any other target" with scenarios {
   })
 }
 
-fn line_about(target: Str, report: Str) -> Str {
-  report.lines().first_where(line => line.starts_with("  {target}")) else panic("each has a line")
-}
-
 test "a label is promised just while its landmark stands in view" (seed: u32) with scenarios {
   with_no_files(() => {
     var maker = Maker(seed)
@@ -499,21 +495,19 @@ test "a label is promised just while its landmark stands in view" (seed: u32) wi
     version = each("", "--plain")
     reports = dates.map(date => run_command("w t b --points 10 --on {date} {version}").stdout)
     for target in ["Fort", "Wheel"] {
-      lines = reports.map(report => "{line_about(target, report)}")
+      views = reports.map(report => view_in(report, target))
       own = blocks.filter(block => block.building == target)
       is_built = dates.map(date => own.all(block => block.stands_on(date)))
-      is_true = List.filled_by(dates.size, at => {
-        percent = lines[at].cut_text(": ").1?.cut('%').0.to_float() else panic("it has a share")
-        is_built[at] and percent >= F64(threshold)
-      })
+      is_true =
+        List.filled_by(dates.size, at => is_built[at] and views[at].percent >= F64(threshold))
 
       // Each date's report has to promise just the dates from then on when the label is true.
-      for now, line in lines {
+      for now, seen in views {
         built = is_built.find(true) else panic("everything stands by the last date")
         due = if built > now { " (due {dates[built]})" } else { "" }
-        expect line.starts_with("  {target}{due}: ")
+        expect seen.subject == "{target}{due}"
 
-        var promise = "no label", lost = List<Text>()
+        var promise = "no label", lost = List<time.Date>()
         if is_true[now..].find(true) is some(wait) {
           promise = "labeled \"{target} view\""
           if wait > 0 { promise.add(" from {dates[now + wait]}") }
@@ -521,14 +515,13 @@ test "a label is promised just while its landmark stands in view" (seed: u32) wi
             end = now + wait + years
             expect not is_true[end..].has(true)
             promise.add(" until {dates[end]}")
-            lost.push("{dates[end]}")
+            lost.push(dates[end])
           }
         }
 
-        expect line.ends_with("sight lines), {promise}")
-        days =
-          reports[now].split_text("\n\n").filter(day => day.contains("loses \"{target} view\""))
-        expect days.map(day => "{day.cut('\n').0}") == lost
+        expect seen.promise == promise
+        losses = falls_in(reports[now]).filter(fall => fall.ending == "loses \"{target} view\"")
+        expect losses.map(fall => fall.date) == lost
       }
     }
   })
@@ -816,8 +809,7 @@ fn fort_label(threshold: Int) -> Text {
 // worked out from the count in that year's own report.
 fn fort_grades(thresholds: [Int], blocks: [Block], reports: [Text]) -> List<Int> {
   List.filled_by(reports.size, at => {
-    count = line_about("Fort", reports[at]).cut_text("visible (").1?.cut(' ').0.to_int()
-      else panic("it has a count")
+    count = view_in(reports[at], "Fort").visible
     is_built = blocks.all(block => block.building != "Fort" or block.stands_on(new_year(2026 + at)))
     thresholds.filter(threshold => is_built and threshold <= 10 * count).max() else 0
   })
@@ -854,11 +846,8 @@ test "each year's report promises the grades that later years find" (seed: u32) 
         }
       }
 
-      expect line_about("Fort", report).ends_with("sight lines), {promise}")
-      expect endings == report.split_text("\n\n").filter_map(day => {
-        fall = try day.lines().first_where(line => line.starts_with("  402: Fort falls"))
-        "{day.cut('\n').0} {try fall.cut_text(", and ").1}"
-      })
+      expect view_in(report, "Fort").promise == promise
+      expect endings == fort_falls(report).filter_map(fall => "{fall.date} {try fall.ending}")
     }
   })
 }
@@ -1155,19 +1144,10 @@ test "the report is the one that editing every date gives" (seed: u32) with scen
   })
 }
 
-fn percent_after(words: Str, line: Str) -> F64 {
-  line.cut_text(words).1?.cut('%').0.to_float() else panic("it has a share")
-}
-
 // The share of the Fort that a report gives for a date, by its timeline.
 fn fort_share(report: Str, date: time.Date) -> F64 {
-  var share = percent_after(": ", line_about("Fort", report))
-  for day in report.split_text("\n\n") {
-    fall = day.lines().first_where(line => line.starts_with("  402: Fort falls")) else continue
-    if day.cut('\n').0 <= "{date}" { share = percent_after(" to ", fall) }
-  }
-
-  share
+  fort_falls(report).last_where(fall => fall.date <= date)?.percent
+    else view_in(report, "Fort").percent
 }
 
 test "more months never show more, and a later run agrees" (seed: u32) with scenarios {
@@ -1266,7 +1246,8 @@ test "a share is near the area's, however many parts it has" (seed: u32) with sc
   with_no_files(() => {
     var maker = Maker(seed)
     (parts, percent) = (1 + maker.below(maker.pick([10, 40, 120])), F64(1 + maker.below(99)))
-    if maker.below(2) == 0 {
+    target = ["Sea", "Skyline"][maker.below(2)]
+    if target == "Sea" {
       // The sea comes into view at `edge`. A tall mall keeps rounding from moving that.
       edge = 3000.0 - 20.0 * percent
       height = 2000.0 * edge / (edge - 105.0)
@@ -1277,7 +1258,7 @@ test "a share is near the area's, however many parts it has" (seed: u32) with sc
       write_rows(["A,0,-0.1,50,0"], skyline_in_parts(parts), ["Wall,0,1000,4000,0,0,0,{top},"])
     }
 
-    expect (percent_after(": ", run_command("w t b").stdout) - percent).abs() <= 1.3
+    expect (view_in(run_command("w t b").stdout, target).percent - percent).abs() <= 1.3
   })
 }
 

@@ -3,6 +3,7 @@ import /src/samples { screen }
 import /src/scenes { Maker }
 import /src/site { Block }
 import ./files { write_blocks, write_grades, write_rows }
+import ./printed { PrintedFall, falls_in }
 
 // Writes two targets in one place, and a few screens before them, which may have either's name.
 pub fn write_landmarks(edit maker: Maker, threshold: Int) -> List<Block> {
@@ -28,4 +29,8 @@ pub fn write_fort_grades(edit maker: Maker) -> List<Int> {
 
   write_grades(more.map(threshold => "Fort,{threshold},{threshold}").map(row => row[..]))
   more + [50]
+}
+
+pub fn fort_falls(report: Str) -> List<PrintedFall> {
+  falls_in(report).filter(fall => fall.apartment == "402" and fall.target == "Fort")
 }
