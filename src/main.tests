@@ -5,7 +5,7 @@ import ./command/helpers/files {
   box_cells, canal_in_six_parts, degrees, far_tower, mall, meters, sea, spaces, strip_of_sea,
   write_blocks, write_grades, write_rows,
 }
-import ./command/helpers/forts { fort_falls, write_fort_grades, write_landmarks }
+import ./command/helpers/forts { fort_falls, is_finished, write_fort_grades, write_landmarks }
 import ./command/helpers/printed { falls_in, refusal, view_in }
 import ./geometry { Cuboid, Point }
 import ./samples { building_header, new_year, screen, target_header, window_header }
@@ -419,7 +419,7 @@ test "a landmark that isn't built yet is labeled from its due date" with scenari
   })
 }
 
-// The tower has three parts. One neighbor is finished on the day that it is, and one the day after.
+// The tower has three rows. One neighbor is finished on the day that it is, and one the day after.
 fn write_creek() {
   write_rows(["West 5,-400,0,20,0", "Mid 5,0,0,20,0", "East 5,400,0,20,0"], creek_tower, [
     "Creek Tower,0,900,50,50,0,30,600,2033-06-30",
@@ -430,7 +430,7 @@ fn write_creek() {
   ])
 }
 
-test "a label is judged on the day that its landmark's last part is due" with scenarios {
+test "a label is judged on the day that its landmark's last row is due" with scenarios {
   with_no_files(() => {
     write_creek()
     expect run_command("w t b --on 2027-01-09 {each("", "--plain")}") == CommandResult {
@@ -496,14 +496,13 @@ test "a label is promised just while its landmark stands in view" (seed: u32) wi
     reports = dates.map(date => run_command("w t b --points 10 --on {date} {version}").stdout)
     for target in ["Fort", "Wheel"] {
       views = reports.map(report => view_in(report, target))
-      own = blocks.filter(block => block.building == target)
-      is_built = dates.map(date => own.all(block => block.stands_on(date)))
+      is_built = dates.map(date => is_finished(target, blocks, date))
       is_true =
         List.filled_by(dates.size, at => is_built[at] and views[at].percent >= F64(threshold))
 
       // Each date's report has to promise just the dates from then on when the label is true.
       for now, seen in views {
-        built = is_built.find(true) else panic("everything stands by the last date")
+        built = is_built.find(true) else panic("everything is finished by the last date")
         due = if built > now { " (due {dates[built]})" } else { "" }
         expect seen.subject == "{target}{due}"
 
@@ -810,7 +809,7 @@ fn fort_label(threshold: Int) -> Text {
 fn fort_grades(thresholds: [Int], blocks: [Block], reports: [Text]) -> List<Int> {
   List.filled_by(reports.size, at => {
     count = view_in(reports[at], "Fort").visible
-    is_built = blocks.all(block => block.building != "Fort" or block.stands_on(new_year(2026 + at)))
+    is_built = is_finished("Fort", blocks, new_year(2026 + at))
     thresholds.filter(threshold => is_built and threshold <= 10 * count).max() else 0
   })
 }
@@ -1118,7 +1117,7 @@ fn months_before(date: time.Date, months: Int) -> time.Date {
   panic("every month has a first day")
 }
 
-fn run_on(date: time.Date, early: Int, version: Str = "") -> Text {
+fn report_for(date: time.Date, early: Int, version: Str = "") -> Text {
   ran = run_command("w t b --grades g --points 10 --on {date} --early {early} {version}")
   expect ran.exit_code == 0
   ran.stdout
@@ -1131,8 +1130,8 @@ test "the report is the one that editing every date gives" (seed: u32) with scen
     var maker = Maker(seed)
     blocks = write_dated_landmarks(edit maker)
     (today, early) = (date_near_month_end(edit maker), maker.pick([1, 1, 2, 11, 12, 13, 120]))
-    report = run_on(today, early)
-    expect report == run_on(today, early, "--plain")
+    report = report_for(today, early)
+    expect report == report_for(today, early, "--plain")
 
     write_blocks(
       blocks + blocks.map(block => Block {
@@ -1140,7 +1139,7 @@ test "the report is the one that editing every date gives" (seed: u32) with scen
         completion: block.completion.map(date => months_before(date, early)),
       })
     )
-    expect report.cut('\n').1 == run_on(today, 0).cut('\n').1
+    expect report.cut('\n').1 == report_for(today, 0).cut('\n').1
   })
 }
 
@@ -1156,11 +1155,11 @@ test "more months never show more, and a later run agrees" (seed: u32) with scen
     _ = write_dated_landmarks(edit maker)
     (today, fewer) = (new_year(2026), maker.pick([0, 1, 2, 12]))
     more = fewer + maker.pick([1, 1, 11, 108])
-    (hopeful, safer) = (run_on(today, fewer), run_on(today, more))
+    (hopeful, safer) = (report_for(today, fewer), report_for(today, more))
     for _ in 0..4 {
       date = months_before(date_near_month_end(edit maker), maker.pick([0, 1, 2, 12]))
       expect fort_share(safer, date) <= fort_share(hopeful, date)
-      expect fort_share(safer, date) == fort_share(run_on(date, more), date)
+      expect fort_share(safer, date) == fort_share(report_for(date, more), date)
     }
   })
 }
@@ -1345,7 +1344,7 @@ test "only a building's name and a target's can be too alike" with scenarios {
   })
 }
 
-fn run_on_refusal(file: Str, line: Int) -> CommandResult {
+fn stray_quote_refusal(file: Str, line: Int) -> CommandResult {
   problem = "a cell on line {line} runs on into what looks like another row"
   refusal("{file}: {problem}, so a stray quote, such as a ditto mark, may be to blame")
 }
@@ -1364,7 +1363,7 @@ test "ditto marks in the notes don't make a wall vanish" with scenarios {
 
         """,
     )
-    expect run_command("w t b --on 2027-01-09 {each("", "--plain")}") == run_on_refusal("b", 3)
+    expect run_command("w t b --on 2027-01-09 {each("", "--plain")}") == stray_quote_refusal("b", 3)
   })
 }
 
@@ -1374,7 +1373,7 @@ test "ditto marks for an apartment's name don't take its windows" with scenarios
       ["101,0,0,50,180", "\",5,10,50,0", "\",8,10,50,0\n"],
       "Sea,0,2000,2000,1000,0,0,0,Sea view,50",
     )
-    expect run_command("w t b --on 2027-01-09 {each("", "--plain")}") == run_on_refusal("w", 3)
+    expect run_command("w t b --on 2027-01-09 {each("", "--plain")}") == stray_quote_refusal("w", 3)
   })
 }
 
@@ -1428,7 +1427,8 @@ test "a note is refused just if it has a line break and a row's commas" (seed: u
     lines[at] = "{text.lines()[at]},\"a\nb\",\"{note}\""
     write_file(file, lines.join("\n"))
     is_refused = line_break != "" and commas >= enough
-    expect run_command(command) == if is_refused { run_on_refusal(file, at + 2) } else { expected }
+    expect run_command(command)
+      == if is_refused { stray_quote_refusal(file, at + 2) } else { expected }
   })
 }
 
@@ -1444,7 +1444,7 @@ test "ditto marks in three columns don't make a wall vanish" with scenarios {
 
         """,
     )
-    expect run_command("w t b {each("", "--plain")}") == run_on_refusal("b", 3)
+    expect run_command("w t b {each("", "--plain")}") == stray_quote_refusal("b", 3)
   })
 }
 

@@ -1,4 +1,5 @@
 // Random sites with two landmarks, the Fort and the Wheel, which apartment 402 looks at.
+import time
 import /src/samples { screen }
 import /src/scenes { Maker }
 import /src/site { Block }
@@ -29,6 +30,12 @@ pub fn write_fort_grades(edit maker: Maker) -> List<Int> {
 
   write_grades(more.map(threshold => "Fort,{threshold},{threshold}").map(row => row[..]))
   more + [50]
+}
+
+// A landmark is finished once all its rows are, however early they rose.
+pub fn is_finished(landmark: Str, blocks: [Block], date: time.Date) -> Bool {
+  own = blocks.filter(block => block.building == landmark)
+  own.all(block => (block.completion else date) <= date)
 }
 
 pub fn fort_falls(report: Str) -> List<PrintedFall> {
