@@ -11,10 +11,10 @@ import ./geometry { Cuboid, Point }
 import ./samples { building_header, new_year, screen, target_header, window_header }
 import ./scenes { Maker }
 
-const windows: Str = embed "../example/windows.csv"
-const targets: Str = embed "../example/targets.csv"
-const buildings: Str = embed "../example/buildings.csv"
-const example_report: Str = embed "../example/report.txt"
+pub const example_windows: Str = embed "../example/windows.csv"
+pub const example_targets: Str = embed "../example/targets.csv"
+pub const example_buildings: Str = embed "../example/buildings.csv"
+pub const example_report: Str = embed "../example/report.txt"
 
 // Runs a scene on a machine that has the command, and only the files that the scene writes.
 pub fn with_no_files(scene: fn()) { scenarios.run(main, autostart: false, scene) }
@@ -24,7 +24,7 @@ pub fn with_example(scene: fn()) {
   scenarios.run(
     main,
     autostart: false,
-    files: [("w", windows), ("t", targets), ("b", buildings)],
+    files: [("w", example_windows), ("t", example_targets), ("b", example_buildings)],
     scene,
   )
 }
@@ -65,7 +65,7 @@ test "the date is today's unless it's given" with scenarios {
 test "bad input is refused before anything is printed" with scenarios {
   with_example(() => {
     expect run_command("w t x") == refusal("x: no such file or folder")
-    write_file("bad", windows + "Roof,0,0,150,400\n")
+    write_file("bad", example_windows + "Roof,0,0,150,400\n")
     expect run_command("bad t b {each("", "--plain")}")
       == refusal("bad: facing: must be from 0 to 360 degrees, on line 6")
     expect run_command("w t b --points 0").exit_code == 2
@@ -78,20 +78,6 @@ test "a reader that goes away ends the tool with 141" with scenarios {
     process = start_command("w t b --points 1")
     process.close_output()
     expect process.wait_for_exit(1m) == 141
-  })
-}
-
-// Changes one byte of a file, or cuts the file short there.
-test "damaged input gets a report or a refusal" (position: u16, new_byte: u8?) with scenarios {
-  (name, text) = each(("w", windows), ("t", targets), ("b", buildings))
-  var damaged = copy text.bytes
-  index = Int(position) % damaged.size
-  if new_byte is some(byte) { damaged[index] = byte } else { damaged.truncate(index) }
-  with_example(() => {
-    write_file(name, damaged)
-    ran = run_command("w t b --points 5")
-    expect (ran.exit_code, ran.stdout.is_empty(), ran.stderr.is_empty()) is (0, false, true)
-      | (2, true, false)
   })
 }
 
@@ -170,87 +156,9 @@ test "with parts and grades, an ordinary run prints what a plain one does" (seed
 
 test "a landmark doesn't hide itself when a no-break space follows its name" with scenarios {
   with_example(() => {
-    write_file("t", targets + "Pearl Tower\u{a0},120,250,45,45,40,0,210,Pearl view,50\n")
+    write_file("t", example_targets + "Pearl Tower\u{a0},120,250,45,45,40,0,210,Pearl view,50\n")
     report = run_command("w t b --points 10 --on 2027-01-08 {each("", "--plain")}").stdout
     expect report.contains("Pearl Tower: 100.0% visible (10 of 10 sight lines), labeled")
-  })
-}
-
-fn any_spaces(edit maker: Maker) -> Text {
-  var found = "", choices = spaces.char_list()
-  for _ in 0..maker.below(3) { found.push_char(choices[maker.below(choices.size)]) }
-  found
-}
-
-// Puts spaces around each cell that holds a name.
-fn with_padded_names(text: Str, edit maker: Maker) -> Text {
-  lines = text.lines()
-  columns = lines[0].split(',').list()
-  var padded = "{lines[0]}\n"
-  for line in lines[1..] {
-    var cells = List<Text>()
-    for i, cell in line.split(',').list() {
-      is_name = columns[i] is "apartment" | "building" | "target" | "label"
-      cells.push(
-        if is_name { "{any_spaces(edit maker)}{cell}{any_spaces(edit maker)}" } else { cell }
-      )
-    }
-
-    padded.add("{cells.join(",")}\n")
-  }
-
-  padded
-}
-
-test "no kind of space around a name changes the report" (seed: u32) with scenarios {
-  with_example(() => {
-    var maker = Maker(seed)
-    landmarks = targets + "Coral Heights,-30,110,60,40,0,20,260,Coral view,50\n"
-    write_file("t", landmarks)
-    command = "w t b --points 4 --on 2030-01-01"
-    expected = run_command(command)
-    expect expected.exit_code == 0
-    for (file, text) in [("w", windows), ("t", landmarks[..]), ("b", buildings)] {
-      write_file(file, with_padded_names(text, edit maker))
-    }
-
-    expect run_command("{command} {each("", "--plain")}") == expected
-  })
-}
-
-// Moves a file's columns about, and puts these others among them.
-fn with_more_columns(text: Str, more: [Text], edit maker: Maker) -> Text {
-  var rows = text.lines().map(line => line.split(',').map(cell => "{cell}"))
-  for name in more {
-    for i, edit row in rows {
-      row.push(if i == 0 { name } else { "7" })
-    }
-  }
-
-  for column in 0..rows[0].size {
-    other = maker.below(column + 1)
-    for edit row in rows { row.swap(column, other) }
-  }
-
-  rows.map(row => row.join(",")).join("\n")
-}
-
-test "a header is refused just if it repeats a column that's read" (seed: u32) with scenarios {
-  with_example(() => {
-    var maker = Maker(seed), more = List<Text>()
-    extras = ["note", " note", "Note", "", " ", "X", "extra"]
-    for _ in 0..maker.below(5) { more.push(extras[maker.below(extras.size)]) }
-    (file, text) = [("w", windows), ("t", targets), ("b", buildings)][maker.below(3)]
-    command = "w t b --points 4 --on 2027-01-08 {each("", "--plain")}"
-    expected = run_command(command)
-    write_file(file, with_more_columns(text, more, edit maker))
-    expect expected.exit_code == 0 and run_command(command) == expected
-
-    needed = text.lines()[0].split(',').list()
-    repeated = needed[maker.below(needed.size)]
-    more.push(" ".repeat(maker.below(2)) + repeated)
-    write_file(file, with_more_columns(text, more, edit maker))
-    expect run_command(command) == refusal("{file}: there's more than one column named {repeated}")
   })
 }
 
@@ -774,29 +682,6 @@ test "a grade needs a known target, and a label and a threshold of its own" with
     write_grades(["Lagoon,Full water view,80", row])
     expect run_command("w t b --on 2027-01-09 --grades g {each("", "--plain")}")
       == refusal("g: the target {problem}")
-  })
-}
-
-test "the grades file is read as the others are" with scenarios {
-  with_example(() => {
-    command = "w t b --on 2027-01-08 --grades g"
-    expect run_command(command) == refusal("g: no such file or folder")
-    write_grades([])
-    expect run_command(command).stdout == example_report
-
-    write_file(
-      "g",
-      "threshold,note,label,target,note\n5,a, Some\u{a0},\u{a0}Sea,b\n5,,Some,Fireworks,",
-    )
-    expect run_command(command).stdout.contains("(182 of 1000 sight lines), labeled \"Some\"")
-
-    write_grades(["Sea,Some,{each("0", "100.1")}"])
-    expect run_command(command)
-      == refusal("g: threshold: must be above 0 and at most 100, on line 2")
-    write_file("g", "target,label,threshold,label\n")
-    expect run_command(command) == refusal("g: there's more than one column named label")
-    write_file("g", "")
-    expect run_command(command).stderr.contains("there's no column with this name")
   })
 }
 
@@ -1414,7 +1299,12 @@ test "a note is refused just if it has a line break and a row's commas" (seed: u
     expected = run_command(command)
     expect expected.exit_code == 0
 
-    (file, text) = [("w", windows), ("t", targets), ("b", buildings), ("g", grades)][maker.below(4)]
+    (file, text) = [
+      ("w", example_windows),
+      ("t", example_targets),
+      ("b", example_buildings),
+      ("g", grades),
+    ][maker.below(4)]
     var lines = text.lines().map(line => "{line},,")
     enough = lines[0].count(",")
     commas = maker.pick([0, enough - 1, enough, enough + 1])
