@@ -4,9 +4,10 @@ import /src/geometry { Cuboid, Direction }
 import /src/samples { building_header, target_header, window_header }
 import /src/site { Block }
 
-// The first three are rows of targets, and the mall is a building's.
+// Rows that several topics use. The mall is a building, and the rest are targets.
 pub const sea = "Sea,0,2000,4000,2000,0,0,0,Sea view,50"
 pub const strip_of_sea = "Sea,0,1000,1000,0,0,0,0,Sea view,50"
+pub const lagoon = "Lagoon,0,2000,6000,2000,0,0,0,Water view,25"
 pub const far_tower = "Creek Tower,0,2000,60,60,0,0,600,Tower view,50"
 pub const mall = "Mall,0,100,2000,10,0,0,20,"
 
