@@ -1,4 +1,5 @@
-// These tests run the real main on a simulated machine.
+// These tests run the real main on a simulated machine. Here are the example, the command line and
+// the exit codes, and each other topic has a file in command/.
 import server/scenarios { CommandResult, run_command, start_command, write_file }
 import ./command/helpers/files { write_grades, write_rows }
 import ./command/helpers/printed { refusal }
@@ -19,6 +20,12 @@ pub fn with_example(scene: fn()) {
     files: [("w", example_windows), ("t", example_targets), ("b", example_buildings)],
     scene,
   )
+}
+
+fn expect_repeat_refused(options: Str, name: Str) {
+  ran = run_command("w t b {options}")
+  expect ran.exit_code == 2 and ran.stdout.is_empty()
+  expect ran.stderr.contains("{name} was given twice")
 }
 
 test "the example's report" with scenarios {
@@ -71,12 +78,6 @@ test "a reader that goes away ends the tool with 141" with scenarios {
     process.close_output()
     expect process.wait_for_exit(1m) == 141
   })
-}
-
-fn expect_repeat_refused(options: Str, name: Str) {
-  ran = run_command("w t b {options}")
-  expect ran.exit_code == 2 and ran.stdout.is_empty()
-  expect ran.stderr.contains("{name} was given twice")
 }
 
 test "a second grades file doesn't replace the first" with scenarios {
