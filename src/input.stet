@@ -1,10 +1,10 @@
 // Reads the CSV files. Their lengths are in meters, and are rounded to centimeters here.
 import csv
 import time
-import unicode
 import ./apartments { Apartments, Gatherer }
 import ./geometry { Cuboid, Direction, Length, Position, Window }
 import ./labels { Grades, Label, Threshold }
+import ./naming { Name }
 import ./panes { Pane }
 import ./parts { default_count, points_of }
 import ./site { Block, Months, PointCount, Target }
@@ -15,33 +15,6 @@ pub const blank = ascii_set(" \t")
 type Place = F64 where -farthest_place <= it <= farthest_place, "must be within 10,000,000 m of 0"
 type Extent = F64 where 0.0 <= it <= 100_000.0, "must be from 0 to 100,000 m"
 type Bearing = F64 where 0.0 <= it <= 360.0, "must be from 0 to 360 degrees"
-
-// This is a type of its own, so that a column can't hold a name that `name_in` hasn't read.
-type Name { text: Text }
-
-Name is Shown {
-  fn text(self) -> Text { @text }
-}
-
-Name is FromText {
-  misfit = "can't be blank or hold control characters"
-
-  fn read(cell: Str) -> Name? { Name { text: try name_in(cell) } }
-}
-
-// Returns the name without the spaces around it, which may be of any kind.
-pub fn name_in(cell: Str) -> Str? {
-  name = unicode.trim(cell)
-  if is_name(name) { name } else { none }
-}
-
-fn is_name(text: Str) -> Bool {
-  text.chars.any(char => not is_direction_mark(char) and not "{char}".is_blank())
-    and text.chars.all(char => is_direction_mark(char) or not char.is_unsafe_to_print())
-}
-
-// These are invisible, and common in Arabic names.
-fn is_direction_mark(char: Char) -> Bool { Int(char) is 0x200e | 0x200f | 0x61c }
 
 data WindowRow { apartment: Name, x: Place, y: Place, z: Place, facing: Bearing }
 

@@ -1,6 +1,6 @@
 // Only its name says that a building is a landmark, so this refuses names that are likely wrong.
-import unicode
 import ./geometry { Cuboid, Point, Position, unit }
+import ./naming { letters_of }
 import ./rules
 import ./site { Block, Target }
 
@@ -21,16 +21,6 @@ Misplaced is Shown {
     row = "the building \"{@building}\" has a row at x = {F64(@x) / 100.0}, y = {F64(@y) / 100.0}"
     "{row}, which isn't near the target with that name, so give that row another name"
   }
-}
-
-// What's left of a name without its letter case, spaces and invisible marks.
-fn letters_of(name: Str) -> Text {
-  var letters = ""
-  for char in name.chars {
-    if not char.is_space() and not unicode.is_default_ignorable(char) { letters.push_char(char) }
-  }
-
-  unicode.fold_full(letters)
 }
 
 pub fn check_spelling(blocks: [Block], targets: [Target]) {

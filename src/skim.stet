@@ -4,7 +4,8 @@ import cores
 import io
 import ./apartments { Apartments, Gatherer }
 import ./geometry { Direction }
-import ./input { blank, centimeters, name_in }
+import ./input { blank, centimeters }
+import ./naming { name_in }
 import ./panes { Pane }
 
 data Unusual {}
