@@ -7,10 +7,10 @@ import ./labels { Grades, Label, Threshold }
 import ./naming { Name }
 import ./panes { Pane }
 import ./parts { default_count, points_of }
+import ./sheets { rows }
 import ./site { Block, Months, PointCount, Target }
 
 pub const farthest_place = 10_000_000.0
-pub const blank = ascii_set(" \t")
 
 type Place = F64 where -farthest_place <= it <= farthest_place, "must be within 10,000,000 m of 0"
 type Extent = F64 where 0.0 <= it <= 100_000.0, "must be from 0 to 100,000 m"
@@ -54,67 +54,6 @@ pub data BadTarget { name: Text, problem: Text }
 
 BadTarget is Shown {
   fn text(self) -> Text { "the target \"{@name}\" {@problem}" }
-}
-
-pub data RepeatedColumn { name: Text }
-
-RepeatedColumn is Shown {
-  fn text(self) -> LogLine { "there's more than one column named {@name}" }
-}
-
-pub data RunOnCell { line: Int }
-
-RunOnCell is Shown {
-  fn text(self) -> Text {
-    problem = "a cell on line {@line} runs on into what looks like another row"
-    "{problem}, so a stray quote, such as a ditto mark, may be to blame"
-  }
-}
-
-fn refuse_run_on_cells(text: Str, columns: Size) {
-  if not text.has('"') { return }
-
-  // Whatever isn't valid CSV is refused when the rows are decoded.
-  var reader = csv.reader(text, ',')
-  while reader.next() catch _ { false } {
-    at = find_run_on_cell(reader.row, columns) else continue
-    fail RunOnCell { line: reader.line + reader.row[..at].sum(cell => cell.count("\n")) }
-  }
-}
-
-// Two stray quotes in a column are valid CSV, for one cell that has all that's between them.
-fn find_run_on_cell(row: [Text], columns: Size) -> Size? {
-  if row.find_where(cell => has_line_break(cell) and could_be_row(cell, columns)) is some(at) {
-    return at
-  }
-
-  // With ditto marks in three columns or more, several cells share the lost row's commas.
-  at = try row.find_where(cell => has_line_break(cell) and is_between_lone_quotes(cell))
-  if row.join(",").lines().count(line => could_be_row(line, columns)) > 1 { at } else { none }
-}
-
-fn has_line_break(cell: Str) -> Bool { cell.has('\n') or cell.has('\r') }
-
-fn could_be_row(text: Str, columns: Size) -> Bool { text.count(",") >= columns - 1 }
-
-// Says whether each quote around the cell would look like a cell by itself.
-fn is_between_lone_quotes(cell: Str) -> Bool {
-  inside = cell.trim_chars(blank).bytes
-  inside.first() is some(',' | '\r' | '\n') and inside.last() is some(',' | '\n')
-}
-
-// Columns that aren't read may share a name.
-fn rows<T: csv.Csv + Owned>(text: Str) -> List<T> {
-  var header = csv.reader(text, ',')
-  _ = header.next()
-  for name in csv.column_names<T>() {
-    if header.row.count(cell => cell.trim() == name) > 1 { fail RepeatedColumn { name } }
-  }
-
-  refuse_run_on_cells(text, header.row.size)
-  header_rules = csv.HeaderRules { duplicate_names: :first }
-  options = csv.Options { header_rules, max_row_bytes: text.size }
-  csv.decode_with<T>(text, options, records: csv.RecordOptions { trim_cells: true })
 }
 
 pub fn centimeters(meters: F64) -> Int {

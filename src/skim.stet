@@ -4,9 +4,10 @@ import cores
 import io
 import ./apartments { Apartments, Gatherer }
 import ./geometry { Direction }
-import ./input { blank, centimeters }
+import ./input { centimeters }
 import ./naming { name_in }
 import ./panes { Pane }
+import ./sheets { blank }
 
 data Unusual {}
 
