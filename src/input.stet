@@ -1,23 +1,24 @@
-// Reads the CSV files. Their lengths are in meters, and are rounded to centimeters here.
+// The rows of the four files, and what each file is read into.
 import csv
 import time
 import ./apartments { Apartments, Gatherer }
-import ./geometry { Cuboid, Direction, Length, Position, Window }
+import ./geometry { Cuboid, Direction, Window }
 import ./labels { Grades, Label, Threshold }
 import ./naming { Name }
 import ./panes { Pane }
 import ./parts { default_count, points_of }
 import ./sheets { rows }
 import ./site { Block, Months, PointCount, Target }
-
-pub const farthest_place = 10_000_000.0
-
-type Place = F64 where -farthest_place <= it <= farthest_place, "must be within 10,000,000 m of 0"
-type Extent = F64 where 0.0 <= it <= 100_000.0, "must be from 0 to 100,000 m"
-type Bearing = F64 where 0.0 <= it <= 360.0, "must be from 0 to 360 degrees"
+import ./units { Bearing, Extent, Place, centimeters, cuboid }
 
 data WindowRow { apartment: Name, x: Place, y: Place, z: Place, facing: Bearing }
 
+fn WindowRow.window(self) -> Window {
+  Window { x: centimeters(@x), y: centimeters(@y), z: centimeters(@z), facing: Direction(@facing) }
+}
+
+// This row and the next each list a box's columns. If they shared them as a `format.Flat`, those
+// would be read last, and a row with two mistakes wouldn't be refused for the one that's leftmost.
 data BuildingRow {
   building: Name,
   x: Place,
@@ -29,6 +30,8 @@ data BuildingRow {
   top: Place,
   completion: time.Date?,
 } where base <= top, "the top is below the base"
+
+fn BuildingRow.shape(self) -> Cuboid { cuboid(@x, @y, @width, @depth, @bearing, @base, @top) }
 
 data TargetRow {
   target: Name,
@@ -43,6 +46,8 @@ data TargetRow {
   threshold: Threshold,
 } where base <= top, "the top is below the base"
 
+fn TargetRow.shape(self) -> Cuboid { cuboid(@x, @y, @width, @depth, @bearing, @base, @top) }
+
 data GradeRow { target: Name, label: Name, threshold: Threshold }
 
 WindowRow is csv.Csv
@@ -54,14 +59,6 @@ pub data BadTarget { name: Text, problem: Text }
 
 BadTarget is Shown {
   fn text(self) -> Text { "the target \"{@name}\" {@problem}" }
-}
-
-pub fn centimeters(meters: F64) -> Int {
-  (meters * 100.0).round().to_int() else panic("a length was checked as its row was read")
-}
-
-fn WindowRow.window(self) -> Window {
-  Window { x: centimeters(@x), y: centimeters(@y), z: centimeters(@z), facing: Direction(@facing) }
 }
 
 pub fn windows(text: Str) -> Apartments {
@@ -81,10 +78,7 @@ pub fn plain_windows(text: Str) -> Map<Text, List<Window>> {
 }
 
 pub fn blocks(text: Str, early: Months = 0) -> List<Block> {
-  rows<BuildingRow>(text).map(row => {
-    shape = cuboid(row.x, row.y, row.width, row.depth, row.bearing, row.base, row.top)
-    Block(row.building.text, shape, row.completion, early)
-  })
+  rows<BuildingRow>(text).map(row => Block(row.building.text, row.shape(), row.completion, early))
 }
 
 // Rows with one name are parts of one target.
@@ -107,7 +101,7 @@ fn target_of(name: Str, own: [TargetRow], points: PointCount) -> Target {
     fail BadTarget { name, problem: "has {own.size} parts, so --points must be at least that" }
   }
 
-  parts = own.map(row => cuboid(row.x, row.y, row.width, row.depth, row.bearing, row.base, row.top))
+  parts = own.map(row => row.shape())
   Target { name, points: points_of(parts, points), parts, grades: Grades(label) }
 }
 
@@ -125,25 +119,5 @@ pub fn add_grades(text: Str, edit known: [Target]) {
 
       fail BadTarget { name, problem: "has two grades with {both}" }
     }
-  }
-}
-
-fn cuboid(
-  x: Place,
-  y: Place,
-  width: Extent,
-  depth: Extent,
-  bearing: Bearing,
-  base: Place,
-  top: Place,
-) -> Cuboid {
-  Cuboid {
-    x: centimeters(x),
-    y: centimeters(y),
-    width: centimeters(width),
-    depth: centimeters(depth),
-    bearing: Direction(bearing),
-    base: centimeters(base),
-    top: centimeters(top),
   }
 }

@@ -62,6 +62,12 @@ test "a bad building is refused" {
   expect building_problem("A,0,0,1,1,0,0,1,2030-02-30").starts_with("completion: must be a date")
 }
 
+test "a row with two mistakes is refused for the leftmost" {
+  expect building_problem("A,0,0,-1,1,0,0,1,soon").starts_with("width: ")
+  expect building_problem(" ,0,0,-1,1,0,0,1,").starts_with("building: ")
+  expect target_problem("S,0,0,1,1,361,0,0,L,0").starts_with("bearing: ")
+}
+
 test "a file of buildings that's empty or lacks a column isn't taken for an empty city" {
   text = each("", window_header, building_header.replace("completion", "completed"))
   expect problem(() => { _ = blocks(text) }).contains("there's no column with this name")

@@ -4,10 +4,11 @@ import cores
 import io
 import ./apartments { Apartments, Gatherer }
 import ./geometry { Direction }
-import ./input { centimeters }
+import ./input
 import ./naming { name_in }
 import ./panes { Pane }
 import ./sheets { blank }
+import ./units { centimeters, farthest_place }
 
 data Unusual {}
 
@@ -71,7 +72,7 @@ inline fn next_place(bytes: [u8], edit at: Int) -> i32 {
   if whole_centimeters(bytes, edit at) is some(place) { return place }
 
   meters = decimal(next_cell(bytes, edit at))
-  if meters.abs() > input.farthest_place { fail Unusual {} }
+  if meters.abs() > farthest_place { fail Unusual {} }
   i32(centimeters(meters))
 }
 
