@@ -2,11 +2,11 @@
 import csv
 import time
 import ./apartments { Apartments, Gatherer }
+import ./assembly
 import ./geometry { Cuboid, Direction, Window }
-import ./labels { Grades, Label, Threshold }
+import ./labels { Label, Threshold }
 import ./naming { Name }
 import ./panes { Pane }
-import ./parts { default_count, points_of }
 import ./sheets { rows }
 import ./site { Block, Months, PointCount, Target }
 import ./units { Bearing, Extent, Place, centimeters, cuboid }
@@ -55,12 +55,6 @@ BuildingRow is csv.Csv
 TargetRow is csv.Csv
 GradeRow is csv.Csv
 
-pub data BadTarget { name: Text, problem: Text }
-
-BadTarget is Shown {
-  fn text(self) -> Text { "the target \"{@name}\" {@problem}" }
-}
-
 pub fn windows(text: Str) -> Apartments {
   var gatherer = Gatherer()
   for row in rows<WindowRow>(text) { gatherer.add(row.apartment.text, [Pane(row.window())]) }
@@ -84,40 +78,14 @@ pub fn blocks(text: Str, early: Months = 0) -> List<Block> {
 // Rows with one name are parts of one target.
 pub fn targets(text: Str, points: PointCount?) -> List<Target> {
   by_name = rows<TargetRow>(text).group_by(row => row.target.text)
-  by_name.map((name, own) => target_of(name, own, points else default_count(own.size)))
+  by_name.map((name, own) => {
+    labels = own.map(row => Label { text: row.label.text, threshold: row.threshold })
+    assembly.target_of(name, own.map(row => row.shape()), labels, points)
+  })
 }
 
-fn target_of(name: Str, own: [TargetRow], points: PointCount) -> Target {
-  label = Label { text: own[0].label.text, threshold: own[0].threshold }
-  if own.any(row => row.label.text != label.text) {
-    fail BadTarget { name, problem: "has rows with different labels" }
-  }
-
-  if own.any(row => row.threshold != label.threshold) {
-    fail BadTarget { name, problem: "has rows with different thresholds" }
-  }
-
-  if points < own.size {
-    fail BadTarget { name, problem: "has {own.size} parts, so --points must be at least that" }
-  }
-
-  parts = own.map(row => row.shape())
-  Target { name, points: points_of(parts, points), parts, grades: Grades(label) }
-}
-
-pub fn add_grades(text: Str, edit known: [Target]) {
-  var places = Map<Text, Size>()
-  for at, target in known { places[target.name] = at }
-  for row in rows<GradeRow>(text) {
-    name = row.target.text
-    at = places.get(name) else fail BadTarget { name, problem: "isn't in the targets file" }
-    known[at].grades.add(Label { text: row.label.text, threshold: row.threshold }) catch clash {
-      both = match clash {
-        :label => "the label \"{row.label.text}\""
-        :threshold => "the threshold {row.threshold}"
-      }
-
-      fail BadTarget { name, problem: "has two grades with {both}" }
-    }
-  }
+// Returns each grade, with the name of its target.
+pub fn grades(text: Str) -> List<(Text, Label)> {
+  rows<GradeRow>(text)
+    .map(row => (row.target.text, Label { text: row.label.text, threshold: row.threshold }))
 }

@@ -6,6 +6,7 @@ import system
 import time
 import zone
 import ./apartments { Apartments }
+import ./assembly
 import ./findings { NameCount }
 import ./geometry { Window }
 import ./input
@@ -67,7 +68,7 @@ fn local_date() -> time.Date {
 fn read_targets(options: Options) -> List<Target> {
   var targets = read_file(options.targets, text => input.targets(text, options.points))
   if options.grades is some(file) {
-    read_file(file, text => input.add_grades(text, edit targets))
+    read_file(file, text => assembly.add_grades(edit targets, input.grades(text)))
   }
 
   targets
