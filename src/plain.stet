@@ -1,5 +1,5 @@
-// The plain version, which says what every answer has to be. It tests one line against one box at
-// a time.
+// The survey that `--plain` runs, which tests one line against one box at a time. It's proved to
+// give the answers that rules.stet defines, and the fast survey is tested against it.
 import time
 import ./geometry { Point, Window }
 import ./rules { Period, Setting, foretold, is_obstacle }
@@ -44,10 +44,6 @@ fn obstacles(blocks: [Block], target: Target, date: time.Date) -> List<Block> {
   claim are_obstacles(result, blocks, target, date)
 
   blocks.filter(block => block.stands_on(date) and block.can_hide(target))
-}
-
-pub fn visible_on(windows: [Window], target: Target, blocks: [Block], date: time.Date) -> Int {
-  count_visible(windows, target, obstacles(blocks, target, date))
 }
 
 spec fn stood_before(found: [Block], setting: Setting, period: Period) -> Bool {
@@ -316,43 +312,4 @@ pub fn survey(windows: [Window], target: Target, blocks: [Block], today: time.Da
     ),
     losses: losses(windows, target, blocks, today),
   }
-}
-
-proof fn more_blocks_hide_more(windows: [Window], target: Target, fewer: [Block], more: [Block]) {
-  require every block in fewer { more.has(block) }
-
-  claim count_visible(windows, target, more) <= count_visible(windows, target, fewer)
-
-  prove every point in target.points {
-    if is_visible(windows, point, more) { is_visible(windows, point, fewer) }
-  }
-}
-
-pub proof fn adding_buildings_never_improves_a_view(
-  windows: [Window],
-  target: Target,
-  fewer: [Block],
-  more: [Block],
-  date: time.Date,
-) {
-  require every block in fewer { more.has(block) }
-
-  claim visible_on(windows, target, more, date) <= visible_on(windows, target, fewer, date)
-
-  more_blocks_hide_more(
-    windows,
-    target,
-    obstacles(fewer, target, date),
-    obstacles(more, target, date),
-  )
-}
-
-pub proof fn nothing_is_seen_behind_the_walls(
-  windows: [Window],
-  target: Target,
-  blocks: [Block],
-  date: time.Date,
-) {
-  claim visible_on(windows, target, blocks, date)
-    <= target.points.count(point => any window in windows { not window.has_behind_wall(point) })
 }

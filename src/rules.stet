@@ -1,5 +1,6 @@
-// What makes a view true, in terms of single sight lines, and the rules that follow from that. It
-// shares only the geometry with the surveys.
+// What makes a view true, in terms of single sight lines. This defines every count and every list
+// of buildings, and shares only the geometry with the surveys. The rules about counts that follow
+// from it are proved at the end of this file, and those about grades at the end of labels.stet.
 import time
 import ./geometry { Cuboid, Point, Window, unit }
 import ./site { Block, Target }
@@ -160,6 +161,7 @@ pub spec fn Setting.has_names(self, seen: View, today: time.Date) -> Bool {
     and every loss in seen.losses { @blames(loss.obstructions, :on(loss.date)) }
 }
 
+// Neither adding buildings nor waiting for a later date improves a view.
 pub proof fn more_obstacles_hide_more(
   fewer: Setting,
   first: time.Date,
@@ -238,6 +240,14 @@ pub proof fn no_clear_line_goes_behind_its_wall(
   date: time.Date,
 ) {
   claim if setting.is_clear(window, point, date) { not window.has_behind_wall(point) }
+}
+
+// Whatever is built, a view has no more points than are in front of its windows' walls.
+pub proof fn nothing_is_seen_behind_the_walls(setting: Setting, date: time.Date) {
+  claim setting.visible(date) <= setting.facing()
+  claim setting.facing() <= setting.target.points.count(point => any window in setting.windows {
+    not window.has_behind_wall(point)
+  })
 }
 
 pub proof fn nothing_changes_between_rises(setting: Setting, first: time.Date, last: time.Date) {
