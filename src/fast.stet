@@ -1,17 +1,13 @@
 // The fast survey. It takes a group of neighboring apartments together, so that they share the work
 // of sorting a target's points and finding the boxes in the way.
-import time
 import ./city { City }
 import ./crowd { Stand }
 import ./findings { Catalog, Findings, NameCount }
-import ./geometry { Window }
 import ./group { Group }
 import ./patches { Arrangement, Cloud, Patch, Spot }
-import ./plain
 import ./sector { Cuts, Sector, standing_day }
-import ./site { Block, Target }
+import ./site { Target }
 import ./tally { Cut, Marks, Tally, group_size }
-import ./view { View }
 
 // A target. `own` is the building that has its name, and so doesn't hide it.
 pub type Aim { cloud: Cloud, points: Int, own: Size? }
@@ -119,15 +115,4 @@ inline fn put_up(edit sectors: [Sector], day: u32, edit cuts: Cuts, edit tally: 
   seen = seen_from(sectors)
   tally.charge(cuts.items[..cuts.count], seen)
   seen
-}
-
-// This is one view from start to finish. A run makes each City and Aim once, and shares them.
-pub fn survey(windows: [Window], target: Target, blocks: [Block], today: time.Date) -> View {
-  tested claim same as plain.survey
-
-  city = City(blocks, today)
-  var group = Group(), surveyor = Surveyor(city)
-  group.add(windows)
-  found = surveyor.survey(city, group, Aim(target, city.catalog), blocks.size + 1)
-  found.view(found.sights[0], city.catalog)
 }

@@ -1,13 +1,18 @@
-import ./geometry { Direction, Point, unit }
+import time
+import ./crosscheck { add_view, fast_survey }
+import ./geometry { Direction, Point, Window, unit }
+import ./plain
 import ./samples { new_year, shore }
 import ./scenes { Maker, Scene }
+import ./site { Block }
+import ./view { View }
 
 fn fast_view(scene: Scene, date: time.Date = new_year(2027)) -> View {
-  survey(scene.windows, scene.target, scene.blocks, date)
+  fast_survey(scene.windows, scene.target, scene.blocks, date)
 }
 
 fn expect_plain_answer(scene: Scene) {
-  expect survey(scene.windows, scene.target, scene.blocks, new_year(2027))
+  expect fast_survey(scene.windows, scene.target, scene.blocks, new_year(2027))
     == plain.survey(scene.windows, scene.target, scene.blocks, new_year(2027))
 }
 
@@ -31,7 +36,12 @@ test "each apartment in a group gets the plain version's counts, names and dates
   names = maker.pick([1, 2, 50])
   var expected = Findings { points }
   for own in apartments {
-    expected.add(plain.survey(own, scene.target, scene.blocks, new_year(2027)), city.catalog, names)
+    add_view(
+      edit expected,
+      plain.survey(own, scene.target, scene.blocks, new_year(2027)),
+      city.catalog,
+      names,
+    )
   }
 
   for _ in 0..2 {

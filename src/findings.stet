@@ -3,7 +3,6 @@
 import time
 import ./rules
 import ./site { Block }
-import ./view { Loss, Obstruction, View }
 
 // How many buildings are named on one line. From a low floor, hundreds can be in the way.
 pub type NameCount = Int where it >= 1, "must be at least 1"
@@ -13,7 +12,7 @@ pub type NameCount = Int where it >= 1, "must be at least 1"
 pub type Catalog {
   pub readonly buildings: List<Text>,
   pub readonly dates: List<time.Date>,      // the rises and completions that are still to come
-  pub readonly dues: Map<Text, time.Date>,  // when each unfinished building's last part is due
+  pub readonly dues: Map<Text, time.Date>,  // when each unfinished building's last row is due
 }
   claim is_ascending(@buildings) and is_ascending(@dates)
 
@@ -138,53 +137,3 @@ pub fn Findings.course(self, sight: Sight) -> Course {
 }
 
 pub fn Findings.named(self, blame: Blame) -> [Culprit] { @culprits[blame.first..blame.end] }
-
-// Adds a view, and keeps only the worst `names` buildings of each list.
-pub fn Findings.add(edit self, seen: View, catalog: Catalog, names: NameCount) {
-  blame = @add_blame(seen.obstructions, catalog, names)
-  first_fall = @falls.size
-  for loss in seen.losses {
-    day = catalog.day(loss.date) else panic("a loss comes when a box rises")
-    culprits = @add_blame(loss.obstructions, catalog, names)
-    @falls.push(Fall { date: loss.date, day, visible: loss.visible, blame: culprits })
-  }
-
-  end_fall = @falls.size
-  @sights.push(Sight { facing: seen.facing, visible: seen.visible, blame, first_fall, end_fall })
-}
-
-fn Findings.add_blame(
-  edit self,
-  obstructions: [Obstruction],
-  catalog: Catalog,
-  names: NameCount,
-) -> Blame {
-  first = @culprits.size
-  for obstruction in obstructions.first_items(names) {
-    building = catalog.building_number(obstruction.building) else panic("it's in the catalog")
-    @culprits.push(Culprit { building, hidden: obstruction.hidden })
-  }
-
-  Blame { first, end: @culprits.size, count: obstructions.size }
-}
-
-// Spells a sight out, with the buildings that were kept.
-pub fn Findings.view(self, sight: Sight, catalog: Catalog) -> View {
-  losses = @course(sight).falls.map(fall => Loss {
-    date: fall.date,
-    visible: fall.visible,
-    obstructions: @obstructions(fall.blame, catalog),
-  })
-
-  obstructions = @obstructions(sight.blame, catalog)
-
-  // allow(slow-guard): only tests spell views out.
-  View { points: @points, facing: sight.facing, visible: sight.visible, obstructions, losses }
-}
-
-fn Findings.obstructions(self, blame: Blame, catalog: Catalog) -> List<Obstruction> {
-  @named(blame).map(culprit => Obstruction {
-    building: catalog.buildings[culprit.building],
-    hidden: culprit.hidden,
-  })
-}

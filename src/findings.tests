@@ -1,3 +1,4 @@
+import ./crosscheck { add_view, view_of }
 import ./plain
 import ./samples { new_year, screen }
 import ./scenes { Maker }
@@ -22,6 +23,6 @@ test "a view that's added comes back the same" (seed: u32) {
   seen = plain.survey(scene.windows, scene.target, scene.blocks, new_year(2027))
   catalog = Catalog(scene.blocks, new_year(2027))
   var found = Findings { points: seen.points }
-  for _ in 0..2 { found.add(seen, catalog, 12) }
-  expect found.view(found.sights[1], catalog) == seen
+  for _ in 0..2 { add_view(edit found, seen, catalog, 12) }
+  expect view_of(found, found.sights[1], catalog) == seen
 }

@@ -1,5 +1,6 @@
 import sim
 import tasks
+import ./crosscheck { add_view }
 import ./labels { Label }
 import ./plain
 import ./samples { grades_of, new_year, shore }
@@ -28,7 +29,7 @@ test "a report in sections reads as the plain wording does" (seed: u32) {
       views = targets.map(target => plain.survey([window], target, scene.blocks, today))
       expected.extend(wording.apartment_text("Flat {apartment}", targets, dues, views, names))
       for i, target in targets {
-        found[i].add(views[i], catalog, names)
+        add_view(edit found[i], views[i], catalog, names)
         plain_timeline.add("Flat {apartment}", target, dues[i], views[i], names)
       }
 

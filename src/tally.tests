@@ -1,3 +1,4 @@
+import ./crosscheck { view_of }
 import ./samples { hides, new_year, screen }
 import ./view { Loss, View }
 
@@ -24,7 +25,7 @@ test "a tally names the worst buildings, with ties in order of name, and can be 
 
     found = tally.finish(city, 2, 16, names)
     expect found.sights.map(sight => sight.blame.count) == [0, 3]
-    expect found.view(found.sights[1], city.catalog) == View {
+    expect view_of(found, found.sights[1], city.catalog) == View {
       points: 16,
       facing: 15,
       visible: 8,
