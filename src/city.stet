@@ -14,29 +14,30 @@ import ./site { Block }
 // that goes up on it.
 pub data Account { building: u32, day: u32, day_account: u32 }
 
-pub data Part { box: Solid, account: u32, building: u32 }
+// One of a building's boxes, as the fast survey tests it.
+pub data CityBox { solid: Solid, account: u32, building: u32 }
 
 pub type City {
   pub readonly catalog: Catalog,
-  pub readonly parts: List<Part>,  // Those with one account are together.
+  pub readonly boxes: List<CityBox>,  // Those with one account are together.
   future: List<Account>,
-  // The first has a disc for each part, and the rest for each row below.
+  // The first has a disc for each box, and the rest for each row below.
   levels: List<List<Discs>>,
 }
 
 pub fn City.new(blocks: [Block], today: time.Date) -> City {
   catalog = Catalog(blocks, today)
   var entries = entries_for(blocks, catalog)
-  entries.sort_by_int(entry => (Int(entry.due) << 32) + entry.building)
+  entries.sort_by_int(entry => (Int(entry.rise) << 32) + entry.building)
   var future = List<Account>(), day_account: u32 = 0
-  var placed = List<(Int, Part)>()
+  var placed = List<(Int, CityBox)>()
   placed.reserve_exact(blocks.size)
   map = Map2d(blocks)
-  for lot in entries.chunks_by(entry => (entry.due, entry.building)) {
-    (building, due) = (lot[0].building, lot[0].due)
+  for lot in entries.chunks_by(entry => (entry.rise, entry.building)) {
+    (building, rise) = (lot[0].building, lot[0].rise)
     var account = building
-    if due > 0 {
-      day = due - 1
+    if rise > 0 {
+      day = rise - 1
       if future.last()?.day != day {
         day_account = u32(catalog.buildings.size + future.size)
         future.push(Account { building, day, day_account })
@@ -48,17 +49,17 @@ pub fn City.new(blocks: [Block], today: time.Date) -> City {
 
     place = map.place(blocks[lot[0].block].shape)
     for shape in grounded(lot.map(entry => blocks[entry.block].shape)) {
-      placed.push((place, Part { box: Solid(shape), account, building }))
+      placed.push((place, CityBox { solid: Solid(shape), account, building }))
     }
   }
 
   placed.sort_by_int(item => item.0)
-  parts = placed.map(item => item.1)
-  City { catalog, levels: levels_over(parts), parts, future }
+  boxes = placed.map(item => item.1)
+  City { catalog, levels: levels_over(boxes), boxes, future }
 }
 
-// `due` is 0 for a box that stands already, and otherwise one more than its day.
-data Entry { block: u32, building: u32, due: u32 }
+// `rise` is 0 for a box that stands already, and otherwise one more than the day that it rises.
+data Entry { block: u32, building: u32, rise: u32 }
 
 fn entries_for(blocks: [Block], catalog: Catalog) -> List<Entry> {
   proved require every block in blocks { catalog.buildings.has(block.building) }
@@ -71,15 +72,15 @@ fn entries_for(blocks: [Block], catalog: Catalog) -> List<Entry> {
 fn Entry.new(block: Block, at: Size, catalog: Catalog) -> Entry {
   proved require catalog.buildings.has(block.building)
   claim catalog.buildings.get(result.building) == block.building
-  claim (result.due > 0) == (block.rise is some(date) and catalog.dates.has(date))
-  claim if result.due > 0 {
-    block.rise is some(date) and catalog.dates.get(Int(result.due) - 1) == date
+  claim (result.rise > 0) == (block.rise is some(date) and catalog.dates.has(date))
+  claim if result.rise > 0 {
+    block.rise is some(date) and catalog.dates.get(Int(result.rise) - 1) == date
   }
 
   prove catalog.building_number(block.building) is not none  // So the next line can't panic.
   building = catalog.building_number(block.building) else panic("the catalog has every building")
   day = if block.rise is some(date) { catalog.day(date) } else { none }
-  Entry { block: u32(at), building: u32(building), due: u32(day.map(number => number + 1) else 0) }
+  Entry { block: u32(at), building: u32(building), rise: u32(day.map(number => number + 1) else 0) }
 }
 
 pub fn City.account_count(self) -> Size { @catalog.buildings.size + @future.size }
@@ -132,8 +133,8 @@ fn Disc.new(box: Solid) -> Disc {
   Disc { x: box.x, y: box.y, top: box.top, radius }
 }
 
-fn levels_over(parts: [Part]) -> List<List<Discs>> {
-  var levels = List<List<Discs>>(), discs = parts.map(part => Disc(part.box))
+fn levels_over(boxes: [CityBox]) -> List<List<Discs>> {
+  var levels = List<List<Discs>>(), discs = boxes.map(box => Disc(box.solid))
   loop {
     decreases discs.size
 
@@ -154,13 +155,13 @@ fn row_of(discs: [Disc]) -> Discs {
   row
 }
 
-// Finds the parts that a beam may meet. It keeps its lists from one search to the next.
+// Finds the boxes that a beam may meet. It keeps its lists from one search to the next.
 pub type Finder {
-  pub readonly near: List<u32> = [],  // in the parts' order
+  pub readonly near: List<u32> = [],  // in the boxes' order
   rows: List<u32> = [],
   hits: List<u16> = [],
 
-  // These are the parts that `narrow_to` found, and their discs.
+  // These are the boxes that `narrow_to` found, and their discs.
   is_narrowed: Bool = false,
   few: List<u32> = [],
   few_discs: List<Discs> = [],
@@ -177,8 +178,8 @@ pub fn Finder.narrow_to(edit self, city: City, beam: Beam, stand: Stand) {
   swap(edit @few, edit @near)
   @few_discs.clear()
   @few_discs.grow_to(@few.size.ceil_div(lanes), Discs {})
-  for at, part in @few {
-    (from, j) = (city.levels[0][part / lanes], part % lanes)
+  for at, box in @few {
+    (from, j) = (city.levels[0][box / lanes], box % lanes)
     edit to = @few_discs[at / lanes]
     k = at % lanes
     (to.x[k], to.y[k], to.top[k], to.radius[k]) =
@@ -194,8 +195,8 @@ pub fn Finder.search(edit self, city: City, beam: Beam, stand: Stand) {
   if @is_narrowed {
     for row in 0..@few_discs.size { @near.push(u32(row)) }
     descend(@few_discs, beam, stand, edit @near, edit @rows, edit @hits)
-    for edit part in @near { part = @few[part] }
-  } else if not city.parts.is_empty() {
+    for edit box in @near { box = @few[box] }
+  } else if not city.boxes.is_empty() {
     @near.push(0)
     for level in reverse city.levels {
       descend(level, beam, stand, edit @near, edit @rows, edit @hits)

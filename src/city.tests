@@ -12,8 +12,8 @@ test "a box that blocks a line is found, however many levels there are" (seed: u
   if maker.below(2) == 0 { finder.narrow_to(city, Beam([Patch(points)], stand), stand) }
   finder.search(city, Beam([Patch(points)], stand), stand)
   expect finder.near.is_sorted()
-  for number, part in city.parts {
-    if points.any(point => part.box.shape().blocks(eye, point)) {
+  for number, box in city.boxes {
+    if points.any(point => box.solid.shape().blocks(eye, point)) {
       expect finder.near.has(u32(number))
     }
   }
@@ -21,6 +21,6 @@ test "a box that blocks a line is found, however many levels there are" (seed: u
 
 test "accounts come in order of day, after the standing buildings'" {
   city = city_of([screen("A", 0, 1, 2031), screen("B", 0, 1, 2029), screen("B", 0, 1, 2020)])
-  expect city.parts.map(part => part.account) == [1, 3, 5]
+  expect city.boxes.map(box => box.account) == [1, 3, 5]
   expect city.future_account(5) == Account { building: 0, day: 1, day_account: 4 }
 }

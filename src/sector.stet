@@ -18,7 +18,7 @@ import ./tally { Cut, Marks, group_size }
 pub const standing_day: u32 = 0xffff_ffff
 
 // A box that's near the sector.
-data Candidate { part: u32, account: u32, day_account: u32 }
+data Candidate { box: u32, account: u32, day_account: u32 }
 
 // A row of 16 candidates, and how they meet the patch that's being surveyed.
 data Lineup {
@@ -46,7 +46,7 @@ pub type Sector {
   candidates: List<Candidate> = [],  // in order of date, with each account's together
   standing: Size = 0,                // how many of them stand today
   lineups: List<Lineup> = [],        // Those past the last candidate aren't in use.
-  future: List<u64> = [],            // accounts in the upper half, and parts in the lower
+  future: List<u64> = [],            // accounts in the upper half, and boxes in the lower
   beams: List<Beam> = [],            // for each patch
 
   // These are for the patch. The meetings `next..end` have been tested, and are still to go up.
@@ -119,22 +119,22 @@ fn Sector.pick_boxes(edit self, beam: Beam, city: City, own: Size?) {
   @candidates.clear()
   @future.clear()
   for number in @finder.near {
-    part = city.parts[number]
-    if own == Int(part.building) or is_own_tower(part.box, @outlooks, stand) { continue }
+    box = city.boxes[number]
+    if own == Int(box.building) or is_own_tower(box.solid, @outlooks, stand) { continue }
 
-    if city.is_standing(part.account) {
-      @candidates.push(Candidate { part: number, account: part.account, day_account: standing_day })
+    if city.is_standing(box.account) {
+      @candidates.push(Candidate { box: number, account: box.account, day_account: standing_day })
     } else {
-      @future.push((u64(part.account) << 32) | number)
+      @future.push((u64(box.account) << 32) | number)
     }
   }
 
   @standing = @candidates.size
   @future.sort()
   for both in @future {
-    (account, part) = (u32(both >> 32), u32.wrap(both))
+    (account, box) = (u32(both >> 32), u32.wrap(both))
     @candidates.push(Candidate {
-      part,
+      box,
       account,
       day_account: city.future_account(account).day_account,
     })
@@ -142,7 +142,7 @@ fn Sector.pick_boxes(edit self, beam: Beam, city: City, own: Size?) {
 
   @lineups.grow_to(@candidates.size.ceil_div(lanes), Lineup {})
   for at, candidate in @candidates {
-    @lineups[at / lanes].boxes.put(at % lanes, city.parts[candidate.part].box)
+    @lineups[at / lanes].boxes.put(at % lanes, city.boxes[candidate.box].solid)
   }
 }
 
@@ -185,7 +185,7 @@ pub inline fn Sector.test_lines(edit self, patch: Patch, is_today: Bool, city: C
   for doubt in @doubts[..count] {
     meeting = @meetings[doubt.meeting]
     (outlook, box) =
-      (@outlooks[meeting.outlook], city.parts[@candidates[meeting.candidate].part].box)
+      (@outlooks[meeting.outlook], city.boxes[@candidates[meeting.candidate].box].solid)
     @hits[doubt.meeting].settle(
       box, patch, outlook.bank, group.eyes, doubt.windows, outlook.was_clear,
     )
