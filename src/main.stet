@@ -14,7 +14,7 @@ import ./landmarks
 import ./plain
 import ./report { Report }
 import ./rules { far_blocks_can_hide }
-import ./sections { Site }
+import ./sections { Surroundings }
 import ./site { Block, Months, PointCount, Target }
 import ./skim
 import ./spans { Span, fits, is_too_wide }
@@ -92,8 +92,8 @@ fn read_job<A: Owned>(take apartments: A, options: Options) -> Job<A> {
 fn print_report(take job: Job<Apartments>, options: Options) {
   Job { apartments, targets, blocks, today } = take job
   Apartments { names, batches } = take apartments
-  site = Site(targets, blocks, today)
-  writer = Report(site.targets, site.city.catalog)
+  surroundings = Surroundings(targets, blocks, today)
+  writer = Report(surroundings.targets, surroundings.city.catalog)
   print(report.heading(today, options.early))
 
   // Each batch is dropped once it's surveyed, which makes room for the timeline.
@@ -104,7 +104,7 @@ fn print_report(take job: Job<Apartments>, options: Options) {
     (edit rest) => rest.pop(),
     :in_order,
     writer.timeline(),
-    (take batch) => site.section(batch, names, writer, options.names),
+    (take batch) => surroundings.section(batch, names, writer, options.names),
     (edit timeline, take section) => {
       print(section.text)
       timeline.add(section)

@@ -11,23 +11,31 @@ import ./site { Block, Target }
 import ./tally { group_size }
 
 // What every batch of apartments is surveyed against.
-pub type Site { pub readonly city: City, aims: List<Aim>, pub readonly targets: List<Target> }
-
-pub fn Site.new(take targets: List<Target>, take blocks: List<Block>, today: time.Date) -> Site {
-  city = City(blocks, today)
-  aims = parallel.map(targets, target => Aim(target, city.catalog))
-  Site { city, aims, targets }
+pub type Surroundings {
+  pub readonly city: City,
+  aims: List<Aim>,
+  pub readonly targets: List<Target>,
 }
 
-pub fn Site.section(
+pub fn Surroundings.new(
+  take targets: List<Target>,
+  take blocks: List<Block>,
+  today: time.Date,
+) -> Surroundings {
+  city = City(blocks, today)
+  aims = parallel.map(targets, target => Aim(target, city.catalog))
+  Surroundings { city, aims, targets }
+}
+
+pub fn Surroundings.section(
   self,
   batch: Batch,
   names: Names,
-  wording: Report,
+  writer: Report,
   name_count: NameCount,
 ) -> Section {
   all = batch.unpack()
-  var section = wording.section(all.size), surveyor = Surveyor(@city), first = 0
+  var section = writer.section(all.size), surveyor = Surveyor(@city), first = 0
   while first < all.size {
     apartments = all[first..first + count_neighbors(all[first..], group_size)]
     var group = Group()
@@ -35,7 +43,7 @@ pub fn Site.section(
     found = @aims.map(aim => surveyor.survey(@city, group, aim, name_count))
     for at in 0..apartments.size {
       apartment = batch.first + first + at
-      wording.describe(edit section, apartment, names.get(apartment), found, at)
+      writer.describe(edit section, apartment, names.get(apartment), found, at)
     }
 
     first += apartments.size
