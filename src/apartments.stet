@@ -7,13 +7,13 @@ import ./spans { Span, fits, is_too_wide }
 // Windows that are within this many centimeters each way are taken to be on one tower.
 const tower_size = 7000
 
-fn are_near(east: Int, north: Int) -> Bool { max(east.abs(), north.abs()) <= tower_size }
+fn is_same_tower(east: Int, north: Int) -> Bool { max(east.abs(), north.abs()) <= tower_size }
 
 // Says how many of the first apartments are on one tower, up to `most`.
 pub fn count_neighbors(apartments: [List<Window>], most: Size) -> Size {
   (anchor, limit) = (apartments[0][0], min(most, apartments.size))
   for at in 1..limit {
-    if not apartments[at].all(w => are_near(w.x - anchor.x, w.y - anchor.y)) { return at }
+    if not apartments[at].all(w => is_same_tower(w.x - anchor.x, w.y - anchor.y)) { return at }
   }
 
   limit
@@ -135,8 +135,10 @@ pub fn Gatherer.add(edit self, name: [u8], panes: [Pane]) {
     return
   }
 
-  is_near = are_near(Int(panes[0].x) - @packed.last.x, Int(panes[0].y) - @packed.last.y)
-  if @names.size - @first >= (if is_near { 2 * batch_size } else { batch_size }) { @end_batch() }
+  continues_tower =
+    is_same_tower(Int(panes[0].x) - @packed.last.x, Int(panes[0].y) - @packed.last.y)
+  most = if continues_tower { 2 * batch_size } else { batch_size }
+  if @names.size - @first >= most { @end_batch() }
   @packed.push(panes)
   @names.push(name)
   @table[slot] = u32(@names.size)

@@ -18,7 +18,7 @@ pub fn Group.new() -> Group { Group {} }
 // Beams from windows that are further apart than this would take in much of the city.
 const widest_crowd = 15_000
 
-fn is_near(a: Window, b: Window) -> Bool {
+fn can_share_crowd(a: Window, b: Window) -> Bool {
   max((a.x - b.x).abs(), (a.y - b.y).abs()) <= widest_crowd
 }
 
@@ -26,7 +26,8 @@ pub fn Group.add(edit self, windows: [Window]) {
   require @size < group_size
 
   for window in windows {
-    at = @crowds.find_last_where(crowd => is_near(@windows[crowd[0]], window)) else @crowds.size
+    at = @crowds.find_last_where(crowd => can_share_crowd(@windows[crowd[0]], window))
+      else @crowds.size
     @crowds.grow_to(at + 1, [])
     @crowds[at].push(u32(@windows.size))
     @windows.push(window)

@@ -36,8 +36,8 @@ pub fn check_spelling(blocks: [Block], targets: [Target]) {
 // How far outside a part's outline one of its landmark's boxes may be centered, in centimeters.
 const reach = 20_000
 
-fn is_near(box: Cuboid, part: Cuboid) -> Bool {
-  claim result == rules.is_near(box, part)
+fn is_near_part(box: Cuboid, part: Cuboid) -> Bool {
+  claim result == rules.is_near_part(box, part)
 
   center = Point { x: box.x, y: box.y, z: 0 }
   part.across(center).abs() <= part.width * (unit / 2) + reach * unit
@@ -46,14 +46,14 @@ fn is_near(box: Cuboid, part: Cuboid) -> Bool {
 
 // A landmark's own blocks never hide it, so each has to be near one of its parts.
 pub fn check_places(blocks: [Block], targets: [Target]) {
-  claim succeeds == rules.far_blocks_can_hide(blocks, targets)
+  claim succeeds == rules.landmark_rows_are_near(blocks, targets)
 
   names = Set.of(targets.map(target => target.name))
   for block in blocks {
     if not names.has(block.building) { continue }
     for target in targets {
       if target.name == block.building
-          and not target.parts.any(part => is_near(block.shape, part)) {
+          and not target.parts.any(part => is_near_part(block.shape, part)) {
         fail Misplaced { building: block.building, x: block.shape.x, y: block.shape.y }
       }
     }

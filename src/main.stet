@@ -13,7 +13,7 @@ import ./input
 import ./landmarks
 import ./plain
 import ./report { Report }
-import ./rules { far_blocks_can_hide }
+import ./rules { landmark_rows_are_near }
 import ./sections { Surroundings }
 import ./site { Block, Months, PointCount, Target }
 import ./skim
@@ -154,8 +154,8 @@ fn run(options: Options) {
   }
 
   // Nor if a building that's far from a target could be taken for it, and so be seen through.
-  claim before print_report(job, _) { far_blocks_can_hide(job.blocks, job.targets) }
-  claim before print_plain_report(job, _) { far_blocks_can_hide(job.blocks, job.targets) }
+  claim before print_report(job, _) { landmark_rows_are_near(job.blocks, job.targets) }
+  claim before print_plain_report(job, _) { landmark_rows_are_near(job.blocks, job.targets) }
 
   if options.plain {
     apartments = read_file(options.windows, text => input.plain_windows(text))

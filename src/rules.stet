@@ -24,7 +24,7 @@ pub spec fn is_obstacle(block: Block, target: Target, date: time.Date) -> Bool {
 }
 
 // The box's center is in or on the part's outline on the map, once that's 400 m wider and deeper.
-pub spec fn is_near(box: Cuboid, part: Cuboid) -> Bool {
+pub spec fn is_near_part(box: Cuboid, part: Cuboid) -> Bool {
   (east, north) = (box.x - part.x, box.y - part.y)
   across = east * part.bearing.north - north * part.bearing.east
   along = east * part.bearing.east + north * part.bearing.north
@@ -32,11 +32,11 @@ pub spec fn is_near(box: Cuboid, part: Cuboid) -> Bool {
     and 2 * along.abs() <= (part.depth + 40_000) * unit
 }
 
-// A window sees a target through a block only if that block is near it.
-pub spec fn far_blocks_can_hide(blocks: [Block], targets: [Target]) -> Bool {
+// Each block that has a target's name is near that target. Only those blocks are seen through.
+pub spec fn landmark_rows_are_near(blocks: [Block], targets: [Target]) -> Bool {
   every block in blocks {
     every target in targets {
-      block.building != target.name or any part in target.parts { is_near(block.shape, part) }
+      block.building != target.name or any part in target.parts { is_near_part(block.shape, part) }
     }
   }
 }
