@@ -12,24 +12,8 @@
 import masks
 import ./crowd { Bank, Stand, bank_size }
 import ./patches { Patch }
-import ./rows { Row, lanes, larger, least, most, offset, smaller }
+import ./rows { Range, Row, lanes, larger, least, most, offset, smaller }
 import ./shadow { Boxes, Solid }
-
-data Range { low: F32, high: F32 }
-
-inline fn Range.of(a: F32, b: F32) -> Range { Range { low: smaller(a, b), high: larger(a, b) } }
-
-inline fn Range.over(lows: Row, highs: Row) -> Range {
-  Range { low: least(lows), high: most(highs) }
-}
-
-// `other` isn't negative.
-inline fn Range.times(self, other: Range) -> Range {
-  Range {
-    low: smaller(@low * other.low, @low * other.high),
-    high: larger(@high * other.low, @high * other.high),
-  }
-}
 
 pub type Beam {
   sine: F32,

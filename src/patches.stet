@@ -2,7 +2,7 @@
 // order only affects speed: a tight patch is near fewer boxes.
 import masks
 import ./geometry { Point, Window }
-import ./rows { Row, lanes, larger, least, most, offset, smaller }
+import ./rows { Range, Row, lanes, larger, offset, smaller }
 
 // A Point, in the width that vectors use.
 pub data Spot { x: i32, y: i32, z: i32 }
@@ -122,10 +122,8 @@ pub type Arrangement {
 
 pub fn Arrangement.new() -> Arrangement { Arrangement {} }
 
-data Span { low: F32, high: F32 }
-
-// Never zero, so that it can be divided by.
-fn Span.width(self) -> F32 { @high - @low + 1e-9 }
+// A little more than the width, so that it can be divided by.
+fn padded_width(range: Range) -> F32 { range.high - range.low + 1e-9 }
 
 // A box has two sides and one top, so a patch crosses the fewest edges if it's twice as tall as
 // it's wide.
@@ -140,7 +138,7 @@ pub fn Arrangement.arrange(edit self, cloud: Cloud, viewer: Spot) {
   (turns, slopes) = project(cloud, viewer, edit @turns, edit @slopes[..count])
 
   // There's about one cell for each point.
-  wanted = (F32(count) * tallness * turns.width() / slopes.width()).sqrt()
+  wanted = (F32(count) * tallness * padded_width(turns) / padded_width(slopes)).sqrt()
   columns = if 2.0 * wanted > F32(count) { cloud.size } else { wanted.to_int_clamped(1, count) }
   levels = cloud.size / columns
   find_cells(@turns, turns, columns, @slopes[..count], slopes, levels, edit @cells[..count])
@@ -154,7 +152,12 @@ pub fn Arrangement.arrange(edit self, cloud: Cloud, viewer: Spot) {
 
 // A point's turn grows with its bearing, from -2 straight behind the viewer's line to the cloud's
 // middle, through 0 on that line, to 2.
-simd fn project(cloud: Cloud, viewer: Spot, edit turns: [Row], edit slopes: [Row]) -> (Span, Span) {
+simd fn project(
+  cloud: Cloud,
+  viewer: Spot,
+  edit turns: [Row],
+  edit slopes: [Row],
+) -> (Range, Range) {
   require turns.size == cloud.patches.size, slopes.size == cloud.patches.size
 
   (to_east, to_north) = (offset(cloud.middle.x, viewer.x) + 0.5, offset(cloud.middle.y, viewer.y))
@@ -179,24 +182,22 @@ simd fn project(cloud: Cloud, viewer: Spot, edit turns: [Row], edit slopes: [Row
     slopes[at] = slope
   }
 
-  (
-    Span { low: least(low_turn), high: most(high_turn) },
-    Span { low: least(low_slope), high: most(high_slope) },
-  )
+  (Range.over(low_turn, high_turn), Range.over(low_slope, high_slope))
 }
 
 simd fn find_cells(
   turns: [Row],
-  across: Span,
+  across: Range,
   columns: Int,
   slopes: [Row],
-  up: Span,
+  up: Range,
   levels: Int,
   edit cells: [[u32; lanes]],
 ) {
   require turns.size == cells.size, slopes.size == cells.size
 
-  (column_scale, level_scale) = (F32(columns) / across.width(), F32(levels) / up.width())
+  (column_scale, level_scale) =
+    (F32(columns) / padded_width(across), F32(levels) / padded_width(up))
   (last_column, last_level) = (F32(columns - 1), F32(levels - 1))
   for at, edit cell in cells {
     for k in 0..lanes {

@@ -1,4 +1,4 @@
-// Rows of 16 numbers, which the compiler keeps in vector registers.
+// Rows of 16 numbers, which the compiler keeps in vector registers, and ranges that bound them.
 import masks
 
 pub const lanes = 16
@@ -24,6 +24,22 @@ inline fn fold(row: Row, join: fn(F32, F32) -> F32) -> F32 {
 pub inline fn least(row: Row) -> F32 { fold(row, (a, b) => smaller(a, b)) }
 
 pub inline fn most(row: Row) -> F32 { fold(row, (a, b) => larger(a, b)) }
+
+pub data Range { low: F32, high: F32 }
+
+pub inline fn Range.of(a: F32, b: F32) -> Range { Range { low: smaller(a, b), high: larger(a, b) } }
+
+pub inline fn Range.over(lows: Row, highs: Row) -> Range {
+  Range { low: least(lows), high: most(highs) }
+}
+
+// `other` isn't negative.
+pub inline fn Range.times(self, other: Range) -> Range {
+  Range {
+    low: smaller(@low * other.low, @low * other.high),
+    high: larger(@high * other.low, @high * other.high),
+  }
+}
 
 // The difference of two coordinates fits in 32 bits, so this can't wrap.
 pub inline fn offset(coordinate: i32, from: i32) -> F32 { F32(coordinate -% from) }
