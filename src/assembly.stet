@@ -1,8 +1,8 @@
 // Puts each target together from its rows and its grades, and refuses those that disagree.
 import ./geometry { Cuboid }
 import ./labels { Grades, Label }
-import ./parts { default_count, points_of }
-import ./site { PointCount, Target }
+import ./parts { PointCount, default_count, points_of }
+import ./site { Target }
 
 pub data BadTarget { name: Text, problem: Text }
 

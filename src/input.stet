@@ -7,8 +7,9 @@ import ./geometry { Cuboid, Direction, Window }
 import ./labels { Label, Threshold }
 import ./naming { Name }
 import ./panes { Pane }
+import ./parts { PointCount }
 import ./sheets { rows }
-import ./site { Block, Months, PointCount, Target }
+import ./site { Block, Months, Target }
 import ./units { Bearing, Extent, Place, centimeters, cuboid }
 
 data WindowRow { apartment: Name, x: Place, y: Place, z: Place, facing: Bearing }

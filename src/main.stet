@@ -11,11 +11,12 @@ import ./findings { NameCount }
 import ./geometry { Window }
 import ./input
 import ./landmarks
+import ./parts { PointCount }
 import ./plain
 import ./report { Report }
 import ./rules { landmark_rows_are_near }
 import ./sections { Surroundings }
-import ./site { Block, Months, PointCount, Target }
+import ./site { Block, Months, Target }
 import ./skim
 import ./spans { Span, fits, is_too_wide }
 import ./wording

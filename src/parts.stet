@@ -1,6 +1,7 @@
-// A target is made of one or more boxes, which share its points.
-import ./geometry { Cuboid, Point }
-import ./site { PointCount, spread_points }
+// A target is made of one or more boxes, which share its points. This places them.
+import ./geometry { Cuboid, Point, unit }
+
+pub type PointCount = Int where 1 <= it <= 1_000_000
 
 // Parts of one size have their points at the same depths and heights, so their errors don't cancel
 // out. Each needs enough points of its own.
@@ -31,6 +32,29 @@ fn share_points(parts: [Cuboid], count: PointCount) -> List<Int> {
   for row in rows[..count - shares.sum()] { shares[row] += 1 }
   shares
 }
+
+// Spreads points evenly through an area, which may be flat in any direction. They take equal steps
+// across its width. Along its depth and height they step by irrational shares and wrap around, so
+// they never fall in rows that one tower's edge could hide all at once.
+pub fn spread_points(area: Cuboid, count: PointCount) -> List<Point> {
+  claim result.size == count
+
+  List.filled_by(count, i => {
+    across = area.width * (2 * i + 1 - count) / (2 * count)
+    along = area.depth * (wrapped_share(i, golden_step) - unit / 2) / unit
+    Point {
+      x: area.x + (across * area.bearing.north + along * area.bearing.east) / unit,
+      y: area.y + (along * area.bearing.north - across * area.bearing.east) / unit,
+      z: area.base + (area.top - area.base) * wrapped_share(i, silver_step) / unit,
+    }
+  })
+}
+
+// The golden ratio and the square root of 2, less 1, as shares of `unit`.
+const golden_step = 618_033
+const silver_step = 414_213
+
+fn wrapped_share(steps: Int, step: Int) -> Int { (unit / 2 + steps * step) % unit }
 
 // The points of each of the first `rows` parts in turn, but for those that an earlier part has.
 spec fn counted(parts: [Cuboid], spreads: [List<Point>], rows: Int) -> List<Point> {

@@ -2,8 +2,9 @@
 // is then nudged by a centimeter or not at all.
 import random
 import ./geometry { Cuboid, Direction, Point, Window }
+import ./parts { spread_points }
 import ./samples { new_year, shore }
-import ./site { Block, Target, spread_points }
+import ./site { Block, Target }
 
 pub type Maker { rng: random.Rng, step: Int, origin: Int }
 

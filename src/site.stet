@@ -1,6 +1,6 @@
 // What staff describe: targets and buildings.
 import time
-import ./geometry { Cuboid, Point, unit }
+import ./geometry { Cuboid, Point }
 import ./labels { Grades }
 import ./rules
 
@@ -38,28 +38,3 @@ pub fn Block.can_hide(self, target: Target) -> Bool { @building != target.name }
 // A window has one sight line to each of `points`, which are spread through `parts`.
 pub data Target { name: Text, parts: List<Cuboid>, points: List<Point>, grades: Grades }
   where points.size > 0
-
-pub type PointCount = Int where 1 <= it <= 1_000_000
-
-// Spreads points evenly through an area, which may be flat in any direction. They take equal steps
-// across its width. Along its depth and height they step by irrational shares and wrap around, so
-// they never fall in rows that one tower's edge could hide all at once.
-pub fn spread_points(area: Cuboid, count: PointCount) -> List<Point> {
-  claim result.size == count
-
-  List.filled_by(count, i => {
-    across = area.width * (2 * i + 1 - count) / (2 * count)
-    along = area.depth * (wrapped_share(i, golden_step) - unit / 2) / unit
-    Point {
-      x: area.x + (across * area.bearing.north + along * area.bearing.east) / unit,
-      y: area.y + (along * area.bearing.north - across * area.bearing.east) / unit,
-      z: area.base + (area.top - area.base) * wrapped_share(i, silver_step) / unit,
-    }
-  })
-}
-
-// The golden ratio and the square root of 2, less 1, as shares of `unit`.
-const golden_step = 618_033
-const silver_step = 414_213
-
-fn wrapped_share(steps: Int, step: Int) -> Int { (unit / 2 + steps * step) % unit }
