@@ -8,13 +8,18 @@ set -eu
 here=$(cd "$(dirname "$0")" && pwd)
 work=$(mktemp -d)
 trap 'rm -r "$work"' EXIT
-(cd "$work" && awk -v towers=5000 -v apartments=100000 -f "$here/../test/coast.awk")
+
+make_city() {
+  (cd "$work" && awk -v towers=5000 -v apartments=100000 "$@" -f "$here/../test/map.awk" \
+    -f "$here/../test/coast.awk")
+}
 
 survey() {
   /usr/bin/time -f "$1: %e s, %M KB" "$@" "$work/windows.csv" "$work/targets.csv" \
     "$work/buildings.csv" --on 2027-01-08
 }
 
+make_city
 survey "$1" > "$work/report"
 grep '^Tower' "$work/report" > "$work/printed"
 sed 1d "$work/windows.csv" | cut -d, -f1 | uniq | cmp - "$work/printed"
@@ -24,6 +29,6 @@ if [ $# -gt 1 ]; then
 fi
 
 echo "With a sea of 50 parts and four grades:"
-(cd "$work" && awk -v towers=5000 -v apartments=100000 -v parts=50 -f "$here/../test/coast.awk")
+make_city -v parts=50
 survey "$1" --grades "$work/grades.csv" > "$work/report"
 grep '^Tower' "$work/report" | cmp - "$work/printed"

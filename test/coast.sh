@@ -3,10 +3,11 @@
 set -eu
 here=$(dirname "$0")
 
+make_city() { awk "$@" -f "$here/map.awk" -f "$here/coast.awk"; }
 survey() { "$PROGRAM" "$@" targets.csv buildings.csv --on 2027-01-08; }
 
 # The two versions print the same, on full towers that take more than one batch.
-awk -v towers=30 -v apartments=250 -v full=4 -f "$here/coast.awk"
+make_city -v towers=30 -v apartments=250 -v full=4
 survey windows.csv --points 150 > fast
 survey windows.csv --points 150 --plain | cmp - fast
 grep -q 'falls from' fast
@@ -28,7 +29,7 @@ grep -q 'from 2030-06-30$' fast
 grep -q 'from 2030-06-30 until' fast
 
 # And with a sea of 50 parts, and grades.
-awk -v towers=30 -v apartments=250 -v full=4 -v parts=50 -f "$here/coast.awk"
+make_city -v towers=30 -v apartments=250 -v full=4 -v parts=50
 sed '/^Tower [0-9]*[13579],/s/,[^,]*$/,2032-01-01/' buildings.csv > later.csv
 mv later.csv buildings.csv
 survey windows.csv --points 200 --grades grades.csv > fast
@@ -56,7 +57,7 @@ awk 'NR == 1 { print; for (i = 0; i < 5001; i++) print "Sea," 2 * i ",900,1,500,
 "$PROGRAM" one.csv strips.csv buildings.csv | grep -q '^  Sea: .* of 1000000 sight'
 
 # And when one date takes so much that its part of the timeline fills several pages.
-awk -v towers=12 -v apartments=2500 -v full=60 -f "$here/coast.awk"
+make_city -v towers=12 -v apartments=2500 -v full=60
 sed '2,$s/,[^,]*$/,2030-01-01/' buildings.csv > later.csv
 mv later.csv buildings.csv
 survey windows.csv --points 12 --names 2 > fast
@@ -64,7 +65,7 @@ survey windows.csv --points 12 --names 2 --plain | cmp - fast
 test "$(grep -c 'falls from' fast)" -gt 1500
 
 # A large report is the same on one core, and from a pipe, which is read the plain way.
-awk -v towers=5000 -v apartments=3000 -v full=6 -f "$here/coast.awk"
+make_city -v towers=5000 -v apartments=3000 -v full=6
 survey windows.csv > large
 cat windows.csv | (STET_CORES=1; export STET_CORES; survey /dev/stdin) | cmp - large
 
