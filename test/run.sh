@@ -22,3 +22,12 @@ for zone in AAA-14 BBB+12; do
   TZ=$zone "$PROGRAM" "$example/windows.csv" "$example/targets.csv" "$example/buildings.csv" > out
   grep -qx -e "Views on $before" -e "Views on $(TZ=$zone date +%F)" out
 done
+
+# A full disk is reported.
+if [ -w /dev/full ]; then
+  status=0
+  "$PROGRAM" "$example/windows.csv" "$example/targets.csv" "$example/buildings.csv" \
+    > /dev/full 2> error || status=$?
+  test "$status" = 3
+  grep -q 'the output is incomplete' error
+fi
