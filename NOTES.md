@@ -12,19 +12,16 @@
 9. A window never sees a target through a building row that isn't near that target.
 
 ## Other rules
-- A line that only touches a box is blocked, so nothing is seen through the seam between two boxes. Rounding to centimeters can open a seam, unless the boxes overlap a little.
+- A line that only touches a box is blocked, so nothing is seen through the seam between two boxes.
 - A point that's level with a window's wall, or less than about 10 cm in front of it, counts as behind it. Rounding to centimeters puts that limit between 8 and 11 cm.
-- There is no terrain, haze or curve of the earth. Only boxes and the window's own wall hide anything.
-- A box appears whole on its completion date, or `--early` months before it, and nothing is ever demolished. To see the city without a building, take out its rows.
-- An apartment is reported whether or not its own tower is finished.
-- The date after "until" is the first on which that grade isn't held.
-- The timeline lists every fall in a count, however small, and whether or not a grade is at stake.
-- When two windows lose a point on different dates, the timeline blames only the later building.
+- Only boxes and the window's own wall hide anything. A box appears whole, and is never demolished, so to see the city without a building, take out its rows.
+- The timeline lists every fall in a count, however small, and whether or not a grade is at stake. When two windows lose a point on different dates, it blames only the later building.
 - Apartments and targets come in the order of their first rows. Buildings that hide equal shares are in the byte order of their names.
-- Names are compared exactly, after the spaces and line breaks around them are dropped, no-break spaces included. Invisible marks still count. Names can't be blank or hold control characters.
-- A building's name is refused if it's nearly any target's, even if it's exactly another's. Two buildings, two targets or two apartments may have names that are nearly the same. A missing space is a difference in spaces, letter case is Unicode's (so ß is SS), and invisible marks are its default ignorable characters. An accent that's typed as a separate character makes a different name.
-- Thresholds are compared as numbers, so 25 and 25.0 are the same. A row of the grades file that only repeats the target's own label and threshold is refused too. Different targets may share a label.
+- Each part of a target gets one point, and the rest are shared by size, which is the product of the two greatest of a part's width, depth and height. If all the sizes are 0, they count as equal. Shares are rounded down, and the points left over go to the largest remainders, with ties to the earlier row.
 - A part that loses all its points to earlier parts isn't an error, and a building row can still be near it.
+- Names can't be blank or hold control characters. The spaces and line breaks around them are dropped, no-break spaces included, and then they're compared exactly, with any invisible marks.
+- A building's name is refused if it's nearly any target's, even if it's exactly another's. Two buildings, two targets or two apartments may have names that are nearly the same. A missing space is a difference in spaces, letter case is Unicode's (so ß is SS), and invisible marks are its default ignorable characters.
+- Thresholds are compared as numbers, so 25 and 25.0 are the same. A row of the grades file that only repeats the target's own label and threshold is refused too. Different targets may share a label.
 - Columns may come in any order, and extra ones are ignored. Every column that README.md lists has to be there just once.
 - Ditto marks in several columns are refused where a cell has a line break, both its quotes stand alone between commas or line ends, and two lines of its row each have enough commas for a row.
 - A cell that's refused for a stray quote may be in the header, and its line break may be a lone CR. The message names the line on which that cell starts.
