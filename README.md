@@ -148,7 +148,8 @@ On four cores with AVX-512, the made-up city takes a little over a second and 31
 A proof holds for every input, but these have three gaps. **The counts are proved only for `--plain`,** and an ordinary run is tested against it. **The proofs are about a target's points,** and not its area. **They start after the files are read, and stop before the numbers are printed.**
 
 Within those bounds, this is proved:
-- A box blocks a sight line just if they share a point. A line starts just in front of its window, and nothing behind that window's wall is seen.
+- A box blocks a sight line just if they share a point, among all the places on the line that are fractions of its length, in whole numbers up to 2^53.
+- A line starts just in front of its window, and nothing behind that window's wall is seen.
 - `--plain` counts just the points that an apartment sees past the standing buildings, today and on every later date. It finds just the buildings that hide something, each once, with the right count and worst first.
 - A box rises just `--early` months before its completion. Neither adding buildings nor a greater `--early` ever raises a count.
 - A target's parts share all of its points, and each gets at least one. Just the points in or on an earlier part are dropped.
